@@ -1,0 +1,29 @@
+# Notes
+
+## Open questions
+- **Does a "weekly job" repeat?** Here a job belongs to one week, Monday to Sunday. A department can ask for the same job for several weeks running, and each week is then decided by itself.
+- **Who chooses the stores?** The department says which stores it wants. The regional manager releases to all or some of those, and can't add others.
+- **What if a store's hours fall, or its aisles grow, after a release?** The brief only limits releases. We refuse that change too if it would overload the store, and let the regional manager take a job back from the store first.
+- **Can a proposal be turned down for good?** The brief has only release and defer, so no. The regional manager defers it with a reason, and its department can withdraw it.
+- **Is there more than one region?** We assume one. There can be several regional managers, who all look after every store.
+
+## Rules that always hold
+### The gate
+1. No store is ever given more work in a week than it has spare time for. A job takes its fixed minutes, plus its minutes per aisle for each of that store's own aisles.
+2. A release is all or nothing. If it would overload one of the chosen stores, none of them gets the job.
+3. Work only reaches a store when the regional manager releases it, and only a store that it was proposed for.
+4. Once a job is released, nobody can change or withdraw it.
+5. A week that is over keeps its aisles, its spare time and its jobs.
+
+### Who may do what
+6. Only the regional manager records stores, spare hours and departments, and says where each person works.
+7. Only a department proposes, edits or withdraws its own jobs. Only the regional manager releases or defers one, and can change nothing in it but its week.
+8. Only a store's own manager ticks off its jobs, and a job that is ticked off can't be taken back.
+
+### Who may see what
+9. The regional manager sees everything.
+10. A department sees its own jobs and how far each store has got with them. It sees every store's aisles and spare time, and how much of that each department uses, but never another department's jobs.
+11. A store manager sees their own store and the jobs released to it. They never see a proposal, or another store.
+12. Someone who has joined, but hasn't been given a department or a store, sees nothing.
+
+## Other rules
