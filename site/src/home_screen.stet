@@ -1,0 +1,18 @@
+// The first screen sends each person on to where they work.
+import router
+import ../../src/account
+import ./layout { Shell }
+
+view Home() at "/" in Shell {
+  live me = await Server.account.me()
+
+  task go_to_work {
+    restart on @me
+
+    if @me.role is :regional_manager { router.replace("/stores") }
+  }
+
+  if @me.role is :member {
+    <p class="empty">"The regional manager hasn't given you a department or a store yet."</p>
+  }
+}
