@@ -2,6 +2,21 @@
 
 @palette { color: #1f6b45; gray: warm }
 
+.color-1 { --color: light-dark(#2f7fc1, #5aa5e0) }
+.color-2 { --color: light-dark(#d9921a, #e8ac45) }
+.color-3 { --color: light-dark(#2a9d84, #4cc0a6) }
+.color-4 { --color: light-dark(#8961c9, #ab8be0) }
+.color-5 { --color: light-dark(#d670a6, #e594c0) }
+.color-6 { --color: light-dark(#82992b, #a6bd50) }
+.color-7 { --color: light-dark(#96664a, #bd8f73) }
+.color-8 { --color: light-dark(#4d5f80, #94a5c4) }
+
+.department { display: inline-flex; align-items: baseline; gap: .4em }
+.department::before { content: ""; flex: none; width: .7em; height: .7em; border-radius: 3px; background: var(--color) }
+
+.who { display: grid; text-align: start; line-height: 1.2 }
+.who small { color: var(--muted-foreground); font-weight: 400 }
+
 .pair { display: grid; grid-template-columns: 1fr 1fr; gap: 1rem; align-items: start }
 .short-form { max-width: 28rem }
 

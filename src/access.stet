@@ -1,23 +1,75 @@
 // Who may see and do what. Queries and mutations get their rows from these functions, and don't
 // test the caller themselves.
 import calls
-import server/backend { User }
+import extra/text_order
+import server/backend { Staff, User }
 import ./roles
-import ./state { State, Store }
+import ./state { Department, State, Store }
 
-// A caller who is known to be a regional manager. Only this module can make one.
-pub check Manager {}
+// Where someone works, which decides all that they may see and do.
+pub type Seat = waiting | regional_manager | department(id: Text) | store(id: Text)
 
-pub fn manager(user: User) -> Manager {
-  if roles.with_rank(user.role) is not :regional_manager {
-    fail calls.forbidden("Only the regional manager can do that.")
+// Who is asking. Only this module can make one, so nobody can ask as someone else.
+pub check Viewer { pub readonly id: Text, pub readonly seat: Seat }
+
+pub fn seat_of(db: State, user_id: Str, rank: Int) -> Seat {
+  if roles.with_rank(rank) is :regional_manager { return :regional_manager }
+  match db.posts.get(user_id) {
+    some(:department(id)) => :department(id)
+    some(:store(id)) => :store(id)
+    none => :waiting
   }
-
-  Manager {}
 }
 
-pub fn store(db: State, _manager: Manager, id: Str) -> Store {
-  db.stores.get(id) else fail calls.not_found("We can't find that store.")
+pub fn viewer(db: State, user: User) -> Viewer {
+  Viewer { id: user.id, seat: seat_of(db, user.id, user.role) }
 }
 
-pub fn stores(db: State, _manager: Manager) -> List<(Text, Store)> { db.stores.all().to_list() }
+// The server only gives an export a `Staff` if a regional manager is calling.
+pub fn regional_manager(staff: Staff) -> Viewer { Viewer { id: staff.id, seat: :regional_manager } }
+
+pub type Action = see_region | set_up
+
+table may(seat: Seat, action: Action) -> Bool {
+  :regional_manager | :see_region or :set_up => true
+  :department(_)    | :see_region            => true
+  _                 | _                      => false
+}
+
+table refusal(action: Action) -> Str {
+  :see_region => "Only head office and the regional manager can see that."
+  :set_up     => "Only the regional manager can do that."
+}
+
+pub fn Viewer.may(self, action: Action) -> Bool { may(@seat, action) }
+
+pub fn permit(db: State, user: User, action: Action) -> Viewer {
+  asker = viewer(db, user)
+  if not asker.may(action) { fail calls.forbidden(refusal(action)) }
+  asker
+}
+
+// ## Stores and departments
+
+fn Viewer.sees_store(self, id: Str) -> Bool { @may(:see_region) or @seat == :store(id) }
+
+pub fn Viewer.store(self, db: State, id: Str) -> Store {
+  if @sees_store(id) and db.stores.get(id) is some(store) { return store }
+  fail calls.not_found("We can't find that store.")
+}
+
+// These are in the order of their names.
+pub fn Viewer.stores(self, db: State) -> List<(Text, Store)> {
+  var stores = db.stores.all().to_list().filter(((id, _)) => @sees_store(id))
+  text_order.sort_by(edit stores, ((_, store)) => store.name)
+  stores
+}
+
+pub fn Viewer.department(self, db: State, id: Str) -> Department {
+  if @seat is not :waiting and db.departments.get(id) is some(department) { return department }
+  fail calls.not_found("We can't find that department.")
+}
+
+pub fn Viewer.department_ids(self, db: State) -> List<Text> {
+  if @may(:see_region) { db.departments.all().keys() } else { [] }
+}

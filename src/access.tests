@@ -26,8 +26,8 @@ test "only the regional manager can tell what a member's email address is" with 
     _ = worlds.secretly_either(
       owner: admin,
       outsiders: [bo, anonymous()],
-      () => admin.post_call(Server.people.invite("Ann", "ann@example.com", :member)),
-      () => admin.post_call(Server.people.invite("Ann", "amy@example.com", :member)),
+      () => admin.post_call(Server.people.invite("Ann", "ann@example.com", :waiting)),
+      () => admin.post_call(Server.people.invite("Ann", "amy@example.com", :waiting)),
     )
   })
 }
@@ -41,7 +41,7 @@ fn set_up_users(name: Str) -> Customer {
   Customer {
     people: [user],
     staff: [copy admin],  // They may see every user's data.
-    staff_only: ["/_calls/people/*", "/_calls/stores/*"],
+    staff_only: ["/_calls/people/*", "/_calls/stores/*", "/_calls/departments/*"],
     refused: [(signed_out, "/_calls/account/me")],
     leavers: [(leaver, admin.new_call(Server.people.set_disabled(leaver_id, true)))],
   }

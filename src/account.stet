@@ -1,19 +1,45 @@
 // Joining, signing in, and a user's own account.
-import calls
+import calls { Edit }
 import server/backend { Password, Session, User }
 import ../share/joining { anyone_may_join }
+import ./access { Seat, Viewer }
 import ./account_mail
-import ./roles { Role }
 import ./state { database, State }
 
 pub type UserName = state.UserName
 
 pub fn name_of(db: State, user_id: Str) -> Text { db.names.get(user_id) else "" }
 
-pub data Me { name: Text, role: Role }
+// A seat, with the name that people know it by.
+pub data Place { seat: Seat, name: Text }
+
+// Fails if there's no such department or store.
+pub fn place_of(db: State, viewer: Viewer, seat: Seat) -> Place {
+  name: Text = match seat {
+    :waiting => "Nowhere yet"
+    :regional_manager => "Regional manager"
+    :department(id) => viewer.department(db, id).name
+    :store(id) => viewer.store(db, id).name
+  }
+
+  Place { seat, name }
+}
+
+fn own_name(db: State, user: User) -> UserName {
+  db.names.get(user.id) else panic("every way of adding an account saves a name")
+}
+
+pub data Me { name: UserName, place: Place }
 
 export query me(user: User, db: State) -> Me {
-  Me { name: name_of(db, user.id), role: roles.with_rank(user.role) }
+  viewer = access.viewer(db, user)
+  Me { name: own_name(db, user), place: place_of(db, viewer, viewer.seat) }
+}
+
+export mutation rename(user: User, edit db: State, change: Edit<UserName>) -> UserName {
+  name = change.over(own_name(db, user))
+  db.names.put(user.id, name)
+  name
 }
 
 // The page calls this twice: the first call mails a code, and the second brings it. Without that, a

@@ -3,13 +3,13 @@
 //
 // Nothing here sets a password or an address, since whoever can do that can sign in as anyone, and
 // read what's private to them. People choose their own passwords, by a link that's mailed to them.
+import calls { Seen }
 import server/backend { After, Staff, Tx }
 import server/members
 import server/password_reset
-import ./account
-import ./account { UserName }
+import ./access { Seat }
+import ./account { Place, UserName, place_of }
 import ./account_mail
-import ./roles
 import ./roles { Role }
 import ./state { database, State }
 
@@ -29,38 +29,50 @@ pub data Person {
   key id: Text,
   name: Text,
   email: Text,
-  role: Role,
+  place: Place,
   is_invited: Bool,
   is_disabled: Bool,
   may_change: Bool,
 }
 
 export query list(staff: Staff) -> List<Person> {
+  db = database.state()
+  viewer = access.regional_manager(staff)
   database.members().list().items.map(member => Person {
     id: member.id,
-    name: account.name_of(database.state(), member.id),
+    name: account.name_of(db, member.id),
     email: member.name,
-    role: roles.with_rank(member.role),
+    place: place_of(db, viewer, access.seat_of(db, member.id, member.role)),
     is_invited: member.invited,
     is_disabled: member.disabled,
     may_change: member.id != staff.id,
   })
 }
 
+// Everywhere that someone can be put.
+export query places(staff: Staff, db: State) -> List<Place> {
+  viewer = access.regional_manager(staff)
+  var seats: List<Seat> = [:waiting]
+  for id in viewer.department_ids(db) { seats.push(:department(id)) }
+  for (id, _) in viewer.stores(db) { seats.push(:store(id)) }
+  seats.push(:regional_manager)
+  seats.map(seat => place_of(db, viewer, seat))
+}
+
 // Adds a member, and mails them a link. Until they've used it, inviting them again sends a new one.
 // Checking the mail settings needs a port, which a transaction can't use. So this returns `After`,
 // and Invitation's `save` is the transaction.
-export mutation invite(_: Staff, name: UserName, email: Text, role: Role) -> After<Invitation, ()> {
+export mutation invite(_: Staff, name: UserName, email: Text, seat: Seat) -> After<Invitation, ()> {
   account_mail.check_can_send()
-  After(Invitation { name, email, role })
+  After(Invitation { name, email, seat })
 }
 
-data Invitation { name: UserName, email: Text, role: Role }
+data Invitation { name: UserName, email: Text, seat: Seat }
 
 Invitation is backend.Change {
   fn save(self, staff: Staff, edit db: State, edit tx: Tx) {
     member = password_reset.invite(edit tx, @email, members.as_staff(staff), database)
-    members.set_role(edit tx, member.id, @role.rank(), members.as_staff(staff), database)
+    give_seat(staff, edit db, edit tx, member.id, @seat)
     db.names.put(member.id, @name)
   }
 }
@@ -69,10 +81,35 @@ Invitation is backend.Change {
 export mutation withdraw(staff: Staff, edit db: State, edit tx: Tx, id: Text) {
   members.withdraw_invitation(edit tx, id, members.as_staff(staff), database)
   db.names.remove(id)
+  db.posts.remove(id)
 }
 
-export mutation set_role(staff: Staff, edit _db: State, edit tx: Tx, id: Text, role: Role) {
-  members.set_role(edit tx, id, role.rank(), members.as_staff(staff), database)
+export mutation move(
+  staff: Staff,
+  edit db: State,
+  edit tx: Tx,
+  id: Text,
+  seen: Seen<Seat>,
+  seat: Seat,
+) {
+  if id == staff.id {
+    fail calls.forbidden("Ask another regional manager to move you.")
+  }
+
+  member = tx.members.get(id) else fail calls.not_found("We can't find that person.")
+  seen.check_unchanged(access.seat_of(db, id, member.role))
+  give_seat(staff, edit db, edit tx, id, seat)
+}
+
+fn give_seat(staff: Staff, edit db: State, edit tx: Tx, user_id: Str, seat: Seat) {
+  _ = place_of(db, access.regional_manager(staff), seat)
+  role: Role = if seat is :regional_manager { :regional_manager } else { :member }
+  members.set_role(edit tx, user_id, role.rank(), members.as_staff(staff), database)
+  match seat {
+    :department(id) => db.posts.put(user_id, :department(id))
+    :store(id) => db.posts.put(user_id, :store(id))
+    :waiting | :regional_manager => db.posts.remove(user_id)
+  }
 }
 
 // For someone who has left. They're signed out and can't sign in, and their rows stay.

@@ -17,9 +17,16 @@ pub type PlaceName = Text
 // `spare_hours` is what the store has in a usual week.
 pub data Store { name: PlaceName, aisles: Aisles, spare_hours: SpareHours }
 
+pub data Department { name: PlaceName, color: Int }
+
+// Where the regional manager has said that someone works.
+pub type Post = department(id: Text) | store(id: Text)
+
 pub type State {
   // By user id. Show these to others, and not email addresses.
   pub names: store.Table<Text, UserName> = store.Table(),
+  pub posts: store.Table<Text, Post> = store.Table(),  // by user id
+  pub departments: store.Table<Text, Department> = store.Table(),
   pub stores: store.Table<Text, Store> = store.Table(),
 }
 

@@ -25,7 +25,10 @@ test "only the regional manager sets someone else's name" {
   expect broken_by("bo", db => db.names.put("ann", "Ann")).contains("someone else's name")
 }
 
-test "only the regional manager records stores" {
+test "only the regional manager sets up the region" {
   expect broken_by("rita", db => db.stores.put("mall", corner)) == ""
   expect broken_by("bo", db => db.stores.put("mall", corner)).contains("sets up the region")
+  expect broken_by("bo", db => db.posts.put("bo", :store("corner"))).contains("sets up the region")
+  mine = Department { name: "Mine", color: 1 }
+  expect broken_by("bo", db => db.departments.put("mine", mine)).contains("sets up the region")
 }

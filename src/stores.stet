@@ -1,7 +1,6 @@
 // The stores, with their aisles and their spare hours.
 import calls { Edit }
 import unicode
-import extra/text_order
 import server/backend { Tx, User }
 import ../share/workload { Aisles, SpareHours }
 import ./access
@@ -19,14 +18,12 @@ fn StoreDetails.to_store(self) -> Store {
 }
 
 export query list(user: User, db: State) -> List<ListedStore> {
-  var stores = access.stores(db, access.manager(user))
-    .map(((id, store)) => ListedStore { id, details: details_of(store) })
-  text_order.sort_by(edit stores, it => it.details.name)
-  stores
+  viewer = access.permit(db, user, :see_region)
+  viewer.stores(db).map(((id, store)) => ListedStore { id, details: details_of(store) })
 }
 
 export mutation add(user: User, edit db: State, edit tx: Tx, details: StoreDetails) -> Text {
-  _ = access.manager(user)
+  _ = access.permit(db, user, :set_up)
   id = tx.new_id()
   check_name_is_free(db, id, details.name)
   db.stores.insert(id, details.to_store())
@@ -39,7 +36,8 @@ export mutation update(
   id: Text,
   change: Edit<StoreDetails>,
 ) -> StoreDetails {
-  details = change.over(details_of(access.store(db, access.manager(user), id)))
+  viewer = access.permit(db, user, :set_up)
+  details = change.over(details_of(viewer.store(db, id)))
   check_name_is_free(db, id, details.name)
   db.stores.put(id, details.to_store())
   details

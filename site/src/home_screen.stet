@@ -9,10 +9,10 @@ view Home() at "/" in Shell {
   task go_to_work {
     restart on @me
 
-    if @me.role is :regional_manager { router.replace("/stores") }
+    if @me.place.seat is :regional_manager { router.replace("/stores") }
   }
 
-  if @me.role is :member {
+  if @me.place.seat is :waiting {
     <p class="empty">"The regional manager hasn't given you a department or a store yet."</p>
   }
 }

@@ -39,15 +39,17 @@ pub view Shell(children: view()) in Layout {
     <header>
       <a class="brand" href="/"><Icon name={icons.shopping_basket}/>"What Head Office Asks"</a>
       <nav>
-        if @me.role is :regional_manager {
+        if @me.place.seat is :regional_manager {
           <NavLink to="stores"><Icon name={icons.store}/>"Stores"</NavLink>
+          <NavLink to="departments"><Icon name={icons.building_2}/>"Departments"</NavLink>
           <NavLink to="people"><Icon name={icons.users}/>"People"</NavLink>
         }
       </nav>
       <div class="row">
         <menus.Menu class="ghost" aria-label="Your menu">
           view label() {
-            <Avatar name={@me.name}/><span class="wide-only">{@me.name}</span>
+            <Avatar name={@me.name}/>
+            <span class="wide-only who">{@me.name}<small>{@me.place.name}</small></span>
           }
           <menus.MenuLink href="/account">"Your account"</menus.MenuLink>
           <menus.MenuItem on.click={Server.sign_out("/")}>"Sign out"</menus.MenuItem>

@@ -1,71 +1,90 @@
-// The staff's list of accounts. For anyone else the query is refused, and they get the error page.
+// The regional manager's list of accounts, and where each person works.
+import fields
+import icons { Icon }
+import extra/data_table { DataTable, column }
+import widgets/menus { Menu, MenuItem }
 import ../../src/people { Person }
-import ../../src/roles { Role }
-import ./layout { Field, Shell }
+import ./layout { Shell }
+import ./people_forms { InviteDialog, MoveDialog }
+
+data PersonRow { person: Person }
+
+PersonRow is fields.Fields
 
 view PeopleScreen() at "/people" in Shell {
   live everyone = await Server.people.list()
+  live places = await Server.people.places()
+  var is_inviting = false
+  var moved_id: Text? = none
+
+  live columns = [
+    column("person.name", "Name"),
+    column("person.email", "Email"),
+    column("person.place.name", "Works in"),
+    data_table.actions_column("Actions"),
+  ]
+  live rows = @everyone.map(person => PersonRow { person })
+  live table = data_table.table(@rows, row => row.person.id, @columns, default_sort: "person.name")
 
   <title>"People"</title>
-  <h1>"People"</h1>
-  <ul class="list">
-    for person in @everyone { <PersonRow person={person}/> }
-  </ul>
-  <h2>"Invite someone"</h2>
-  <form
-    class="card"
-    on.submit={
-      await Server.people.invite(form)
-      form.reset()
+  <header>
+    <hgroup>
+      <h1>"People"</h1>
+      <p>"Where someone works decides what they can see and do."</p>
+    </hgroup>
+    <button class="primary" on.click={@is_inviting = true}>
+      <Icon name={icons.plus}/>"Invite someone"
+    </button>
+  </header>
+  <DataTable table={@table} label="People">
+    view cell(row, field) {
+      match field {
+        "person.place.name" => <Whereabouts
+          person={row.person}
+          on.move={@moved_id = row.person.id}
+        />
+        "actions" => <PersonMenu person={row.person} on.move={@moved_id = row.person.id}/>
+        else => "{@table.cell_text(row, field)}"
+      }
     }
-  >
-    <Field label="Their name" name="name" required autocomplete="off"/>
-    <Field label="Their email" name="email" type="email" required autocomplete="off"/>
-    <label>
-      "Their role"
-      <select name="role">
-        for role in Role.all key role {
-          <option value={role}>{role.name}</option>
-        }
-      </select>
-    </label>
-    <button class="primary">"Invite"</button>
-  </form>
+  </DataTable>
+  if @is_inviting {
+    <InviteDialog places={@places} on.close={@is_inviting = false}/>
+  }
+  if @everyone.first_where(person => person.id == @moved_id) is some(person) {
+    <MoveDialog person={person} places={@places} on.close={@moved_id = none}/>
+  }
 }
 
-view PersonRow(person: Person) {
-  <li tabindex="-1">
-    <div>
-      "{person.name} ({person.email})"
-      <small>
-        {person.role.name}
-        if person.is_invited { ", invited" }
-      </small>
-    </div>
-    if person.may_change {
-      for role in Role.all.filter(it => it != person.role) key role {
-        <button
-          aria-label="Make {person.email} {role.name}"
-          on.click={await Server.people.set_role(person.id, role)}
-        >
-          "Make {role.name}"
-        </button>
-      }
-      verb = if person.is_disabled { "Enable" } else { "Disable" }
-      <button
-        aria-label="{verb} {person.email}"
-        on.click={await Server.people.set_disabled(person.id, not person.is_disabled)}
+view Whereabouts(person: Person, on.move) {
+  <span class="row">
+    match person.place.seat {
+      :waiting => <button
+        class="small"
+        aria-label="Give {person.email} a place"
+        on.click={on.move()}
       >
-        {verb}
+        "Give them a place"
       </button>
-      if person.is_invited {
-        <button
-          aria-label="Delete {person.email}"
-          on.click={await Server.people.withdraw(person.id)}
-        >
-          "Delete"
-        </button>
-      }
+      :regional_manager => "{person.place.name}"
+      :department(_) => <span>{person.place.name}<span class="muted">" · head office"</span></span>
+      :store(_) => <span>{person.place.name}<span class="muted">" · store manager"</span></span>
     }
-  </li>
+    if person.is_invited { <span class="badge">"Invited"</span> }
+    if person.is_disabled { <span class="badge danger">"Disabled"</span> }
+  </span>
+}
+
+view PersonMenu(person: Person, on.move) {
+  if not person.may_change { return }
+  <Menu class="ghost icon" aria-label="Change {person.email}">
+    view label() { <Icon name={icons.ellipsis}/> }
+    <MenuItem on.click={on.move()}>"Change where they work"</MenuItem>
+    <MenuItem on.click={Server.people.set_disabled(person.id, not person.is_disabled)}>
+      if person.is_disabled { "Enable their account" } else { "Disable their account" }
+    </MenuItem>
+    if person.is_invited {
+      <MenuItem on.click={Server.people.withdraw(person.id)}>"Withdraw the invitation"</MenuItem>
+    }
+  </Menu>
 }

@@ -1,0 +1,85 @@
+// Inviting someone, and changing where they work.
+import calls
+import widgets/dialog { Dialog }
+import widgets/toasts
+import ../../src/access { Seat }
+import ../../src/account { Place, UserName }
+import ../../src/people { Person }
+import ./layout { Field }
+
+pub view InviteDialog(places: List<Place>, on.close) {
+  fn invite(name: UserName, email: Text, place: Text) {
+    await Server.people.invite(name, email, seat_with_key(places, place))
+    toasts.show("An invitation is on its way to {email}.", kind: :success)
+    await on.close()
+  }
+
+  <Dialog aria-label="Invitation" on.close={on.close()}>
+    <form on.submit={await invite(form)}>
+      <h2>"Invite someone"</h2>
+      <Field label="Their name" name="name" required autocomplete="off"/>
+      <Field label="Their email" name="email" type="email" required autocomplete="off"/>
+      <PlaceField places={places} current={:waiting}/>
+      <footer>
+        <button class="primary">"Invite"</button>
+        <button type="button" on.click={on.close()}>"Cancel"</button>
+      </footer>
+    </form>
+  </Dialog>
+}
+
+pub view MoveDialog(person: Person, places: List<Place>, on.close) {
+  live decision = calls.deciding_on(person.place.seat)
+
+  fn move(place: Text) {
+    await Server.people.move(person.id, @decision.seen, seat_with_key(places, place))
+    await on.close()
+  }
+
+  <Dialog aria-label="Change of place" on.close={on.close()}>
+    <form on.submit={await move(form)}>
+      <hgroup>
+        <h2>"Where does {person.name} work?"</h2>
+        <p>{person.email}</p>
+      </hgroup>
+      <PlaceField places={places} current={person.place.seat}/>
+      <footer>
+        <button class="primary">"Save"</button>
+        <button type="button" on.click={on.close()}>"Cancel"</button>
+      </footer>
+    </form>
+  </Dialog>
+}
+
+view PlaceField(places: List<Place>, current: Seat) {
+  <label>
+    "Where they work"
+    <select name="place" value={key_of(current)}>
+      for place in places key key_of(place.seat) {
+        <option value={key_of(place.seat)}>{option_text(place)}</option>
+      }
+    </select>
+  </label>
+  <small class="muted">"A regional manager can move or disable anyone else, including you."</small>
+}
+
+fn option_text(place: Place) -> Text {
+  match place.seat {
+    :department(_) => "Department: {place.name}"
+    :store(_) => "Store: {place.name}"
+    :waiting | :regional_manager => place.name
+  }
+}
+
+fn key_of(seat: Seat) -> Text {
+  match seat {
+    :waiting => "waiting"
+    :regional_manager => "region"
+    :department(id) | :store(id) => id
+  }
+}
+
+fn seat_with_key(places: [Place], key: Str) -> Seat {
+  places.first_where(place => key_of(place.seat) == key)?.seat
+    else fail calls.invalid("Choose where they work.", field: "place")
+}
