@@ -27,3 +27,7 @@
 12. Someone who has joined, but hasn't been given a department or a store, sees nothing.
 
 ## Other rules
+- Anyone can join with an email address that they confirm, or be invited. Each person works in one place: a department, a store, or the region.
+- No two stores share a name, and no two departments do, whatever the capitals.
+- A store has 1 to 500 aisles, and 0 to 1,000 spare hours a week, to the quarter hour.
+- A week turns on Monday at midnight in the region's time zone, which is UTC until the regional manager sets it.

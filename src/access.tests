@@ -41,7 +41,10 @@ fn set_up_users(name: Str) -> Customer {
   Customer {
     people: [user],
     staff: [copy admin],  // They may see every user's data.
-    staff_only: ["/_calls/people/*", "/_calls/stores/*", "/_calls/departments/*"],
+    staff_only: [
+      "/_calls/people/*", "/_calls/stores/*", "/_calls/calendar/set_time_zone",
+      "/_calls/departments/*",
+    ],
     refused: [(signed_out, "/_calls/account/me")],
     leavers: [(leaver, admin.new_call(Server.people.set_disabled(leaver_id, true)))],
   }

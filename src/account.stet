@@ -1,9 +1,11 @@
 // Joining, signing in, and a user's own account.
 import calls { Edit }
-import server/backend { Password, Session, User }
+import server/backend { Now, Password, Session, User }
 import ../share/joining { anyone_may_join }
+import ../share/weeks { Week }
 import ./access { Seat, Viewer }
 import ./account_mail
+import ./calendar
 import ./state { database, State }
 
 pub type UserName = state.UserName
@@ -29,11 +31,15 @@ fn own_name(db: State, user: User) -> UserName {
   db.names.get(user.id) else panic("every way of adding an account saves a name")
 }
 
-pub data Me { name: UserName, place: Place }
+pub data Me { name: UserName, place: Place, this_week: Week }
 
-export query me(user: User, db: State) -> Me {
+export query me(user: User, now: Now, db: State) -> Me {
   viewer = access.viewer(db, user)
-  Me { name: own_name(db, user), place: place_of(db, viewer, viewer.seat) }
+  Me {
+    name: own_name(db, user),
+    place: place_of(db, viewer, viewer.seat),
+    this_week: calendar.week_at(db.time_zone, now),
+  }
 }
 
 export mutation rename(user: User, edit db: State, change: Edit<UserName>) -> UserName {

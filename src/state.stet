@@ -28,6 +28,7 @@ pub type State {
   pub posts: store.Table<Text, Post> = store.Table(),  // by user id
   pub departments: store.Table<Text, Department> = store.Table(),
   pub stores: store.Table<Text, Store> = store.Table(),
+  pub time_zone: Text = "UTC",
 }
 
 pub State is store.Tables

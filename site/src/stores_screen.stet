@@ -6,6 +6,8 @@ import ../../share/workload { minutes_in, time_text }
 import ../../src/stores
 import ./layout { Shell }
 import ./store_forms { EditStoreDialog, NewStoreDialog }
+import ./time_zone { TimeZoneNote }
+import ../../src/calendar
 
 data StoreRow { id: Text, name: Text, aisles: Int, spare: Int }
 
@@ -13,6 +15,7 @@ StoreRow is fields.Fields
 
 view StoresScreen() at "/stores" in Shell {
   live listed = await Server.stores.list()
+  live time_zone = await Server.calendar.time_zone()
   var is_adding = false
   var edited_id: Text? = none
 
@@ -53,6 +56,7 @@ view StoresScreen() at "/stores" in Shell {
       }
     }
   </DataTable>
+  <TimeZoneNote name={@time_zone} may_change={true}/>
   if @is_adding { <NewStoreDialog on.close={@is_adding = false}/> }
   if @listed.first_where(it => it.id == @edited_id) is some(edited) {
     <EditStoreDialog store={edited} on.close={@edited_id = none}/>

@@ -1,0 +1,38 @@
+// Which week it is in the region.
+import calls { Edit }
+import tzdata
+import server/backend { User }
+import ../share/weeks { Week, horizon, week_of }
+import ./access
+import ./state { State }
+
+pub fn week_at(time_zone: Str, now: Moment) -> Week {
+  zone = tzdata.load(time_zone) else panic("only a known time zone is saved")
+  week_of(zone.to_local(now).date) else panic("the clock is centuries out")
+}
+
+// Refuses a week that's over, or too far off to plan.
+pub fn check_is_open(db: State, now: Moment, week: Week) {
+  this_week = week_at(db.time_zone, now)
+  if week < this_week {
+    fail calls.invalid("That week is over. Choose this week or a later one.")
+  }
+
+  if week > this_week + horizon { fail calls.invalid("Choose a week within the next year.") }
+}
+
+export query time_zone(user: User, db: State) -> Text {
+  _ = access.permit(db, user, :see_region)
+  db.time_zone
+}
+
+export mutation set_time_zone(user: User, edit db: State, change: Edit<Text>) -> Text {
+  _ = access.permit(db, user, :set_up)
+  name = change.over(db.time_zone)
+  if tzdata.load(name) is none {
+    fail calls.invalid("Enter a time zone such as Europe/London or America/Chicago.")
+  }
+
+  db.time_zone = name
+  name
+}
