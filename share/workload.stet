@@ -18,6 +18,17 @@ pub fn minutes_in(hours: SpareHours) -> Int {
 
 expect minutes_in(7.25) == 435
 
+pub type FixedMinutes = Int where 0 <= it <= 6_000, "Enter from 0 to 6,000 minutes."
+pub type AisleMinutes = Int where 0 <= it <= 600, "Enter from 0 to 600 minutes."
+
+pub data Effort { fixed: FixedMinutes, per_aisle: AisleMinutes }
+
+pub fn minutes_for(effort: Effort, aisles: Aisles) -> Int {
+  effort.fixed + effort.per_aisle * aisles
+}
+
+expect minutes_for(Effort { fixed: 20, per_aisle: 6 }, 4) == 44
+
 // Writes a length of time as people say it.
 pub fn time_text(minutes: Int) -> Text {
   match (minutes / 60, minutes % 60) {

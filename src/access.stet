@@ -3,6 +3,8 @@
 import calls
 import extra/text_order
 import server/backend { Staff, User }
+import server/private_rows { Private }
+import ./job { Job }
 import ./roles
 import ./state { Department, State, Store }
 
@@ -28,17 +30,18 @@ pub fn viewer(db: State, user: User) -> Viewer {
 // The server only gives an export a `Staff` if a regional manager is calling.
 pub fn regional_manager(staff: Staff) -> Viewer { Viewer { id: staff.id, seat: :regional_manager } }
 
-pub type Action = see_region | set_up
+pub type Action = see_region | set_up | propose
 
 table may(seat: Seat, action: Action) -> Bool {
-  :regional_manager | :see_region or :set_up => true
-  :department(_)    | :see_region            => true
-  _                 | _                      => false
+  :regional_manager | :see_region or :set_up  => true
+  :department(_)    | :see_region or :propose => true
+  _                 | _                       => false
 }
 
 table refusal(action: Action) -> Str {
   :see_region => "Only head office and the regional manager can see that."
   :set_up     => "Only the regional manager can do that."
+  :propose    => "Only a department can propose, edit or withdraw a job."
 }
 
 pub fn Viewer.may(self, action: Action) -> Bool { may(@seat, action) }
@@ -72,4 +75,35 @@ pub fn Viewer.department(self, db: State, id: Str) -> Department {
 
 pub fn Viewer.department_ids(self, db: State) -> List<Text> {
   if @may(:see_region) { db.departments.all().keys() } else { [] }
+}
+
+// ## Jobs
+
+pub fn Viewer.department_id(self) -> Text {
+  :department(id) = @seat else fail calls.forbidden(refusal(:propose))
+  id
+}
+
+pub fn read_job(asker: Viewer, stored: Private<Job>) -> read Job? {
+  from stored
+
+  claim (result is not none)
+    == (asker.seat is :regional_manager or asker.seat == :department(stored.owner))
+
+  match asker.seat {
+    :regional_manager => stored.read(private_rows.read_as(stored.owner))
+    :department(own) => stored.read(private_rows.read_as(own))
+    :store(_) | :waiting => none
+  }
+}
+
+pub data FoundJob { id: Text, department_id: Text, job: Job }
+
+pub fn Viewer.find_job(self, db: State, id: Str) -> FoundJob? {
+  stored = try db.jobs.get(id)
+  FoundJob { id, department_id: stored.owner, job: try read_job(self, stored) }
+}
+
+pub fn Viewer.job(self, db: State, id: Str) -> FoundJob {
+  @find_job(db, id) else fail calls.not_found("We can't find that job.")
 }

@@ -1,9 +1,16 @@
 // The small region that most scenes begin with.
 import server/scenarios { TestClient }
+import ../share/weeks { Week }
+import ../share/workload { Effort }
 import ./account { signed_in }
 import ./departments
+import ./job { Terms }
 import ./people { invited }
+import ./proposals { Proposal }
 import ./stores { StoreDetails }
+
+// A scene starts on Monday, March 1, 2027.
+pub const this_week: Week = 2_982
 
 pub data Region {
   rita: TestClient,  // the regional manager
@@ -33,3 +40,20 @@ pub fn set_up_region() -> Region {
     mall,
   }
 }
+
+// A job for both stores, this week.
+pub fn Region.terms(self, title: Str, fixed: Int, per_aisle: Int) -> Terms {
+  Terms {
+    title,
+    instructions: "",
+    week: this_week,
+    effort: Effort { fixed, per_aisle },
+    store_ids: [@corner, @mall],
+  }
+}
+
+pub fn propose_job(member: TestClient, terms: Terms) -> Text {
+  member.send(Server.proposals.propose(terms, 1))
+}
+
+pub fn proposal(member: TestClient, id: Str) -> Proposal { member.send(Server.proposals.one(id)) }

@@ -6,6 +6,7 @@ import ./account_mail
 import ./calendar
 import ./departments
 import ./people
+import ./proposals
 import ./reset
 import ./state { database }
 import ./stores
@@ -22,6 +23,7 @@ pub fn add(edit router: backend.Router) {
   calendar.add_routes(edit router)
   departments.add_routes(edit router)
   people.add_routes(edit router)
+  proposals.add_routes(edit router)
   reset.add_routes(edit router)
   stores.add_routes(edit router)
   backend.add_sign_out(edit router, database)

@@ -8,7 +8,7 @@ pub State is saved_state.Stored {
   staff_role = Role.regional_manager.rank()
 
   fn rules(before: State, after: State, edit tx: saved_state.Tx) {
-    State { names, posts, departments, stores, time_zone } = after
+    State { names, posts, departments, stores, jobs, time_zone } = after
     is_regional_manager = tx.role >= Role.regional_manager.rank()
 
     only_own_name = names.all_changes(before.names, (id, _, _) => id == tx.user_id)
@@ -27,5 +27,58 @@ pub State is saved_state.Stored {
       is_regional_manager or same_region,
     )
     proved require kept_region
+
+    post = before.posts.get(tx.user_id)
+    by_its_department = jobs.all_changes(before.jobs, (_, was, now) => {
+      is_own_job(post, was, now) or (is_regional_manager and is_a_decision(was, now))
+    })
+
+    kept_authors =
+      tx.keeps_rule("only its department proposes, edits or withdraws a job", by_its_department)
+    proved require kept_authors
+
+    decides_nothing = jobs.all_changes(before.jobs, (_, _, now) => {
+      inside(now)?.status is none | some(:proposed | :withdrawn)
+    })
+
+    kept_decisions = tx.keeps_rule(
+      "only the regional manager releases or defers a job",
+      is_regional_manager or decides_nothing,
+    )
+    proved require kept_decisions
+
+    stays_released = jobs.all_changes(before.jobs, (_, was, now) => keeps_release(was, now))
+    kept_releases = tx.keeps_rule("a released job never changes", stays_released)
+    proved require kept_releases
   }
+}
+
+// The rules have to read every owner's rows.
+fn inside<T: Copy + Owned>(row: Private<T>?) -> T? {
+  stored = try row
+  stored.read(private_rows.read_as(stored.owner))
+}
+
+// ## Jobs
+// Each of these takes a row as it was and as it is now, which is none if it isn't there.
+
+fn is_own_job(post: Post?, was: Private<Job>?, now: Private<Job>?) -> Bool {
+  some(:department(own)) = post else return false
+  now?.owner == own and (was is none or was?.owner == own)
+}
+
+// A decision leaves a job as its department wrote it, apart from its week.
+fn is_a_decision(was: Private<Job>?, now: Private<Job>?) -> Bool {
+  (some(earlier), some(later)) = (inside(was), inside(now)) else return false
+  now?.owner == was?.owner
+    and later.terms == Terms { ..earlier.terms, week: later.terms.week }
+    and earlier.status is not :withdrawn
+    and later.status is not :withdrawn
+}
+
+fn keeps_release(was: Private<Job>?, now: Private<Job>?) -> Bool {
+  earlier = inside(was) else return true
+  if earlier.status is not :released { return true }
+  later = inside(now) else return false
+  now?.owner == was?.owner and later.terms == earlier.terms and later.status is :released
 }

@@ -2,9 +2,11 @@
 part rules
 
 import server/members
+import server/private_rows { Private }
 import server/saved_state
 import server/store
 import ../share/workload { Aisles, SpareHours }
+import ./job { Job, JobIndexes, Terms }
 import ./roles { Role }
 
 // A form shows the message that follows each `where`.
@@ -28,6 +30,7 @@ pub type State {
   pub posts: store.Table<Text, Post> = store.Table(),  // by user id
   pub departments: store.Table<Text, Department> = store.Table(),
   pub stores: store.Table<Text, Store> = store.Table(),
+  pub jobs: store.Table<Text, Private<Job>, store.InMemory, JobIndexes> = store.Table(),
   pub time_zone: Text = "UTC",
 }
 

@@ -1,11 +1,32 @@
 // These tests break each rule in rules.stet on purpose. The mutations never do, so nothing else
 // would notice if a rule were weakened or removed.
+import ../share/workload { Effort }
+import ./job { Status }
 
 const corner = Store { name: "Corner", aisles: 4, spare_hours: 2 }
 
+const labels = Terms {
+  title: "Labels",
+  instructions: "",
+  week: 10,
+  effort: Effort { fixed: 20, per_aisle: 10 },
+  store_ids: ["corner"],
+}
+
+fn job_of(department_id: Str, status: Status, terms: Terms = labels) -> Private<Job> {
+  Private(department_id, Job { terms, status })
+}
+
+// Pat is in Pricing, which has a job that's waiting and one that's released. Sam is in Safety, and
+// Cora manages Corner.
 fn sample_state() -> State {
   var sample = State {}
   sample.stores.insert("corner", corner)
+  sample.posts.insert("pat", :department("pricing"))
+  sample.posts.insert("sam", :department("safety"))
+  sample.posts.insert("cora", :store("corner"))
+  sample.jobs.insert("waiting", job_of("pricing", :proposed))
+  sample.jobs.insert("released", job_of("pricing", :released))
   sample
 }
 
@@ -31,4 +52,32 @@ test "only the regional manager sets up the region" {
   expect broken_by("bo", db => db.posts.put("bo", :store("corner"))).contains("sets up the region")
   mine = Department { name: "Mine", color: 1 }
   expect broken_by("bo", db => db.departments.put("mine", mine)).contains("sets up the region")
+}
+
+test "only its department proposes, edits or withdraws a job" {
+  (id, row) = each(
+    ("new", job_of("pricing", :proposed)),
+    ("waiting", job_of("pricing", :proposed, Terms { ..labels, title: "Signs" })),
+    ("waiting", job_of("pricing", :withdrawn)),
+  )
+
+  expect broken_by("pat", db => db.jobs.put(id, row)) == ""
+  expect broken_by(each("sam", "cora", "rita"), db => db.jobs.put(id, row))
+    .contains("only its department")
+  expect broken_by("sam", db => db.jobs.put("waiting", job_of("safety", :proposed)))
+    .contains("only its department")
+}
+
+test "only the regional manager releases or defers a job" {
+  decided = job_of("pricing", each(:released, :deferred))
+  expect broken_by("rita", db => db.jobs.put("waiting", decided)) == ""
+  expect broken_by("pat", db => db.jobs.put("waiting", decided)).contains("releases or defers")
+}
+
+test "a released job never changes" {
+  moved = job_of("pricing", :released, Terms { ..labels, week: 11 })
+  expect broken_by("rita", db => db.jobs.put("released", moved)).contains("never changes")
+  reopened = job_of("pricing", each(:proposed, :withdrawn))
+  expect broken_by("pat", db => db.jobs.put("released", reopened)).contains("never changes")
+  expect broken_by(each("pat", "rita"), db => db.jobs.remove("released")) != ""
 }

@@ -15,6 +15,7 @@ pub view InviteDialog(places: List<Place>, on.close) {
   }
 
   <Dialog aria-label="Invitation" on.close={on.close()}>
+    // allow(unchecked-edit): An invitation always starts blank.
     <form on.submit={await invite(form)}>
       <h2>"Invite someone"</h2>
       <Field label="Their name" name="name" required autocomplete="off"/>
@@ -37,6 +38,7 @@ pub view MoveDialog(person: Person, places: List<Place>, on.close) {
   }
 
   <Dialog aria-label="Change of place" on.close={on.close()}>
+    // allow(unchecked-edit): The move is refused if their place has changed since it was shown.
     <form on.submit={await move(form)}>
       <hgroup>
         <h2>"Where does {person.name} work?"</h2>
