@@ -4,7 +4,9 @@ import calls
 import extra/text_order
 import server/backend { Staff, User }
 import server/private_rows { Private }
+import ../share/weeks { Week }
 import ./job { Job }
+import ./plan { Plan }
 import ./roles
 import ./state { Department, State, Store }
 
@@ -30,18 +32,18 @@ pub fn viewer(db: State, user: User) -> Viewer {
 // The server only gives an export a `Staff` if a regional manager is calling.
 pub fn regional_manager(staff: Staff) -> Viewer { Viewer { id: staff.id, seat: :regional_manager } }
 
-pub type Action = see_region | set_up | propose
+pub type Action = see_region | set_up | propose | decide
 
 table may(seat: Seat, action: Action) -> Bool {
-  :regional_manager | :see_region or :set_up  => true
-  :department(_)    | :see_region or :propose => true
-  _                 | _                       => false
+  :regional_manager | :see_region or :set_up or :decide => true
+  :department(_)    | :see_region or :propose           => true
+  _                 | _                                 => false
 }
 
 table refusal(action: Action) -> Str {
-  :see_region => "Only head office and the regional manager can see that."
-  :set_up     => "Only the regional manager can do that."
-  :propose    => "Only a department can propose, edit or withdraw a job."
+  :see_region        => "Only head office and the regional manager can see that."
+  :set_up or :decide => "Only the regional manager can do that."
+  :propose           => "Only a department can propose, edit or withdraw a job."
 }
 
 pub fn Viewer.may(self, action: Action) -> Bool { may(@seat, action) }
@@ -106,4 +108,27 @@ pub fn Viewer.find_job(self, db: State, id: Str) -> FoundJob? {
 
 pub fn Viewer.job(self, db: State, id: Str) -> FoundJob {
   @find_job(db, id) else fail calls.not_found("We can't find that job.")
+}
+
+// ## Stores' weeks
+
+// A plan has its jobs' departments and minutes, but nothing of what they're about.
+pub fn read_plan(asker: Viewer, stored: Private<Plan>) -> read Plan? {
+  from stored
+
+  claim (result is not none)
+    == (asker.seat is :regional_manager | :department(_) or asker.seat == :store(stored.owner))
+
+  if asker.sees_store(stored.owner) {
+    stored.read(private_rows.read_as(stored.owner))
+  } else {
+    none
+  }
+}
+
+// A week that nothing has been saved for has the store's usual hours, and no jobs.
+pub fn Viewer.plan(self, db: State, store_id: Str, week: Week) -> Plan {
+  Store { aisles, spare_hours, .. } = @store(db, store_id)
+  stored = db.plans.get((store_id, week)) else return Plan { aisles, spare_hours }
+  read_plan(self, stored) else panic("a plan's owner is its store")
 }

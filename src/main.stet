@@ -17,8 +17,14 @@ import ./people
 import ./routes
 import ./state { database }
 
-// Only these can look inside a saved job. Those in access.stet each claim whom they do that for.
-claim never uses private_rows.read_as except [access.read_job, state.State.rules]
+// Only these can look inside a saved job or a store's week. Those in access.stet each claim whom
+// they do that for.
+claim never uses private_rows.read_as except [
+  access.read_job,
+  access.read_plan,
+  state.State.rules,
+  state.State.invariants,
+]
 
 fn main() {
   system.private_file_modes()  // so that this machine's other users can't read what it saves

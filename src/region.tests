@@ -1,10 +1,13 @@
 // The small region that most scenes begin with.
+import calls { ExportCall, Seen }
 import server/scenarios { TestClient }
 import ../share/weeks { Week }
 import ../share/workload { Effort }
 import ./account { signed_in }
 import ./departments
+import ./gate
 import ./job { Terms }
+import ./loads
 import ./people { invited }
 import ./proposals { Proposal }
 import ./stores { StoreDetails }
@@ -57,3 +60,29 @@ pub fn propose_job(member: TestClient, terms: Terms) -> Text {
 }
 
 pub fn proposal(member: TestClient, id: Str) -> Proposal { member.send(Server.proposals.one(id)) }
+
+pub fn Region.releasing(self, id: Str, store_ids: List<Text>) -> ExportCall<()> {
+  Server.gate.release(Seen.of(proposal(@rita, id)), store_ids)
+}
+
+pub fn Region.deferring(self, id: Str, week: Week) -> ExportCall<()> {
+  Server.gate.defer(Seen.of(proposal(@rita, id)), week, "Too busy")
+}
+
+// Has Pricing propose a job, and releases it to both stores.
+pub fn Region.release_new(
+  self,
+  title: Str,
+  fixed: Int,
+  per_aisle: Int,
+  week: Week = this_week,
+) -> Text {
+  id = propose_job(@pat, Terms { ..@terms(title, fixed, per_aisle), week })
+  @rita.send(@releasing(id, [@corner, @mall]))
+  id
+}
+
+// The minutes that are in use at Corner and at Mall.
+pub fn Region.used(self, week: Week = this_week) -> List<Int> {
+  @rita.send(Server.loads.in_week(week)).map(load => load.used)
+}

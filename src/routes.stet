@@ -5,6 +5,8 @@ import ./account
 import ./account_mail
 import ./calendar
 import ./departments
+import ./gate
+import ./loads
 import ./people
 import ./proposals
 import ./reset
@@ -22,6 +24,8 @@ pub fn add(edit router: backend.Router) {
   account.add_routes(edit router)
   calendar.add_routes(edit router)
   departments.add_routes(edit router)
+  gate.add_routes(edit router)
+  loads.add_routes(edit router)
   people.add_routes(edit router)
   proposals.add_routes(edit router)
   reset.add_routes(edit router)

@@ -8,7 +8,7 @@ pub State is saved_state.Stored {
   staff_role = Role.regional_manager.rank()
 
   fn rules(before: State, after: State, edit tx: saved_state.Tx) {
-    State { names, posts, departments, stores, jobs, time_zone } = after
+    State { names, posts, departments, stores, jobs, plans, time_zone } = after
     is_regional_manager = tx.role >= Role.regional_manager.rank()
 
     only_own_name = names.all_changes(before.names, (id, _, _) => id == tx.user_id)
@@ -50,6 +50,21 @@ pub State is saved_state.Stored {
     stays_released = jobs.all_changes(before.jobs, (_, was, now) => keeps_release(was, now))
     kept_releases = tx.keeps_rule("a released job never changes", stays_released)
     proved require kept_releases
+
+    same_plans = plans.all_changes(before.plans, (_, _, _) => false)
+    kept_gate = tx.keeps_rule(
+      "only the regional manager changes a store's week",
+      is_regional_manager or same_plans,
+    )
+    proved require kept_gate
+  }
+
+  // A new release of the server also tests this on all the rows that it starts with.
+  fn invariants(before: State, after: State, edit checks: saved_state.Checks) {
+    // A week begins with no overload, so if that never grows, there never is one.
+    fits = after.plans.all_changes(before.plans, (_, was, now) => overload(now) <= overload(was))
+    kept_fit = checks.keeps_rule("no store has more work in a week than spare time", fits)
+    proved require kept_fit
   }
 }
 
@@ -81,4 +96,14 @@ fn keeps_release(was: Private<Job>?, now: Private<Job>?) -> Bool {
   if earlier.status is not :released { return true }
   later = inside(now) else return false
   now?.owner == was?.owner and later.terms == earlier.terms and later.status is :released
+}
+
+// ## Stores' weeks
+
+// The minutes by which a week's work is over its spare time. This doesn't use the sums in
+// plan.stet or workload.stet, so that a mistake in those can't pass here too.
+fn overload(row: Private<Plan>?) -> Int {
+  week = inside(row) else return 0
+  work = week.tasks.sum(task => task.effort.fixed + task.effort.per_aisle * week.aisles)
+  max(0, work - week.spare_hours.units * 60 / 100)
 }

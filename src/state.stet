@@ -5,8 +5,10 @@ import server/members
 import server/private_rows { Private }
 import server/saved_state
 import server/store
+import ../share/weeks { Week }
 import ../share/workload { Aisles, SpareHours }
 import ./job { Job, JobIndexes, Terms }
+import ./plan { Plan }
 import ./roles { Role }
 
 // A form shows the message that follows each `where`.
@@ -31,6 +33,7 @@ pub type State {
   pub departments: store.Table<Text, Department> = store.Table(),
   pub stores: store.Table<Text, Store> = store.Table(),
   pub jobs: store.Table<Text, Private<Job>, store.InMemory, JobIndexes> = store.Table(),
+  pub plans: store.Table<(Text, Week), Private<Plan>> = store.Table(),  // by store and week
   pub time_zone: Text = "UTC",
 }
 

@@ -1,7 +1,9 @@
 // These tests break each rule in rules.stet on purpose. The mutations never do, so nothing else
 // would notice if a rule were weakened or removed.
+import ../share/weeks { monday_of }
 import ../share/workload { Effort }
 import ./job { Status }
+import ./plan { Task }
 
 const corner = Store { name: "Corner", aisles: 4, spare_hours: 2 }
 
@@ -15,6 +17,15 @@ const labels = Terms {
 
 fn job_of(department_id: Str, status: Status, terms: Terms = labels) -> Private<Job> {
   Private(department_id, Job { terms, status })
+}
+
+// This takes an hour at Corner.
+const labelling = Task { job_id: "released", department_id: "pricing", effort: labels.effort }
+
+const busy_week = Plan { aisles: 4, spare_hours: 2, tasks: [labelling] }
+
+fn put_plan(edit db: State, week: Week, saved: Plan) {
+  db.plans.put(("corner", week), Private("corner", saved))
 }
 
 // Pat is in Pricing, which has a job that's waiting and one that's released. Sam is in Safety, and
@@ -35,7 +46,8 @@ fn sample_state() -> State {
 fn broken_by(user_id: Str, make_edit: fn(edit State)) -> Text {
   role: Role = if user_id == "rita" { :regional_manager } else { :member }
   before = sample_state()
-  var after = copy before, tx = saved_state.fake_tx(user_id, Moment.epoch(), role.rank())
+  var after = copy before
+  var tx = saved_state.fake_tx(user_id, monday_of(10).start_of_day(), role.rank())
   make_edit(edit after)
   saved_state.run_rules(before, after, edit tx)
   if tx.broken_rule is some(rule) { "{rule.text()}" } else { "" }
@@ -80,4 +92,17 @@ test "a released job never changes" {
   reopened = job_of("pricing", each(:proposed, :withdrawn))
   expect broken_by("pat", db => db.jobs.put("released", reopened)).contains("never changes")
   expect broken_by(each("pat", "rita"), db => db.jobs.remove("released")) != ""
+}
+
+test "only the regional manager changes a store's week" {
+  expect broken_by("rita", db => put_plan(edit db, 10, busy_week)) == ""
+  expect broken_by(each("pat", "cora"), db => put_plan(edit db, 10, busy_week))
+    .contains("changes a store's week")
+}
+
+test "no store has more work in a week than spare time" {
+  full = Plan { ..busy_week, spare_hours: 1, is_adjusted: true }
+  expect broken_by("rita", db => put_plan(edit db, 10, full)) == ""
+  expect broken_by("rita", db => put_plan(edit db, 10, Plan { ..full, spare_hours: 0.75 }))
+    .contains("more work")
 }

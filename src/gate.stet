@@ -1,0 +1,82 @@
+// What the regional manager does with a proposal. This is the only way that work reaches a store.
+import calls { Seen }
+import server/backend { Tx, User }
+import server/private_rows { Private }
+import ../share/weeks { Week }
+import ../share/workload { time_text }
+import ./access
+import ./calendar
+import ./job { Job, Reason, StoreIds, Terms }
+import ./plan { Task }
+import ./proposals { Proposal }
+import ./state { State }
+
+// Releases a job to all of these stores, or to none. It can be released again, to stores that it
+// was proposed for and that don't have it.
+export mutation release(
+  user: User,
+  edit db: State,
+  edit tx: Tx,
+  seen: Seen<Proposal>,
+  store_ids: StoreIds,
+) {
+  viewer = access.permit(db, user, :decide)
+  access.FoundJob { id, department_id, job: saved } = viewer.job(db, seen.value.id)
+  check_can_release(db, tx.now, saved)
+  seen.check_unchanged(Proposal(id, saved))
+  proposals.save(
+    edit db,
+    tx,
+    id,
+    department_id,
+    Job { ..saved, status: :released },
+    :released(store_ids),
+  )
+
+  Terms { week, effort, store_ids: wanted, .. } = saved.terms
+  var overloads = List<Text>()
+  for store_id in store_ids {
+    name = viewer.store(db, store_id).name
+    var plan = viewer.plan(db, store_id, week)
+    if not wanted.has(store_id) { fail calls.invalid("This job wasn't proposed for {name}.") }
+    if plan.has(id) { fail calls.invalid("{name} already has this job.") }
+    match plan.try_add(Task { job_id: id, department_id, effort }) {
+      none => db.plans.put((store_id, week), Private(store_id, plan))
+      some(excess) => overloads.push("{name} by {time_text(excess)}")
+    }
+  }
+
+  // Failing undoes the whole change, including the stores that had room.
+  if not overloads.is_empty() {
+    fail calls.invalid("Nothing was released. This job would overload {overloads.join(", ")}.")
+  }
+}
+
+fn check_can_release(db: State, now: Moment, saved: Job) {
+  if saved.status is not :released { proposals.check_is_waiting(saved) }
+  if saved.terms.week < calendar.week_at(db.time_zone, now) {
+    fail calls.invalid("This job's week is over, so it can't be released into it.")
+  }
+}
+
+// Moves a proposal to a later week, where it waits for another decision.
+export mutation defer(
+  user: User,
+  edit db: State,
+  edit tx: Tx,
+  seen: Seen<Proposal>,
+  week: Week,
+  reason: Reason,
+) {
+  access.FoundJob { id, department_id, job: saved } =
+    access.permit(db, user, :decide).job(db, seen.value.id)
+  proposals.check_is_waiting(saved)
+  seen.check_unchanged(Proposal(id, saved))
+  calendar.check_is_open(db, tx.now, week)
+  if week <= saved.terms.week {
+    fail calls.invalid("Choose a later week than the one it's in.")
+  }
+
+  deferred = Job { ..saved, terms: Terms { ..saved.terms, week }, status: :deferred }
+  proposals.save(edit db, tx, id, department_id, deferred, :deferred(week, reason))
+}

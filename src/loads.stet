@@ -1,0 +1,56 @@
+// How much of each store's spare time is in use, and by which departments.
+import server/backend { User }
+import ../share/weeks { Week }
+import ../share/workload { Aisles, minutes_for, minutes_in }
+import ./access { Viewer }
+import ./departments { DepartmentTag }
+import ./plan { Plan }
+import ./state { State }
+
+pub data Share { department: DepartmentTag, minutes: Int }
+
+// One store's week. Its times are in minutes.
+pub data Load {
+  store_id: Text,
+  name: Text,
+  week: Week,
+  aisles: Aisles,
+  spare: Int,
+  is_adjusted: Bool,
+  used: Int,
+  shares: List<Share>,
+}
+
+export query in_week(user: User, db: State, week: Week) -> List<Load> {
+  of_every_store(db, access.permit(db, user, :see_region), week)
+}
+
+pub fn of_every_store(db: State, viewer: Viewer, week: Week) -> List<Load> {
+  viewer.stores(db).map(((store_id, _)) => of_store(db, viewer, store_id, week))
+}
+
+pub fn of_store(db: State, viewer: Viewer, store_id: Str, week: Week) -> Load {
+  plan = viewer.plan(db, store_id, week)
+  Load {
+    store_id,
+    name: viewer.store(db, store_id).name,
+    week,
+    aisles: plan.aisles,
+    spare: minutes_in(plan.spare_hours),
+    is_adjusted: plan.is_adjusted,
+    used: plan.used(),
+    shares: shares_of(db, viewer, plan),
+  }
+}
+
+// Departments come in the same order in every store, so that their bars are easy to compare.
+fn shares_of(db: State, viewer: Viewer, plan: Plan) -> List<Share> {
+  var totals = Map<Text, Int>()
+  for task in plan.tasks {
+    totals.get_or_insert(task.department_id, 0) += minutes_for(task.effort, plan.aisles)
+  }
+
+  shares =
+    totals.map((id, minutes) => Share { department: departments.tag(db, viewer, id), minutes })
+  shares.sorted_by(share => share.department.id)
+}
