@@ -36,3 +36,4 @@
 - A job may fill a store's spare time exactly. Proposals hold no time until they're released.
 - Deferring moves a proposal to a later week, with a reason, and it waits there for another decision. A proposal whose week is over has to be deferred or edited before it can be released.
 - A store that was left out of a release can be given the job later, until the job's week is over.
+- A change to a store's aisles or usual hours applies from this week on. A week that has been given hours of its own keeps them.

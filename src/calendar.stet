@@ -1,15 +1,19 @@
 // Which week it is in the region.
 import calls { Edit }
 import tzdata
+import zone
 import server/backend { User }
-import ../share/weeks { Week, horizon, week_of }
+import ../share/weeks { Week, horizon, monday_of, week_of }
 import ./access
 import ./state { State }
 
 pub fn week_at(time_zone: Str, now: Moment) -> Week {
-  zone = tzdata.load(time_zone) else panic("only a known time zone is saved")
-  week_of(zone.to_local(now).date) else panic("the clock is centuries out")
+  local = tzdata.load(time_zone) else panic("only a known time zone is saved")
+  week_of(local.to_local(now).date) else panic("the clock is centuries out")
 }
+
+// Names a week by its Monday, for a message.
+pub fn name_of(week: Week) -> Text { zone.format("%B %-d", monday_of(week).start_of_day()) }
 
 // Refuses a week that's over, or too far off to plan.
 pub fn check_is_open(db: State, now: Moment, week: Week) {

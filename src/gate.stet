@@ -36,13 +36,16 @@ export mutation release(
   Terms { week, effort, store_ids: wanted, .. } = saved.terms
   var overloads = List<Text>()
   for store_id in store_ids {
-    name = viewer.store(db, store_id).name
-    var plan = viewer.plan(db, store_id, week)
-    if not wanted.has(store_id) { fail calls.invalid("This job wasn't proposed for {name}.") }
-    if plan.has(id) { fail calls.invalid("{name} already has this job.") }
+    store = viewer.store(db, store_id)
+    var plan = viewer.plan(db, store_id, week).following(store)
+    if not wanted.has(store_id) {
+      fail calls.invalid("This job wasn't proposed for {store.name}.")
+    }
+
+    if plan.has(id) { fail calls.invalid("{store.name} already has this job.") }
     match plan.try_add(Task { job_id: id, department_id, effort }) {
       none => db.plans.put((store_id, week), Private(store_id, plan))
-      some(excess) => overloads.push("{name} by {time_text(excess)}")
+      some(excess) => overloads.push("{store.name} by {time_text(excess)}")
     }
   }
 

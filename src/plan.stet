@@ -1,5 +1,6 @@
 // One store's week, as it's saved. Its row's owner is the store.
 import ../share/workload { Aisles, Effort, SpareHours, minutes_for, minutes_in }
+import ./state { Store }
 
 // A released job's place in a store's week.
 pub data Task { job_id: Text, department_id: Text, effort: Effort }
@@ -19,6 +20,12 @@ pub fn Plan.used(self) -> Int { @tasks.sum(task => minutes_for(task.effort, @ais
 pub fn Plan.left(self) -> Int { minutes_in(@spare_hours) - @used() }
 
 pub fn Plan.has(self, job_id: Str) -> Bool { @tasks.any(task => task.job_id == job_id) }
+
+// Returns this plan with the store's present aisles, and its usual hours unless it has its own.
+pub fn Plan.following(self, store: Store) -> Plan {
+  spare_hours = if @is_adjusted { @spare_hours } else { store.spare_hours }
+  Plan { ..self, aisles: store.aisles, spare_hours }
+}
 
 // Adds the task if it fits, and otherwise returns how many minutes too long it is.
 pub fn Plan.try_add(edit self, task: Task) -> Int? {

@@ -57,6 +57,28 @@ pub State is saved_state.Stored {
       is_regional_manager or same_plans,
     )
     proved require kept_gate
+
+    only_released_work = plans.all_changes(
+      before.plans,
+      (key, was, now) => gains_only_released_work(after, key.0, key.1, was, now),
+    )
+    kept_work = tx.keeps_rule(
+      "a store only gets a job that's released, measured by its own aisles",
+      only_released_work,
+    )
+    proved require kept_work
+
+    only_open_weeks =
+      plans.all_changes(before.plans, (key, _, _) => key.1 >= week_at(time_zone, tx.now))
+    kept_past = tx.keeps_rule("a week that's over never changes", only_open_weeks)
+    proved require kept_past
+
+    weeks_follow = stores.all_changes(before.stores, (id, _, _) => {
+      open_weeks = plans.all().under(id).from((id, week_at(time_zone, tx.now))).values()
+      open_weeks.all(row => inside(row) is some(open) and matches_store(after, id, open))
+    })
+
+    tx.guard_rule("a change to a store reaches all its weeks that aren't over", weeks_follow)
   }
 
   // A new release of the server also tests this on all the rows that it starts with.
@@ -106,4 +128,34 @@ fn overload(row: Private<Plan>?) -> Int {
   week = inside(row) else return 0
   work = week.tasks.sum(task => task.effort.fixed + task.effort.per_aisle * week.aisles)
   max(0, work - week.spare_hours.units * 60 / 100)
+}
+
+fn gains_only_released_work(
+  db: State,
+  store_id: Str,
+  week: Week,
+  was: Private<Plan>?,
+  now: Private<Plan>?,
+) -> Bool {
+  later = inside(now) else return true
+  earlier_tasks = inside(was)?.tasks else []
+  now?.owner == store_id and later.tasks.all(task => {
+    earlier_tasks.has(task)
+      or (is_released_for(db, task, store_id, week) and matches_store(db, store_id, later))
+  })
+}
+
+fn is_released_for(db: State, task: Task, store_id: Str, week: Week) -> Bool {
+  row = db.jobs.get(task.job_id)
+  saved = inside(row) else return false
+  saved.status is :released
+    and row?.owner == task.department_id
+    and saved.terms.effort == task.effort
+    and saved.terms.week == week
+    and saved.terms.store_ids.has(store_id)
+}
+
+fn matches_store(db: State, store_id: Str, week: Plan) -> Bool {
+  usual = db.stores.get(store_id) else return false
+  week.aisles == usual.aisles and (week.is_adjusted or week.spare_hours == usual.spare_hours)
 }

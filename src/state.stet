@@ -7,8 +7,9 @@ import server/saved_state
 import server/store
 import ../share/weeks { Week }
 import ../share/workload { Aisles, SpareHours }
+import ./calendar { week_at }
 import ./job { Job, JobIndexes, Terms }
-import ./plan { Plan }
+import ./plan { Plan, Task }
 import ./roles { Role }
 
 // A form shows the message that follows each `where`.

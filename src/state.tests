@@ -3,7 +3,6 @@
 import ../share/weeks { monday_of }
 import ../share/workload { Effort }
 import ./job { Status }
-import ./plan { Task }
 
 const corner = Store { name: "Corner", aisles: 4, spare_hours: 2 }
 
@@ -22,7 +21,8 @@ fn job_of(department_id: Str, status: Status, terms: Terms = labels) -> Private<
 // This takes an hour at Corner.
 const labelling = Task { job_id: "released", department_id: "pricing", effort: labels.effort }
 
-const busy_week = Plan { aisles: 4, spare_hours: 2, tasks: [labelling] }
+const quiet_week = Plan { aisles: 4, spare_hours: 2 }
+const busy_week = Plan { ..quiet_week, tasks: [labelling] }
 
 fn put_plan(edit db: State, week: Week, saved: Plan) {
   db.plans.put(("corner", week), Private("corner", saved))
@@ -38,6 +38,7 @@ fn sample_state() -> State {
   sample.posts.insert("cora", :store("corner"))
   sample.jobs.insert("waiting", job_of("pricing", :proposed))
   sample.jobs.insert("released", job_of("pricing", :released))
+  put_plan(edit sample, 12, quiet_week)
   sample
 }
 
@@ -105,4 +106,36 @@ test "no store has more work in a week than spare time" {
   expect broken_by("rita", db => put_plan(edit db, 10, full)) == ""
   expect broken_by("rita", db => put_plan(edit db, 10, Plan { ..full, spare_hours: 0.75 }))
     .contains("more work")
+}
+
+test "a store only gets a job that's released, measured by its own aisles" {
+  shortened = Task { ..labelling, effort: Effort { fixed: 1, per_aisle: 0 } }
+  (week, wrong) = each(
+    (10, Plan { ..busy_week, tasks: [Task { ..labelling, job_id: "waiting" }] }),
+    (10, Plan { ..busy_week, tasks: [Task { ..labelling, department_id: "safety" }] }),
+    (10, Plan { ..busy_week, tasks: [shortened] }),
+    (10, Plan { ..busy_week, aisles: 3 }),
+    (10, Plan { ..busy_week, spare_hours: 3 }),
+    (11, busy_week),
+  )
+
+  expect broken_by("rita", db => put_plan(edit db, week, wrong)).contains("only gets a job")
+}
+
+test "a store doesn't get a job that wasn't proposed for it" {
+  broken = broken_by("rita", db => {
+    db.stores.put("mall", corner)
+    db.plans.put(("mall", 10), Private("mall", busy_week))
+  })
+
+  expect broken.contains("only gets a job")
+}
+
+test "a week that's over never changes" {
+  expect broken_by("rita", db => put_plan(edit db, 9, quiet_week)).contains("week that's over")
+}
+
+test "a change to a store reaches all its weeks that aren't over" {
+  larger = Store { ..corner, aisles: 5 }
+  expect broken_by("rita", db => db.stores.put("corner", larger)).contains("reaches all its weeks")
 }

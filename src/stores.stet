@@ -2,8 +2,12 @@
 import calls { Edit }
 import unicode
 import server/backend { Tx, User }
-import ../share/workload { Aisles, SpareHours }
+import server/private_rows { Private }
+import ../share/weeks { Week }
+import ../share/workload { Aisles, SpareHours, time_text }
 import ./access
+import ./calendar
+import ./plan { Plan }
 import ./state { PlaceName, State, Store }
 
 pub data StoreDetails { name: PlaceName, aisles: Aisles, spare_hours: SpareHours }
@@ -30,17 +34,62 @@ export mutation add(user: User, edit db: State, edit tx: Tx, details: StoreDetai
   id
 }
 
+// The change applies from this week on. It's refused if it would overload any of those weeks.
 export mutation update(
   user: User,
   edit db: State,
+  edit tx: Tx,
   id: Text,
   change: Edit<StoreDetails>,
 ) -> StoreDetails {
   viewer = access.permit(db, user, :set_up)
   details = change.over(details_of(viewer.store(db, id)))
   check_name_is_free(db, id, details.name)
-  db.stores.put(id, details.to_store())
+  store = details.to_store()
+  db.stores.put(id, store)
+
+  this_week = calendar.week_at(db.time_zone, tx.now)
+  for (_, week) in db.plans.all().under(id).keys() {
+    if week >= this_week {
+      save_plan(edit db, id, week, viewer.plan(db, id, week).following(store))
+    }
+  }
+
   details
+}
+
+// `hours` is none in a week that has the store's usual hours.
+pub data WeekHours { hours: SpareHours? }
+
+pub fn WeekHours.new(plan: Plan) -> WeekHours {
+  WeekHours { hours: if plan.is_adjusted { plan.spare_hours } else { none } }
+}
+
+export mutation adjust_week(
+  user: User,
+  edit db: State,
+  edit tx: Tx,
+  id: Text,
+  week: Week,
+  change: Edit<WeekHours>,
+) -> WeekHours {
+  viewer = access.permit(db, user, :set_up)
+  var plan = viewer.plan(db, id, week)
+  calendar.check_is_open(db, tx.now, week)
+  adjusted = change.over(WeekHours(plan))
+  plan.is_adjusted = adjusted.hours is not none
+  plan.spare_hours = adjusted.hours else viewer.store(db, id).spare_hours
+  save_plan(edit db, id, week, plan)
+  adjusted
+}
+
+fn save_plan(edit db: State, id: Str, week: Week, take plan: Plan) {
+  if plan.left() < 0 {
+    overload = "by {time_text(-plan.left())} in the week of {calendar.name_of(week)}"
+    fail calls.invalid("That would overload the store {overload}. Take a job back from it first.")
+  }
+
+  db.plans.put((id, week), Private(id, plan))
 }
 
 fn check_name_is_free(db: State, id: Str, name: Str) {

@@ -1,7 +1,9 @@
 import test_tabs { css }
-import server/scenarios
+import server/scenarios { wait }
 import ./account { joined, signed_in }
 import ./main { play }
+import ./region { Region, propose_job, set_up_region, this_week }
+import ./loads
 
 test "the regional manager adds a store, and then changes it" with scenarios, test_tabs {
   play(() => {
@@ -30,5 +32,71 @@ test "two stores can't share a name, and nobody else can add one" with scenarios
     again = Server.stores.add(StoreDetails { name: " corner", aisles: 9, spare_hours: 3 })
     expect rita.send(again) fails e and e.message == "There's already a store with that name."
     expect joined("mal").send(again) fails e and e.kind is :forbidden
+  })
+}
+
+fn change_corner(region: Region, aisles: Aisles, spare_hours: SpareHours) {
+  was = copy region.rita.send(Server.stores.list())[0].details
+  change = Edit.of(was, StoreDetails { ..was, aisles, spare_hours })
+  _ = region.rita.send(Server.stores.update(region.corner, change))
+}
+
+fn adjusting_corner(
+  region: Region,
+  was: SpareHours?,
+  now: SpareHours?,
+) -> calls.ExportCall<WeekHours> {
+  change = Edit.of(WeekHours { hours: was }, WeekHours { hours: now })
+  Server.stores.adjust_week(region.corner, this_week, change)
+}
+
+fn corner_spare(region: Region, week: Week) -> Int {
+  region.rita.send(Server.loads.in_week(week))[0].spare
+}
+
+test "new aisles count from this week on, and leave earlier weeks alone" with scenarios {
+  play(() => {
+    region = set_up_region()
+    for ahead in 0..3 {
+      _ = region.release_new("Labels", 20, 10, week: this_week + ahead)
+    }
+
+    wait(168h)
+    change_corner(region, 6, 3)
+    expect [0, 1, 2].map(ahead => region.used(week: this_week + ahead)[0]) == [60, 80, 80]
+    expect [0, 1, 9].map(ahead => corner_spare(region, this_week + ahead)) == [120, 180, 180]
+    expect region.rita.send(adjusting_corner(region, none, 9)) fails e
+      and e.message.contains("is over")
+  })
+}
+
+test "a change to a store is refused if it would overload a later week" with scenarios {
+  play(() => {
+    region = set_up_region()
+    _ = region.release_new("Labels", 20, 10, week: this_week + 2)
+    expect change_corner(region, 11, 2) fails e
+      and e.message.contains("by 10 min in the week of March 15")
+    expect change_corner(region, 4, 0.75) fails e and e.message.contains("by 15 min")
+    change_corner(region, 10, 2)
+  })
+}
+
+test "one week's own hours limit its releases, and outlast a change to the usual ones"
+    with scenarios {
+  play(() => {
+    region = set_up_region()
+    for other in [region.cora, region.pat] {
+      expect other.send(adjusting_corner(region, none, 1)) fails e and e.kind is :forbidden
+    }
+
+    _ = region.rita.send(adjusting_corner(region, none, 1))
+    change_corner(region, 4, 5)
+    expect region.release_new("Labels", 61, 0) fails e and e.message.contains("Corner by 1 min")
+    _ = region.release_new("Labels", 60, 0)
+    expect region.rita.send(adjusting_corner(region, 1, 0.5)) fails e
+      and e.message.contains("by 30 min")
+
+    _ = region.rita.send(adjusting_corner(region, 1, none))
+    expect corner_spare(region, this_week) == 300
   })
 }
