@@ -37,3 +37,6 @@
 - Deferring moves a proposal to a later week, with a reason, and it waits there for another decision. A proposal whose week is over has to be deferred or edited before it can be released.
 - A store that was left out of a release can be given the job later, until the job's week is over.
 - A change to a store's aisles or usual hours applies from this week on. A week that has been given hours of its own keeps them.
+- Until its week is over, the regional manager can take a job back from a store, with a reason. It stays released, so its department still can't edit it.
+- A job can be ticked off early or late, and unticked. A tick frees no time, since that time has been spent.
+- A job that wasn't done stays on its store's list for four more weeks, but only counts against the week that it was released for.

@@ -8,7 +8,7 @@ import ../share/weeks { Week }
 import ./job { Job }
 import ./plan { Plan }
 import ./roles
-import ./state { Department, State, Store }
+import ./state { Department, State, Store, Tick }
 
 // Where someone works, which decides all that they may see and do.
 pub type Seat = waiting | regional_manager | department(id: Text) | store(id: Text)
@@ -32,18 +32,21 @@ pub fn viewer(db: State, user: User) -> Viewer {
 // The server only gives an export a `Staff` if a regional manager is calling.
 pub fn regional_manager(staff: Staff) -> Viewer { Viewer { id: staff.id, seat: :regional_manager } }
 
-pub type Action = see_region | set_up | propose | decide
+pub type Action = see_region | see_checklist | set_up | propose | decide | tick
 
 table may(seat: Seat, action: Action) -> Bool {
-  :regional_manager | :see_region or :set_up or :decide => true
-  :department(_)    | :see_region or :propose           => true
-  _                 | _                                 => false
+  :regional_manager | :see_region or :see_checklist or :set_up or :decide => true
+  :department(_)    | :see_region or :propose => true
+  :store(_)         | :see_checklist or :tick => true
+  _                 | _                       => false
 }
 
 table refusal(action: Action) -> Str {
   :see_region        => "Only head office and the regional manager can see that."
   :set_up or :decide => "Only the regional manager can do that."
   :propose           => "Only a department can propose, edit or withdraw a job."
+  :see_checklist     => "Only a store's manager and the regional manager can see its jobs."
+  :tick              => "Only a store's own manager can tick off its jobs."
 }
 
 pub fn Viewer.may(self, action: Action) -> Bool { may(@seat, action) }
@@ -110,6 +113,36 @@ pub fn Viewer.job(self, db: State, id: Str) -> FoundJob {
   @find_job(db, id) else fail calls.not_found("We can't find that job.")
 }
 
+// The part of a job that a store is told.
+pub data Brief { title: Text, instructions: Text }
+
+pub fn read_brief(db: State, asker: Viewer, job_id: Str) -> Brief? {
+  claim if result is not none {
+    asker.seat is :regional_manager
+      or (asker.seat is :store(own) and any week: Week { is_on_list(db, asker, own, week, job_id) })
+  }
+
+  stored = try db.jobs.get(job_id)
+  terms = (try stored.read(private_rows.read_as(stored.owner))).terms
+  may_see = asker.seat is :regional_manager
+    or (asker.seat is :store(own) and is_on_list(db, asker, own, terms.week, job_id))
+  if may_see {
+    Brief { title: terms.title, instructions: terms.instructions }
+  } else {
+    none
+  }
+}
+
+fn is_on_list(db: State, asker: Viewer, store_id: Str, week: Week, job_id: Str) -> Bool {
+  db.plans.get((store_id, week)) is some(stored)
+    and read_plan(asker, stored) is some(found)
+    and found.has(job_id)
+}
+
+pub fn Viewer.brief(self, db: State, job_id: Str) -> Brief {
+  read_brief(db, self, job_id) else fail calls.not_found("We can't find that job.")
+}
+
 // ## Stores' weeks
 
 // A plan has its jobs' departments and minutes, but nothing of what they're about.
@@ -131,4 +164,8 @@ pub fn Viewer.plan(self, db: State, store_id: Str, week: Week) -> Plan {
   Store { aisles, spare_hours, .. } = @store(db, store_id)
   stored = db.plans.get((store_id, week)) else return Plan { aisles, spare_hours }
   read_plan(self, stored) else panic("a plan's owner is its store")
+}
+
+pub fn Viewer.tick(self, db: State, store_id: Str, job_id: Str) -> Tick? {
+  if @sees_store(store_id) { db.ticks.get((store_id, job_id)) } else { none }
 }

@@ -83,3 +83,30 @@ export mutation defer(
   deferred = Job { ..saved, terms: Terms { ..saved.terms, week }, status: :deferred }
   proposals.save(edit db, tx, id, department_id, deferred, :deferred(week, reason))
 }
+
+// Takes a released job off one store's list, which frees that time. The job itself doesn't change.
+export mutation take_back(
+  user: User,
+  edit db: State,
+  edit tx: Tx,
+  id: Text,
+  store_id: Text,
+  reason: Reason,
+) {
+  viewer = access.permit(db, user, :decide)
+  access.FoundJob { department_id, job: saved, .. } = viewer.job(db, id)
+  (name, week) = (viewer.store(db, store_id).name, saved.terms.week)
+  var plan = viewer.plan(db, store_id, week)
+  if not plan.has(id) { fail calls.invalid("{name} doesn't have this job.") }
+  if viewer.tick(db, store_id, id) is not none {
+    fail calls.invalid("{name} has already done this job.")
+  }
+
+  if week < calendar.week_at(db.time_zone, tx.now) {
+    fail calls.invalid("This job's week is over, so it can't be taken back.")
+  }
+
+  plan.tasks.retain(task => task.job_id != id)
+  db.plans.put((store_id, week), Private(store_id, plan))
+  proposals.save(edit db, tx, id, department_id, saved, :taken_back(store_id, reason))
+}

@@ -21,6 +21,7 @@ import ./state { database }
 // they do that for.
 claim never uses private_rows.read_as except [
   access.read_job,
+  access.read_brief,
   access.read_plan,
   state.State.rules,
   state.State.invariants,

@@ -4,6 +4,7 @@ import server/scenarios { TestClient }
 import ../share/weeks { Week }
 import ../share/workload { Effort }
 import ./account { signed_in }
+import ./checklist
 import ./departments
 import ./gate
 import ./job { Terms }
@@ -67,6 +68,10 @@ pub fn Region.releasing(self, id: Str, store_ids: List<Text>) -> ExportCall<()> 
 
 pub fn Region.deferring(self, id: Str, week: Week) -> ExportCall<()> {
   Server.gate.defer(Seen.of(proposal(@rita, id)), week, "Too busy")
+}
+
+pub fn Region.ticking(self, id: Str, is_done: Bool = true) -> ExportCall<()> {
+  Server.checklist.set_done(id, @corner, this_week, is_done)
 }
 
 // Has Pricing propose a job, and releases it to both stores.

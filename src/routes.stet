@@ -4,6 +4,7 @@ import server/http
 import ./account
 import ./account_mail
 import ./calendar
+import ./checklist
 import ./departments
 import ./gate
 import ./loads
@@ -23,6 +24,7 @@ pub fn config() -> http.Config {
 pub fn add(edit router: backend.Router) {
   account.add_routes(edit router)
   calendar.add_routes(edit router)
+  checklist.add_routes(edit router)
   departments.add_routes(edit router)
   gate.add_routes(edit router)
   loads.add_routes(edit router)

@@ -8,7 +8,7 @@ pub State is saved_state.Stored {
   staff_role = Role.regional_manager.rank()
 
   fn rules(before: State, after: State, edit tx: saved_state.Tx) {
-    State { names, posts, departments, stores, jobs, plans, time_zone } = after
+    State { names, posts, departments, stores, jobs, plans, ticks, time_zone } = after
     is_regional_manager = tx.role >= Role.regional_manager.rank()
 
     only_own_name = names.all_changes(before.names, (id, _, _) => id == tx.user_id)
@@ -79,6 +79,14 @@ pub State is saved_state.Stored {
     })
 
     tx.guard_rule("a change to a store reaches all its weeks that aren't over", weeks_follow)
+
+    only_own_ticks = ticks.all_changes(before.ticks, (key, _, _) => post == :store(key.0))
+    kept_ticks = tx.keeps_rule("only a store's own manager ticks off its jobs", only_own_ticks)
+    proved require kept_ticks
+
+    done_work_stays =
+      plans.all_changes(before.plans, (key, was, now) => keeps_done_work(after, key.0, was, now))
+    tx.guard_rule("a job that's ticked off isn't taken back", done_work_stays)
   }
 
   // A new release of the server also tests this on all the rows that it starts with.
@@ -158,4 +166,10 @@ fn is_released_for(db: State, task: Task, store_id: Str, week: Week) -> Bool {
 fn matches_store(db: State, store_id: Str, week: Plan) -> Bool {
   usual = db.stores.get(store_id) else return false
   week.aisles == usual.aisles and (week.is_adjusted or week.spare_hours == usual.spare_hours)
+}
+
+fn keeps_done_work(db: State, store_id: Str, was: Private<Plan>?, now: Private<Plan>?) -> Bool {
+  earlier = inside(was) else return true
+  later_tasks = inside(now)?.tasks else []
+  earlier.tasks.all(task => later_tasks.has(task) or not db.ticks.has((store_id, task.job_id)))
 }

@@ -27,6 +27,9 @@ pub data Department { name: PlaceName, color: Int }
 // Where the regional manager has said that someone works.
 pub type Post = department(id: Text) | store(id: Text)
 
+// Says that a store has done a job.
+pub data Tick { user_id: Text, at: Moment }
+
 pub type State {
   // By user id. Show these to others, and not email addresses.
   pub names: store.Table<Text, UserName> = store.Table(),
@@ -35,6 +38,7 @@ pub type State {
   pub stores: store.Table<Text, Store> = store.Table(),
   pub jobs: store.Table<Text, Private<Job>, store.InMemory, JobIndexes> = store.Table(),
   pub plans: store.Table<(Text, Week), Private<Plan>> = store.Table(),  // by store and week
+  pub ticks: store.Table<(Text, Text), Tick> = store.Table(),           // by store and job
   pub time_zone: Text = "UTC",
 }
 

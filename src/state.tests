@@ -38,7 +38,8 @@ fn sample_state() -> State {
   sample.posts.insert("cora", :store("corner"))
   sample.jobs.insert("waiting", job_of("pricing", :proposed))
   sample.jobs.insert("released", job_of("pricing", :released))
-  put_plan(edit sample, 12, quiet_week)
+  put_plan(edit sample, 12, Plan { ..quiet_week, tasks: [Task { ..labelling, job_id: "done" }] })
+  sample.ticks.insert(("corner", "done"), Tick { user_id: "cora", at: Moment.epoch() })
   sample
 }
 
@@ -138,4 +139,16 @@ test "a week that's over never changes" {
 test "a change to a store reaches all its weeks that aren't over" {
   larger = Store { ..corner, aisles: 5 }
   expect broken_by("rita", db => db.stores.put("corner", larger)).contains("reaches all its weeks")
+}
+
+test "only a store's own manager ticks off its jobs" {
+  tick = Tick { user_id: "cora", at: Moment.epoch() }
+  expect broken_by("cora", db => db.ticks.put(("corner", "released"), tick)) == ""
+  expect broken_by("cora", db => db.ticks.put(("mall", "released"), tick)).contains("own manager")
+  expect broken_by(each("rita", "pat"), db => db.ticks.remove(("corner", "done")))
+    .contains("own manager")
+}
+
+test "a job that's ticked off isn't taken back" {
+  expect broken_by("rita", db => put_plan(edit db, 12, quiet_week)).contains("isn't taken back")
 }

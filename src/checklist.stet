@@ -1,0 +1,101 @@
+// A store's released jobs, which its manager ticks off.
+import calls
+import server/backend { Now, Tx, User }
+import ../share/weeks { Week }
+import ../share/workload { Effort, minutes_for }
+import ./access { Viewer }
+import ./account
+import ./calendar
+import ./departments { DepartmentTag }
+import ./loads { Load }
+import ./state { State, Tick }
+import ./stores { WeekHours }
+
+pub data Done { by_name: Text, at: Moment }
+
+pub data Item {
+  key job_id: Text,
+  title: Text,
+  instructions: Text,
+  department: DepartmentTag,
+  week: Week,
+  effort: Effort,
+  minutes: Int,
+  done: Done?,
+}
+
+// `leftovers` are the jobs from earlier weeks that were still to do when this one began. Only the
+// present week has any.
+pub data Checklist { load: Load, hours: WeekHours, items: List<Item>, leftovers: List<Item> }
+
+// How many weeks a store is reminded of a job that it hasn't done.
+const reminder_weeks = 4
+
+export query of_store(user: User, now: Now, db: State, store_id: Text, week: Week?) -> Checklist {
+  viewer = access.permit(db, user, :see_checklist)
+  this_week = calendar.week_at(db.time_zone, now)
+  shown = week else this_week
+  Checklist {
+    load: loads.of_store(db, viewer, store_id, shown),
+    hours: WeekHours(viewer.plan(db, store_id, shown)),
+    items: items_in(db, viewer, store_id, shown),
+    leftovers: if shown == this_week { leftovers(db, viewer, store_id, this_week) } else { [] },
+  }
+}
+
+fn items_in(db: State, viewer: Viewer, store_id: Str, week: Week) -> List<Item> {
+  plan = viewer.plan(db, store_id, week)
+  plan.tasks.map(task => {
+    brief = viewer.brief(db, task.job_id)
+    Item {
+      job_id: task.job_id,
+      title: brief.title,
+      instructions: brief.instructions,
+      department: departments.tag(db, viewer, task.department_id),
+      week,
+      effort: task.effort,
+      minutes: minutes_for(task.effort, plan.aisles),
+      done: done_at(db, viewer, store_id, task.job_id),
+    }
+  })
+}
+
+// One that's ticked off stays for the rest of the week, so that a slip can be undone.
+fn leftovers(db: State, viewer: Viewer, store_id: Str, this_week: Week) -> List<Item> {
+  var found = List<Item>()
+  for week in max(0, this_week - reminder_weeks)..this_week {
+    found += items_in(db, viewer, store_id, week).filter(item => {
+      done = item.done else return true
+      calendar.week_at(db.time_zone, done.at) >= this_week
+    })
+  }
+
+  found
+}
+
+pub fn done_at(db: State, viewer: Viewer, store_id: Str, job_id: Str) -> Done? {
+  tick = try viewer.tick(db, store_id, job_id)
+  Done { by_name: account.name_of(db, tick.user_id), at: tick.at }
+}
+
+// Ticks a job off at the caller's own store. If two managers both do, the first one's tick stands.
+export mutation set_done(
+  user: User,
+  edit db: State,
+  edit tx: Tx,
+  job_id: Text,
+  store_id: Text,
+  week: Week,
+  is_done: Bool,
+) {
+  viewer = access.permit(db, user, :tick)
+  if not viewer.plan(db, store_id, week).has(job_id) {
+    fail calls.not_found("That job isn't on your list. It may have been taken back.")
+  }
+
+  if not is_done {
+    db.ticks.remove((store_id, job_id))
+  } else if viewer.tick(db, store_id, job_id) is none {
+    db.ticks.insert((store_id, job_id), Tick { user_id: tx.user_id, at: tx.now })
+  }
+}

@@ -1,0 +1,101 @@
+import tasks
+import server/scenarios { TestClient, kill, start, wait }
+import ./main { play }
+import ./region { Region, proposal, propose_job, set_up_region, this_week }
+import ./gate
+
+with scenarios
+
+fn corner_list(region: Region) -> Checklist {
+  region.cora.send(Server.checklist.of_store(region.corner, none))
+}
+
+test "a store sees only the jobs that were released to it" {
+  play(() => {
+    region = set_up_region()
+    labels = region.release_new("Labels", 20, 10)
+    _ = propose_job(region.sam, region.terms("Only proposed", 5, 0))
+    for_mall = propose_job(region.sam, region.terms("Only for Mall", 5, 0))
+    region.rita.send(region.releasing(for_mall, [region.mall]))
+
+    expect corner_list(region).items.map(item => "{item.title}: {item.minutes}") == ["Labels: 60"]
+    expect region.cora.send(Server.checklist.of_store(region.mall, none)) fails e
+      and e.kind is :not_found
+    expect region.cora.send(Server.loads.in_week(this_week)) fails e and e.kind is :forbidden
+    expect proposal(region.cora, labels) fails e and e.kind is :forbidden
+    expect region.cora.send(region.ticking(for_mall)) fails e and e.kind is :not_found
+    expect region.sam.send(Server.checklist.of_store(region.corner, none)) fails e
+      and e.kind is :forbidden
+  })
+}
+
+test "only a store's own manager ticks off its job, and the tick outlasts a restart" {
+  play(() => {
+    region = set_up_region()
+    id = region.release_new("Labels", 20, 10)
+    for other in [region.rita, region.pat] {
+      expect other.send(region.ticking(id)) fails e and e.kind is :forbidden
+    }
+
+    at_mall = Server.checklist.set_done(id, region.mall, this_week, true)
+    expect region.cora.send(at_mall) fails e and e.kind is :not_found
+    region.cora.send(region.ticking(id))
+    kill()
+    start([])
+    expect corner_list(region).items[0].done?.by_name == "cora"
+    expect region.used() == [60, 220]
+  })
+}
+
+test "taking a job back frees that store's time, unless it has been done" {
+  play(() => {
+    region = set_up_region()
+    (id, _) = (region.release_new("Labels", 20, 10), region.release_new("Signs", 5, 0))
+    taking_back = Server.gate.take_back(id, region.corner, "Two people are off sick")
+    for other in [region.pat, region.cora] {
+      expect other.send(taking_back) fails e and e.kind is :forbidden
+    }
+
+    region.cora.send(region.ticking(id))
+    expect region.rita.send(taking_back) fails e
+      and e.message == "Corner has already done this job."
+    region.cora.send(region.ticking(id, is_done: false))
+    region.rita.send(taking_back)
+    expect region.used() == [5, 225]
+    expect region.cora.send(region.ticking(id)) fails e and e.message.contains("taken back")
+  })
+}
+
+test "if a tick races a taking back, just one of them happens" {
+  play(() => {
+    region = set_up_region()
+    id = region.release_new("Labels", 20, 10)
+    racers = [
+      (region.cora, region.ticking(id)),
+      (region.rita, Server.gate.take_back(id, region.corner, "Sick")),
+    ]
+    simulate(only: [], () => {
+      replies = tasks.map_index(2, i => racers[i].0.post_call(racers[i].1))
+      expect replies.count(reply => reply.status() == 200) == 1
+      expect corner_list(region).items.all(item => item.done is not none)
+    })
+  })
+}
+
+test "a job that wasn't done follows the store into later weeks, without using their time" {
+  play(() => {
+    region = set_up_region()
+    (late, done) = (region.release_new("Late", 20, 0), region.release_new("Done", 5, 0))
+    region.cora.send(region.ticking(done))
+    wait(168h)
+    expect corner_list(region).leftovers.map(item => item.title) == ["Late"]
+      and corner_list(region).load.used == 0
+    expect region.rita.send(Server.gate.take_back(late, region.corner, "Old")) fails e
+      and e.message.contains("week is over")
+
+    region.cora.send(region.ticking(late))
+    expect corner_list(region).leftovers.size == 1
+    wait(168h)
+    expect corner_list(region).leftovers.is_empty()
+  })
+}
