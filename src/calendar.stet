@@ -2,7 +2,7 @@
 import calls { Edit }
 import tzdata
 import zone
-import server/backend { User }
+import server/backend { Now, User }
 import ../share/weeks { Week, horizon, monday_of, week_of }
 import ./access
 import ./state { State }
@@ -30,11 +30,17 @@ export query time_zone(user: User, db: State) -> Text {
   db.time_zone
 }
 
-export mutation set_time_zone(user: User, edit db: State, change: Edit<Text>) -> Text {
+export mutation set_time_zone(user: User, now: Now, edit db: State, change: Edit<Text>) -> Text {
   _ = access.permit(db, user, :set_up)
   name = change.over(db.time_zone)
   if tzdata.load(name) is none {
     fail calls.invalid("Enter a time zone such as Europe/London or America/Chicago.")
+  }
+
+  if week_at(name, now) < week_at(db.time_zone, now) {
+    fail calls.invalid(
+      "It's still last week there, and that week is over here. Try again tomorrow."
+    )
   }
 
   db.time_zone = name

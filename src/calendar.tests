@@ -29,3 +29,11 @@ test "only the regional manager sets the time zone, and only to a real one"
     expect region.pat.send(Server.calendar.time_zone()) == "America/Chicago"
   })
 }
+
+test "a change of time zone can't reopen a week that's over" with scenarios {
+  play(() => {
+    // The scene starts at 09:00 UTC on a Monday, when it's Sunday evening in Hawaii.
+    to_hawaii = Server.calendar.set_time_zone(Edit.of("UTC", "Pacific/Honolulu"))
+    expect set_up_region().rita.send(to_hawaii) fails e and e.message.contains("still last week")
+  })
+}

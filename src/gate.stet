@@ -1,13 +1,12 @@
 // What the regional manager does with a proposal. This is the only way that work reaches a store.
 import calls { Seen }
 import server/backend { Tx, User }
-import server/private_rows { Private }
 import ../share/weeks { Week }
 import ../share/workload { time_text }
 import ./access
 import ./calendar
 import ./job { Job, Reason, StoreIds, Terms }
-import ./plan { Task }
+import ./plan { Task, save_if_it_fits }
 import ./proposals { Proposal }
 import ./state { State }
 
@@ -36,6 +35,9 @@ export mutation release(
   Terms { week, effort, store_ids: wanted, .. } = saved.terms
   var overloads = List<Text>()
   for store_id in store_ids {
+    invariant db.adds_no_overload_to(old db)
+    invariant db.has_matched_stores_since(old db)
+
     store = viewer.store(db, store_id)
     var plan = viewer.plan(db, store_id, week).following(store)
     if not wanted.has(store_id) {
@@ -43,9 +45,9 @@ export mutation release(
     }
 
     if plan.has(id) { fail calls.invalid("{store.name} already has this job.") }
-    match plan.try_add(Task { job_id: id, department_id, effort }) {
-      none => db.plans.put((store_id, week), Private(store_id, plan))
-      some(excess) => overloads.push("{store.name} by {time_text(excess)}")
+    plan.tasks.push(Task { job_id: id, department_id, effort })
+    if not save_if_it_fits(edit db, store_id, week, plan) {
+      overloads.push("{store.name} by {time_text(-plan.left())}")
     }
   }
 
@@ -95,11 +97,14 @@ export mutation take_back(
 ) {
   viewer = access.permit(db, user, :decide)
   access.FoundJob { department_id, job: saved, .. } = viewer.job(db, id)
-  (name, week) = (viewer.store(db, store_id).name, saved.terms.week)
-  var plan = viewer.plan(db, store_id, week)
-  if not plan.has(id) { fail calls.invalid("{name} doesn't have this job.") }
+  (store, week) = (viewer.store(db, store_id), saved.terms.week)
+  var plan = viewer.plan(db, store_id, week).following(store)
+  if saved.status is not :released or not plan.has(id) {
+    fail calls.invalid("{store.name} doesn't have this job.")
+  }
+
   if viewer.tick(db, store_id, id) is not none {
-    fail calls.invalid("{name} has already done this job.")
+    fail calls.invalid("{store.name} has already done this job.")
   }
 
   if week < calendar.week_at(db.time_zone, tx.now) {
@@ -107,6 +112,6 @@ export mutation take_back(
   }
 
   plan.tasks.retain(task => task.job_id != id)
-  db.plans.put((store_id, week), Private(store_id, plan))
+  if not save_if_it_fits(edit db, store_id, week, plan) { panic("it fitted with more work") }
   proposals.save(edit db, tx, id, department_id, saved, :taken_back(store_id, reason))
 }

@@ -1,6 +1,8 @@
 // One store's week, as it's saved. Its row's owner is the store.
+import server/private_rows { Private }
+import ../share/weeks { Week }
 import ../share/workload { Aisles, Effort, SpareHours, minutes_for, minutes_in }
-import ./state { Store }
+import ./state { State, Store }
 
 // A released job's place in a store's week.
 pub data Task { job_id: Text, department_id: Text, effort: Effort }
@@ -27,19 +29,18 @@ pub fn Plan.following(self, store: Store) -> Plan {
   Plan { ..self, aisles: store.aisles, spare_hours }
 }
 
-// Adds the task if it fits, and otherwise returns how many minutes too long it is.
-pub fn Plan.try_add(edit self, task: Task) -> Int? {
-  // The rules would all hold if every job were refused, so this says exactly when one is accepted.
-  spec earlier = (old @tasks).sum(it => it.effort.fixed + it.effort.per_aisle * old @aisles)
-  spec total = earlier + task.effort.fixed + task.effort.per_aisle * old @aisles
-  claim (result is none) == (total * 100 <= old @spare_hours.units * 60)
+// Every change to a store's week is saved here. Returns false if the week would be overloaded.
+pub fn save_if_it_fits(edit db: State, store_id: Str, week: Week, plan: Plan) -> Bool {
+  // The rules would all hold if every job were refused, so this says exactly when a week is saved.
+  spec work = plan.tasks.sum(task => task.effort.fixed + task.effort.per_aisle * plan.aisles)
+  claim result == (work * 100 <= plan.spare_hours.units * 60)
+  claim if result {
+    identical(state.inside(db.plans.row((store_id, week))), some(plan))
+  }
 
-  // A job never makes room for itself, by pushing another out or by stretching the week.
-  claim @tasks == if result is none { old @tasks + [task] } else { old @tasks }
-  claim @aisles == old @aisles and @spare_hours == old @spare_hours
+  claim if result { state.overload(db.plans.row((store_id, week))) == 0 }
 
-  excess = minutes_for(task.effort, @aisles) - @left()
-  if excess > 0 { return excess }
-  @tasks.push(task)
-  none
+  if plan.left() < 0 { return false }
+  db.plans.put((store_id, week), Private(store_id, plan))
+  true
 }

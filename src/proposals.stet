@@ -32,6 +32,8 @@ export mutation propose(
   viewer = access.permit(db, user, :propose)
   first_id = add_job(edit db, edit tx, viewer, terms)
   for later in 1..week_count {
+    invariant db.adds_no_decision_to(old db)
+
     _ = add_job(edit db, edit tx, viewer, Terms { ..terms, week: terms.week + later })
   }
 

@@ -37,9 +37,7 @@ pub State is saved_state.Stored {
       tx.keeps_rule("only its department proposes, edits or withdraws a job", by_its_department)
     proved require kept_authors
 
-    decides_nothing = jobs.all_changes(before.jobs, (_, _, now) => {
-      inside(now)?.status is none | some(:proposed | :withdrawn)
-    })
+    decides_nothing = jobs.all_changes(before.jobs, (_, _, now) => not is_decided(now))
 
     kept_decisions = tx.keeps_rule(
       "only the regional manager releases or defers a job",
@@ -62,11 +60,16 @@ pub State is saved_state.Stored {
       before.plans,
       (key, was, now) => gains_only_released_work(after, key.0, key.1, was, now),
     )
-    kept_work = tx.keeps_rule(
-      "a store only gets a job that's released, measured by its own aisles",
+    tx.guard_rule(
+      "a store only gets a job that's released and was proposed for it",
       only_released_work,
     )
-    proved require kept_work
+
+    has_own_aisles =
+      plans.all_changes(before.plans, (key, _, now) => matches_store(after, key.0, now))
+    kept_aisles =
+      tx.keeps_rule("a week is measured by its store's own aisles and hours", has_own_aisles)
+    proved require kept_aisles
 
     only_open_weeks =
       plans.all_changes(before.plans, (key, _, _) => key.1 >= week_at(time_zone, tx.now))
@@ -75,7 +78,7 @@ pub State is saved_state.Stored {
 
     weeks_follow = stores.all_changes(before.stores, (id, _, _) => {
       open_weeks = plans.all().under(id).from((id, week_at(time_zone, tx.now))).values()
-      open_weeks.all(row => inside(row) is some(open) and matches_store(after, id, open))
+      open_weeks.all(row => matches_store(after, id, row))
     })
 
     tx.guard_rule("a change to a store reaches all its weeks that aren't over", weeks_follow)
@@ -98,8 +101,9 @@ pub State is saved_state.Stored {
   }
 }
 
-// The rules have to read every owner's rows.
-fn inside<T: Copy + Owned>(row: Private<T>?) -> T? {
+// The rules have to read every owner's rows. A claim in main.stet stops any other code from calling
+// this.
+pub fn inside<T: Copy + Owned>(row: Private<T>?) -> T? {
   stored = try row
   stored.read(private_rows.read_as(stored.owner))
 }
@@ -121,6 +125,17 @@ fn is_a_decision(was: Private<Job>?, now: Private<Job>?) -> Bool {
     and later.status is not :withdrawn
 }
 
+fn is_decided(row: Private<Job>?) -> Bool {
+  inside(row) is some(saved) and saved.status is :released | :deferred
+}
+
+// This is for the invariant of a loop that saves jobs.
+pub spec fn State.adds_no_decision_to(self, before: State) -> Bool {
+  every id: Text {
+    identical(@jobs.row(id), before.jobs.row(id)) or not is_decided(@jobs.row(id))
+  }
+}
+
 fn keeps_release(was: Private<Job>?, now: Private<Job>?) -> Bool {
   earlier = inside(was) else return true
   if earlier.status is not :released { return true }
@@ -132,10 +147,15 @@ fn keeps_release(was: Private<Job>?, now: Private<Job>?) -> Bool {
 
 // The minutes by which a week's work is over its spare time. This doesn't use the sums in
 // plan.stet or workload.stet, so that a mistake in those can't pass here too.
-fn overload(row: Private<Plan>?) -> Int {
+pub fn overload(row: Private<Plan>?) -> Int {
   week = inside(row) else return 0
   work = week.tasks.sum(task => task.effort.fixed + task.effort.per_aisle * week.aisles)
   max(0, work - week.spare_hours.units * 60 / 100)
+}
+
+// This is for the invariant of a loop that saves weeks.
+pub spec fn State.adds_no_overload_to(self, before: State) -> Bool {
+  every key: (Text, Week) { overload(@plans.row(key)) <= overload(before.plans.row(key)) }
 }
 
 fn gains_only_released_work(
@@ -147,10 +167,10 @@ fn gains_only_released_work(
 ) -> Bool {
   later = inside(now) else return true
   earlier_tasks = inside(was)?.tasks else []
-  now?.owner == store_id and later.tasks.all(task => {
-    earlier_tasks.has(task)
-      or (is_released_for(db, task, store_id, week) and matches_store(db, store_id, later))
-  })
+  now?.owner == store_id
+    and later.tasks.all(
+      task => earlier_tasks.has(task) or is_released_for(db, task, store_id, week)
+    )
 }
 
 fn is_released_for(db: State, task: Task, store_id: Str, week: Week) -> Bool {
@@ -163,9 +183,16 @@ fn is_released_for(db: State, task: Task, store_id: Str, week: Week) -> Bool {
     and saved.terms.store_ids.has(store_id)
 }
 
-fn matches_store(db: State, store_id: Str, week: Plan) -> Bool {
-  usual = db.stores.get(store_id) else return false
+fn matches_store(db: State, store_id: Str, row: Private<Plan>?) -> Bool {
+  (some(usual), some(week)) = (db.stores.get(store_id), inside(row)) else return false
   week.aisles == usual.aisles and (week.is_adjusted or week.spare_hours == usual.spare_hours)
+}
+
+// This is for the invariant of a loop that saves weeks.
+pub spec fn State.has_matched_stores_since(self, before: State) -> Bool {
+  every key: (Text, Week) {
+    identical(@plans.row(key), before.plans.row(key)) or matches_store(self, key.0, @plans.row(key))
+  }
 }
 
 fn keeps_done_work(db: State, store_id: Str, was: Private<Plan>?, now: Private<Plan>?) -> Bool {

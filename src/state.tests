@@ -109,14 +109,12 @@ test "no store has more work in a week than spare time" {
     .contains("more work")
 }
 
-test "a store only gets a job that's released, measured by its own aisles" {
+test "a store only gets a job as it was released" {
   shortened = Task { ..labelling, effort: Effort { fixed: 1, per_aisle: 0 } }
   (week, wrong) = each(
     (10, Plan { ..busy_week, tasks: [Task { ..labelling, job_id: "waiting" }] }),
     (10, Plan { ..busy_week, tasks: [Task { ..labelling, department_id: "safety" }] }),
     (10, Plan { ..busy_week, tasks: [shortened] }),
-    (10, Plan { ..busy_week, aisles: 3 }),
-    (10, Plan { ..busy_week, spare_hours: 3 }),
     (11, busy_week),
   )
 
@@ -130,6 +128,11 @@ test "a store doesn't get a job that wasn't proposed for it" {
   })
 
   expect broken.contains("only gets a job")
+}
+
+test "a week is measured by its store's own aisles and hours" {
+  wrong = each(Plan { ..busy_week, aisles: 3 }, Plan { ..busy_week, spare_hours: 3 })
+  expect broken_by("rita", db => put_plan(edit db, 10, wrong)).contains("own aisles")
 }
 
 test "a week that's over never changes" {

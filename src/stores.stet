@@ -2,12 +2,11 @@
 import calls { Edit }
 import unicode
 import server/backend { Tx, User }
-import server/private_rows { Private }
 import ../share/weeks { Week }
 import ../share/workload { Aisles, SpareHours, time_text }
 import ./access
 import ./calendar
-import ./plan { Plan }
+import ./plan { Plan, save_if_it_fits }
 import ./state { PlaceName, State, Store }
 
 pub data StoreDetails { name: PlaceName, aisles: Aisles, spare_hours: SpareHours }
@@ -50,6 +49,9 @@ export mutation update(
 
   this_week = calendar.week_at(db.time_zone, tx.now)
   for (_, week) in db.plans.all().under(id).keys() {
+    invariant db.adds_no_overload_to(old db)
+    invariant db.has_matched_stores_since(old db)
+
     if week >= this_week {
       save_plan(edit db, id, week, viewer.plan(db, id, week).following(store))
     }
@@ -78,18 +80,16 @@ export mutation adjust_week(
   calendar.check_is_open(db, tx.now, week)
   adjusted = change.over(WeekHours(plan))
   plan.is_adjusted = adjusted.hours is not none
-  plan.spare_hours = adjusted.hours else viewer.store(db, id).spare_hours
-  save_plan(edit db, id, week, plan)
+  if adjusted.hours is some(hours) { plan.spare_hours = hours }
+  save_plan(edit db, id, week, plan.following(viewer.store(db, id)))
   adjusted
 }
 
-fn save_plan(edit db: State, id: Str, week: Week, take plan: Plan) {
-  if plan.left() < 0 {
+fn save_plan(edit db: State, id: Str, week: Week, plan: Plan) {
+  if not save_if_it_fits(edit db, id, week, plan) {
     overload = "by {time_text(-plan.left())} in the week of {calendar.name_of(week)}"
     fail calls.invalid("That would overload the store {overload}. Take a job back from it first.")
   }
-
-  db.plans.put((id, week), Private(id, plan))
 }
 
 fn check_name_is_free(db: State, id: Str, name: Str) {
