@@ -14,6 +14,13 @@
 .department { display: inline-flex; align-items: baseline; gap: .4em }
 .department::before { content: ""; flex: none; width: .7em; height: .7em; border-radius: 3px; background: var(--color) }
 
+.store-name { display: grid; line-height: 1.3 }
+.store-name small { font-weight: 400 }
+.store-choice { display: flex; align-items: center; gap: .75rem }
+.bar-cell { width: 50%; white-space: normal }
+tr:has(.overloaded) { --row-background: color-mix(in srgb, var(--destructive-soft) 45%, var(--background)) }
+.instructions { white-space: pre-wrap; overflow-wrap: anywhere }
+
 .who { display: grid; text-align: start; line-height: 1.2 }
 .who small { color: var(--muted-foreground); font-weight: 400 }
 

@@ -7,6 +7,7 @@ import ./calendar
 import ./checklist
 import ./departments
 import ./gate
+import ./jobs
 import ./loads
 import ./people
 import ./proposals
@@ -27,6 +28,7 @@ pub fn add(edit router: backend.Router) {
   checklist.add_routes(edit router)
   departments.add_routes(edit router)
   gate.add_routes(edit router)
+  jobs.add_routes(edit router)
   loads.add_routes(edit router)
   people.add_routes(edit router)
   proposals.add_routes(edit router)

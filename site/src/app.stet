@@ -5,6 +5,7 @@ import ./layout { Lobby }
 import ./account_screen
 import ./departments_screen
 import ./home_screen
+import ./job_screen
 import ./people_screen
 import ./reset_screens
 import ./sign_in { SignInForm }

@@ -1,6 +1,35 @@
 // The small labels that several screens use.
+import ../../share/workload { Effort, time_text }
 import ../../src/departments { DepartmentTag }
+import ../../src/job { Status }
+import ../../src/loads { Load }
 
 pub view DepartmentLabel(department: DepartmentTag) {
   <span class="department color-{department.color}">{department.name}</span>
+}
+
+pub view StoreName(load: Load) {
+  <span class="store-name">
+    <strong>{load.name}</strong>
+    <small class="muted">
+      "{load.aisles.with_noun("aisle", "aisles")} · {time_text(load.spare)} spare"
+    </small>
+  </span>
+}
+
+pub view StatusBadge(status: Status) {
+  match status {
+    :proposed => <span class="badge">"Proposed"</span>
+    :deferred => <span class="badge warning">"Deferred"</span>
+    :released => <span class="badge success">"Released"</span>
+    :withdrawn => <span class="badge muted">"Withdrawn"</span>
+  }
+}
+
+pub fn effort_text(effort: Effort) -> Text {
+  match (effort.fixed, effort.per_aisle) {
+    (fixed, 0) => "{fixed} min"
+    (0, per_aisle) => "{per_aisle} min per aisle"
+    (fixed, per_aisle) => "{fixed} min + {per_aisle} min per aisle"
+  }
 }

@@ -1,0 +1,71 @@
+// What a job means for each store: its minutes there, who already uses that store's time, and
+// whether it fits.
+import fields
+import locale
+import extra/data_table { column }
+import ../../share/workload { time_text }
+import ../../src/jobs { Impact }
+import ./labels { StoreName }
+import ./load_bar { BarKey, LoadBar }
+
+data ImpactRow { impact: Impact }
+
+ImpactRow is fields.Fields
+
+// `tick_box` draws whatever goes before a store's name, so that the store can be chosen.
+pub view ImpactTable(impacts: List<Impact>, chosen: List<Text>, tick_box: view(Impact)) {
+  live columns = [
+    column("impact.load.name", "Store"),
+    column("load", "Spare time in use", cell_class: "bar-cell", has_data: false),
+    column("impact.minutes", "This job"),
+    column("impact.left", "Outcome"),
+  ]
+  live rows = impacts.map(impact => ImpactRow { impact })
+  live table = data_table.table(
+    @rows,
+    row => row.impact.load.store_id,
+    @columns,
+    default_sort: "impact.load.name",
+  )
+
+  <data_table.Table table={@table} label="Effect on each store">
+    view cell(row, field) {
+      impact = row.impact
+      is_chosen = chosen.has(impact.load.store_id)
+      match field {
+        "impact.load.name" => <label class="store-choice">
+          tick_box(impact) <StoreName load={impact.load}/>
+        </label>
+        "load" => <LoadBar load={impact.load} extra={if is_chosen { impact.minutes } else { 0 }}/>
+        "impact.minutes" => <span class="cost">{time_text(impact.minutes)}</span>
+        else => <Outcome impact={impact} is_chosen={is_chosen}/>
+      }
+    }
+  </data_table.Table>
+  if impacts.size > (data_table.Query {}).page_size { <data_table.Footer table={@table}/> }
+  if not chosen.is_empty() { <BarKey/> }
+}
+
+view Outcome(impact: Impact, is_chosen: Bool) {
+  <span class="outcome">
+    if impact.done is some(done) {
+      <span class="badge success" data-tip="{done.by_name}, {locale.date_time(done.at)}">
+        "Done"
+      </span>
+    } else if impact.is_released {
+      <span class="badge">"To do"</span>
+    } else if not is_chosen {
+      <span class="muted">"Left out"</span>
+    } else if impact.left < 0 {
+      <span class="badge danger overloaded">"{time_text(-impact.left)} over"</span>
+    } else {
+      <span class="success">"{time_text(impact.left)} left"</span>
+    }
+  </span>
+}
+
+// The names of the chosen stores that the job would overload.
+pub fn overloaded_names(impacts: [Impact], chosen: [Text]) -> List<Text> {
+  overloaded = impacts.filter(it => it.left < 0 and chosen.has(it.load.store_id))
+  overloaded.map(it => it.load.name).sorted()
+}

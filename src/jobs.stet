@@ -1,0 +1,70 @@
+// Jobs as head office and the regional manager see them, with what each means for its stores.
+import server/backend { Now, User }
+import ../share/workload { minutes_for }
+import ./access { FoundJob, Viewer }
+import ./calendar
+import ./checklist { Done }
+import ./departments { DepartmentTag }
+import ./history { HistoryLine }
+import ./loads { Load }
+import ./proposals { Proposal }
+import ./state { State }
+
+// What a job means for one store. `left` is the spare time that remains with the job counted once,
+// whether or not the store has it yet. It's negative if the job would overload the store.
+pub data Impact {
+  load: Load,
+  minutes: Int,
+  left: Int,
+  is_released: Bool = false,
+  done: Done? = none,
+}
+
+pub data JobSheet {
+  proposal: Proposal,
+  department: DepartmentTag,
+  impacts: List<Impact>,
+  history: List<HistoryLine>,
+  is_over: Bool,
+  may_release: Bool,
+  may_defer: Bool,
+  may_edit: Bool,
+  may_copy: Bool,
+}
+
+export query sheet(user: User, now: Now, db: State, id: Text) -> JobSheet {
+  viewer = access.permit(db, user, :see_region)
+  found = viewer.job(db, id)
+  impacts = impacts_of(db, viewer, found)
+  is_over = found.job.terms.week < calendar.week_at(db.time_zone, now)
+  is_releasable =
+    not is_over and found.job.status is not :withdrawn and impacts.any(it => not it.is_released)
+  JobSheet {
+    proposal: Proposal(id, found.job),
+    department: departments.tag(db, viewer, found.department_id),
+    impacts,
+    history: history.of_job(db, viewer, found.job),
+    is_over,
+    may_release: viewer.may(:decide) and is_releasable,
+    may_defer: viewer.may(:decide) and found.job.is_waiting(),
+    may_edit: viewer.may(:propose) and found.job.is_waiting(),
+    may_copy: viewer.may(:propose),
+  }
+}
+
+pub fn impacts_of(db: State, viewer: Viewer, found: FoundJob) -> List<Impact> {
+  terms = found.job.terms
+  terms.store_ids.map(store_id => {
+    load = loads.of_store(db, viewer, store_id, terms.week)
+    minutes = minutes_for(terms.effort, load.aisles)
+    is_released = viewer.plan(db, store_id, terms.week).has(found.id)
+    left = load.spare - load.used - (if is_released { 0 } else { minutes })
+    Impact {
+      load,
+      minutes,
+      left,
+      is_released,
+      done: checklist.done_at(db, viewer, store_id, found.id),
+    }
+  })
+}

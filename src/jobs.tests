@@ -1,0 +1,51 @@
+import test_tabs { BrowserTab, css }
+import server/scenarios
+import ./main { play }
+import ./region { Region, propose_job, set_up_region }
+
+// Pricing has 60 of Corner's 120 minutes and 220 of Mall's 600, and Safety has 30 of each. Returns
+// a proposal that takes 36 minutes at Corner and 68 at Mall.
+fn propose_into_busy_week(region: Region) -> Text {
+  _ = region.release_new("Labels", 5, 10)
+  _ = region.release_new("Posters", 15, 0)
+  drill = propose_job(region.sam, region.terms("Drill", 30, 0))
+  region.rita.send(region.releasing(drill, [region.corner, region.mall]))
+  propose_job(region.sam, region.terms("Exits", 28, 2))
+}
+
+fn widths(tab: BrowserTab, row: Int, parts: [Str]) -> List<Text> {
+  parts.map(part => tab.attribute(css("tbody tr:nth-child({row}) .bar .{part}"), "style") else "")
+}
+
+test "a job shows which store it would overload, and who uses that store's time"
+    with scenarios, test_tabs {
+  play(() => {
+    region = set_up_region()
+    tab = region.sam.open_tab("/jobs/{propose_into_busy_week(region)}")
+    expect tab.texts(css(".stats dd"))
+      == ["Mar 1 – Mar 7", "28 min + 2 min per aisle", "1 h 44 min"]
+    expect tab.texts(css(".store-name small")) == ["4 aisles · 2 h spare", "20 aisles · 10 h spare"]
+    expect tab.texts(css(".cost")) == ["36 min", "1 h 8 min"]
+    expect tab.texts(css(".outcome")) == ["6 min over", "4 h 42 min left"]
+    expect tab.texts(css(".shares li"))
+      == ["Pricing 1 h", "Safety 30 min", "Pricing 3 h 40 min", "Safety 30 min"]
+    expect widths(tab, 1, ["color-1", "color-2", "extra", "spill"])
+      == ["width: 50%;", "width: 25%;", "width: 25%;", "width: 25%;"]
+    expect widths(tab, 2, ["color-1", "extra"]) == ["width: 36.6%;", "width: 11.3%;"]
+    expect tab.count(css(".bar .spill")) == 1 and not tab.screen().contains("Labels")
+  })
+}
+
+test "a department follows its released job as stores tick it off" with scenarios, test_tabs {
+  play(() => {
+    region = set_up_region()
+    id = region.release_new("Labels", 20, 10)
+    tab = region.pat.open_tab("/jobs/{id}")
+    region.cora.send(region.ticking(id))
+    expect scenarios.becomes_true(15s, () => tab.texts(css(".outcome")) == ["Done", "To do"])
+    expect tab.texts(css(".stats dd"))[2..] == ["4 h 40 min", "1 of 2"]
+    expect tab.texts(css(".history p"))
+      == ["Regional manager released it to 2 stores", "pat proposed it"]
+    expect tab.count(css(".extra")) == 0
+  })
+}
