@@ -14,6 +14,13 @@
 .department { display: inline-flex; align-items: baseline; gap: .4em }
 .department::before { content: ""; flex: none; width: .7em; height: .7em; border-radius: 3px; background: var(--color) }
 
+.stats dd:first-of-type { font-size: 1.375rem }
+h1 { overflow-wrap: anywhere }
+
+.decision { display: flex; flex-wrap: wrap; align-items: center; gap: .75rem 1.5rem; padding: .875rem 1rem; border: 1px solid var(--border); border-radius: var(--radius); background: var(--card) }
+.verdict { flex: 1 1 16rem; margin: 0; font-weight: 600 }
+.verdict > span { display: flex; align-items: center; gap: .5rem }
+
 .store-name { display: grid; line-height: 1.3 }
 .store-name small { font-weight: 400 }
 .store-choice { display: flex; align-items: center; gap: .75rem }

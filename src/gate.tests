@@ -1,5 +1,6 @@
 import tasks
-import server/scenarios { wait }
+import test_tabs { css }
+import server/scenarios { becomes_true, wait }
 import ./main { play }
 import ./region { proposal, propose_job, set_up_region, this_week }
 
@@ -124,5 +125,73 @@ test "a release is saved once and whole, even if the server crashes or its disk 
     _ = simulate(() => same_call.post_call(releasing))
     same_call.send(releasing)
     expect region.used() == [60, 220]
+  })
+}
+
+// ## Through the page
+
+test "the regional manager leaves out an overloaded store, and releases to it once it has room"
+    with test_tabs {
+  play(() => {
+    region = set_up_region()
+    labels = region.release_new("Labels", 20, 10)
+    tab = region.rita.open_tab("/jobs/{propose_job(region.sam, region.terms("Drill", 90, 0))}")
+    expect tab.is_visible("This would overload Corner.") and tab.is_disabled("Release…")
+    tab.click("Leave out overloaded stores")
+    expect tab.texts(css(".outcome")) == ["Left out", "4 h 50 min left"]
+    tab.click("Release…")
+    tab.click("Release")
+    expect region.used() == [60, 310]
+      and tab.texts(css(".stats dd"))[2..] == ["1 h 30 min", "0 of 1"]
+
+    region.rita.send(Server.gate.take_back(labels, region.corner, "The drill comes first"))
+    tab.click("Corner")
+    expect becomes_true(15s, () => tab.is_visible("The chosen store has time for this."))
+    tab.click("Release…")
+    tab.click("Release")
+    expect region.used() == [90, 310] and not tab.is_visible("Release…")
+  })
+}
+
+test "a release that's overtaken by another is refused, and the page says why" with test_tabs {
+  play(() => {
+    region = set_up_region()
+    tab = region.rita.open_tab("/jobs/{propose_job(region.sam, region.terms("Drill", 120, 0))}")
+    tab.click("Release…")
+    tab.set_network(:late_request(2s))
+    tab.click("Release")
+    _ = region.release_new("Labels", 20, 10)
+    refusal = "Nothing was released. This job would overload Corner by 1 h."
+    expect becomes_true(15s, () => tab.screen().contains(refusal)) and region.used() == [60, 220]
+  })
+}
+
+test "a job is released once, whatever the network does" with test_tabs {
+  play(() => {
+    region = set_up_region()
+    tab = region.rita.open_tab("/jobs/{propose_job(region.sam, region.terms("Drill", 30, 0))}")
+    tab.click("Release…")
+    tab.set_network(each(:lost_request(1), :lost_reply(1), :repeat(5s)))
+    tab.click("Release")
+    expect becomes_true(45s, () => tab.is_visible("Released to 2 stores."))
+    wait(45s)
+    expect region.used() == [30, 30] and tab.count(css(".history li")) == 2
+  })
+}
+
+test "deferring suggests the first week with room, and the department is told why" with test_tabs {
+  play(() => {
+    region = set_up_region()
+    _ = region.release_new("Labels", 20, 10, week: this_week + 1)
+    address = "/jobs/{propose_job(region.sam, region.terms("Drill", 90, 0))}"
+    tab = region.rita.open_tab(address)
+    tab.click("Defer…")
+    expect tab.texts(css("dialog .fit"))[..2] == ["Overloads 1 store", "Fits"]
+    tab.type("Tell Safety why", "Stocktaking")
+    tab.click("Defer")
+
+    theirs = region.sam.open_tab(address)
+    expect theirs.is_visible("Regional manager deferred it to the week of March 15: “Stocktaking”")
+    expect not theirs.is_visible("Release…") and not theirs.is_visible("Defer…")
   })
 }

@@ -1,5 +1,6 @@
 // Jobs as head office and the regional manager see them, with what each means for its stores.
 import server/backend { Now, User }
+import ../share/weeks { Week, horizon }
 import ../share/workload { minutes_for }
 import ./access { FoundJob, Viewer }
 import ./calendar
@@ -50,6 +51,29 @@ export query sheet(user: User, now: Now, db: State, id: Text) -> JobSheet {
     may_edit: viewer.may(:propose) and found.job.is_waiting(),
     may_copy: viewer.may(:propose),
   }
+}
+
+// `overloaded` has the names of the stores that a job would overload in that week.
+pub data WeekFit { week: Week, overloaded: List<Text> }
+
+const weeks_offered = 13
+
+// How a job would fit in each of the next weeks that it could be deferred to.
+export query later_weeks(user: User, now: Now, db: State, id: Text) -> List<WeekFit> {
+  viewer = access.permit(db, user, :decide)
+  var found = viewer.job(db, id), fits = List<WeekFit>()
+  this_week = calendar.week_at(db.time_zone, now)
+  first = max(this_week, found.job.terms.week + 1)
+  for week in first..min(first + weeks_offered, this_week + horizon + 1) {
+    found.job.terms.week = week
+    fits.push(WeekFit { week, overloaded: overloaded_names(impacts_of(db, viewer, found)) })
+  }
+
+  fits
+}
+
+pub fn overloaded_names(impacts: [Impact]) -> List<Text> {
+  impacts.filter(it => it.left < 0).map(it => it.load.name).sorted()
 }
 
 pub fn impacts_of(db: State, viewer: Viewer, found: FoundJob) -> List<Impact> {

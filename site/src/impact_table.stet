@@ -1,6 +1,7 @@
 // What a job means for each store: its minutes there, who already uses that store's time, and
 // whether it fits.
 import fields
+import icons { Icon }
 import locale
 import extra/data_table { column }
 import ../../share/workload { time_text }
@@ -62,6 +63,40 @@ view Outcome(impact: Impact, is_chosen: Bool) {
       <span class="success">"{time_text(impact.left)} left"</span>
     }
   </span>
+}
+
+pub view StoreBox(impact: Impact, chosen: List<Text>, on.choose: List<Text>) {
+  live id = impact.load.store_id
+  live others = chosen.filter(it => it != @id)
+
+  <input
+    type="checkbox"
+    aria-label={impact.load.name}
+    checked={impact.is_released or chosen.has(@id)}
+    disabled={impact.is_released}
+    on.change={on.choose(if checked { @others + [@id] } else { @others })}
+  />
+}
+
+pub view Verdict(impacts: List<Impact>, chosen: List<Text>) {
+  live overloaded = overloaded_names(impacts, chosen)
+
+  <p class="verdict" role="status">
+    if chosen.is_empty() {
+      <span class="muted">"Tick the stores that should get this job."</span>
+    } else if not @overloaded.is_empty() {
+      <span class="danger">
+        <Icon name={icons.triangle_alert}/>"This would overload {locale.list(@overloaded)}."
+      </span>
+    } else {
+      stores = if chosen.size == 1 {
+        "The chosen store has"
+      } else {
+        "All {chosen.size} chosen stores have"
+      }
+      <span class="success"><Icon name={icons.circle_check}/>"{stores} time for this."</span>
+    }
+  </p>
 }
 
 // The names of the chosen stores that the job would overload.

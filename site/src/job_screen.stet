@@ -3,7 +3,8 @@ import locale
 import ../../share/workload { time_text }
 import ../../src/history { HistoryLine }
 import ../../src/jobs { JobSheet }
-import ./impact_table { ImpactTable }
+import ./decision { Decision }
+import ./impact_table { ImpactTable, Verdict }
 import ./labels { DepartmentLabel, StatusBadge, effort_text }
 import ./layout { Shell }
 import ./week_names { dates_text }
@@ -23,9 +24,12 @@ view JobScreen(id: Text) at "/jobs/{id}" in Shell {
     </hgroup>
   </header>
   <JobFigures sheet={@sheet}/>
-  <ImpactTable impacts={@sheet.impacts} chosen={asked_of(@sheet)}>
-    view tick_box(_) {}
-  </ImpactTable>
+  <Notice sheet={@sheet}/>
+  if @sheet.may_release or @sheet.may_defer {
+    <Decision sheet={@sheet}/>
+  } else {
+    <Standing sheet={@sheet}/>
+  }
   <div class="columns">
     <section>
       <h2>"Instructions for stores"</h2>
@@ -39,9 +43,25 @@ view JobScreen(id: Text) at "/jobs/{id}" in Shell {
   </div>
 }
 
-// The stores that are still being asked to take this job.
-fn asked_of(sheet: JobSheet) -> List<Text> {
-  if sheet.proposal.status is :proposed | :deferred { sheet.proposal.terms.store_ids } else { [] }
+view Notice(sheet: JobSheet) {
+  if sheet.is_over and sheet.proposal.status is :proposed | :deferred {
+    <p class="alert warning">
+      "Its week ended before it was released. It has to move to a later one."
+    </p>
+  } else if sheet.proposal.status is :deferred and sheet.history.first() is some(line) {
+    <p class="alert warning">"{line.text}: “{line.reason else ""}”"</p>
+  }
+}
+
+// How the job stands at each store, for someone who has nothing to decide.
+view Standing(sheet: JobSheet) {
+  live is_waiting = sheet.proposal.status is :proposed | :deferred and not sheet.is_over
+  live asked: List<Text> = if @is_waiting { sheet.proposal.terms.store_ids } else { [] }
+
+  if @is_waiting {
+    <div class="decision"><Verdict impacts={sheet.impacts} chosen={@asked}/></div>
+  }
+  <ImpactTable impacts={sheet.impacts} chosen={@asked}/>
 }
 
 // Once a job is released, only the stores that have it count.

@@ -1,4 +1,5 @@
 // The small labels that several screens use.
+import locale
 import ../../share/workload { Effort, time_text }
 import ../../src/departments { DepartmentTag }
 import ../../src/job { Status }
@@ -23,6 +24,16 @@ pub view StatusBadge(status: Status) {
     :deferred => <span class="badge warning">"Deferred"</span>
     :released => <span class="badge success">"Released"</span>
     :withdrawn => <span class="badge muted">"Withdrawn"</span>
+  }
+}
+
+pub view FitBadge(overloaded: List<Text>) {
+  if overloaded.is_empty() {
+    <span class="badge success fit">"Fits"</span>
+  } else {
+    <span class="badge danger fit" data-tip={locale.list(overloaded)}>
+      "Overloads {overloaded.size.with_noun("store", "stores")}"
+    </span>
   }
 }
 
