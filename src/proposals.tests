@@ -1,3 +1,4 @@
+import test_tabs { css }
 import server/scenarios { kill, start }
 import ./main { play }
 import ./region { proposal, propose_job, set_up_region, this_week }
@@ -70,5 +71,80 @@ test "a job is proposed once, even if it's sent again after a restart" {
     kill()
     start([])
     expect propose_job(same_call, region.terms("Labels", 10, 5)) == id
+  })
+}
+
+// ## Through the page
+
+test "a department sees what a job would cost each store as they type it" with test_tabs {
+  play(() => {
+    region = set_up_region()
+    _ = region.release_new("Labels", 20, 10)
+    tab = region.sam.open_tab("/propose")
+    tab.type("What should stores do?", "Check exits")
+    tab.type("Fixed minutes", "50")
+    tab.type("Minutes per aisle", "3")
+    expect tab.texts(css(".cost")) == ["1 h 2 min", "1 h 50 min"]
+      and tab.is_visible("2 h 52 min in all")
+    expect tab.texts(css(".outcome")) == ["58 min left", "8 h 10 min left"]
+
+    tab.type("Week", "Mar 1 – Mar 7 · This week")
+    expect tab.texts(css(".outcome")) == ["2 min over", "4 h 30 min left"]
+    tab.click("Untick all")
+    tab.click("Send for a decision")
+    expect tab.screen().contains("Choose at least one store.")
+
+    tab.click("Mall")
+    expect tab.is_visible("1 h 50 min in all")
+    tab.click("Send for a decision")
+    id = tab.address().strip_prefix("/jobs/") else never
+    expect proposal(region.rita, id).terms
+      == Terms { ..region.terms("Check exits", 50, 3), store_ids: [region.mall] }
+  })
+}
+
+test "a department trims a deferred job until it fits, and then withdraws it" with test_tabs {
+  play(() => {
+    region = set_up_region()
+    id = propose_job(region.pat, region.terms("Labels", 100, 10))
+    region.rita.send(region.deferring(id, this_week + 1))
+    tab = region.pat.open_tab("/jobs/{id}")
+    tab.click("Edit")
+    tab.type("Fixed minutes", "80")
+    tab.click("Save")
+    expect tab.is_visible("Proposed") and tab.is_visible("All 2 chosen stores have time for this.")
+    expect tab.texts(css(".outcome"))[0] == "0 min left"
+
+    tab.click("Withdraw…")
+    tab.click("Withdraw")
+    expect tab.is_visible("Withdrawn") and not tab.is_visible("Edit")
+  })
+}
+
+test "an edit that was begun before a release is refused" with test_tabs {
+  play(() => {
+    region = set_up_region()
+    id = propose_job(region.pat, region.terms("Labels", 20, 10))
+    tab = region.pat.open_tab("/jobs/{id}/edit")
+    tab.type("Fixed minutes", "500")
+    region.rita.send(region.releasing(id, [region.corner]))
+    tab.click("Save")
+    expect tab.is_visible("This job has been released, so it can no longer be changed.")
+    expect proposal(region.pat, id).terms.effort.fixed == 20
+  })
+}
+
+test "a job is proposed again, a week later, for the store that was left out" with test_tabs {
+  play(() => {
+    region = set_up_region()
+    labels = region.terms("Labels", 20, 10)
+    first_id = propose_job(region.pat, labels)
+    region.rita.send(region.releasing(first_id, [region.mall]))
+    tab = region.pat.open_tab("/jobs/{first_id}")
+    tab.click("Propose for the stores left out")
+    tab.click("Send for a decision")
+    id = tab.address().strip_prefix("/jobs/") else never
+    expect proposal(region.pat, id).terms
+      == Terms { ..labels, week: this_week + 1, store_ids: [region.corner] }
   })
 }

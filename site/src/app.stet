@@ -7,6 +7,7 @@ import ./departments_screen
 import ./home_screen
 import ./job_screen
 import ./people_screen
+import ./proposal_screens
 import ./reset_screens
 import ./sign_in { SignInForm }
 import ./stores_screen

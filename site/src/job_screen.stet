@@ -1,8 +1,11 @@
 // One job: what it asks, what it means for each store, and what has happened to it.
+import calls
 import locale
+import widgets/dialog
 import ../../share/workload { time_text }
 import ../../src/history { HistoryLine }
 import ../../src/jobs { JobSheet }
+import ../../src/proposals
 import ./decision { Decision }
 import ./impact_table { ImpactTable, Verdict }
 import ./labels { DepartmentLabel, StatusBadge, effort_text }
@@ -22,6 +25,7 @@ view JobScreen(id: Text) at "/jobs/{id}" in Shell {
         <StatusBadge status={@sheet.proposal.status}/>
       </p>
     </hgroup>
+    <DepartmentButtons sheet={@sheet}/>
   </header>
   <JobFigures sheet={@sheet}/>
   <Notice sheet={@sheet}/>
@@ -41,6 +45,27 @@ view JobScreen(id: Text) at "/jobs/{id}" in Shell {
     </section>
     <section><h2>"History"</h2><History lines={@sheet.history}/></section>
   </div>
+}
+
+view DepartmentButtons(sheet: JobSheet) {
+  live id = sheet.proposal.id
+  live decision = calls.deciding_on(sheet.proposal)
+
+  fn withdraw() {
+    if await dialog.confirm("Withdraw this proposal?", accept: "Withdraw", is_destructive: true) {
+      await Server.proposals.withdraw(@decision.seen)
+    }
+  }
+
+  if sheet.may_edit {
+    <button class="ghost" on.click={await withdraw()}>"Withdraw…"</button>
+    <a class="button primary" href="/jobs/{@id}/edit">"Edit"</a>
+  } else if sheet.may_copy {
+    if sheet.impacts.any(it => it.is_released) and sheet.impacts.any(it => not it.is_released) {
+      <a class="button" href="/jobs/{@id}/again?left_out=true">"Propose for the stores left out"</a>
+    }
+    <a class="button" href="/jobs/{@id}/again">"Propose again"</a>
+  }
 }
 
 view Notice(sheet: JobSheet) {

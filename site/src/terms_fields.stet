@@ -1,0 +1,107 @@
+// A proposal's fields, with a preview of its effect on each store that follows what's typed.
+import calls
+import editing { Draft }
+import ../../share/weeks { Week, horizon }
+import ../../share/workload { Effort, minutes_for, time_text }
+import ../../src/job { Terms }
+import ../../src/jobs { Impact }
+import ../../src/loads { Load }
+import ./impact_table { ImpactTable, StoreBox, Verdict }
+import ./layout { Field }
+import ./week_names { dates_text, relative_text }
+
+// `children` are any other fields, which go beside the week.
+pub view TermsFields(edit terms: Draft<Terms>, this_week: Week, children: view()) {
+  live week = @terms.week.value() else this_week
+
+  <div class="columns">
+    <div class="stack">
+      <Field
+        label="What should stores do?"
+        value={edit @terms.title}
+        placeholder="Change shelf labels"
+        required
+        autocomplete="off"
+      />
+      <div>
+        <label>
+          "Instructions for stores" <textarea value={edit @terms.instructions}></textarea>
+        </label>
+      </div>
+    </div>
+    <div class="pair">
+      <Field label="Fixed minutes" inputmode="numeric" value={edit @terms.effort.fixed} required/>
+      <Field
+        label="Minutes per aisle"
+        inputmode="numeric"
+        value={edit @terms.effort.per_aisle}
+        required
+      />
+      <div>
+        <label>
+          "Week"
+          <select value={edit @terms.week}>
+            if @week < this_week {
+              <option value="{@week}">"{dates_text(@week)} (over)"</option>
+            }
+            for choice in this_week..=this_week + horizon {
+              <option value="{choice}">
+                "{dates_text(choice)} · {relative_text(choice, this_week)}"
+              </option>
+            }
+          </select>
+        </label>
+      </div>
+      children()
+    </div>
+  </div>
+  <StorePicker terms={edit @terms} week={@week}/>
+}
+
+view StorePicker(edit terms: Draft<Terms>, week: Week) {
+  live latest = Server.loads.in_week(week)
+  live kept = calls.keep_previous(@latest)
+  live effort = Effort {
+    fixed: @terms.effort.fixed.value() else 0,
+    per_aisle: @terms.effort.per_aisle.value() else 0,
+  }
+
+  live impacts = (@kept.value else []).map(load => impact_on(load, @effort))
+  live chosen = @terms.store_ids.map(id => Text(id.text()))
+  live total = @impacts.filter(it => @chosen.has(it.load.store_id)).sum(it => it.minutes)
+
+  fn choose(ids: List<Text>) {
+    @terms.store_ids.clear()
+    for id in ids { @terms.store_ids.push(Draft.of(id)) }
+  }
+
+  <section class="stack" aria-busy={@latest is none}>
+    <div class="row">
+      <h2>"Stores"</h2>
+      <span class="muted total">"{time_text(@total)} in all"</span>
+      <button
+        type="button"
+        class="ghost small end"
+        on.click={choose(@impacts.map(it => it.load.store_id))}
+      >
+        "Tick all"
+      </button>
+      <button type="button" class="ghost small" on.click={choose([])}>"Untick all"</button>
+    </div>
+    if @kept.value is not none {
+      <div class="decision" form-part={edit @terms.store_ids}>
+        <Verdict impacts={@impacts} chosen={@chosen}/>
+      </div>
+      <ImpactTable impacts={@impacts} chosen={@chosen}>
+        view tick_box(impact) {
+          <StoreBox impact={impact} chosen={@chosen} on.choose={choose(value)}/>
+        }
+      </ImpactTable>
+    }
+  </section>
+}
+
+fn impact_on(load: Load, effort: Effort) -> Impact {
+  minutes = minutes_for(effort, load.aisles)
+  Impact { load, minutes, left: load.spare - load.used - minutes }
+}
