@@ -21,6 +21,14 @@ h1 { overflow-wrap: anywhere }
 .verdict { flex: 1 1 16rem; margin: 0; font-weight: 600 }
 .verdict > span { display: flex; align-items: center; gap: .5rem }
 
+.week-picker { --gap: .25rem; flex-wrap: nowrap }
+
+.job-list li { position: relative }
+.job-list a { color: inherit; font-weight: 600; text-decoration: none; overflow-wrap: anywhere }
+.job-list a::after { content: ""; position: absolute; inset: 0 }
+.job-list li:hover a { color: var(--primary-text); text-decoration: underline }
+.job-list [data-tip] { position: relative }
+
 .store-name { display: grid; line-height: 1.3 }
 .store-name small { font-weight: 400 }
 .store-choice { display: flex; align-items: center; gap: .75rem }

@@ -104,13 +104,22 @@ pub fn read_job(asker: Viewer, stored: Private<Job>) -> read Job? {
 
 pub data FoundJob { id: Text, department_id: Text, job: Job }
 
-pub fn Viewer.find_job(self, db: State, id: Str) -> FoundJob? {
+fn Viewer.find_job(self, db: State, id: Str) -> FoundJob? {
   stored = try db.jobs.get(id)
   FoundJob { id, department_id: stored.owner, job: try read_job(self, stored) }
 }
 
 pub fn Viewer.job(self, db: State, id: Str) -> FoundJob {
   @find_job(db, id) else fail calls.not_found("We can't find that job.")
+}
+
+// These are in the order of their weeks.
+pub fn Viewer.waiting_jobs(self, db: State) -> List<FoundJob> {
+  db.jobs.all_by(it => it.waiting).keys().filter_map(id => @find_job(db, id))
+}
+
+pub fn Viewer.released_jobs(self, db: State, week: Week) -> List<FoundJob> {
+  db.jobs.all_with_key(it => it.released, week).keys().filter_map(id => @find_job(db, id))
 }
 
 // The part of a job that a store is told.

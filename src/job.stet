@@ -40,12 +40,12 @@ pub data Job { terms: Terms, status: Status = :proposed, history: List<Event> = 
 
 pub fn Job.is_waiting(self) -> Bool { @status is :proposed | :deferred }
 
-pub data JobIndexes { department: store.Index<Text>, waiting: store.Index<Week> }
+pub data JobIndexes { waiting: store.Index<Week>, released: store.Index<Week> }
 
 pub JobIndexes is store.Indexes<Text, Private<Job>> {
   fn add_keys(edit self, _id: Text, stored: Private<Job>) {
-    @department.add(stored.owner)
     job = stored.read_for_index(@waiting)
     if job.is_waiting() { @waiting.add(job.terms.week) }
+    if job.status is :released { @released.add(job.terms.week) }
   }
 }

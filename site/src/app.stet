@@ -3,6 +3,7 @@ import calls { CallError }
 import site
 import ./layout { Lobby }
 import ./account_screen
+import ./board_screen
 import ./departments_screen
 import ./home_screen
 import ./job_screen

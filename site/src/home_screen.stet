@@ -1,4 +1,5 @@
 // The first screen sends each person on to where they work.
+import icons { Icon }
 import router
 import ../../src/account
 import ./layout { Shell }
@@ -9,10 +10,19 @@ view Home() at "/" in Shell {
   task go_to_work {
     restart on @me
 
-    if @me.place.seat is :regional_manager { router.replace("/stores") }
+    match @me.place.seat {
+      :regional_manager | :department(_) => router.replace("/week")
+      :store(_) | :waiting => {}
+    }
   }
 
   if @me.place.seat is :waiting {
-    <p class="empty">"The regional manager hasn't given you a department or a store yet."</p>
+    <div class="empty">
+      <Icon name={icons.hourglass}/>
+      <h1>"You're nearly in"</h1>
+      <p>
+        "Ask the regional manager to give you a department or a store. This page will move on by itself when they have."
+      </p>
+    </div>
   }
 }

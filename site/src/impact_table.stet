@@ -7,6 +7,7 @@ import extra/data_table { column }
 import ../../share/workload { time_text }
 import ../../src/jobs { Impact }
 import ./labels { StoreName }
+import ./layout { PageButtons }
 import ./load_bar { BarKey, LoadBar }
 
 data ImpactRow { impact: Impact }
@@ -43,7 +44,7 @@ pub view ImpactTable(impacts: List<Impact>, chosen: List<Text>, tick_box: view(I
       }
     }
   </data_table.Table>
-  if impacts.size > (data_table.Query {}).page_size { <data_table.Footer table={@table}/> }
+  <PageButtons table={@table}/>
   if not chosen.is_empty() { <BarKey/> }
 }
 

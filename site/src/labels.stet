@@ -1,6 +1,8 @@
 // The small labels that several screens use.
 import locale
+import ../../share/weeks { Week }
 import ../../share/workload { Effort, time_text }
+import ../../src/board { JobSummary }
 import ../../src/departments { DepartmentTag }
 import ../../src/job { Status }
 import ../../src/loads { Load }
@@ -34,6 +36,21 @@ pub view FitBadge(overloaded: List<Text>) {
     <span class="badge danger fit" data-tip={locale.list(overloaded)}>
       "Overloads {overloaded.size.with_noun("store", "stores")}"
     </span>
+  }
+}
+
+// Says whether a waiting job fits, or how far stores have got with a released one.
+pub view JobOutlook(job: JobSummary, this_week: Week) {
+  match job.status {
+    :proposed | :deferred if job.week < this_week => <span class="badge warning">
+      "Missed its week"
+    </span>
+    :proposed | :deferred => <FitBadge overloaded={job.overloaded}/>
+    :released if job.store_count == 0 => <span class="badge">"Taken back"</span>
+    :released => <span class="badge" class.success={job.done_count == job.store_count}>
+      "{job.done_count} of {job.store_count} done"
+    </span>
+    :withdrawn => {}
   }
 }
 

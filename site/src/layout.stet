@@ -1,7 +1,9 @@
 // What the screens share.
 import avatar { Avatar }
+import fields
 import icons { Icon }
 import router
+import extra/data_table
 import widgets/dialog
 import widgets/menus
 import widgets/toasts
@@ -39,6 +41,9 @@ pub view Shell(children: view()) in Layout {
     <header>
       <a class="brand" href="/"><Icon name={icons.shopping_basket}/>"What Head Office Asks"</a>
       <nav>
+        if @me.place.seat is :regional_manager | :department(_) {
+          <NavLink to="week"><Icon name={icons.calendar_days}/>"Week"</NavLink>
+        }
         if @me.place.seat is :regional_manager {
           <NavLink to="stores"><Icon name={icons.store}/>"Stores"</NavLink>
           <NavLink to="departments"><Icon name={icons.building_2}/>"Departments"</NavLink>
@@ -69,3 +74,8 @@ view NavLink(to: Str, children: view()) {
 // An input and its label. If what's typed is refused, Stet puts the reason after the label, inside
 // the div.
 pub view Field(label: Str, ...input) {<div><label>{label} <input .../></label></div>}
+
+// A table's footer, for one that's too long for a page.
+pub view PageButtons<T: fields.Fields + Owned + Copy>(table: data_table.table<T>) {
+  if table.records.size > (data_table.Query {}).page_size { <data_table.Footer table={table}/> }
+}

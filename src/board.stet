@@ -1,0 +1,74 @@
+// The region's week at a glance. A department gets the same board, with only its own jobs on it.
+import server/backend { Now, User }
+import ../share/weeks { Week }
+import ./access { FoundJob, Viewer }
+import ./calendar
+import ./departments { DepartmentTag }
+import ./job { Status }
+import ./jobs
+import ./loads { Load }
+import ./state { State }
+
+// Once a job is released, its figures count only the stores that have it.
+pub data JobSummary {
+  key id: Text,
+  title: Text,
+  department: DepartmentTag,
+  week: Week,
+  status: Status,
+  store_count: Int,
+  done_count: Int,
+  minutes: Int,
+  overloaded: List<Text>,
+}
+
+pub data Backlog { key week: Week, count: Int }
+
+// A proposal whose week is over also waits on the present week's board, so that it isn't forgotten.
+// `elsewhere` counts the proposals that wait on other boards.
+pub data Board {
+  week: Week,
+  waiting: List<JobSummary>,
+  released: List<JobSummary>,
+  elsewhere: List<Backlog>,
+  loads: List<Load>,
+}
+
+export query of_week(user: User, now: Now, db: State, wanted: Week?) -> Board {
+  viewer = access.permit(db, user, :see_region)
+  this_week = calendar.week_at(db.time_zone, now)
+  week = wanted else this_week
+  var waiting = List<JobSummary>(), elsewhere = Map<Week, Int>()
+  for found in viewer.waiting_jobs(db) {
+    due = max(found.job.terms.week, this_week)
+    if week == due or week == found.job.terms.week {
+      waiting.push(summary(db, viewer, found))
+    } else {
+      elsewhere.get_or_insert(due, 0) += 1
+    }
+  }
+
+  Board {
+    week,
+    waiting,
+    released: viewer.released_jobs(db, week).map(found => summary(db, viewer, found)),
+    elsewhere: elsewhere.map((due, count) => Backlog { week: due, count }),
+    loads: loads.of_every_store(db, viewer, week),
+  }
+}
+
+fn summary(db: State, viewer: Viewer, found: FoundJob) -> JobSummary {
+  impacts = jobs.impacts_of(db, viewer, found)
+  counted = impacts.filter(it => it.is_released or found.job.status is not :released)
+  JobSummary {
+    id: found.id,
+    title: found.job.terms.title,
+    department: departments.tag(db, viewer, found.department_id),
+    week: found.job.terms.week,
+    status: found.job.status,
+    store_count: counted.size,
+    done_count: counted.count(it => it.done is not none),
+    minutes: counted.sum(it => it.minutes),
+    overloaded: jobs.overloaded_names(counted),
+  }
+}
