@@ -1,5 +1,6 @@
 import tasks
-import server/scenarios { TestClient, kill, start, wait }
+import test_tabs { css }
+import server/scenarios { TestClient, becomes_true, kill, start, wait }
 import ./main { play }
 import ./region { Region, proposal, propose_job, set_up_region, this_week }
 import ./gate
@@ -97,5 +98,71 @@ test "a job that wasn't done follows the store into later weeks, without using t
     expect corner_list(region).leftovers.size == 1
     wait(168h)
     expect corner_list(region).leftovers.is_empty()
+  })
+}
+
+// ## Through the page
+
+test "a store manager lands on their list, sees a release arrive, and ticks it off" with test_tabs {
+  play(() => {
+    region = set_up_region()
+    _ = region.release_new("Labels", 20, 10)
+    tab = region.cora.open_tab("/")
+    _ = region.release_new("Signs", 3, 3)
+    expect becomes_true(15s, () => tab.texts(css(".minutes")) == ["1 h", "15 min"])
+
+    tab.click("Labels")
+    expect tab.texts(css(".stats dd"))
+      == ["15 min", "1 of 2 jobs done", "1 h 15 min", "for 4 aisles", "45 min", "of 2 h"]
+    expect not tab.is_visible("Take back Signs") and not tab.is_visible("Set hours for this week")
+    tab.click("Following week")
+    expect tab.is_visible("There are no jobs for this week.")
+  })
+}
+
+test "a tick goes back if it can't be saved" with test_tabs {
+  play(() => {
+    region = set_up_region()
+    _ = region.release_new("Labels", 20, 10)
+    tab = region.cora.open_tab("/")
+    tab.set_network(:offline)
+    tab.click("Labels")
+    expect tab.is_checked("Labels")
+    wait(1m)
+    expect not tab.is_checked("Labels") and tab.screen().contains("can't be reached")
+  })
+}
+
+test "a store manager ticks off last week's job from this week's list" with test_tabs {
+  play(() => {
+    region = set_up_region()
+    _ = region.release_new("Labels", 20, 10)
+    wait(168h)
+    tab = region.cora.open_tab("/")
+    tab.click("Labels")
+    expect tab.has_text(css(".leftovers"), "week of Mar 1")
+      and tab.has_text(css(".leftovers"), "Ticked off by cora")
+  })
+}
+
+test "the regional manager takes a job back, to cut a short-staffed week's hours" with test_tabs {
+  play(() => {
+    region = set_up_region()
+    _ = region.release_new("Labels", 20, 10)
+    tab = region.rita.open_tab("/stores/{region.corner}")
+    expect tab.is_disabled("Labels")
+    tab.click("Set hours for this week")
+    tab.type("Spare hours that week", "0.5")
+    tab.click("Save")
+    expect tab.screen().contains("That would overload the store by 30 min in the week of March 1.")
+    tab.click("Cancel")
+
+    tab.click("Take back Labels")
+    tab.type("Tell Pricing why", "Two people are off sick")
+    tab.click("Take it back")
+    tab.click("Set hours for this week")
+    tab.type("Spare hours that week", "0.5")
+    tab.click("Save")
+    expect tab.is_visible("of 30 min, set for this week") and region.used() == [0, 220]
   })
 }

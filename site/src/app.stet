@@ -11,6 +11,7 @@ import ./people_screen
 import ./proposal_screens
 import ./reset_screens
 import ./sign_in { SignInForm }
+import ./store_screen
 import ./stores_screen
 
 // The page's settings, which an ordinary app leaves as they are.

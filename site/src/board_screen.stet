@@ -56,7 +56,7 @@ view BoardScreen(edit of: Date? = none) at "/week" in Shell {
   </div>
   <section>
     <h2>"Who is using each store's time"</h2>
-    <LoadTable loads={@shown.loads}/>
+    <LoadTable loads={@shown.loads} has_links={not @is_department}/>
   </section>
 }
 
@@ -112,7 +112,7 @@ data LoadRow { load: Load, left: Int }
 
 LoadRow is fields.Fields
 
-view LoadTable(loads: List<Load>) {
+view LoadTable(loads: List<Load>, has_links: Bool) {
   live columns = [
     column("load.name", "Store"),
     column("bar", "Spare time in use", cell_class: "bar-cell", has_data: false),
@@ -125,6 +125,12 @@ view LoadTable(loads: List<Load>) {
   <data_table.Table table={@table} label="Each store's time" empty="There are no stores yet.">
     view cell(row, field) {
       match field {
+        "load.name" if has_links => <a
+          class="row-link"
+          href="/stores/{row.load.store_id}?of={monday_of(row.load.week)}"
+        >
+          <StoreName load={row.load}/>
+        </a>
         "load.name" => <StoreName load={row.load}/>
         "bar" => <LoadBar load={row.load}/>
         "load.used" => "{time_text(row.load.used)}"

@@ -12,7 +12,8 @@ view Home() at "/" in Shell {
 
     match @me.place.seat {
       :regional_manager | :department(_) => router.replace("/week")
-      :store(_) | :waiting => {}
+      :store(id) => router.replace("/stores/{id}")
+      :waiting => {}
     }
   }
 
