@@ -10,6 +10,9 @@ const first_monday = 4  // as a day number
 // How many weeks after this one can be planned.
 pub const horizon = 52
 
+// How many weeks back the list of jobs goes, unless someone asks for more.
+pub const recent_weeks = 8
+
 pub fn week_of(day: Date) -> Week? { Week.of((day.day_number() - first_monday).floor_div(7)) }
 
 pub fn monday_of(week: Week) -> Date { Date.from_day_number(first_monday + week * 7) }

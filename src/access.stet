@@ -113,6 +113,10 @@ pub fn Viewer.job(self, db: State, id: Str) -> FoundJob {
   @find_job(db, id) else fail calls.not_found("We can't find that job.")
 }
 
+pub fn Viewer.jobs(self, db: State) -> List<FoundJob> {
+  db.jobs.all().keys().filter_map(id => @find_job(db, id))
+}
+
 // These are in the order of their weeks.
 pub fn Viewer.waiting_jobs(self, db: State) -> List<FoundJob> {
   db.jobs.all_by(it => it.waiting).keys().filter_map(id => @find_job(db, id))

@@ -1,6 +1,6 @@
 // The region's week at a glance. A department gets the same board, with only its own jobs on it.
 import server/backend { Now, User }
-import ../share/weeks { Week }
+import ../share/weeks { Week, recent_weeks }
 import ./access { FoundJob, Viewer }
 import ./calendar
 import ./departments { DepartmentTag }
@@ -55,6 +55,14 @@ export query of_week(user: User, now: Now, db: State, wanted: Week?) -> Board {
     elsewhere: elsewhere.map((due, count) => Backlog { week: due, count }),
     loads: loads.of_every_store(db, viewer, week),
   }
+}
+
+export query every_job(user: User, now: Now, db: State, with_older: Bool) -> List<JobSummary> {
+  viewer = access.permit(db, user, :see_region)
+  since = if with_older { 0 } else { calendar.week_at(db.time_zone, now) - recent_weeks }
+  viewer.jobs(db)
+    .filter(found => found.job.terms.week >= since)
+    .map(found => summary(db, viewer, found))
 }
 
 fn summary(db: State, viewer: Viewer, found: FoundJob) -> JobSummary {

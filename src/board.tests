@@ -1,5 +1,6 @@
 import test_tabs { css }
 import server/scenarios { wait }
+import ./account { signed_in }
 import ./main { play }
 import ./proposals
 import ./region { Region, propose_job, set_up_region, this_week }
@@ -57,5 +58,23 @@ test "a proposal that missed its week stays on the board" with test_tabs {
     expect tab.texts(css(".waiting .badge")) == ["Missed its week"]
     tab.click("Posters")
     expect tab.is_visible("Defer…") and not tab.is_visible("Release…")
+  })
+}
+
+test "the list of jobs has the latest weeks first, and old ones when asked" with test_tabs {
+  play(() => {
+    region = set_up_region()
+    fill_week(region)
+    tab = region.sam.open_tab("/jobs")
+    expect tab.texts(css(".row-link")) == ["Drill", "Drill", "Signs", "Drill"]
+    expect tab.texts(css("td:nth-child(3)"))[..3] == ["Mar 15, 2027", "Mar 8, 2027", "Mar 1, 2027"]
+    expect tab.texts(css("td:nth-child(6)"))[2..] == ["25 min", "2 h 2 min"]
+    tab.close()
+
+    wait(168h * 9)
+    later = signed_in("admin").open_tab("/jobs")
+    expect later.count(css(".row-link")) == 2
+    later.click("Go back more than 8 weeks")
+    expect later.count(css(".row-link")) == 6
   })
 }

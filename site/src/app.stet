@@ -7,6 +7,7 @@ import ./board_screen
 import ./departments_screen
 import ./home_screen
 import ./job_screen
+import ./jobs_screen
 import ./people_screen
 import ./proposal_screens
 import ./reset_screens

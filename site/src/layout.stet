@@ -43,6 +43,7 @@ pub view Shell(children: view()) in Layout {
       <nav>
         if @me.place.seat is :regional_manager | :department(_) {
           <NavLink to="week"><Icon name={icons.calendar_days}/>"Week"</NavLink>
+          <NavLink to="jobs"><Icon name={icons.clipboard_list}/>"Jobs"</NavLink>
         }
         if @me.place.seat is :regional_manager {
           <NavLink to="stores"><Icon name={icons.store}/>"Stores"</NavLink>
