@@ -13,6 +13,9 @@ pub const horizon = 52
 // How many weeks back the list of jobs goes, unless someone asks for more.
 pub const recent_weeks = 8
 
+// How many weeks the list of stores shows, from this one on.
+pub const outlook_weeks = 6
+
 pub fn week_of(day: Date) -> Week? { Week.of((day.day_number() - first_monday).floor_div(7)) }
 
 pub fn monday_of(week: Week) -> Date { Date.from_day_number(first_monday + week * 7) }

@@ -1,8 +1,9 @@
 // How much of each store's spare time is in use, and by which departments.
-import server/backend { User }
-import ../share/weeks { Week }
+import server/backend { Now, User }
+import ../share/weeks { Week, outlook_weeks }
 import ../share/workload { Aisles, minutes_for, minutes_in }
 import ./access { Viewer }
+import ./calendar
 import ./departments { DepartmentTag }
 import ./plan { Plan }
 import ./state { State }
@@ -23,6 +24,14 @@ pub data Load {
 
 export query in_week(user: User, db: State, week: Week) -> List<Load> {
   of_every_store(db, access.permit(db, user, :see_region), week)
+}
+
+export query outlook(user: User, now: Now, db: State) -> List<Load> {
+  viewer = access.permit(db, user, :see_region)
+  this_week = calendar.week_at(db.time_zone, now)
+  var found = List<Load>()
+  for week in this_week..this_week + outlook_weeks { found += of_every_store(db, viewer, week) }
+  found
 }
 
 pub fn of_every_store(db: State, viewer: Viewer, week: Week) -> List<Load> {

@@ -7,7 +7,8 @@ import ./loads
 
 test "the regional manager adds a store, and then changes it" with scenarios, test_tabs {
   play(() => {
-    tab = signed_in("admin").open_tab("/stores")
+    tab = signed_in("admin").open_tab("/")
+    tab.click("1. Add your stores")
     tab.click("Add a store")
     tab.type("Name", "Corner")
     tab.type("Aisles", "4")
@@ -98,5 +99,23 @@ test "one week's own hours limit its releases, and outlast a change to the usual
 
     _ = region.rita.send(adjusting_corner(region, 1, none))
     expect corner_spare(region, this_week) == 300
+  })
+}
+
+test "the list of stores shows the time that's left in each week ahead" with scenarios, test_tabs {
+  play(() => {
+    region = set_up_region()
+    _ = region.rita.send(adjusting_corner(region, none, 0))
+    _ = region.release_new("Labels", 5, 10, week: this_week + 1)
+    tab = region.pat.open_tab("/stores")
+    expect tab.texts(css("tr:nth-child(1) .week-cell"))
+      == ["0 min", "1 h 15 min", "2 h", "2 h", "2 h", "2 h"]
+    expect tab.texts(css("tr:nth-child(2) .week-cell"))[..3] == ["10 h", "6 h 35 min", "10 h"]
+    expect not tab.is_visible("Add a store") and not tab.is_visible("Edit Corner")
+
+    was = StoreDetails { name: "Corner", aisles: 4, spare_hours: 2 }
+    stretching =
+      Server.stores.update(region.corner, Edit.of(was, StoreDetails { ..was, spare_hours: 99 }))
+    expect region.pat.send(stretching) fails e and e.kind is :forbidden
   })
 }

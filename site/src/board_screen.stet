@@ -8,6 +8,7 @@ import ../../share/workload { time_text }
 import ../../src/account
 import ../../src/board { Board, JobSummary }
 import ../../src/loads { Load }
+import ./first_steps { FirstSteps }
 import ./labels { DepartmentLabel, JobOutlook, StoreName }
 import ./layout { PageButtons, Shell }
 import ./load_bar { LoadBar }
@@ -19,6 +20,10 @@ view BoardScreen(edit of: Date? = none) at "/week" in Shell {
   live shown = await Server.board.of_week(week_with(@of))
   live is_department = @me.place.seat is :department(_)
 
+  if @shown.loads.is_empty() and not @is_department {
+    <FirstSteps/>
+    return
+  }
   <title>"Week of {monday_text(@shown.week)}"</title>
   <header>
     <hgroup>
