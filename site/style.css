@@ -15,12 +15,14 @@
 .department::before { content: ""; flex: none; width: .7em; height: .7em; border-radius: 3px; background: var(--color) }
 
 .stats dd:first-of-type { font-size: 1.375rem }
+.stats a { color: inherit }
 h1 { overflow-wrap: anywhere }
 
 .decision { display: flex; flex-wrap: wrap; align-items: center; gap: .75rem 1.5rem; padding: .875rem 1rem; border: 1px solid var(--border); border-radius: var(--radius); background: var(--card) }
 .verdict { flex: 1 1 16rem; margin: 0; font-weight: 600 }
 .verdict > span { display: flex; align-items: center; gap: .5rem }
 
+.color-key { --gap: 1rem }
 .week-picker { --gap: .25rem; flex-wrap: nowrap }
 
 .week-cell { display: grid; gap: .2rem; min-width: 5.25rem; padding-block: .5rem; color: inherit; text-decoration: none }
@@ -42,13 +44,27 @@ tr:has(.overloaded) { --row-background: color-mix(in srgb, var(--destructive-sof
 .who { display: grid; text-align: start; line-height: 1.2 }
 .who small { color: var(--muted-foreground); font-weight: 400 }
 
-.pair { display: grid; grid-template-columns: 1fr 1fr; gap: 1rem; align-items: start }
+.pair { display: grid; grid-template-columns: 1fr 1fr; gap: 1rem; align-items: start; align-content: start }
 .short-form { max-width: 28rem }
 
+.lobby { box-sizing: border-box; max-width: 32rem; margin-inline: auto; padding: 10vh 1rem 2rem }
 .sign-in { width: 100%; max-width: 24rem; margin-inline: auto }
+.sign-in .mark { width: 3rem; height: 3rem; padding: .6rem; border-radius: var(--radius); background: var(--primary); color: var(--primary-foreground) }
 .signed-out { visibility: hidden }
 .sign-in-again { width: 26rem; border: 0; background: none; box-shadow: none }
 .sign-in-again[open] { display: grid; gap: 1rem }
 .sign-in-again > .row { order: -1 }
 .sign-in-again::backdrop { background: var(--background) }
 fieldset[name=code] { display: contents }
+
+@media (max-width: 60rem) {
+  .who { display: none }
+}
+
+@media (max-width: 40rem) {
+  .stats { grid-template-columns: repeat(3, 1fr); gap: .75rem; font-size: .75rem }
+  .stats dt { font-size: inherit }
+  .stats dd:first-of-type { font-size: 1rem }
+  tr:has(.bar-cell) { display: flex; flex-wrap: wrap }
+  tr:has(.bar-cell) > :first-child, .bar-cell { flex: 1 0 100%; width: 100% }
+}

@@ -88,7 +88,7 @@ test "a department sees what a job would cost each store as they type it" with t
       and tab.is_visible("2 h 52 min in all")
     expect tab.texts(css(".outcome")) == ["58 min left", "8 h 10 min left"]
 
-    tab.type("Week", "Mar 1 – Mar 7 · This week")
+    tab.type("Which week?", "Mar 1 – Mar 7 · This week")
     expect tab.texts(css(".outcome")) == ["2 min over", "4 h 30 min left"]
     tab.click("Untick all")
     tab.click("Send for a decision")

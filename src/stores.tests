@@ -109,8 +109,9 @@ test "the list of stores shows the time that's left in each week ahead" with sce
     _ = region.release_new("Labels", 5, 10, week: this_week + 1)
     tab = region.pat.open_tab("/stores")
     expect tab.texts(css("tr:nth-child(1) .week-cell"))
-      == ["0 min", "1 h 15 min", "2 h", "2 h", "2 h", "2 h"]
-    expect tab.texts(css("tr:nth-child(2) .week-cell"))[..3] == ["10 h", "6 h 35 min", "10 h"]
+      == ["0 min left", "1 h 15 min left", "2 h left", "2 h left", "2 h left", "2 h left"]
+    expect tab.texts(css("tr:nth-child(2) .week-cell"))[..3]
+      == ["10 h left", "6 h 35 min left", "10 h left"]
     expect not tab.is_visible("Add a store") and not tab.is_visible("Edit Corner")
 
     was = StoreDetails { name: "Corner", aisles: 4, spare_hours: 2 }

@@ -35,7 +35,7 @@ pub view ChecklistItem(item: Item, load: Load, me: Me) {
         if item.week != load.week { " · week of {monday_text(item.week)}" }
       </small>
       if item.done is some(done) {
-        <small class="success">"Ticked off by {done.by_name}, {locale.date_time(done.at)}"</small>
+        <small>"Ticked off by {done.by_name}, {locale.date_time(done.at)}"</small>
       } else if not item.instructions.is_blank() {
         <p class="instructions">{item.instructions}</p>
       }
@@ -46,7 +46,7 @@ pub view ChecklistItem(item: Item, load: Load, me: Me) {
           </a>
           if not @is_done and item.week >= me.this_week {
             <button
-              class="ghost small"
+              class="small"
               aria-label="Take back {item.title}"
               on.click={@is_taking_back = true}
             >

@@ -36,7 +36,11 @@ pub view Decision(sheet: JobSheet) {
   }
 
   <div class="decision">
-    if sheet.may_release { <Verdict impacts={sheet.impacts} chosen={@chosen}/> }
+    if sheet.may_release {
+      <Verdict impacts={sheet.impacts} chosen={@chosen}/>
+    } else {
+      <p class="verdict">"Choose a new week for this job."</p>
+    }
     <div class="row end">
       if @is_blocked and not @with_room.is_empty() {
         <button on.click={@picked = @with_room}>"Leave out overloaded stores"</button>
@@ -53,13 +57,13 @@ pub view Decision(sheet: JobSheet) {
       }
     </div>
   </div>
-  <ImpactTable impacts={sheet.impacts} chosen={@chosen}>
-    view tick_box(impact) {
-      if sheet.may_release {
+  if sheet.may_release {
+    <ImpactTable impacts={sheet.impacts} chosen={@chosen}>
+      view tick_box(impact) {
         <StoreBox impact={impact} chosen={@chosen} on.choose={@picked = value}/>
       }
-    }
-  </ImpactTable>
+    </ImpactTable>
+  }
   if @is_deferring {
     <DeferDialog
       sheet={sheet}

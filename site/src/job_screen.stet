@@ -2,6 +2,7 @@
 import calls
 import locale
 import widgets/dialog
+import ../../share/weeks { monday_of }
 import ../../share/workload { time_text }
 import ../../src/history { HistoryLine }
 import ../../src/jobs { JobSheet }
@@ -73,29 +74,31 @@ view Notice(sheet: JobSheet) {
     <p class="alert warning">
       "Its week ended before it was released. It has to move to a later one."
     </p>
-  } else if sheet.proposal.status is :deferred and sheet.history.first() is some(line) {
-    <p class="alert warning">"{line.text}: “{line.reason else ""}”"</p>
+  } else if sheet.history.first() is some(line) and line.reason is some(reason) {
+    <p class="alert warning">"{line.text}: “{reason}”"</p>
   }
 }
 
 // How the job stands at each store, for someone who has nothing to decide.
 view Standing(sheet: JobSheet) {
-  live is_waiting = sheet.proposal.status is :proposed | :deferred and not sheet.is_over
-  live asked: List<Text> = if @is_waiting { sheet.proposal.terms.store_ids } else { [] }
+  live asked = sheet.proposal.terms.store_ids
 
-  if @is_waiting {
+  if sheet.proposal.status is :released {
+    <ImpactTable impacts={sheet.impacts} chosen={[]}/>
+  } else if sheet.proposal.status is not :withdrawn and not sheet.is_over {
     <div class="decision"><Verdict impacts={sheet.impacts} chosen={@asked}/></div>
+    <ImpactTable impacts={sheet.impacts} chosen={@asked}/>
   }
-  <ImpactTable impacts={sheet.impacts} chosen={@asked}/>
 }
 
 // Once a job is released, only the stores that have it count.
 view JobFigures(sheet: JobSheet) {
+  live week = sheet.proposal.terms.week
   live is_released = sheet.proposal.status is :released
   live counted = sheet.impacts.filter(it => it.is_released or not @is_released)
 
   <dl class="stats">
-    <div><dt>"Week"</dt><dd>{dates_text(sheet.proposal.terms.week)}</dd></div>
+    <div><dt>"Week"</dt><dd><a href="/week?of={monday_of(@week)}">{dates_text(@week)}</a></dd></div>
     <div><dt>"Each store spends"</dt><dd>{effort_text(sheet.proposal.terms.effort)}</dd></div>
     <div>
       <dt>"Across {@counted.size.with_noun("store", "stores")}"</dt>

@@ -8,6 +8,7 @@ import widgets/dialog
 import widgets/menus
 import widgets/toasts
 import widgets/tooltips
+import ../../src/access { Seat }
 import ../../src/account
 import ./sign_in { SignInAgain }
 
@@ -29,7 +30,7 @@ pub view Layout(children: view()) {
 }
 
 // Goes around the screens that need no account.
-pub view Lobby(children: view()) in Layout { <main class="flow narrow">children()</main> }
+pub view Lobby(children: view()) in Layout { <main class="lobby stack">children()</main> }
 
 // Goes around the screens that need an account.
 pub view Shell(children: view()) in Layout {
@@ -40,22 +41,12 @@ pub view Shell(children: view()) in Layout {
   <div class="shell">
     <header>
       <a class="brand" href="/"><Icon name={icons.shopping_basket}/>"What Head Office Asks"</a>
-      <nav>
-        if @me.place.seat is :regional_manager | :department(_) {
-          <NavLink to="week"><Icon name={icons.calendar_days}/>"Week"</NavLink>
-          <NavLink to="jobs"><Icon name={icons.clipboard_list}/>"Jobs"</NavLink>
-        }
-        if @me.place.seat is :regional_manager {
-          <NavLink to="stores"><Icon name={icons.store}/>"Stores"</NavLink>
-          <NavLink to="departments"><Icon name={icons.building_2}/>"Departments"</NavLink>
-          <NavLink to="people"><Icon name={icons.users}/>"People"</NavLink>
-        }
-      </nav>
+      <Navigation seat={@me.place.seat}/>
       <div class="row">
         <menus.Menu class="ghost" aria-label="Your menu">
           view label() {
             <Avatar name={@me.name}/>
-            <span class="wide-only who">{@me.name}<small>{@me.place.name}</small></span>
+            <span class="who">{@me.name}<small>{@me.place.name}</small></span>
           }
           <menus.MenuLink href="/account">"Your account"</menus.MenuLink>
           <menus.MenuItem on.click={Server.sign_out("/")}>"Sign out"</menus.MenuItem>
@@ -64,6 +55,20 @@ pub view Shell(children: view()) in Layout {
     </header>
     <main class="flow">children()</main>
   </div>
+}
+
+// A store manager has just one screen, so needs no links.
+view Navigation(seat: Seat) {
+  if seat is :store(_) | :waiting { return }
+  <nav>
+    <NavLink to="week"><Icon name={icons.calendar_days}/>"Week"</NavLink>
+    <NavLink to="jobs"><Icon name={icons.clipboard_list}/>"Jobs"</NavLink>
+    <NavLink to="stores"><Icon name={icons.store}/>"Stores"</NavLink>
+    if seat is :regional_manager {
+      <NavLink to="departments"><Icon name={icons.building_2}/>"Departments"</NavLink>
+      <NavLink to="people"><Icon name={icons.users}/>"People"</NavLink>
+    }
+  </nav>
 }
 
 view NavLink(to: Str, children: view()) {

@@ -8,6 +8,7 @@ import ../../src/account
 import ../../src/calendar
 import ../../src/loads { Load }
 import ../../src/stores { ListedStore }
+import ./labels { DepartmentLabel }
 import ./layout { Shell }
 import ./load_bar { Bar }
 import ./store_forms { EditStoreDialog, NewStoreDialog }
@@ -42,6 +43,7 @@ view StoresScreen() at "/stores" in Shell {
     may_edit={@may_edit}
     on.choose={@edited_id = value}
   />
+  <ColorKey loads={@outlook}/>
   <TimeZoneNote name={@time_zone} may_change={@may_edit}/>
   if @is_adding { <NewStoreDialog on.close={@is_adding = false}/> }
   if @listed.first_where(it => it.id == @edited_id) is some(edited) {
@@ -113,6 +115,16 @@ view WeekCell(load: Load, is_link: Bool) {
     data-tip="{time_text(load.used)} of {time_text(load.spare)} in use"
   >
     <Bar load={load}/>
-    <small>{time_text(load.spare - load.used)}</small>
+    <small>{time_text(load.spare - load.used)} " left"</small>
   </a>
+}
+
+view ColorKey(loads: List<Load>) {
+  live shown = Map.of(loads.flat_map(load => load.shares), it => (it.department.id, it.department))
+
+  <p class="row color-key">
+    for department in @shown.values().sorted_by(it => it.id) {
+      <DepartmentLabel department={department}/>
+    }
+  </p>
 }

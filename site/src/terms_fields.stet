@@ -39,7 +39,7 @@ pub view TermsFields(edit terms: Draft<Terms>, this_week: Week, children: view()
       />
       <div>
         <label>
-          "Week"
+          "Which week?"
           <select value={edit @terms.week}>
             if @week < this_week {
               <option value="{@week}">"{dates_text(@week)} (over)"</option>
