@@ -1,51 +1,148 @@
+import calls { Seen }
 import server/access_test { Customer }
-import server/scenarios { anonymous }
+import server/scenarios { TestClient, anonymous }
 import server/two_worlds
+import ../share/workload { Effort }
 import ./account { joined, signed_in }
+import ./checklist
+import ./departments
+import ./gate
+import ./job { Terms }
 import ./main { play }
 import ./people { invited }
+import ./proposals
+import ./region { proposal, propose_job, set_up_region, this_week }
+import ./stores { StoreDetails }
 
-// This fails if a user can see or change what's another's, or use what's only for staff. It finds
-// each export by itself, so keep it when you replace the example. If the app is meant to share
-// something, list that here.
-test "each route keeps users apart" with scenarios {
-  set_time_limit(5m)
+with scenarios
+
+// This finds each export by itself, and fails if someone can use one to see or change what isn't
+// theirs. Each of its two customers is a department, and a store that it has given work to.
+test "each route keeps users apart" {
+  set_time_limit(10m)
   access_test.run(play, set_up_users, [
     :shared("/_calls/account/join"),
     :shared("/_calls/reset/*"),
+
+    // Every department sees every store's time, and may propose a job for any of them.
+    :shared_reply("/_calls/stores/list"),
+    :shared_reply("/_calls/loads/*"),
+    :shared_reply("/_calls/board/of_week"),
+    :shared_input("/_calls/proposals/*", "store_ids"),
   ])
 }
 
-// The test above lets a `:shared` route send anything. This one plays a scene twice, changing only
-// a secret, and fails if any route then sends an outsider something different. Copy it for each
-// thing that your app hides, such as a private title or a bid.
-test "only the regional manager can tell what a member's email address is" with scenarios {
-  set_time_limit(5m)
+const for_everyone = "/_calls/account/* /_calls/reset/* /_calls/session /_calls/sign_out"
+
+const for_the_regional_manager: List<Text> = [
+  "/_calls/calendar/set_time_zone",
+  "/_calls/departments/*",
+  "/_calls/gate/*",
+  "/_calls/jobs/later_weeks",
+  "/_calls/people/*",
+  "/_calls/stores/* except /_calls/stores/list",
+]
+
+fn set_up_users(name: Str) -> Customer {
+  rita = signed_in("admin")
+  department_id = rita.send(Server.departments.add("Team {name}"))
+  store_id =
+    rita.send(Server.stores.add(StoreDetails { name: "Shop {name}", aisles: 2, spare_hours: 90 }))
+  (proposer, _) = invited(name, :department(department_id))
+  (shopkeeper, _) = invited("shop-{name}", :store(store_id))
+  (leaver, leaver_id) = invited("left-{name}", :regional_manager)
+  (newcomer, signed_out) = (joined("new-{name}"), joined("old-{name}"))
+  expect signed_out.post("/_calls/sign_out", "").status() == 204
+
+  released_id = add_jobs(rita, proposer, name, store_id)
+  shopkeeper.send(Server.checklist.set_done(released_id, store_id, this_week, false))
+  Customer {
+    people: [proposer, shopkeeper],
+    staff: [rita],
+    staff_only: for_the_regional_manager,
+    refused: [
+      (signed_out, "/_calls/account/me"),
+      (newcomer, "/_calls/* except {for_everyone}"),
+      (shopkeeper, "/_calls/* except /_calls/checklist/* {for_everyone}"),
+      (proposer, "/_calls/checklist/*"),
+    ],
+    leavers: [(leaver, rita.new_call(Server.people.set_disabled(leaver_id, true)))],
+  }
+}
+
+// Adds a job that waits and one that's released, and returns the id of the second.
+fn add_jobs(rita: TestClient, proposer: TestClient, name: Str, store_id: Text) -> Text {
+  terms = Terms {
+    title: "Job {name}",
+    instructions: "From {name}",
+    week: this_week,
+    effort: Effort { fixed: 5, per_aisle: 1 },
+    store_ids: [store_id],
+  }
+
+  _ = propose_job(proposer, terms)
+  id = propose_job(proposer, terms)
+  rita.send(Server.gate.release(Seen.of(proposal(rita, id)), [store_id]))
+  id
+}
+
+// ## Secrets
+// Each of these plays a scene twice, changing only a secret, and fails if any route then sends an
+// outsider something different.
+
+test "only the regional manager can tell what a member's email address is" {
+  set_time_limit(10m)
   two_worlds.run(play, worlds => {
-    (admin, (bo, _)) = (signed_in("admin"), invited("bo"))
+    region = set_up_region()
     _ = worlds.secretly_either(
-      owner: admin,
-      outsiders: [bo, anonymous()],
-      () => admin.post_call(Server.people.invite("Ann", "ann@example.com", :waiting)),
-      () => admin.post_call(Server.people.invite("Ann", "amy@example.com", :waiting)),
+      owner: region.rita,
+      outsiders: [region.pat, anonymous()],
+      () => region.rita.post_call(Server.people.invite("Ann", "ann@example.com", :waiting)),
+      () => region.rita.post_call(Server.people.invite("Ann", "amy@example.com", :waiting)),
     )
   })
 }
 
-// This is called for each of two users, on one server. If the test can't make an export work, it
-// prints a line to add here, and a release waits for that.
-fn set_up_users(name: Str) -> Customer {
-  (user, signed_out, admin) = (joined(name), joined("old-{name}"), signed_in("admin"))
-  expect signed_out.post("/_calls/sign_out", "").status() == 204
-  (leaver, leaver_id) = invited("left-{name}", :regional_manager)
-  Customer {
-    people: [user],
-    staff: [copy admin],  // They may see every user's data.
-    staff_only: [
-      "/_calls/people/*", "/_calls/stores/*", "/_calls/calendar/set_time_zone",
-      "/_calls/departments/*",
-    ],
-    refused: [(signed_out, "/_calls/account/me")],
-    leavers: [(leaver, admin.new_call(Server.people.set_disabled(leaver_id, true)))],
-  }
+test "neither a store nor another department can tell that a job has been proposed" {
+  set_time_limit(10m)
+  two_worlds.run(play, worlds => {
+    region = set_up_region()
+    proposing = Server.proposals.propose(region.terms("Labels", 20, 10), 1)
+    _ = worlds.secretly(
+      owner: region.pat,
+      outsiders: [region.cora, region.sam],
+      () => region.pat.post_call(proposing),
+    )
+    _ = region.sam.send(proposing)
+  })
+}
+
+test "another department can't tell what a released job is about" {
+  set_time_limit(10m)
+  two_worlds.run(play, worlds => {
+    region = set_up_region()
+    _ = worlds.secretly_either(
+      owner: region.pat,
+      outsiders: [region.sam],
+      () => region.cora.post_call(region.ticking(region.release_new("Labels", 20, 10))),
+      () => region.cora.post_call(
+        region.ticking(region.release_new("Recall", 20, 10), is_done: false)
+      ),
+    )
+  })
+}
+
+test "a store can't tell what another store has been given" {
+  set_time_limit(10m)
+  two_worlds.run(play, worlds => {
+    region = set_up_region()
+    id = propose_job(region.pat, region.terms("Labels", 20, 10))
+    releasing = region.releasing(id, [region.mall])
+    _ = worlds.secretly(
+      owner: region.rita,
+      outsiders: [region.cora],
+      () => region.rita.post_call(releasing),
+    )
+    expect region.cora.send(region.ticking(id)) fails e and e.kind is :not_found
+  })
 }
