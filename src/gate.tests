@@ -166,6 +166,20 @@ test "a release that's overtaken by another is refused, and the page says why" w
   })
 }
 
+test "Release is stopped if the job is edited while the question is open" with test_tabs {
+  play(() => {
+    region = set_up_region()
+    (short, long) = (region.terms("Drill", 5, 0), region.terms("Drill", 100, 0))
+    id = propose_job(region.sam, short)
+    tab = region.rita.open_tab("/jobs/{id}")
+    tab.click("Release…")
+    _ = region.sam.send(Server.proposals.revise(id, calls.Edit.of(short, long)))
+    wait(15s)
+    tab.click("Release")
+    expect tab.screen().contains("changed since") and region.used() == [0, 0]
+  })
+}
+
 test "a job is released once, whatever the network does" with test_tabs {
   play(() => {
     region = set_up_region()

@@ -58,12 +58,15 @@ test "a newcomer sees nothing until they're given a place" with scenarios, test_
   play(() => {
     (region, nia) = (set_up_region(), joined("nia"))
     expect nia.send(Server.stores.list()) fails e and e.kind is :forbidden
+    theirs = nia.open_tab("/")
+    expect theirs.is_visible("You're nearly in")
 
     tab = region.rita.open_tab("/people")
     tab.click("Give nia@example.com a place")
     tab.type("Where they work", "Department: Safety")
     tab.click("Save")
     expect nia.send(Server.stores.list()).size == 2
+    expect scenarios.becomes_true(15s, () => theirs.address() == "/week")
     expect tab.texts(css("tbody td:nth-child(3)")) == [
       "Corner · store manager",
       "Safety · head office",
