@@ -34,6 +34,8 @@ pub fn save_if_it_fits(edit db: State, store_id: Str, week: Week, plan: Plan) ->
   // The rules would all hold if every job were refused, so this says exactly when a week is saved.
   spec work = plan.tasks.sum(task => task.effort.fixed + task.effort.per_aisle * plan.aisles)
   claim result == (work * 100 <= plan.spare_hours.units * 60)
+
+  // The rules' proofs only know what these say about the row that's saved.
   claim if result {
     identical(state.inside(db.plans.row((store_id, week))), some(plan))
   }

@@ -6,7 +6,7 @@ import ../../src/gate
 import ../../src/job { StoreIds }
 import ../../src/jobs { JobSheet }
 import ./defer_dialog { DeferDialog }
-import ./impact_table { ImpactTable, StoreBox, Verdict, overloaded_names }
+import ./impact_table { ImpactTable, Verdict, overloaded_names }
 import ./week_names { dates_text }
 
 pub view Decision(sheet: JobSheet) {
@@ -58,11 +58,12 @@ pub view Decision(sheet: JobSheet) {
     </div>
   </div>
   if sheet.may_release {
-    <ImpactTable impacts={sheet.impacts} chosen={@chosen}>
-      view tick_box(impact) {
-        <StoreBox impact={impact} chosen={@chosen} on.choose={@picked = value}/>
-      }
-    </ImpactTable>
+    <ImpactTable
+      impacts={sheet.impacts}
+      chosen={@chosen}
+      may_choose={true}
+      on.choose={@picked = value}
+    />
   }
   if @is_deferring {
     <DeferDialog

@@ -14,8 +14,13 @@ data ImpactRow { impact: Impact }
 
 ImpactRow is fields.Fields
 
-// `tick_box` draws whatever goes before a store's name, so that the store can be chosen.
-pub view ImpactTable(impacts: List<Impact>, chosen: List<Text>, tick_box: view(Impact)) {
+// With `may_choose`, each store has a box to tick.
+pub view ImpactTable(
+  impacts: List<Impact>,
+  chosen: List<Text>,
+  may_choose: Bool = false,
+  on.choose: List<Text>,
+) {
   live columns = [
     column("impact.load.name", "Store"),
     column("load", "Spare time in use", cell_class: "bar-cell", has_data: false),
@@ -36,7 +41,10 @@ pub view ImpactTable(impacts: List<Impact>, chosen: List<Text>, tick_box: view(I
       is_chosen = chosen.has(impact.load.store_id)
       match field {
         "impact.load.name" => <label class="store-choice">
-          tick_box(impact) <StoreName load={impact.load}/>
+          if may_choose {
+            <StoreBox impact={impact} chosen={chosen} on.choose={on.choose(value)}/>
+          }
+          <StoreName load={impact.load}/>
         </label>
         "load" => <LoadBar load={impact.load} extra={if is_chosen { impact.minutes } else { 0 }}/>
         "impact.minutes" => <span class="cost">{time_text(impact.minutes)}</span>
@@ -66,7 +74,7 @@ view Outcome(impact: Impact, is_chosen: Bool) {
   </span>
 }
 
-pub view StoreBox(impact: Impact, chosen: List<Text>, on.choose: List<Text>) {
+view StoreBox(impact: Impact, chosen: List<Text>, on.choose: List<Text>) {
   live id = impact.load.store_id
   live others = chosen.filter(it => it != @id)
 

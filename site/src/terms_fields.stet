@@ -6,7 +6,7 @@ import ../../share/workload { Effort, minutes_for, time_text }
 import ../../src/job { Terms }
 import ../../src/jobs { Impact }
 import ../../src/loads { Load }
-import ./impact_table { ImpactTable, StoreBox, Verdict }
+import ./impact_table { ImpactTable, Verdict }
 import ./layout { Field }
 import ./week_names { dates_text, relative_text }
 
@@ -92,11 +92,7 @@ view StorePicker(edit terms: Draft<Terms>, week: Week) {
       <div class="decision" form-part={edit @terms.store_ids}>
         <Verdict impacts={@impacts} chosen={@chosen}/>
       </div>
-      <ImpactTable impacts={@impacts} chosen={@chosen}>
-        view tick_box(impact) {
-          <StoreBox impact={impact} chosen={@chosen} on.choose={choose(value)}/>
-        }
-      </ImpactTable>
+      <ImpactTable impacts={@impacts} chosen={@chosen} may_choose={true} on.choose={choose(value)}/>
     }
   </section>
 }
