@@ -28,6 +28,7 @@ h1 { overflow-wrap: anywhere }
 .week-cell { display: grid; gap: .2rem; min-width: 5.25rem; padding-block: .5rem; color: inherit; text-decoration: none }
 .week-cell[href]:hover { color: var(--primary-text); text-decoration: underline }
 
+.list small { white-space: normal }
 .job-list li { position: relative }
 .job-list a { color: inherit; font-weight: 600; text-decoration: none; overflow-wrap: anywhere }
 .job-list a::after { content: ""; position: absolute; inset: 0 }

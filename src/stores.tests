@@ -12,10 +12,10 @@ test "the regional manager adds a store, and then changes it" with scenarios, te
     tab.click("Add a store")
     tab.type("Name", "Corner")
     tab.type("Aisles", "4")
-    tab.type("Spare hours in a usual week", "2.1")
+    tab.type("Spare hours a week", "2.1")
     tab.click("Save")
     expect tab.is_visible("Enter from 0 to 1,000 hours, to the quarter hour, such as 7.5.")
-    tab.type("Spare hours in a usual week", "2.25")
+    tab.type("Spare hours a week", "2.25")
     tab.click("Save")
     expect tab.texts(css("tbody td"))[..3] == ["Corner", "4", "2 h 15 min"]
 

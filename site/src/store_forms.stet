@@ -48,12 +48,7 @@ view StoreFields(edit store: Draft<StoreDetails>, on.cancel) {
   <Field label="Name" value={edit @store.name} required autocomplete="off"/>
   <div class="pair">
     <Field label="Aisles" inputmode="numeric" value={edit @store.aisles} required/>
-    <Field
-      label="Spare hours in a usual week"
-      inputmode="decimal"
-      value={edit @store.spare_hours}
-      required
-    />
+    <Field label="Spare hours a week" inputmode="decimal" value={edit @store.spare_hours} required/>
   </div>
   <footer>
     <button class="primary">"Save"</button>
