@@ -147,6 +147,12 @@ pub fn read_brief(db: State, asker: Viewer, job_id: Str) -> Brief? {
 }
 
 fn is_on_list(db: State, asker: Viewer, store_id: Str, week: Week, job_id: Str) -> Bool {
+  // read_brief and its claim both call this, so only this claim would notice a mistake in it.
+  claim if result {
+    state.inside(db.plans.row((store_id, week))) is some(saved)
+      and any task in saved.tasks { task.job_id == job_id }
+  }
+
   db.plans.get((store_id, week)) is some(stored)
     and read_plan(asker, stored) is some(found)
     and found.has(job_id)
