@@ -6,6 +6,7 @@
 - **What if a store's hours fall, or its aisles grow, after a release?** The brief only limits releases. We refuse that change too if it would overload the store, and let the regional manager take a job back from the store first.
 - **Can a proposal be turned down for good?** The brief has only release and defer, so no. The regional manager defers it with a reason, and its department can withdraw it.
 - **Is there more than one region?** We assume one. There can be several regional managers, who all look after every store.
+- **What happens when a store or a department closes?** The brief doesn't say. For now they can be renamed, but not removed.
 
 ## Rules that always hold
 ### The gate
@@ -13,7 +14,7 @@
 2. A release is all or nothing. If it would overload one of the chosen stores, none of them gets the job.
 3. Work only reaches a store when the regional manager releases it, and only a store that it was proposed for.
 4. Once a job is released, nobody can change or withdraw it.
-5. A week that is over keeps its aisles, its spare time and its jobs.
+5. A week that is over keeps its jobs, and the aisles and spare time that they were measured by.
 
 ### Who may do what
 6. Only the regional manager records stores, spare hours and departments, and says where each person works.
@@ -40,3 +41,4 @@
 - Until its week is over, the regional manager can take a job back from a store, with a reason. It stays released, so its department still can't edit it.
 - A job can be ticked off early or late, and unticked. A tick frees no time, since that time has been spent.
 - A job that wasn't done stays on its store's list for four more weeks, but only counts against the week that it was released for.
+- A past week in which a store had no jobs and no hours of its own shows that store's present aisles and hours.
