@@ -153,6 +153,15 @@ test "the regional manager leaves out an overloaded store, and releases to it on
   })
 }
 
+test "a store that the job would fill exactly isn't left out" with test_tabs {
+  play(() => {
+    region = set_up_region()
+    tab = region.rita.open_tab("/jobs/{propose_job(region.sam, region.terms("Refit", 600, 0))}")
+    tab.click("Leave out overloaded stores")
+    expect tab.texts(css(".outcome")) == ["Left out", "0 min left"]
+  })
+}
+
 test "a release that's overtaken by another is refused, and the page says why" with test_tabs {
   play(() => {
     region = set_up_region()

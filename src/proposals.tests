@@ -2,6 +2,7 @@ import test_tabs { css }
 import server/scenarios { kill, start }
 import ./main { play }
 import ./region { proposal, propose_job, set_up_region, this_week }
+import ./board
 
 with scenarios
 
@@ -146,5 +147,21 @@ test "a job is proposed again, a week later, for the store that was left out" wi
     id = tab.address().strip_prefix("/jobs/") else never
     expect proposal(region.pat, id).terms
       == Terms { ..labels, week: this_week + 1, store_ids: [region.corner] }
+  })
+}
+
+test "a job that repeats is proposed once for each week, or not at all" with test_tabs {
+  play(() => {
+    region = set_up_region()
+    last_week = Terms { ..region.terms("Too far", 5, 0), week: this_week + 52 }
+    expect region.pat.send(Server.proposals.propose(last_week, 2)) fails e
+      and e.message.contains("within the next year")
+
+    tab = region.pat.open_tab("/propose")
+    tab.type("What should stores do?", "Labels")
+    tab.type("Minutes per aisle", "3")
+    tab.type("Repeat", "3 weeks running")
+    tab.click("Send for a decision")
+    expect region.pat.send(Server.board.every_job(true)).map(it => it.week - this_week) == [1, 2, 3]
   })
 }
