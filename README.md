@@ -27,16 +27,14 @@ These hold for every mutation (src/rules.stet), and are also checked on every ch
 - Only a job's own department proposes, edits or withdraws it. The regional manager can change only its week.
 - A released job's wording, minutes, week and requested stores never change.
 - Only a store's own manager ticks or unticks its jobs.
+- A store only gets a job that is released and was proposed for it, with that job's minutes and in that job's week.
+- A change to a store's aisles or hours reaches all its weeks that aren't over.
+- A job that is ticked off isn't taken back.
 
 These are proved of single functions. That the exports call them with the right week and the right person is only tested.
 
 - The function that saves a store's week refuses it only if it's overloaded.
 - The functions that open private rows give a whole job only to its department and the regional manager. They give a store manager only their own store's weeks, and the wording of the jobs in those. The compiler checks that no other code opens those rows, apart from the rules.
-
-## What's checked on every change, but not proved
-- A store only gets a job that is released and was proposed for it, with that job's minutes and in that job's week.
-- A change to a store's aisles or hours reaches all its weeks that aren't over.
-- A job that is ticked off isn't taken back.
 
 ## What's only tested
 Everything else, including all of the page, accounts, and working out which week it is. The tests read back the screens' figures, compare the gate with a plain model, race releases against each other, lose replies, and crash the server during a release. src/access.tests looks for leaks through every route.

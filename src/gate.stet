@@ -3,7 +3,7 @@ import calls { Seen }
 import server/backend { Tx, User }
 import ../share/weeks { Week }
 import ../share/workload { time_text }
-import ./access
+import ./access { Viewer }
 import ./calendar
 import ./job { Job, Reason, StoreIds, Terms }
 import ./plan { Task, save_if_it_fits }
@@ -33,10 +33,32 @@ export mutation release(
   )
 
   Terms { week, effort, store_ids: wanted, .. } = saved.terms
+  task = Task { job_id: id, department_id, effort }
+  give_to_stores(edit db, viewer, task, week, store_ids, wanted)
+}
+
+// Adds a task to each chosen store's week. `wanted` has the stores that it was proposed for.
+fn give_to_stores(
+  edit db: State,
+  viewer: Viewer,
+  task: Task,
+  week: Week,
+  chosen: [Text],
+  wanted: [Text],
+) {
+  proved require every store_id in wanted { state.is_released_for(db, task, store_id, week) }
+  claim if succeeds { db.adds_only_released_work_to(old db) }
+  claim if succeeds { db.gives(old db, task, week, chosen) }
+  claim if succeeds {
+    db.adds_no_overload_to(old db) and db.has_matched_stores_since(old db)
+  }
+
   var overloads = List<Text>()
-  for store_id in store_ids {
+  for done, store_id in chosen {
     invariant db.adds_no_overload_to(old db)
     invariant db.has_matched_stores_since(old db)
+    invariant every i in 0..done { wanted.has(chosen[i]) }
+    invariant if overloads.is_empty() { db.gives(old db, task, week, chosen[..done]) }
 
     store = viewer.store(db, store_id)
     var plan = viewer.plan(db, store_id, week).following(store)
@@ -44,8 +66,8 @@ export mutation release(
       fail calls.invalid("This job wasn't proposed for {store.name}.")
     }
 
-    if plan.has(id) { fail calls.invalid("{store.name} already has this job.") }
-    plan.tasks.push(Task { job_id: id, department_id, effort })
+    if plan.has(task.job_id) { fail calls.invalid("{store.name} already has this job.") }
+    plan.tasks.push(task)
     if not save_if_it_fits(edit db, store_id, week, plan) {
       overloads.push("{store.name} by {time_text(-plan.left())}")
     }

@@ -38,7 +38,11 @@ pub fn save_if_it_fits(edit db: State, store_id: Str, week: Week, plan: Plan) ->
   // The rules' proofs only know what these say about the row that's saved.
   claim if result {
     identical(state.inside(db.plans.row((store_id, week))), some(plan))
+      and db.plans.row((store_id, week))?.owner == store_id
   }
+
+  claim db.plans.differs_only_at(old db.plans, (store_id, week))
+  claim result or identical(db.plans, old db.plans)
 
   claim if result { state.overload(db.plans.row((store_id, week))) == 0 }
 

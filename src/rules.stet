@@ -60,10 +60,11 @@ pub State is saved_state.Stored {
       before.plans,
       (key, was, now) => gains_only_released_work(after, key.0, key.1, was, now),
     )
-    tx.guard_rule(
+    kept_work = tx.keeps_rule(
       "a store only gets a job that's released and was proposed for it",
       only_released_work,
     )
+    proved require kept_work
 
     has_own_aisles =
       plans.all_changes(before.plans, (key, _, now) => matches_store(after, key.0, now))
@@ -81,7 +82,11 @@ pub State is saved_state.Stored {
       open_weeks.all(row => matches_store(after, id, row))
     })
 
+    // The proof needs a valid state, to know that a new store has no weeks yet.
     tx.guard_rule("a change to a store reaches all its weeks that aren't over", weeks_follow)
+    if not tx.skips_proof {
+      proved require if before.is_valid() { weeks_follow }
+    }
 
     only_own_ticks = ticks.all_changes(before.ticks, (key, _, _) => post == :store(key.0))
     kept_ticks = tx.keeps_rule("only a store's own manager ticks off its jobs", only_own_ticks)
@@ -89,7 +94,8 @@ pub State is saved_state.Stored {
 
     done_work_stays =
       plans.all_changes(before.plans, (key, was, now) => keeps_done_work(after, key.0, was, now))
-    tx.guard_rule("a job that's ticked off isn't taken back", done_work_stays)
+    kept_done = tx.keeps_rule("a job that's ticked off isn't taken back", done_work_stays)
+    proved require kept_done
   }
 
   // A new release of the server also tests this on all the rows that it starts with.
@@ -98,8 +104,26 @@ pub State is saved_state.Stored {
     fits = after.plans.all_changes(before.plans, (_, was, now) => overload(now) <= overload(was))
     kept_fit = checks.keeps_rule("no store has more work in a week than spare time", fits)
     proved require kept_fit
+
+    has_a_store = after.plans.all_changes(before.plans, (key, _, _) => after.stores.has(key.0))
+      and after.stores.all_changes(
+        before.stores,
+        (id, _, now) => now is not none or after.plans.count_under(id) == 0,
+      )
+    kept_stores = checks.keeps_rule("every week belongs to a store", has_a_store)
+    proved require kept_stores
+
+    proved require if before.is_valid() and checks.have_passed() { after.is_valid() }
   }
 }
+
+// What the invariants add up to. It's true of every state that the server starts on or saves, so a
+// proof may rest on it.
+spec fn State.is_valid(self) -> Bool {
+  every key: (Text, Week) { @plans.row(key) is none or @stores.row(key.0) is not none }
+}
+
+pub proof fn new_state_is_valid() { claim State {}.is_valid() }
 
 // The rules have to read every owner's rows. A claim in main.stet stops any other code from calling
 // this.
@@ -173,7 +197,32 @@ fn gains_only_released_work(
     )
 }
 
-fn is_released_for(db: State, task: Task, store_id: Str, week: Week) -> Bool {
+pub spec fn State.adds_only_released_work_to(self, before: State) -> Bool {
+  every key: (Text, Week) {
+    identical(@plans.row(key), before.plans.row(key))
+      or gains_only_released_work(self, key.0, key.1, before.plans.row(key), @plans.row(key))
+  }
+}
+
+pub fn tasks_in(row: Private<Plan>?) -> List<Task> { inside(row)?.tasks else [] }
+
+// Each chosen store's week has gained just this task, and every other week is as it was.
+pub spec fn State.gives(self, before: State, task: Task, week: Week, chosen: [Text]) -> Bool {
+  every key: (Text, Week) {
+    if key.1 == week and chosen.has(key.0) {
+      has_gained(before.plans.row(key), @plans.row(key), task) and @plans.row(key)?.owner == key.0
+    } else {
+      identical(@plans.row(key), before.plans.row(key))
+    }
+  }
+}
+
+spec fn has_gained(was: Private<Plan>?, now: Private<Plan>?, task: Task) -> Bool {
+  tasks_in(now) == tasks_in(was) + [task]
+    and every earlier in tasks_in(was) { earlier.job_id != task.job_id }
+}
+
+pub fn is_released_for(db: State, task: Task, store_id: Str, week: Week) -> Bool {
   row = db.jobs.get(task.job_id)
   saved = inside(row) else return false
   saved.status is :released
@@ -183,7 +232,7 @@ fn is_released_for(db: State, task: Task, store_id: Str, week: Week) -> Bool {
     and saved.terms.store_ids.has(store_id)
 }
 
-fn matches_store(db: State, store_id: Str, row: Private<Plan>?) -> Bool {
+pub fn matches_store(db: State, store_id: Str, row: Private<Plan>?) -> Bool {
   (some(usual), some(week)) = (db.stores.get(store_id), inside(row)) else return false
   week.aisles == usual.aisles and (week.is_adjusted or week.spare_hours == usual.spare_hours)
 }

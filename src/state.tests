@@ -33,6 +33,8 @@ fn put_plan(edit db: State, week: Week, saved: Plan) {
 fn sample_state() -> State {
   var sample = State {}
   sample.stores.insert("corner", corner)
+  sample.stores.insert("kiosk", Store { ..corner, name: "Kiosk" })
+  sample.plans.insert(("kiosk", 9), Private("kiosk", quiet_week))
   sample.posts.insert("pat", :department("pricing"))
   sample.posts.insert("sam", :department("safety"))
   sample.posts.insert("cora", :store("corner"))
@@ -154,4 +156,8 @@ test "only a store's own manager ticks off its jobs" {
 
 test "a job that's ticked off isn't taken back" {
   expect broken_by("rita", db => put_plan(edit db, 12, quiet_week)).contains("isn't taken back")
+}
+
+test "every week belongs to a store" {
+  expect broken_by("rita", db => db.stores.remove("kiosk")).contains("belongs to a store")
 }

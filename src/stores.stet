@@ -48,9 +48,18 @@ export mutation update(
   db.stores.put(id, store)
 
   this_week = calendar.week_at(db.time_zone, tx.now)
-  for (_, week) in db.plans.all().under(id).keys() {
+  keys = db.plans.all().under(id).keys()
+  for done, (_, week) in keys {
     invariant db.adds_no_overload_to(old db)
     invariant db.has_matched_stores_since(old db)
+    invariant db.adds_only_released_work_to(old db)
+    invariant every key: (Text, Week) {
+      (db.plans.row(key) is none) == (old db.plans.row(key) is none)
+    }
+
+    invariant every i in 0..done {
+      keys[i].1 < this_week or state.matches_store(db, id, db.plans.row(keys[i]))
+    }
 
     if week >= this_week {
       save_plan(edit db, id, week, viewer.plan(db, id, week).following(store))
