@@ -12,14 +12,14 @@
 ### The gate
 1. No store is ever given more work in a week than it has spare time for. A job takes its fixed minutes, plus its minutes per aisle for each of that store's own aisles.
 2. A release is all or nothing. If it would overload one of the chosen stores, none of them gets the job.
-3. Work only reaches a store when the regional manager releases it, and only a store that it was proposed for.
+3. Work only reaches a store when the regional manager releases it, and only a store that it was proposed for. A store never has the same job twice.
 4. Once a job is released, nobody can change or withdraw it.
 5. A week that is over keeps its jobs, and the aisles and spare time that they were measured by.
 
 ### Who may do what
 6. Only the regional manager records stores, spare hours and departments, and says where each person works.
 7. Only a department proposes, edits or withdraws its own jobs. Only the regional manager releases or defers one, and can change nothing in it but its week.
-8. Only a store's own manager ticks off its jobs, and a job that is ticked off can't be taken back.
+8. Only a store's own manager ticks off its jobs, and only those on its list. A job that is ticked off can't be taken back.
 
 ### Who may see what
 9. The regional manager sees everything.

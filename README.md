@@ -29,7 +29,8 @@ These hold for every mutation (src/rules.stet), and are also checked on every ch
 - Only a store's own manager ticks or unticks its jobs.
 - A store only gets a job that is released and was proposed for it, with that job's minutes and in that job's week.
 - A change to a store's aisles or hours reaches all its weeks that aren't over.
-- A job that is ticked off isn't taken back.
+- A store never has the same job twice.
+- A tick is only saved for a job on that store's list, and a job that is ticked off isn't taken back.
 
 These are proved of single functions. That the exports call them with the right week and the right person is only tested.
 

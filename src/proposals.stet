@@ -92,6 +92,11 @@ pub fn save(
   take changed: Job,
   what: Happening,
 ) {
+  claim db.jobs.differs_only_at(old db.jobs, id) and db.jobs.row(id)?.owner == department_id
+  claim state.inside(db.jobs.row(id)) is some(saved)
+    and identical(saved.terms, old changed.terms)
+    and saved.status == old changed.status
+
   changed.history.push(Event { at: tx.now, user_id: tx.user_id, what })
   db.jobs.put(id, Private(department_id, changed))
 }

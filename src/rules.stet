@@ -66,6 +66,9 @@ pub State is saved_state.Stored {
     )
     proved require kept_work
 
+    no_repeats = plans.all_changes(before.plans, (_, _, now) => has_each_job_once(tasks_in(now)))
+    tx.guard_rule("a store's week never has the same job twice", no_repeats)
+
     has_own_aisles =
       plans.all_changes(before.plans, (key, _, now) => matches_store(after, key.0, now))
     kept_aisles =
@@ -82,20 +85,27 @@ pub State is saved_state.Stored {
       open_weeks.all(row => matches_store(after, id, row))
     })
 
-    // The proof needs a valid state, to know that a new store has no weeks yet.
     tx.guard_rule("a change to a store reaches all its weeks that aren't over", weeks_follow)
-    if not tx.skips_proof {
-      proved require if before.is_valid() { weeks_follow }
-    }
 
     only_own_ticks = ticks.all_changes(before.ticks, (key, _, _) => post == :store(key.0))
     kept_ticks = tx.keeps_rule("only a store's own manager ticks off its jobs", only_own_ticks)
     proved require kept_ticks
 
+    only_listed_ticks =
+      ticks.all_changes(before.ticks, (key, _, now) => now is none or has_job(after, key.0, key.1))
+    tx.guard_rule("a tick is for a job on that store's list", only_listed_ticks)
+
     done_work_stays =
       plans.all_changes(before.plans, (key, was, now) => keeps_done_work(after, key.0, was, now))
     kept_done = tx.keeps_rule("a job that's ticked off isn't taken back", done_work_stays)
     proved require kept_done
+
+    // These three are proved from what's known of the rows that were already there.
+    if not tx.skips_proof {
+      proved require if before.is_valid() { no_repeats }
+      proved require if before.is_valid() { weeks_follow }
+      proved require if before.is_valid() { only_listed_ticks }
+    }
   }
 
   // A new release of the server also tests this on all the rows that it starts with.
@@ -113,17 +123,21 @@ pub State is saved_state.Stored {
     kept_stores = checks.keeps_rule("every week belongs to a store", has_a_store)
     proved require kept_stores
 
+    // A start has an empty `before`, and tests every row. After that, the rules keep them valid.
+    has_begun = before.stores.size() > 0
+    checks.guard_rule(
+      "a store has only jobs that were released to it, each once, and has ticked off only those",
+      has_begun or after.check_every_row(),
+    )
+
+    prove if has_begun and before.is_valid() and checks.have_passed() {
+      after.follows_the_rules_from(before)
+    }
+
+    proof stays_valid(before, after)
     proved require if before.is_valid() and checks.have_passed() { after.is_valid() }
   }
 }
-
-// What the invariants add up to. It's true of every state that the server starts on or saves, so a
-// proof may rest on it.
-spec fn State.is_valid(self) -> Bool {
-  every key: (Text, Week) { @plans.row(key) is none or @stores.row(key.0) is not none }
-}
-
-pub proof fn new_state_is_valid() { claim State {}.is_valid() }
 
 // The rules have to read every owner's rows. A claim in main.stet stops any other code from calling
 // this.
@@ -242,6 +256,32 @@ pub spec fn State.has_matched_stores_since(self, before: State) -> Bool {
   every key: (Text, Week) {
     identical(@plans.row(key), before.plans.row(key)) or matches_store(self, key.0, @plans.row(key))
   }
+}
+
+fn has_each_job_once(tasks: [Task]) -> Bool {
+  claim result == tasks.all_distinct(task => task.job_id)
+
+  var seen = Set<Text>()
+  for done, task in tasks {
+    invariant every id: Text {
+      seen.has(id) == any i in 0..done { tasks[i].job_id == id }
+    }
+
+    invariant tasks[..done].all_distinct(it => it.job_id)
+
+    if seen.has(task.job_id) { return false }
+    seen.add(task.job_id)
+  }
+
+  true
+}
+
+// ## Ticks
+
+// Whether a store's list has this job, in the job's own week.
+fn has_job(db: State, store_id: Str, job_id: Str) -> Bool {
+  saved = inside(db.jobs.get(job_id)) else return false
+  tasks_in(db.plans.get((store_id, saved.terms.week))).any(task => task.job_id == job_id)
 }
 
 fn keeps_done_work(db: State, store_id: Str, was: Private<Plan>?, now: Private<Plan>?) -> Bool {

@@ -1,5 +1,6 @@
 // What the server saves. rules.stet has the rules that every change to it has to follow.
 part rules
+part validity
 
 import server/members
 import server/private_rows { Private }

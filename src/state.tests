@@ -21,6 +21,8 @@ fn job_of(department_id: Str, status: Status, terms: Terms = labels) -> Private<
 // This takes an hour at Corner.
 const labelling = Task { job_id: "released", department_id: "pricing", effort: labels.effort }
 
+const tick = Tick { user_id: "cora", at: Moment.epoch() }
+
 const quiet_week = Plan { aisles: 4, spare_hours: 2 }
 const busy_week = Plan { ..quiet_week, tasks: [labelling] }
 
@@ -29,7 +31,7 @@ fn put_plan(edit db: State, week: Week, saved: Plan) {
 }
 
 // Pat is in Pricing, which has a job that's waiting and one that's released. Sam is in Safety, and
-// Cora manages Corner.
+// Cora manages Corner, which has two more of Pricing's jobs in week 12, and has done one.
 fn sample_state() -> State {
   var sample = State {}
   sample.stores.insert("corner", corner)
@@ -40,8 +42,11 @@ fn sample_state() -> State {
   sample.posts.insert("cora", :store("corner"))
   sample.jobs.insert("waiting", job_of("pricing", :proposed))
   sample.jobs.insert("released", job_of("pricing", :released))
-  put_plan(edit sample, 12, Plan { ..quiet_week, tasks: [Task { ..labelling, job_id: "done" }] })
-  sample.ticks.insert(("corner", "done"), Tick { user_id: "cora", at: Moment.epoch() })
+  sample.jobs.insert("done", job_of("pricing", :released, Terms { ..labels, week: 12 }))
+  sample.jobs.insert("listed", job_of("pricing", :released, Terms { ..labels, week: 12 }))
+  tasks = [Task { ..labelling, job_id: "done" }, Task { ..labelling, job_id: "listed" }]
+  put_plan(edit sample, 12, Plan { ..quiet_week, tasks })
+  sample.ticks.insert(("corner", "done"), tick)
   sample
 }
 
@@ -147,9 +152,8 @@ test "a change to a store reaches all its weeks that aren't over" {
 }
 
 test "only a store's own manager ticks off its jobs" {
-  tick = Tick { user_id: "cora", at: Moment.epoch() }
-  expect broken_by("cora", db => db.ticks.put(("corner", "released"), tick)) == ""
-  expect broken_by("cora", db => db.ticks.put(("mall", "released"), tick)).contains("own manager")
+  expect broken_by("cora", db => db.ticks.put(("corner", "listed"), tick)) == ""
+  expect broken_by("cora", db => db.ticks.put(("mall", "listed"), tick)).contains("own manager")
   expect broken_by(each("rita", "pat"), db => db.ticks.remove(("corner", "done")))
     .contains("own manager")
 }
@@ -160,4 +164,41 @@ test "a job that's ticked off isn't taken back" {
 
 test "every week belongs to a store" {
   expect broken_by("rita", db => db.stores.remove("kiosk")).contains("belongs to a store")
+}
+
+test "a store's week never has the same job twice" {
+  twice = Plan { ..quiet_week, tasks: [labelling, labelling] }
+  expect broken_by("rita", db => put_plan(edit db, 10, twice)).contains("same job twice")
+}
+
+test "a tick is for a job on that store's list" {
+  job_id = each("released", "waiting", "unknown")
+  expect broken_by("cora", db => db.ticks.put(("corner", job_id), tick)).contains("store's list")
+}
+
+// Returns the name of the rule that refuses these rows, which no change has touched. As at a start,
+// `before` has no stores.
+fn refused_at_start(make_rows: fn(edit State)) -> Text {
+  var before = sample_state()
+  make_rows(edit before)
+  stores = before.stores.all().to_list()
+  for (id, _) in stores { before.stores.remove(id) }
+  var after = copy before
+  for (id, saved) in stores { after.stores.insert(id, saved) }
+  var tx = saved_state.fake_tx("rita", monday_of(10).start_of_day(), Role.regional_manager.rank())
+  saved_state.run_rules(before, after, edit tx)
+  if tx.broken_rule is some(rule) { "{rule.text()}" } else { "" }
+}
+
+test "a server doesn't start on a week or a tick that the rules would have refused" {
+  expect refused_at_start(db => put_plan(edit db, 10, busy_week)) == ""
+  (key, row) = each(
+    (("corner", 10), Private("corner", Plan { ..quiet_week, tasks: [labelling, labelling] })),
+    (("corner", 11), Private("corner", busy_week)),
+    (("corner", 10), Private("kiosk", busy_week)),
+    (("mall", 10), Private("mall", quiet_week)),
+  )
+
+  expect refused_at_start(db => db.plans.put(key, row)).contains("each once")
+  expect refused_at_start(db => db.ticks.put(("corner", "released"), tick)).contains("only those")
 }

@@ -54,6 +54,10 @@ export mutation update(
     invariant db.has_matched_stores_since(old db)
     invariant db.adds_only_released_work_to(old db)
     invariant every key: (Text, Week) {
+      identical(state.tasks_in(db.plans.row(key)), state.tasks_in(old db.plans.row(key)))
+    }
+
+    invariant every key: (Text, Week) {
       (db.plans.row(key) is none) == (old db.plans.row(key) is none)
     }
 
