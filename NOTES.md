@@ -14,7 +14,7 @@
 2. A release is all or nothing. If it would overload one of the chosen stores, none of them gets the job.
 3. Work only reaches a store when the regional manager releases it, and only a store that it was proposed for. A store never has the same job twice.
 4. Once a job is released, nobody can change or withdraw it.
-5. A week that is over keeps its jobs, and the aisles and spare time that they were measured by.
+5. A week that is over keeps its jobs, and the aisles and spare time that they were measured by. A change of time zone can't reopen it.
 
 ### Who may do what
 6. Only the regional manager records stores, spare hours and departments, and says where each person works.
@@ -31,7 +31,7 @@
 - Anyone can join with an email address that they confirm, or be invited. Each person works in one place: a department, a store, or the region.
 - No two stores share a name, and no two departments do, whatever the capitals.
 - A store has 1 to 500 aisles, and 0 to 1,000 spare hours a week, to the quarter hour.
-- A week turns on Monday at midnight in the region's time zone, which is UTC until the regional manager sets it. A change of zone can't reopen a week that is over.
+- A week turns on Monday at midnight in the region's time zone, which is UTC until the regional manager sets it.
 - A job is for this week or one of the next 52, and takes at least a minute. It can have up to 6,000 fixed minutes and 600 per aisle, in whole minutes, and be proposed for up to 13 weeks at once.
 - A deferred job that its department edits becomes a fresh proposal, for whichever week they then ask for.
 - A job may fill a store's spare time exactly. Proposals hold no time until they're released.

@@ -22,7 +22,7 @@ Open http://127.0.0.1:8081 and sign in with those details, as the regional manag
 These hold for every mutation (src/rules.stet), and are also checked on every change.
 
 - No store's week is ever saved with more work than spare time, and each is saved with that store's own aisle count.
-- Only the regional manager changes what's in a store's week, and nobody changes a saved week that is over.
+- Only the regional manager changes what's in a store's week, and nobody changes a saved week that is over. A change of time zone never reopens one.
 - Only the regional manager releases or defers a job, records stores and departments, or puts someone in one.
 - Only a job's own department proposes, edits or withdraws it. The regional manager can change only its week.
 - A released job's wording, minutes, week and requested stores never change.
@@ -38,7 +38,7 @@ These are proved of single functions. That the exports call them with the right 
 - The functions that open private rows give a whole job only to its department and the regional manager. They give a store manager only their own store's weeks, and the wording of the jobs in those. The compiler checks that no other code opens those rows, apart from the rules.
 
 ## What's only tested
-Everything else, including all of the page, accounts, and working out which week it is. The tests read back the screens' figures, compare the gate with a plain model, race releases against each other, lose replies, and crash the server during a release. src/access.tests looks for leaks through every route.
+Everything else, including all of the page and accounts. The tests read back the screens' figures, compare the gate with a plain model, race releases against each other, lose replies, and crash the server during a release. src/access.tests looks for leaks through every route.
 
 ## Finding your way
 - src/ is the server. Start with state.stet, job.stet and plan.stet for the data, rules.stet and access.stet for the rules, and gate.stet for releasing.

@@ -8,6 +8,8 @@ import ./access
 import ./state { State }
 
 pub fn week_at(time_zone: Str, now: Moment) -> Week {
+  claim result == state.first_open_week(time_zone, now)
+
   local = tzdata.load(time_zone) else panic("only a known time zone is saved")
   week_of(local.to_local(now).date) else panic("the clock is centuries out")
 }

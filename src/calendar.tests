@@ -12,6 +12,26 @@ test "a week turns at midnight in the region" {
   expect "{monday_of(week_at("America/Chicago", sunday_evening_in_chicago + 1m))}" == "2027-03-08"
 }
 
+// The rules take a zone's clocks as they are, so this looks for one that turns back into Sunday.
+test "no zone's clock change reopens a week, from 2027 to 2040" {
+  (first, last) = (monday_of(2_974).start_of_day(), monday_of(3_705).start_of_day())
+  for name in tzdata.names() {
+    clocks = tzdata.load(name) else never
+    var at = first
+    while clocks.next_change(at) is some(change) and change < last {
+      expect clocks.to_local(change - 1ms).date.monday() <= clocks.to_local(change).date.monday()
+      at = change
+    }
+  }
+}
+
+test "in every zone, a week turns between 10:00 on Sunday and noon on Monday, in UTC" {
+  monday = monday_of(2_983).start_of_day()
+  for name in tzdata.names() {
+    expect week_at(name, monday - 14h - 1ms) == 2_982 and week_at(name, monday + 12h) == 2_983
+  }
+}
+
 test "only the regional manager sets the time zone, and only to a real one"
     with scenarios, test_tabs {
   play(() => {

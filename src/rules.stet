@@ -75,16 +75,18 @@ pub State is saved_state.Stored {
       tx.keeps_rule("a week is measured by its store's own aisles and hours", has_own_aisles)
     proved require kept_aisles
 
-    only_open_weeks =
-      plans.all_changes(before.plans, (key, _, _) => key.1 >= week_at(time_zone, tx.now))
+    this_week = first_open_week(time_zone, tx.now)
+    only_open_weeks = plans.all_changes(before.plans, (key, _, _) => key.1 >= this_week)
     kept_past = tx.keeps_rule("a week that's over never changes", only_open_weeks)
     proved require kept_past
 
-    weeks_follow = stores.all_changes(before.stores, (id, _, _) => {
-      open_weeks = plans.all().under(id).from((id, week_at(time_zone, tx.now))).values()
-      open_weeks.all(row => matches_store(after, id, row))
-    })
+    stays_over =
+      time_zone == before.time_zone or this_week >= first_open_week(before.time_zone, tx.now)
+    kept_over = tx.keeps_rule("a change of time zone doesn't reopen a week", stays_over)
+    proved require kept_over
 
+    weeks_follow =
+      stores.all_changes(before.stores, (id, _, _) => all_match_store(after, id, this_week))
     tx.guard_rule("a change to a store reaches all its weeks that aren't over", weeks_follow)
 
     only_own_ticks = ticks.all_changes(before.ticks, (key, _, _) => post == :store(key.0))
@@ -181,6 +183,16 @@ fn keeps_release(was: Private<Job>?, now: Private<Job>?) -> Bool {
   now?.owner == was?.owner and later.terms == earlier.terms and later.status is :released
 }
 
+// ## Time
+
+// Counts the whole weeks on the region's clocks since Monday, January 5, 1970. This doesn't use
+// calendar.stet or weeks.stet, so that a mistake in those can't pass here too.
+pub fn first_open_week(time_zone: Str, now: Moment) -> Week {
+  clocks = tzdata.load(time_zone) else panic("only a known time zone is saved")
+  shown_ms = now.ms() + clocks.offset_at(now).seconds * 1_000
+  Week.of((shown_ms - 96h.ms()).floor_div(168h.ms())) else panic("the clock is centuries out")
+}
+
 // ## Stores' weeks
 
 // The minutes by which a week's work is over its spare time. This doesn't use the sums in
@@ -249,6 +261,26 @@ pub fn is_released_for(db: State, task: Task, store_id: Str, week: Week) -> Bool
 pub fn matches_store(db: State, store_id: Str, row: Private<Plan>?) -> Bool {
   (some(usual), some(week)) = (db.stores.get(store_id), inside(row)) else return false
   week.aisles == usual.aisles and (week.is_adjusted or week.spare_hours == usual.spare_hours)
+}
+
+fn all_match_store(db: State, store_id: Str, first: Week) -> Bool {
+  claim result == db.matches_store_from(store_id, first)
+
+  keys = db.plans.all().under(store_id).from((store_id, first)).keys()
+  prove every key in keys { key.0 == store_id and key.1 >= first }
+  prove every week: Week {
+    week < first or db.plans.row((store_id, week)) is none or keys.has((store_id, week))
+  }
+
+  keys.all(key => matches_store(db, store_id, db.plans.get(key)))
+}
+
+pub spec fn State.matches_store_from(self, store_id: Str, first: Week) -> Bool {
+  every week: Week {
+    week < first
+      or @plans.row((store_id, week)) is none
+      or matches_store(self, store_id, @plans.row((store_id, week)))
+  }
 }
 
 // This is for the invariant of a loop that saves weeks.

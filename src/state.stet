@@ -2,13 +2,13 @@
 part rules
 part validity
 
+import tzdata
 import server/members
 import server/private_rows { Private }
 import server/saved_state
 import server/store
 import ../share/weeks { Week }
 import ../share/workload { Aisles, SpareHours }
-import ./calendar { week_at }
 import ./job { Job, JobIndexes, Terms }
 import ./plan { Plan, Task }
 import ./roles { Role }

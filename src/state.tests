@@ -53,11 +53,16 @@ fn sample_state() -> State {
 // Returns the name of the rule that stops this edit, or "" if none does. Rita is the regional
 // manager.
 fn broken_by(user_id: Str, make_edit: fn(edit State)) -> Text {
-  role: Role = if user_id == "rita" { :regional_manager } else { :member }
   before = sample_state()
   var after = copy before
-  var tx = saved_state.fake_tx(user_id, monday_of(10).start_of_day(), role.rank())
   make_edit(edit after)
+  broken_between(before, after, user_id)
+}
+
+// The change is made just as week 10 begins in UTC.
+fn broken_between(before: State, after: State, user_id: Str) -> Text {
+  role: Role = if user_id == "rita" { :regional_manager } else { :member }
+  var tx = saved_state.fake_tx(user_id, monday_of(10).start_of_day(), role.rank())
   saved_state.run_rules(before, after, edit tx)
   if tx.broken_rule is some(rule) { "{rule.text()}" } else { "" }
 }
@@ -146,6 +151,22 @@ test "a week that's over never changes" {
   expect broken_by("rita", db => put_plan(edit db, 9, quiet_week)).contains("week that's over")
 }
 
+test "a change of time zone doesn't reopen a week" {
+  expect broken_by("rita", db => { db.time_zone = "Asia/Tokyo" }) == ""
+  expect broken_by("pat", db => { db.time_zone = "Asia/Tokyo" }).contains("sets up the region")
+  expect broken_by("rita", db => { db.time_zone = "America/Chicago" }).contains("reopen")
+}
+
+test "a week is over by the region's clocks, and not by UTC" {
+  var before = sample_state()
+  before.time_zone = "America/Chicago"
+  var after = copy before
+  put_plan(edit after, 9, quiet_week)
+  expect broken_between(before, after, "rita") == ""
+  after.time_zone = "UTC"
+  expect broken_between(before, after, "rita").contains("week that's over")
+}
+
 test "a change to a store reaches all its weeks that aren't over" {
   larger = Store { ..corner, aisles: 5 }
   expect broken_by("rita", db => db.stores.put("corner", larger)).contains("reaches all its weeks")
@@ -185,9 +206,7 @@ fn refused_at_start(make_rows: fn(edit State)) -> Text {
   for (id, _) in stores { before.stores.remove(id) }
   var after = copy before
   for (id, saved) in stores { after.stores.insert(id, saved) }
-  var tx = saved_state.fake_tx("rita", monday_of(10).start_of_day(), Role.regional_manager.rank())
-  saved_state.run_rules(before, after, edit tx)
-  if tx.broken_rule is some(rule) { "{rule.text()}" } else { "" }
+  broken_between(before, after, "rita")
 }
 
 test "a server doesn't start on a week or a tick that the rules would have refused" {

@@ -70,6 +70,7 @@ export mutation update(
     }
   }
 
+  prove db.matches_store_from(id, this_week)
   details
 }
 
