@@ -32,6 +32,8 @@ These hold for every mutation (src/rules.stet), and are also checked on every ch
 - A store never has the same job twice.
 - A tick is only saved for a job on that store's list, and a job that is ticked off isn't taken back.
 
+A release is accepted exactly when the regional manager asks for it, the job is as they saw it and isn't withdrawn, its week isn't over, and each chosen store was asked for, doesn't have it yet and has room by its own aisles. Then every chosen store has the job, and no other store's week changes (src/gate_spec.stet).
+
 These are proved of single functions. That the exports call them with the right week and the right person is only tested.
 
 - The function that saves a store's week refuses it only if it's overloaded.

@@ -1,13 +1,17 @@
 // What the regional manager does with a proposal. This is the only way that work reaches a store.
+part gate_spec
+
 import calls { Seen }
 import server/backend { Tx, User }
+import server/private_rows { Private }
 import ../share/weeks { Week }
-import ../share/workload { time_text }
+import ../share/workload { Effort, time_text }
 import ./access { Viewer }
 import ./calendar
 import ./job { Job, Reason, StoreIds, Terms }
-import ./plan { Task, save_if_it_fits }
+import ./plan { Plan, Task, save_if_it_fits }
 import ./proposals { Proposal }
+import ./roles { Role }
 import ./state { State }
 
 // Releases a job to all of these stores, or to none. It can be released again, to stores that it
@@ -19,6 +23,11 @@ export mutation release(
   seen: Seen<Proposal>,
   store_ids: StoreIds,
 ) {
+  claim succeeds
+    == (user.role >= Role.regional_manager.rank()
+      and can_release(old db, old tx.now, seen.value, store_ids))
+  claim if succeeds { is_release(old db, db, seen.value.id, store_ids) }
+
   viewer = access.permit(db, user, :decide)
   access.FoundJob { id, department_id, job: saved } = viewer.job(db, seen.value.id)
   check_can_release(db, tx.now, saved)
@@ -46,9 +55,13 @@ fn give_to_stores(
   chosen: [Text],
   wanted: [Text],
 ) {
+  proved require viewer.seat is :regional_manager
   proved require every store_id in wanted { state.is_released_for(db, task, store_id, week) }
+  claim succeeds == all_can_take(old db, task.job_id, task.effort, week, chosen, wanted)
+  claim if succeeds { gives(old db, db, task, week, chosen) }
+
+  // The rules' proofs need these.
   claim if succeeds { db.adds_only_released_work_to(old db) }
-  claim if succeeds { db.gives(old db, task, week, chosen) }
   claim if succeeds {
     db.adds_no_overload_to(old db) and db.has_matched_stores_since(old db)
   }
@@ -58,7 +71,9 @@ fn give_to_stores(
     invariant db.adds_no_overload_to(old db)
     invariant db.has_matched_stores_since(old db)
     invariant every i in 0..done { wanted.has(chosen[i]) }
-    invariant if overloads.is_empty() { db.gives(old db, task, week, chosen[..done]) }
+    invariant overloads.is_empty()
+      == all_can_take(old db, task.job_id, task.effort, week, chosen[..done], wanted)
+    invariant if overloads.is_empty() { gives(old db, db, task, week, chosen[..done]) }
 
     store = viewer.store(db, store_id)
     var plan = viewer.plan(db, store_id, week).following(store)

@@ -232,22 +232,6 @@ pub spec fn State.adds_only_released_work_to(self, before: State) -> Bool {
 
 pub fn tasks_in(row: Private<Plan>?) -> List<Task> { inside(row)?.tasks else [] }
 
-// Each chosen store's week has gained just this task, and every other week is as it was.
-pub spec fn State.gives(self, before: State, task: Task, week: Week, chosen: [Text]) -> Bool {
-  every key: (Text, Week) {
-    if key.1 == week and chosen.has(key.0) {
-      has_gained(before.plans.row(key), @plans.row(key), task) and @plans.row(key)?.owner == key.0
-    } else {
-      identical(@plans.row(key), before.plans.row(key))
-    }
-  }
-}
-
-spec fn has_gained(was: Private<Plan>?, now: Private<Plan>?, task: Task) -> Bool {
-  tasks_in(now) == tasks_in(was) + [task]
-    and every earlier in tasks_in(was) { earlier.job_id != task.job_id }
-}
-
 pub fn is_released_for(db: State, task: Task, store_id: Str, week: Week) -> Bool {
   row = db.jobs.get(task.job_id)
   saved = inside(row) else return false

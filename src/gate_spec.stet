@@ -1,0 +1,75 @@
+// What the claims in gate.stet mean, in the brief's terms. None of this runs, and it shares no sums
+// or lookups with the code that it describes.
+part of gate
+
+// The job is now released, as it was written. Each chosen store has it, and no other store's week
+// has changed.
+spec fn is_release(before: State, after: State, id: Str, chosen: [Text]) -> Bool {
+  row = before.jobs.row(id) else return false
+  (some(earlier), some(later)) =
+    (state.inside(row), state.inside(after.jobs.row(id))) else return false
+  task = Task { job_id: id, department_id: row.owner, effort: earlier.terms.effort }
+  later.status is :released
+    and identical(later.terms, earlier.terms)
+    and after.jobs.differs_only_at(before.jobs, id)
+    and gives(before, after, task, earlier.terms.week, chosen)
+}
+
+// Each chosen store's week has gained just this task, and every other week is as it was.
+spec fn gives(before: State, after: State, task: Task, week: Week, chosen: [Text]) -> Bool {
+  every key: (Text, Week) {
+    (was, now) = (before.plans.row(key), after.plans.row(key))
+    if key.1 == week and chosen.has(key.0) {
+      state.tasks_in(now) == state.tasks_in(was) + [task]
+        and not has_job(was, task.job_id)
+        and now?.owner == key.0
+    } else {
+      identical(now, was)
+    }
+  }
+}
+
+spec fn has_job(row: Private<Plan>?, id: Str) -> Bool {
+  any task in state.tasks_in(row) { task.job_id == id }
+}
+
+// The job is as the regional manager saw it, its week isn't over, and the chosen stores can take
+// it.
+spec fn can_release(db: State, now: Moment, seen: Proposal, chosen: [Text]) -> Bool {
+  saved = state.inside(db.jobs.row(seen.id)) else return false
+  Terms { week, effort, store_ids: wanted, .. } = saved.terms
+  saved.terms == seen.terms
+    and saved.status == seen.status
+    and saved.status is not :withdrawn
+    and week >= state.first_open_week(db.time_zone, now)
+    and all_can_take(db, seen.id, effort, week, chosen, wanted)
+}
+
+spec fn all_can_take(
+  db: State,
+  id: Str,
+  effort: Effort,
+  week: Week,
+  chosen: [Text],
+  wanted: [Text],
+) -> Bool {
+  chosen.all_distinct(store_id => store_id) and every store_id in chosen {
+    wanted.has(store_id)
+      and not has_job(db.plans.row((store_id, week)), id)
+      and has_room(db, store_id, week, effort)
+  }
+}
+
+// The store's total, by its own aisles, is within its spare minutes for that week.
+spec fn has_room(db: State, store_id: Str, week: Week, effort: Effort) -> Bool {
+  store = db.stores.row(store_id) else return false
+  row = db.plans.row((store_id, week))
+  hours = if state.inside(row) is some(saved) and saved.is_adjusted {
+    saved.spare_hours
+  } else {
+    store.spare_hours
+  }
+
+  used = state.tasks_in(row).sum(task => task.effort.fixed + task.effort.per_aisle * store.aisles)
+  (used + effort.fixed + effort.per_aisle * store.aisles) * 100 <= hours.units * 60
+}
