@@ -34,6 +34,8 @@ These hold for every mutation (src/rules.stet), and are also checked on every ch
 
 A release is accepted exactly when the regional manager asks for it, the job is as they saw it and isn't withdrawn, its week isn't over, and each chosen store was asked for, doesn't have it yet and has room by its own aisles. Then every chosen store has the job, and no other store's week changes (src/gate_spec.stet).
 
+Deferring moves just that job to the later week, and taking back removes just that job from just that store. Changing a store or a week's hours never adds or drops a job. A store's manager can tick or untick exactly the jobs on their own list, and that changes no other tick.
+
 These are proved of single functions. That the exports call them with the right week and the right person is only tested.
 
 - The function that saves a store's week refuses it only if it's overloaded.

@@ -8,6 +8,7 @@ import ./account
 import ./calendar
 import ./departments { DepartmentTag }
 import ./loads { Load }
+import ./roles { Role }
 import ./state { State, Tick }
 import ./stores { WeekHours }
 
@@ -88,6 +89,14 @@ export mutation set_done(
   week: Week,
   is_done: Bool,
 ) {
+  spec is_own_job = user.role < Role.regional_manager.rank()
+    and old db.posts.row(user.id) == :store(store_id)
+    and old db.stores.row(store_id) is not none
+    and any task in state.tasks_in(old db.plans.row((store_id, week))) { task.job_id == job_id }
+  claim succeeds == is_own_job
+  claim if succeeds { (db.ticks.row((store_id, job_id)) is not none) == is_done }
+  claim db.ticks.differs_only_at(old db.ticks, (store_id, job_id))
+
   viewer = access.permit(db, user, :tick)
   if not viewer.plan(db, store_id, week).has(job_id) {
     fail calls.not_found("That job isn't on your list. It may have been taken back.")

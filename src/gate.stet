@@ -110,6 +110,8 @@ export mutation defer(
   week: Week,
   reason: Reason,
 ) {
+  claim if succeeds { is_deferral(old db, db, seen.value.id, week) }
+
   access.FoundJob { id, department_id, job: saved } =
     access.permit(db, user, :decide).job(db, seen.value.id)
   proposals.check_is_waiting(saved)
@@ -132,6 +134,9 @@ export mutation take_back(
   store_id: Text,
   reason: Reason,
 ) {
+  claim if succeeds { is_taking_back(old db, db, id, store_id) }
+  claim if succeeds { db.adds_no_repeat_to(old db) }  // The rules' proofs need this.
+
   viewer = access.permit(db, user, :decide)
   access.FoundJob { department_id, job: saved, .. } = viewer.job(db, id)
   (store, week) = (viewer.store(db, store_id), saved.terms.week)

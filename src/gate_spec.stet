@@ -73,3 +73,25 @@ spec fn has_room(db: State, store_id: Str, week: Week, effort: Effort) -> Bool {
   used = state.tasks_in(row).sum(task => task.effort.fixed + task.effort.per_aisle * store.aisles)
   (used + effort.fixed + effort.per_aisle * store.aisles) * 100 <= hours.units * 60
 }
+
+// A job that wasn't released now waits in this later week, and no store's week has changed.
+spec fn is_deferral(before: State, after: State, id: Str, week: Week) -> Bool {
+  (some(earlier), some(later)) =
+    (state.inside(before.jobs.row(id)), state.inside(after.jobs.row(id))) else return false
+  earlier.status is :proposed | :deferred
+    and later.status is :deferred
+    and earlier.terms.week < week
+    and later.terms == Terms { ..earlier.terms, week }
+    and after.jobs.differs_only_at(before.jobs, id)
+    and identical(after.plans, before.plans)
+}
+
+// This store has lost this job and no other, and no other store's week has changed.
+spec fn is_taking_back(before: State, after: State, id: Str, store_id: Str) -> Bool {
+  saved = state.inside(before.jobs.row(id)) else return false
+  key: (Text, Week) = (store_id, saved.terms.week)
+  has_job(before.plans.row(key), id)
+    and state.tasks_in(after.plans.row(key))
+      == state.tasks_in(before.plans.row(key)).filter(task => task.job_id != id)
+    and after.plans.differs_only_at(before.plans, key)
+}

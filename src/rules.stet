@@ -232,6 +232,12 @@ pub spec fn State.adds_only_released_work_to(self, before: State) -> Bool {
 
 pub fn tasks_in(row: Private<Plan>?) -> List<Task> { inside(row)?.tasks else [] }
 
+pub spec fn State.has_the_same_jobs_as(self, before: State) -> Bool {
+  every key: (Text, Week) {
+    identical(tasks_in(@plans.row(key)), tasks_in(before.plans.row(key)))
+  }
+}
+
 pub fn is_released_for(db: State, task: Task, store_id: Str, week: Week) -> Bool {
   row = db.jobs.get(task.job_id)
   saved = inside(row) else return false

@@ -4,7 +4,7 @@ import unicode
 import server/backend { Tx, User }
 import ../share/weeks { Week }
 import ../share/workload { Aisles, SpareHours, time_text }
-import ./access
+import ./access { Viewer }
 import ./calendar
 import ./plan { Plan, save_if_it_fits }
 import ./state { PlaceName, State, Store }
@@ -41,37 +41,56 @@ export mutation update(
   id: Text,
   change: Edit<StoreDetails>,
 ) -> StoreDetails {
+  claim db.has_the_same_jobs_as(old db)
+  claim if succeeds {
+    db.stores.row(id) is some(saved)
+      and saved.aisles == result.aisles
+      and saved.spare_hours == result.spare_hours
+  }
+
   viewer = access.permit(db, user, :set_up)
   details = change.over(details_of(viewer.store(db, id)))
   check_name_is_free(db, id, details.name)
   store = details.to_store()
   db.stores.put(id, store)
+  carry_into_weeks(edit db, viewer, id, store, calendar.week_at(db.time_zone, tx.now))
+  details
+}
 
-  this_week = calendar.week_at(db.time_zone, tx.now)
+// Gives a store's new aisles and hours to each of its saved weeks, from `first` on.
+fn carry_into_weeks(edit db: State, viewer: Viewer, id: Str, store: Store, first: Week) {
+  proved require identical(db.stores.row(id), some(store))
+  claim if succeeds { db.matches_store_from(id, first) }
+  claim db.has_the_same_jobs_as(old db) and edits_only_weeks_from(old db, db, id, first)
+
+  // The rules' proofs need these.
+  claim db.adds_no_overload_to(old db)
+    and db.has_matched_stores_since(old db)
+    and db.adds_only_released_work_to(old db)
+
   keys = db.plans.all().under(id).keys()
   for done, (_, week) in keys {
     invariant db.adds_no_overload_to(old db)
     invariant db.has_matched_stores_since(old db)
     invariant db.adds_only_released_work_to(old db)
-    invariant every key: (Text, Week) {
-      identical(state.tasks_in(db.plans.row(key)), state.tasks_in(old db.plans.row(key)))
-    }
-
-    invariant every key: (Text, Week) {
-      (db.plans.row(key) is none) == (old db.plans.row(key) is none)
-    }
-
+    invariant db.has_the_same_jobs_as(old db)
+    invariant edits_only_weeks_from(old db, db, id, first)
     invariant every i in 0..done {
-      keys[i].1 < this_week or state.matches_store(db, id, db.plans.row(keys[i]))
+      keys[i].1 < first or state.matches_store(db, id, db.plans.row(keys[i]))
     }
 
-    if week >= this_week {
+    prove keys[done].0 == id and identical(keys[done], (id, week))
+    if week >= first {
       save_plan(edit db, id, week, viewer.plan(db, id, week).following(store))
     }
   }
+}
 
-  prove db.matches_store_from(id, this_week)
-  details
+spec fn edits_only_weeks_from(before: State, after: State, id: Str, first: Week) -> Bool {
+  every key: (Text, Week) {
+    (was, now) = (before.plans.row(key), after.plans.row(key))
+    identical(now, was) or (key.0 == id and key.1 >= first and was is not none and now is not none)
+  }
 }
 
 // `hours` is none in a week that has the store's usual hours.
@@ -89,6 +108,13 @@ export mutation adjust_week(
   week: Week,
   change: Edit<WeekHours>,
 ) -> WeekHours {
+  claim db.has_the_same_jobs_as(old db) and db.plans.differs_only_at(old db.plans, (id, week))
+  claim if succeeds {
+    state.inside(db.plans.row((id, week))) is some(saved)
+      and saved.is_adjusted == (result.hours is not none)
+      and saved.spare_hours == (result.hours else db.stores.row(id)?.spare_hours else 0)
+  }
+
   viewer = access.permit(db, user, :set_up)
   var plan = viewer.plan(db, id, week)
   calendar.check_is_open(db, tx.now, week)

@@ -90,7 +90,7 @@ spec fn State.keeps_releases_of(self, before: State) -> Bool {
   }
 }
 
-spec fn State.adds_no_repeat_to(self, before: State) -> Bool {
+pub spec fn State.adds_no_repeat_to(self, before: State) -> Bool {
   every key: (Text, Week) {
     has_no_repeat(@plans.row(key)) or not has_no_repeat(before.plans.row(key))
   }
