@@ -1,23 +1,24 @@
-import calls { Seen }
+import calls { Edit, Seen }
 import server/access_test { Customer }
 import server/scenarios { TestClient, anonymous }
 import server/two_worlds
 import ../share/workload { Effort }
 import ./account { joined, signed_in }
+import ./calendar
 import ./checklist
 import ./departments
 import ./gate
 import ./job { Terms }
 import ./main { play }
 import ./people { invited }
-import ./proposals
-import ./region { proposal, propose_job, set_up_region, this_week }
+import ./proposals { Proposal }
+import ./region { Region, proposal, propose_job, set_up_region, this_week }
 import ./stores { StoreDetails }
 
 with scenarios
 
 // This finds each export by itself, and fails if someone can use one to see or change what isn't
-// theirs. Each of its two customers is a department, and a store that it has given work to.
+// theirs. Each of its two customers is a department, and two stores that it has given work to.
 test "each route keeps users apart" {
   set_time_limit(10m)
   access_test.run(play, set_up_users, [
@@ -46,15 +47,14 @@ const for_the_regional_manager: List<Text> = [
 fn set_up_users(name: Str) -> Customer {
   rita = signed_in("admin")
   department_id = rita.send(Server.departments.add("Team {name}"))
-  store_id =
-    rita.send(Server.stores.add(StoreDetails { name: "Shop {name}", aisles: 2, spare_hours: 90 }))
+  (store_id, other_id) = (add_store(rita, "Shop {name}"), add_store(rita, "Kiosk {name}"))
   (proposer, _) = invited(name, :department(department_id))
   (shopkeeper, _) = invited("shop-{name}", :store(store_id))
   (leaver, leaver_id) = invited("left-{name}", :regional_manager)
   (newcomer, signed_out) = (joined("new-{name}"), joined("old-{name}"))
   expect signed_out.post("/_calls/sign_out", "").status() == 204
 
-  released_id = add_jobs(rita, proposer, name, store_id)
+  released_id = add_jobs(rita, proposer, name, [store_id, other_id])
   shopkeeper.send(Server.checklist.set_done(released_id, store_id, this_week, false))
   Customer {
     people: [proposer, shopkeeper],
@@ -70,25 +70,43 @@ fn set_up_users(name: Str) -> Customer {
   }
 }
 
+fn add_store(rita: TestClient, name: Str) -> Text {
+  rita.send(Server.stores.add(StoreDetails { name, aisles: 2, spare_hours: 90 }))
+}
+
 // Adds a job that waits and one that's released, and returns the id of the second.
-fn add_jobs(rita: TestClient, proposer: TestClient, name: Str, store_id: Text) -> Text {
+fn add_jobs(rita: TestClient, proposer: TestClient, name: Str, store_ids: List<Text>) -> Text {
   terms = Terms {
     title: "Job {name}",
     instructions: "From {name}",
     week: this_week,
     effort: Effort { fixed: 5, per_aisle: 1 },
-    store_ids: [store_id],
+    store_ids,
   }
 
   _ = propose_job(proposer, terms)
   id = propose_job(proposer, terms)
-  rita.send(Server.gate.release(Seen.of(proposal(rita, id)), [store_id]))
+  rita.send(Server.gate.release(Seen.of(proposal(rita, id)), store_ids))
   id
 }
 
 // ## Secrets
 // Each of these plays a scene twice, changing only a secret, and fails if any route then sends an
 // outsider something different.
+
+// two_worlds can't make up these calls, whose arguments have to agree. `seen` is someone else's
+// job, as the outsider would see it if they could.
+fn try_hard_calls(region: Region, outsider: TestClient, seen: Proposal) {
+  _ = outsider.post_call(Server.calendar.set_time_zone(Edit.of("UTC", "Asia/Tokyo")))
+  _ = outsider.post_call(Server.proposals.propose(seen.terms, 2))
+  _ = outsider.post_call(
+    Server.proposals.revise(seen.id, Edit.of(seen.terms, region.terms("Mine", 1, 0)))
+  )
+  _ = outsider.post_call(Server.proposals.withdraw(Seen.of(seen)))
+  _ = outsider.post_call(Server.gate.defer(Seen.of(seen), this_week + 1, "Later"))
+  _ = outsider.post_call(Server.gate.release(Seen.of(seen), [region.corner, region.mall]))
+  _ = outsider.post_call(Server.gate.take_back(seen.id, region.mall, "Busy"))
+}
 
 test "only the regional manager can tell what a member's email address is" {
   set_time_limit(10m)
@@ -100,6 +118,9 @@ test "only the regional manager can tell what a member's email address is" {
       () => region.rita.post_call(Server.people.invite("Ann", "ann@example.com", :waiting)),
       () => region.rita.post_call(Server.people.invite("Ann", "amy@example.com", :waiting)),
     )
+
+    seen = proposal(region.sam, propose_job(region.sam, region.terms("Labels", 20, 10)))
+    for outsider in [region.pat, anonymous()] { try_hard_calls(region, outsider, seen) }
   })
 }
 
@@ -107,13 +128,16 @@ test "neither a store nor another department can tell that a job has been propos
   set_time_limit(10m)
   two_worlds.run(play, worlds => {
     region = set_up_region()
-    proposing = Server.proposals.propose(region.terms("Labels", 20, 10), 1)
-    _ = worlds.secretly(
+    terms = region.terms("Labels", 20, 10)
+    proposing = Server.proposals.propose(terms, 1)
+    reply = worlds.secretly(
       owner: region.pat,
       outsiders: [region.cora, region.sam],
       () => region.pat.post_call(proposing),
     )
     _ = region.sam.send(proposing)
+    seen = Proposal { id: reply.text_at(""), terms, status: :proposed }
+    for outsider in [region.cora, region.sam] { try_hard_calls(region, outsider, seen) }
   })
 }
 
@@ -137,12 +161,47 @@ test "a store can't tell what another store has been given" {
   two_worlds.run(play, worlds => {
     region = set_up_region()
     id = propose_job(region.pat, region.terms("Labels", 20, 10))
-    releasing = region.releasing(id, [region.mall])
+    (seen, releasing) = (proposal(region.rita, id), region.releasing(id, [region.mall]))
     _ = worlds.secretly(
       owner: region.rita,
       outsiders: [region.cora],
       () => region.rita.post_call(releasing),
     )
     expect region.cora.send(region.ticking(id)) fails e and e.kind is :not_found
+    try_hard_calls(region, region.cora, seen)
+  })
+}
+
+test "nobody can confirm a guess at a proposal's wording by deciding on it" {
+  set_time_limit(10m)
+  two_worlds.run(play, worlds => {
+    region = set_up_region()
+    (guess, other) = (region.terms("Labels", 20, 10), region.terms("Recall", 20, 10))
+    reply = worlds.secretly_either(
+      owner: region.pat,
+      outsiders: [region.cora, region.sam],
+      () => region.pat.post_call(Server.proposals.propose(guess, 1)),
+      () => region.pat.post_call(Server.proposals.propose(other, 1)),
+    )
+
+    seen = Proposal { id: reply.text_at(""), terms: guess, status: :proposed }
+    for outsider in [region.cora, region.sam] { try_hard_calls(region, outsider, seen) }
+  })
+}
+
+test "a store can't tell whether another has done a job that they share, or had it taken back" {
+  set_time_limit(10m)
+  two_worlds.run(play, worlds => {
+    region = set_up_region()
+    (max_of_mall, _) = invited("max", :store(region.mall))
+    id = region.release_new("Labels", 20, 10)
+    seen = proposal(region.rita, id)
+    _ = worlds.secretly_either(
+      owner: region.rita,
+      outsiders: [region.cora],
+      () => max_of_mall.post_call(Server.checklist.set_done(id, region.mall, this_week, true)),
+      () => region.rita.post_call(Server.gate.take_back(id, region.mall, "Short of staff")),
+    )
+    try_hard_calls(region, region.cora, seen)
   })
 }
