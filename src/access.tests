@@ -1,9 +1,11 @@
 import calls { Edit, Seen }
 import server/access_test { Customer }
+import server/request_search
 import server/scenarios { TestClient, anonymous }
 import server/two_worlds
 import ../share/workload { Effort }
 import ./account { joined, signed_in }
+import ./board
 import ./calendar
 import ./checklist
 import ./departments
@@ -88,6 +90,42 @@ fn add_jobs(rita: TestClient, proposer: TestClient, name: Str, store_ids: List<T
   id = propose_job(proposer, terms)
   rita.send(Server.gate.release(Seen.of(proposal(rita, id)), store_ids))
   id
+}
+
+// ## Requests that nobody thought of
+
+// The proofs say nothing of a call that panics, so this looks for a request that gets 500. A seed
+// takes over ten seconds, so it has only a few. It can't replay an invitation's id or its code.
+test "no request breaks a rule or panics" {
+  set_time_limit(30m)
+  unreached: [Str] = ["POST /_calls/people/withdraw", "POST /_calls/reset/set_password"]
+  request_search.run(play, u8(each(0..8)), set_up_search, except: unreached)
+}
+
+// Adds the changes that the search doesn't find by itself.
+fn set_up_search(name: Str) -> Customer {
+  customer = set_up_users(name)
+  (rita, proposer, shopkeeper) = (customer.staff[0], customer.people[0], customer.people[1])
+  zone = rita.send(Server.calendar.time_zone())
+  _ = rita.send(
+    Server.calendar.set_time_zone(Edit.of(zone, if zone == "UTC" { "Asia/Tokyo" } else { "UTC" }))
+  )
+  waiting = copy proposer.send(Server.board.of_week(none)).waiting[0]
+  _ = rita.send(
+    Server.departments.rename(waiting.department.id, Edit.of("Team {name}", "Office {name}"))
+  )
+
+  _ = proposer.send(Server.account.rename(Edit.of(name, "Dr {name}")))
+
+  terms = proposal(proposer, waiting.id).terms
+  id = propose_job(proposer, terms)
+  _ = proposer.send(Server.proposals.revise(id, Edit.of(terms, Terms { ..terms, title: "Edited" })))
+  rita.send(Server.gate.defer(Seen.of(proposal(rita, id)), this_week + 1, "Busy"))
+  proposer.send(Server.proposals.withdraw(Seen.of(proposal(proposer, id))))
+
+  released = copy proposer.send(Server.board.of_week(none)).released[0]
+  shopkeeper.send(Server.checklist.set_done(released.id, terms.store_ids[0], this_week, true))
+  customer
 }
 
 // ## Secrets
