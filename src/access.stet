@@ -7,7 +7,7 @@ import server/private_rows { Private }
 import ../share/weeks { Week }
 import ./job { Job }
 import ./plan { Plan }
-import ./roles
+import ./roles { Role }
 import ./state { Department, State, Store, Tick }
 
 // Where someone works, which decides all that they may see and do.
@@ -25,7 +25,19 @@ pub fn seat_of(db: State, user_id: Str, rank: Int) -> Seat {
   }
 }
 
+spec fn is_seat_of(db: State, user: User, seat: Seat) -> Bool {
+  (is_manager, post) = (user.role >= Role.regional_manager.rank(), db.posts.row(user.id))
+  match seat {
+    :regional_manager => is_manager
+    :department(id) => not is_manager and post == :department(id)
+    :store(id) => not is_manager and post == :store(id)
+    :waiting => not is_manager and post is none
+  }
+}
+
 pub fn viewer(db: State, user: User) -> Viewer {
+  claim result.id == user.id and is_seat_of(db, user, result.seat)
+
   Viewer { id: user.id, seat: seat_of(db, user.id, user.role) }
 }
 
@@ -52,6 +64,8 @@ table refusal(action: Action) -> Str {
 pub fn Viewer.may(self, action: Action) -> Bool { may(@seat, action) }
 
 pub fn permit(db: State, user: User, action: Action) -> Viewer {
+  claim if succeeds { result.id == user.id and is_seat_of(db, user, result.seat) }
+
   asker = viewer(db, user)
   if not asker.may(action) { fail calls.forbidden(refusal(action)) }
   asker
@@ -102,7 +116,19 @@ pub fn read_job(asker: Viewer, stored: Private<Job>) -> read Job? {
   }
 }
 
+// The job is there, and the user is a regional manager or is in the department that proposed it.
+pub spec fn may_read_job(db: State, user: User, id: Str) -> Bool {
+  db.jobs.row(id) is some(stored)
+    and (user.role >= Role.regional_manager.rank()
+      or db.posts.row(user.id) == :department(stored.owner))
+}
+
 pub data FoundJob { id: Text, department_id: Text, job: Job }
+
+pub spec fn Viewer.may_read(self, db: State, id: Str) -> Bool {
+  db.jobs.row(id) is some(stored)
+    and (@seat is :regional_manager or @seat == :department(stored.owner))
+}
 
 fn Viewer.find_job(self, db: State, id: Str) -> FoundJob? {
   stored = try db.jobs.get(id)
@@ -114,15 +140,21 @@ pub fn Viewer.job(self, db: State, id: Str) -> FoundJob {
 }
 
 pub fn Viewer.jobs(self, db: State) -> List<FoundJob> {
+  claim every found in result { @may_read(db, found.id) }
+
   db.jobs.all().keys().filter_map(id => @find_job(db, id))
 }
 
 // These are in the order of their weeks.
 pub fn Viewer.waiting_jobs(self, db: State) -> List<FoundJob> {
+  claim every found in result { @may_read(db, found.id) }
+
   db.jobs.all_by(it => it.waiting).keys().filter_map(id => @find_job(db, id))
 }
 
 pub fn Viewer.released_jobs(self, db: State, week: Week) -> List<FoundJob> {
+  claim every found in result { @may_read(db, found.id) }
+
   db.jobs.all_with_key(it => it.released, week).keys().filter_map(id => @find_job(db, id))
 }
 

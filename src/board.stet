@@ -35,6 +35,14 @@ pub data Board {
 }
 
 export query of_week(user: User, now: Now, db: State, wanted: Week?) -> Board {
+  claim if succeeds {
+    every listed in result.waiting { access.may_read_job(db, user, listed.id) }
+  }
+
+  claim if succeeds {
+    every listed in result.released { access.may_read_job(db, user, listed.id) }
+  }
+
   viewer = access.permit(db, user, :see_region)
   this_week = calendar.week_at(db.time_zone, now)
   week = wanted else this_week
@@ -58,6 +66,10 @@ export query of_week(user: User, now: Now, db: State, wanted: Week?) -> Board {
 }
 
 export query every_job(user: User, now: Now, db: State, with_older: Bool) -> List<JobSummary> {
+  claim if succeeds {
+    every listed in result { access.may_read_job(db, user, listed.id) }
+  }
+
   viewer = access.permit(db, user, :see_region)
   since = if with_older { 0 } else { calendar.week_at(db.time_zone, now) - recent_weeks }
   viewer.jobs(db)
@@ -66,6 +78,8 @@ export query every_job(user: User, now: Now, db: State, with_older: Bool) -> Lis
 }
 
 fn summary(db: State, viewer: Viewer, found: FoundJob) -> JobSummary {
+  claim if succeeds { result.id == found.id }
+
   impacts = jobs.impacts_of(db, viewer, found)
   counted = impacts.filter(it => it.is_released or found.job.status is not :released)
   JobSummary {

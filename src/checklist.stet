@@ -33,6 +33,14 @@ pub data Checklist { load: Load, hours: WeekHours, items: List<Item>, leftovers:
 const reminder_weeks = 4
 
 export query of_store(user: User, now: Now, db: State, store_id: Text, week: Week?) -> Checklist {
+  claim if succeeds {
+    user.role >= Role.regional_manager.rank() or db.posts.row(user.id) == :store(store_id)
+  }
+
+  claim if succeeds {
+    lists_its_jobs(db, store_id, week else state.first_open_week(db.time_zone, now), result.items)
+  }
+
   viewer = access.permit(db, user, :see_checklist)
   this_week = calendar.week_at(db.time_zone, now)
   shown = week else this_week
@@ -44,7 +52,21 @@ export query of_store(user: User, now: Now, db: State, store_id: Text, week: Wee
   }
 }
 
+// These are all the jobs in a store's week and no others, with their minutes and their ticks.
+spec fn lists_its_jobs(db: State, store_id: Str, week: Week, items: [Item]) -> Bool {
+  saved = state.inside(db.plans.row((store_id, week))) else return items.is_empty()
+  items.size == saved.tasks.size and every i in 0..items.size {
+    (item, task) = (items[i], saved.tasks[i])
+    item.job_id == task.job_id
+      and item.title == state.inside(db.jobs.row(task.job_id))?.terms.title
+      and item.minutes == task.effort.fixed + task.effort.per_aisle * saved.aisles
+      and (item.done is none) == (db.ticks.row((store_id, task.job_id)) is none)
+  }
+}
+
 fn items_in(db: State, viewer: Viewer, store_id: Str, week: Week) -> List<Item> {
+  claim if succeeds { lists_its_jobs(db, store_id, week, result) }
+
   plan = viewer.plan(db, store_id, week)
   plan.tasks.map(task => {
     brief = viewer.brief(db, task.job_id)

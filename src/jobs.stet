@@ -34,6 +34,8 @@ pub data JobSheet {
 }
 
 export query sheet(user: User, now: Now, db: State, id: Text) -> JobSheet {
+  claim if succeeds { access.may_read_job(db, user, id) }
+
   viewer = access.permit(db, user, :see_region)
   found = viewer.job(db, id)
   impacts = impacts_of(db, viewer, found)

@@ -18,6 +18,8 @@ pub fn Proposal.new(id: Str, saved: Job) -> Proposal {
 pub type WeekCount = Int where 1 <= it <= 13, "Choose from 1 to 13 weeks."
 
 export query one(user: User, db: State, id: Text) -> Proposal {
+  claim succeeds == access.may_read_job(db, user, id)
+
   Proposal(id, access.permit(db, user, :see_region).job(db, id).job)
 }
 
