@@ -68,7 +68,6 @@ fn give_to_stores(
 
   var overloads = List<Text>()
   for done, store_id in chosen {
-    invariant db.adds_no_overload_to(old db)
     invariant db.has_matched_stores_since(old db)
     invariant every i in 0..done { wanted.has(chosen[i]) }
     invariant overloads.is_empty()

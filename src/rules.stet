@@ -289,8 +289,6 @@ fn has_each_job_once(tasks: [Task]) -> Bool {
       seen.has(id) == any i in 0..done { tasks[i].job_id == id }
     }
 
-    invariant tasks[..done].all_distinct(it => it.job_id)
-
     if seen.has(task.job_id) { return false }
     seen.add(task.job_id)
   }

@@ -115,31 +115,10 @@ proof fn stays_valid(before: State, after: State) {
   claim if before.is_valid() and after.follows_the_rules_from(before) { after.is_valid() }
 
   if not before.is_valid() or not after.follows_the_rules_from(before) { return }
-  prove before.has_only_sound_weeks() and before.has_only_listed_ticks()
 
   // A job that was in a week was released, so it hasn't changed.
-  prove every key: (Text, Week) { after.plans.row(key) is none or after.has_sound_week(key) } by {
-    prove every task in tasks_in(before.plans.row(key)) {
-      is_released_for(before, task, key.0, key.1)
-    }
-
-    prove every task in tasks_in(before.plans.row(key)) {
-      is_released_for(after, task, key.0, key.1)
-    }
-  }
+  prove every key: (Text, Week) { after.plans.row(key) is none or after.has_sound_week(key) }
 
   // A job that was ticked off is still in the same week, and wasn't taken out of it.
-  prove every key: (Text, Text) {
-    after.ticks.row(key) is none or has_job(after, key.0, key.1)
-  } by {
-    if identical(after.ticks.row(key), before.ticks.row(key))
-        and inside(before.jobs.row(key.1)) is some(saved) {
-      week_key = (key.0, saved.terms.week)
-      if before.ticks.row(key) is not none {
-        prove before.has_sound_week(week_key)
-        prove saved.status is :released
-        prove keeps_done_work(after, key.0, before.plans.row(week_key), after.plans.row(week_key))
-      }
-    }
-  }
+  prove every key: (Text, Text) { after.ticks.row(key) is none or has_job(after, key.0, key.1) }
 }
