@@ -27,6 +27,7 @@ export mutation release(
     == (user.role >= Role.regional_manager.rank()
       and can_release(old db, old tx.now, seen.value, store_ids))
   claim if succeeds { is_release(old db, db, seen.value.id, store_ids) }
+  claim db.has_the_same_own_hours_as(old db)
 
   viewer = access.permit(db, user, :decide)
   access.FoundJob { id, department_id, job: saved } = viewer.job(db, seen.value.id)
@@ -59,6 +60,7 @@ fn give_to_stores(
   proved require every store_id in wanted { state.is_released_for(db, task, store_id, week) }
   claim succeeds == all_can_take(old db, task.job_id, task.effort, week, chosen, wanted)
   claim if succeeds { gives(old db, db, task, week, chosen) }
+  claim db.has_the_same_own_hours_as(old db)
 
   // The rules' proofs need these.
   claim if succeeds { db.adds_only_released_work_to(old db) }
@@ -69,6 +71,7 @@ fn give_to_stores(
   var overloads = List<Text>()
   for done, store_id in chosen {
     invariant db.has_matched_stores_since(old db)
+    invariant db.has_the_same_own_hours_as(old db)
     invariant every i in 0..done { wanted.has(chosen[i]) }
     invariant overloads.is_empty()
       == all_can_take(old db, task.job_id, task.effort, week, chosen[..done], wanted)
@@ -134,6 +137,7 @@ export mutation take_back(
   reason: Reason,
 ) {
   claim if succeeds { is_taking_back(old db, db, id, store_id) }
+  claim db.has_the_same_own_hours_as(old db)
   claim if succeeds { db.adds_no_repeat_to(old db) }  // The rules' proofs need this.
 
   viewer = access.permit(db, user, :decide)

@@ -238,6 +238,16 @@ pub spec fn State.has_the_same_jobs_as(self, before: State) -> Bool {
   }
 }
 
+// No week has gained or lost hours of its own, or had them changed.
+pub spec fn State.has_the_same_own_hours_as(self, before: State) -> Bool {
+  every key: (Text, Week) { own_hours(@plans.row(key)) == own_hours(before.plans.row(key)) }
+}
+
+spec fn own_hours(row: Private<Plan>?) -> SpareHours? {
+  saved = try inside(row)
+  if saved.is_adjusted { saved.spare_hours } else { none }
+}
+
 pub fn is_released_for(db: State, task: Task, store_id: Str, week: Week) -> Bool {
   row = db.jobs.get(task.job_id)
   saved = inside(row) else return false

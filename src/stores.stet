@@ -41,7 +41,7 @@ export mutation update(
   id: Text,
   change: Edit<StoreDetails>,
 ) -> StoreDetails {
-  claim db.has_the_same_jobs_as(old db)
+  claim db.has_the_same_jobs_as(old db) and db.has_the_same_own_hours_as(old db)
   claim if succeeds {
     db.stores.row(id) is some(saved)
       and saved.aisles == result.aisles
@@ -62,6 +62,7 @@ fn carry_into_weeks(edit db: State, viewer: Viewer, id: Str, store: Store, first
   proved require identical(db.stores.row(id), some(store))
   claim if succeeds { db.matches_store_from(id, first) }
   claim db.has_the_same_jobs_as(old db) and edits_only_weeks_from(old db, db, id, first)
+  claim db.has_the_same_own_hours_as(old db)
 
   // The rules' proofs need these.
   claim db.adds_no_overload_to(old db)
@@ -72,6 +73,7 @@ fn carry_into_weeks(edit db: State, viewer: Viewer, id: Str, store: Store, first
   for done, (_, week) in keys {
     invariant db.adds_no_overload_to(old db)
     invariant db.has_matched_stores_since(old db)
+    invariant db.has_the_same_own_hours_as(old db)
     invariant db.adds_only_released_work_to(old db)
     invariant db.has_the_same_jobs_as(old db)
     invariant edits_only_weeks_from(old db, db, id, first)
