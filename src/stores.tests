@@ -1,3 +1,4 @@
+import tasks
 import test_tabs { css }
 import server/scenarios { wait }
 import ./account { joined, signed_in }
@@ -99,6 +100,28 @@ test "one week's own hours limit its releases, and outlast a change to the usual
 
     _ = region.rita.send(adjusting_corner(region, 1, none))
     expect corner_spare(region, this_week) == 300
+  })
+}
+
+test "if a release races a cut in hours that leaves no room for it, just one of them happens"
+    with scenarios {
+  play(() => {
+    region = set_up_region()
+    id = propose_job(region.pat, region.terms("Labels", 61, 0))
+    (releasing, cutting) =
+      (region.releasing(id, [region.corner]), adjusting_corner(region, none, 1))
+    simulate(only: [], () => {
+      statuses = tasks.map_index(2, i => {
+        (if i == 0 {
+          region.rita.post_call(releasing)
+        } else {
+          region.rita.post_call(cutting)
+        }).status()
+      })
+
+      outcome = (statuses, region.used()[0], corner_spare(region, this_week))
+      expect outcome == ([200, 400], 61, 120) or outcome == ([400, 200], 0, 60)
+    })
   })
 }
 
