@@ -41,4 +41,4 @@
 - Until its week is over, the regional manager can take a job back from a store, with a reason. It stays released, so its department still can't edit it.
 - A job can be ticked off early or late, and unticked. A tick frees no time, since that time has been spent.
 - A job that wasn't done stays on its store's list for four more weeks, but only counts against the week that it was released for.
-- A past week in which a store had no jobs and no hours of its own shows that store's present aisles and hours.
+- A past week for which a store was never given a job, and whose hours were never set, shows that store's present aisles and hours.

@@ -19,30 +19,45 @@ Open http://127.0.0.1:8081 and sign in with those details, as the regional manag
     stet test --thorough --scripts
 
 ## What's proved
-These hold for every mutation (src/rules.stet), and are also checked on every change.
+**For every mutation,** including any that's added later (src/rules.stet). These are also checked on every change.
 
 - No store's week is ever saved with more work than spare time, and each is saved with that store's own aisle count.
-- Only the regional manager changes what's in a store's week, and nobody changes a saved week that is over. A change of time zone never reopens one.
+- A store only gets a job that is released and was proposed for it, with that job's minutes and in that job's week. It never has the same job twice.
+- A change to a store's aisles or usual hours reaches all its weeks that aren't over.
+- Only the regional manager changes what's in a store's week.
+- Nobody changes a saved week that is over, and a change of time zone never reopens one. The rules work out the week in their own way, and the server's calendar is proved to agree.
 - Only the regional manager releases or defers a job, records stores and departments, or puts someone in one.
 - Only a job's own department proposes, edits or withdraws it. The regional manager can change only its week.
 - A released job's wording, minutes, week and requested stores never change.
-- Only a store's own manager ticks or unticks its jobs.
-- A store only gets a job that is released and was proposed for it, with that job's minutes and in that job's week.
-- A change to a store's aisles or hours reaches all its weeks that aren't over.
-- A store never has the same job twice.
-- A tick is only saved for a job on that store's list, and a job that is ticked off isn't taken back.
+- Only a store's own manager ticks or unticks its jobs, and only a job on its list is ever ticked. A job that is ticked off isn't taken back.
 
-A release is accepted exactly when the regional manager asks for it, the job is as they saw it and isn't withdrawn, its week isn't over, and each chosen store was asked for, doesn't have it yet and has room by its own aisles. Then every chosen store has the job, and no other store's week changes (src/gate_spec.stet).
+**For one mutation each** (src/gate_spec.stet, src/stores.stet and src/checklist.stet).
 
-Deferring moves just that job to the later week, and taking back removes just that job from just that store. Changing a store or a week's hours never adds or drops a job. A store's manager can tick or untick exactly the jobs on their own list, and that changes no other tick.
+- A release is accepted exactly when the regional manager asks for it, the job is as they saw it and isn't withdrawn, its week isn't over, and each chosen store was asked for, is chosen once, doesn't have it yet and has room by its own aisles. Then every chosen store has the job, and no other store's week changes.
+- Deferring moves just that job to the later week. Taking back removes just that job from just that store.
+- Changing a store, or one week's hours, never adds or drops a job. A week's own hours outlast a release, a taking back and a change to its store.
+- A store's manager can tick or untick every job on their list, which changes no other tick.
 
-These are proved of single functions. That the exports call them with the right week and the right person is only tested.
+**For reading.**
 
-- The function that saves a store's week refuses it only if it's overloaded.
+- A job's sheet and its terms go only to its department and the regional manager, and the board and the list of jobs name it to nobody else.
+- A store's checklist goes only to its own manager and the regional manager. It lists exactly that week's jobs, each with its title, its minutes at that store, and whether it's done.
 - The functions that open private rows give a whole job only to its department and the regional manager. They give a store manager only their own store's weeks, and the wording of the jobs in those. The compiler checks that no other code opens those rows, apart from the rules.
 
+### Where the proofs stop
+- They cover calls that return, and say nothing of one that panics, which saves nothing. They trust Stet's store, as to undo a refused release, and its accounts, to say who is calling.
+- They trust the server's clock and the time zones' data. If the clock is set back past a Monday's midnight, that week is open again.
+- They don't cover rows that another build saved. Those are checked when this one first starts, and it won't start on an overloaded week, a job that a store shouldn't have or has twice, or a tick for a job that isn't on its store's list (src/validity.stet).
+
 ## What's only tested
-Everything else, including all of the page and accounts. The tests read back the screens' figures, compare the gate with a plain model, race releases against each other, lose replies, and crash the server during a release. src/access.tests looks for leaks through every route.
+Everything else, including:
+- All of the page, and accounts.
+- That a valid proposal, edit, withdrawal, deferral, taking back or change of hours or zone is accepted, and that a proposal or a store is saved as it was typed.
+- The figures on the board and on a job's sheet, each store's load, and the jobs left over from earlier weeks.
+- That names aren't shared, and that no zone's clock change reopens a week, up to 2040.
+- That no count or refusal gives a secret away. src/access.tests looks for such leaks through every route, and for a request that panics.
+
+src/region_model.tests compares the server with a plain model of two stores over several weeks, with edits, deferrals, ticks, changes of zone and restarts. Other tests read back the screens' figures, lose replies, crash the server during a release, and race changes against each other, in about ten orders each.
 
 ## Finding your way
 - src/ is the server. Start with state.stet, job.stet and plan.stet for the data, rules.stet and access.stet for the rules, and gate.stet for releasing.
