@@ -240,7 +240,9 @@ pub spec fn State.has_the_same_jobs_as(self, before: State) -> Bool {
 
 // No week has gained or lost hours of its own, or had them changed.
 pub spec fn State.has_the_same_own_hours_as(self, before: State) -> Bool {
-  every key: (Text, Week) { own_hours(@plans.row(key)) == own_hours(before.plans.row(key)) }
+  every key: (Text, Week) {
+    own_hours(@plans.row(key)) == own_hours(before.plans.row(key))
+  }
 }
 
 spec fn own_hours(row: Private<Plan>?) -> SpareHours? {
