@@ -10,6 +10,9 @@ const first_monday = 4  // as a day number
 // How many weeks after this one can be planned.
 pub const horizon = 52
 
+// For how many weeks running a job is proposed.
+pub type WeekCount = Int where 1 <= it <= 13, "Choose from 1 to 13 weeks."
+
 // How many weeks back the list of jobs goes, unless someone asks for more.
 pub const recent_weeks = 8
 

@@ -22,7 +22,7 @@ test "a store sees only the jobs that were released to it" {
     expect corner_list(region).items.map(item => "{item.title}: {item.minutes}") == ["Labels: 60"]
     expect region.cora.send(Server.checklist.of_store(region.mall, none)) fails e
       and e.kind is :not_found
-    expect region.cora.send(Server.loads.in_week(this_week)) fails e and e.kind is :forbidden
+    expect region.cora.send(Server.loads.tightest(this_week, 1)) fails e and e.kind is :forbidden
     expect proposal(region.cora, labels) fails e and e.kind is :forbidden
     expect region.cora.send(region.ticking(for_mall)) fails e and e.kind is :not_found
     expect region.sam.send(Server.checklist.of_store(region.corner, none)) fails e

@@ -75,7 +75,7 @@ test "the gate agrees with a plain model" (steps: [Step; 16]) with scenarios {
       next = model.after(step)
       expect send(region, job_ids, model, step).status() == if next is none { 400 } else { 200 }
       model = next else model
-      load = copy region.rita.send(Server.loads.in_week(this_week))[0]
+      load = copy region.rita.send(Server.loads.tightest(this_week, 1))[0]
       expect (load.used, load.spare) == (model.used(), model.spare())
     }
   })

@@ -1,6 +1,7 @@
 // How much of each store's spare time is in use, and by which departments.
+import calls
 import server/backend { Now, User }
-import ../share/weeks { Week, outlook_weeks }
+import ../share/weeks { Week, WeekCount, outlook_weeks }
 import ../share/workload { Aisles, minutes_for, minutes_in }
 import ./access { Viewer }
 import ./calendar
@@ -22,8 +23,20 @@ pub data Load {
   shares: List<Share>,
 }
 
-export query in_week(user: User, db: State, week: Week) -> List<Load> {
-  of_every_store(db, access.permit(db, user, :see_region), week)
+// Gives each store's load in whichever of these weeks leaves it the least time. A job that fits
+// there fits in all of them.
+export query tightest(user: User, db: State, first: Week, week_count: WeekCount) -> List<Load> {
+  viewer = access.permit(db, user, :see_region)
+  last = Week.of(first + week_count - 1) else fail calls.invalid("Choose an earlier week.")
+  viewer.stores(db).map(((store_id, _)) => {
+    var found = of_store(db, viewer, store_id, first)
+    for week in first + 1..=last {
+      load = of_store(db, viewer, store_id, week)
+      if load.spare - load.used < found.spare - found.used { found = load }
+    }
+
+    found
+  })
 }
 
 export query outlook(user: User, now: Now, db: State) -> List<Load> {

@@ -17,7 +17,7 @@ test "a repeating job's preview warns of an overload in any of its weeks" {
     tab.type("Repeat", "3 weeks running")
     expect tab.texts(css(".verdict")) == ["This would overload Corner."]
     expect tab.texts(css(".outcome")) == ["40 min over", "7 h 20 min left"]
-    expect tab.is_visible("6 h in all")
+    expect tab.is_visible("6 h in all") and tab.is_visible("Least time in the week of Mar 15")
   })
 }
 

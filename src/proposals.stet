@@ -2,6 +2,7 @@
 import calls { Edit, Seen }
 import server/backend { Tx, User }
 import server/private_rows { Private }
+import ../share/weeks { WeekCount }
 import ./access { Viewer }
 import ./calendar
 import ./job { Event, Happening, Job, Status, Terms }
@@ -14,8 +15,6 @@ pub data Proposal { id: Text, terms: Terms, status: Status }
 pub fn Proposal.new(id: Str, saved: Job) -> Proposal {
   Proposal { id, terms: saved.terms, status: saved.status }
 }
-
-pub type WeekCount = Int where 1 <= it <= 13, "Choose from 1 to 13 weeks."
 
 export query one(user: User, db: State, id: Text) -> Proposal {
   claim succeeds == access.may_read_job(db, user, id)

@@ -89,5 +89,5 @@ pub fn Region.release_new(
 
 // The minutes that are in use at Corner and at Mall.
 pub fn Region.used(self, week: Week = this_week) -> List<Int> {
-  @rita.send(Server.loads.in_week(week)).map(load => load.used)
+  @rita.send(Server.loads.tightest(week, 1)).map(load => load.used)
 }

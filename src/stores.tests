@@ -53,7 +53,7 @@ fn adjusting_corner(
 }
 
 fn corner_spare(region: Region, week: Week) -> Int {
-  region.rita.send(Server.loads.in_week(week))[0].spare
+  region.rita.send(Server.loads.tightest(week, 1))[0].spare
 }
 
 test "new aisles count from this week on, and leave earlier weeks alone" with scenarios {

@@ -9,16 +9,20 @@ import ../../src/jobs { Impact }
 import ./labels { StoreName }
 import ./layout { PageButtons }
 import ./load_bar { BarKey, LoadBar }
+import ./week_names { monday_text }
 
 data ImpactRow { impact: Impact }
 
 ImpactRow is fields.Fields
 
-// With `may_choose`, each store has a box to tick.
+// With `may_choose`, each store has a box to tick. Without `is_known`, the job's own figures are
+// left out. With `is_repeated`, each load is from that store's tightest week, which is named.
 pub view ImpactTable(
   impacts: List<Impact>,
   chosen: List<Text>,
   may_choose: Bool = false,
+  is_known: Bool = true,
+  is_repeated: Bool = false,
   on.choose: List<Text>,
 ) {
   live columns = [
@@ -46,7 +50,16 @@ pub view ImpactTable(
           }
           <StoreName load={impact.load}/>
         </label>
-        "load" => <LoadBar load={impact.load} extra={if is_chosen { impact.minutes } else { 0 }}/>
+        "load" => {
+          if is_repeated {
+            <small class="muted">"Least time in the week of {monday_text(impact.load.week)}"</small>
+          }
+          <LoadBar
+            load={impact.load}
+            extra={if is_chosen and is_known { impact.minutes } else { 0 }}
+          />
+        }
+        _ if not is_known => <span class="muted">"–"</span>
         "impact.minutes" => <span class="cost">{time_text(impact.minutes)}</span>
         else => <Outcome impact={impact} is_chosen={is_chosen}/>
       }

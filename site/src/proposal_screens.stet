@@ -1,7 +1,7 @@
 // Where a department writes a proposal: a new one, a repeat of an earlier job, or an edit.
 import editing { Draft }
 import router
-import ../../share/weeks { Week, horizon }
+import ../../share/weeks { Week, WeekCount, horizon }
 import ../../share/workload { Effort }
 import ../../src/account
 import ../../src/job { Terms }
@@ -63,6 +63,8 @@ view ProposalForm(this_week: Week, week: Week, store_ids: List<Text>, like: Term
     for id in store_ids { new.store_ids.push(Draft.of(id)) }
   })
 
+  var week_count: WeekCount = 1
+
   <form
     edits={edit @draft}
     key={1}
@@ -71,10 +73,10 @@ view ProposalForm(this_week: Week, week: Week, store_ids: List<Text>, like: Term
       router.push("/jobs/{id}")
     }
   >
-    <TermsFields terms={edit @draft} this_week={this_week}>
+    <TermsFields terms={edit @draft} this_week={this_week} week_count={@week_count}>
       <label>
         "Repeat"
-        <select name="week_count">
+        <select name="week_count" value={edit @week_count}>
           <option value="1">"Just that week"</option>
           for count in 2..=13 { <option value="{count}">"{count} weeks running"</option> }
         </select>

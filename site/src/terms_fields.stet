@@ -1,7 +1,7 @@
 // A proposal's fields, with a preview of its effect on each store that follows what's typed.
 import calls
 import editing { Draft }
-import ../../share/weeks { Week, horizon }
+import ../../share/weeks { Week, WeekCount, horizon }
 import ../../share/workload { Effort, minutes_for, time_text }
 import ../../src/job { Terms }
 import ../../src/jobs { Impact }
@@ -11,7 +11,12 @@ import ./layout { Field }
 import ./week_names { dates_text, relative_text }
 
 // `children` are any other fields, which go beside the week.
-pub view TermsFields(edit terms: Draft<Terms>, this_week: Week, children: view()) {
+pub view TermsFields(
+  edit terms: Draft<Terms>,
+  this_week: Week,
+  week_count: WeekCount = 1,
+  children: view(),
+) {
   live week = @terms.week.value() else this_week
 
   <div class="columns">
@@ -55,17 +60,18 @@ pub view TermsFields(edit terms: Draft<Terms>, this_week: Week, children: view()
       children()
     </div>
   </div>
-  <StorePicker terms={edit @terms} week={@week}/>
+  <StorePicker terms={edit @terms} week={@week} week_count={week_count}/>
 }
 
-view StorePicker(edit terms: Draft<Terms>, week: Week) {
-  live latest = Server.loads.in_week(week)
-  live kept = calls.keep_previous(@latest)
-  live effort = Effort {
-    fixed: @terms.effort.fixed.value() else 0,
-    per_aisle: @terms.effort.per_aisle.value() else 0,
-  }
+const no_effort = Effort { fixed: 0, per_aisle: 0 }
 
+view StorePicker(edit terms: Draft<Terms>, week: Week, week_count: WeekCount) {
+  live latest = Server.loads.tightest(week, week_count)
+  live kept = calls.keep_previous(@latest)
+  live effort = @terms.effort.value() else no_effort
+
+  // Until the minutes and these weeks' loads are both there, the table is only for choosing stores.
+  live is_known = @effort != no_effort and @latest is not none
   live impacts = (@kept.value else []).map(load => impact_on(load, @effort))
   live chosen = @terms.store_ids.map(id => Text(id.text()))
   live total = @impacts.filter(it => @chosen.has(it.load.store_id)).sum(it => it.minutes)
@@ -78,7 +84,9 @@ view StorePicker(edit terms: Draft<Terms>, week: Week) {
   <section class="stack" aria-busy={@latest is none}>
     <div class="row">
       <h2>"Stores"</h2>
-      <span class="muted total">"{time_text(@total)} in all"</span>
+      if @is_known {
+        <span class="muted total">"{time_text(@total * week_count)} in all"</span>
+      }
       <button
         type="button"
         class="ghost small end"
@@ -90,9 +98,26 @@ view StorePicker(edit terms: Draft<Terms>, week: Week) {
     </div>
     if @kept.value is not none {
       <div class="decision" form-part={edit @terms.store_ids}>
-        <Verdict impacts={@impacts} chosen={@chosen}/>
+        if @is_known {
+          <Verdict impacts={@impacts} chosen={@chosen}/>
+        } else {
+          <p class="verdict muted" role="status">
+            if @effort == no_effort {
+              "To see which stores have time, enter whole minutes: up to 6,000 fixed, and 600 per aisle."
+            } else {
+              "Checking the stores' time…"
+            }
+          </p>
+        }
       </div>
-      <ImpactTable impacts={@impacts} chosen={@chosen} may_choose={true} on.choose={choose(value)}/>
+      <ImpactTable
+        impacts={@impacts}
+        chosen={@chosen}
+        may_choose={true}
+        is_known={@is_known}
+        is_repeated={week_count > 1}
+        on.choose={choose(value)}
+      />
     }
   </section>
 }
