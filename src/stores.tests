@@ -1,9 +1,10 @@
 import tasks
 import test_tabs { css }
-import server/scenarios { wait }
+import server/scenarios { move_clock, wait }
 import ./account { joined, signed_in }
 import ./main { play }
 import ./region { Region, propose_job, set_up_region, this_week }
+import ./gate
 import ./loads
 
 test "the regional manager adds a store, and then changes it" with scenarios, test_tabs {
@@ -100,6 +101,24 @@ test "one week's own hours limit its releases, and outlast a change to the usual
 
     _ = region.rita.send(adjusting_corner(region, 1, none))
     expect corner_spare(region, this_week) == 300
+  })
+}
+
+test "a week that a fast clock kept from a store's change can still be lightened" with scenarios {
+  play(() => {
+    region = set_up_region()
+    (_, signs) = (region.release_new("Labels", 20, 20), region.release_new("Signs", 5, 0))
+    move_clock(168h)
+    change_corner(region, 8, 2)
+    move_clock(-168h)
+
+    taking_back = Server.gate.take_back(signs, region.corner, "Too much")
+    expect region.rita.send(taking_back) fails e
+      and e.message
+        == "Corner has changed, and would still be over by 1 h. Give that week more hours first."
+    _ = region.rita.send(adjusting_corner(region, none, 3.25))
+    region.rita.send(taking_back)
+    expect region.used()[0] == 180
   })
 }
 
