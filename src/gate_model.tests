@@ -1,7 +1,7 @@
 // Plays generated steps against the server and against a plain model of one store's week, and
 // expects the two to agree on every answer and every total.
 import calls { Edit }
-import server/scenarios
+import server/scenarios { move_clock }
 import ../share/workload { Hours }
 import ./gate
 import ./loads
@@ -77,6 +77,40 @@ test "the gate agrees with a plain model" (steps: [Step; 16]) with scenarios {
       model = next else model
       load = copy region.rita.send(Server.loads.tightest(this_week, 1))[0]
       expect (load.used, load.spare) == (model.used(), model.spare())
+    }
+  })
+}
+
+// The week is open again, and was last saved with figures that its store no longer has.
+test "after a fast clock is put right, each change goes by the store's present aisles and hours" (
+  aisles: FewAisles,
+  hours: FewHours,
+  steps: [Step; 6],
+) with scenarios {
+  set_time_limit(5m)
+  play(() => {
+    region = set_up_region()
+    job_ids = efforts.map(it => propose_job(region.pat, region.terms("Job", it.0, it.1)))
+    var model = Model { jobs: [1, 3] }
+    for job in model.jobs {
+      region.rita.send(region.releasing(job_ids[job], [region.corner]))
+    }
+
+    var shown = (model.used(), model.spare())
+
+    move_clock(168h)
+    expect send(region, job_ids, model, :record(aisles, hours)).status() == 200
+    move_clock(-168h)
+    (model.aisles, model.usual_hours) = (aisles, hours)
+    for step in steps {
+      next = model.after(step)
+      expect send(region, job_ids, model, step).status() == if next is none { 400 } else { 200 }
+      if next is some(changed) {
+        (model, shown) = (changed, (changed.used(), changed.spare()))
+      }
+
+      load = copy region.rita.send(Server.loads.tightest(this_week, 1))[0]
+      expect (load.used, load.spare) == shown
     }
   })
 }
