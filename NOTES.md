@@ -6,6 +6,7 @@
 - **What if a store's hours fall, or its aisles grow, after a release?** The brief only limits releases. We refuse that change too if it would overload the store, and let the regional manager take a job back from the store first.
 - **Can a proposal be turned down for good?** The brief has only release and defer, so no. The regional manager defers it with a reason, and its department can withdraw it.
 - **Is there more than one region?** We assume one. There can be several regional managers, who all look after every store.
+- **Should a week stay over if the server's clock is set back?** Here it opens again, so that a clock that was once wrongly fast can't close weeks for good. If a store changed in between, that week shows its old aisles and hours until its next change, and may really be overloaded. Every change to it has to fit the new ones, so the week may need more hours before a job can be taken back. The alternative is to save the latest week seen, and never reopen one.
 - **What happens when a store or a department closes?** The brief doesn't say. For now they can be renamed, but not removed.
 
 ## Rules that always hold

@@ -157,6 +157,12 @@ export mutation take_back(
   }
 
   plan.tasks.retain(task => task.job_id != id)
-  if not save_if_it_fits(edit db, store_id, week, plan) { panic("it fitted with more work") }
+
+  // Less work may not fit, if the store changed while a fast clock had this week as over.
+  if not save_if_it_fits(edit db, store_id, week, plan) {
+    overload = "would still be over by {time_text(-plan.left())}"
+    fail calls.invalid("{store.name} has changed, and {overload}. Give that week more hours first.")
+  }
+
   proposals.save(edit db, tx, id, department_id, saved, :taken_back(store_id, reason))
 }
