@@ -122,6 +122,19 @@ test "a department trims a deferred job until it fits, and then withdraws it" wi
   })
 }
 
+test "unticking a store and ticking it again isn't an edit, so a deferral stands" with test_tabs {
+  play(() => {
+    region = set_up_region()
+    id = propose_job(region.pat, region.terms("Labels", 20, 10))
+    region.rita.send(region.deferring(id, this_week + 1))
+    tab = region.pat.open_tab("/jobs/{id}/edit")
+    tab.click("Corner")
+    tab.click("Corner")
+    tab.click("Save")
+    expect tab.is_visible("Deferred") and tab.count(css(".history li")) == 2
+  })
+}
+
 test "an edit that was begun before a release is refused" with test_tabs {
   play(() => {
     region = set_up_region()
