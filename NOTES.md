@@ -35,7 +35,7 @@
 - A week turns on Monday at midnight in the region's time zone, which is UTC until the regional manager sets it.
 - A job is for this week or one of the next 52, and takes at least a minute. It can have up to 6,000 fixed minutes and 600 per aisle, in whole minutes, and be proposed for up to 13 weeks at once.
 - A job that repeats is previewed in each store's tightest week, so a warning covers all its weeks. There's no preview until both numbers of minutes can be read, and those weeks' loads have come.
-- A deferred job that its department edits becomes a fresh proposal, for whichever week they then ask for.
+- A deferred job that its department edits becomes a fresh proposal, for whichever week they then ask for. A save that asks for the same as before isn't an edit, whatever order its stores were ticked in.
 - A job may fill a store's spare time exactly. Proposals hold no time until they're released.
 - Deferring moves a proposal to a later week, with a reason, and it waits there for another decision. A proposal whose week is over has to be deferred or edited before it can be released.
 - A store that was left out of a release can be given the job later, until the job's week is over.

@@ -1,7 +1,7 @@
 import test_tabs { css }
 import server/scenarios { kill, start }
 import ./main { play }
-import ./region { proposal, propose_job, set_up_region, this_week }
+import ./region { Region, proposal, propose_job, set_up_region, this_week }
 import ./board
 
 with scenarios
@@ -61,6 +61,50 @@ test "only its own department edits or withdraws a job, and only a department pr
       expect other.send(withdrawing) fails e and e.kind is :forbidden
       expect propose_job(other, labels) fails e and e.kind is :forbidden
     }
+  })
+}
+
+type Choice = corner | mall | corner_and_mall | mall_and_corner
+type Field = title | instructions | week | effort
+
+fn terms_for(region: Region, choice: Choice) -> Terms {
+  store_ids: List<Text> = match choice {
+    :corner => [region.corner]
+    :mall => [region.mall]
+    :corner_and_mall => [region.corner, region.mall]
+    :mall_and_corner => [region.mall, region.corner]
+  }
+
+  Terms { ..region.terms("Labels", 10, 5), store_ids }
+}
+
+test "a save undoes a deferral if it asks for something different, and otherwise changes nothing" {
+  play(() => {
+    region = set_up_region()
+    (first, second) = (each(Choice.all), each(Choice.all))
+    changed: Field? = each(none, :title, :instructions, :week, :effort)
+    id = propose_job(region.pat, terms_for(region, first))
+    region.rita.send(region.deferring(id, this_week + 1))
+    deferred = proposal(region.pat, id)
+
+    var typed = Terms { ..terms_for(region, second), week: this_week + 1 }
+    match changed {
+      some(:title) => typed.title = "Signs"
+      some(:instructions) => typed.instructions = "Top shelves first"
+      some(:week) => typed.week = this_week + 2
+      some(:effort) => typed.effort.per_aisle = 4
+      none => {}
+    }
+
+    saved = region.pat.send(Server.proposals.revise(id, Edit.of(deferred.terms, typed)))
+    same_stores = first == second or [first, second].all(it => it is not :corner | :mall)
+    expected = if same_stores and changed is none {
+      deferred
+    } else {
+      Proposal { id, terms: typed, status: :proposed }
+    }
+
+    expect proposal(region.pat, id) == expected and saved == expected.terms
   })
 }
 

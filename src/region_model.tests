@@ -44,6 +44,8 @@ type Step =
 
 // ## The model
 
+fn Request.sorted(self) -> Request { Request { ..self, stores: @stores.sorted() } }
+
 data ModelJob { request: Request, status: Status = :proposed }
 
 // `final_size` is what the store was like when this week ended.
@@ -111,7 +113,7 @@ fn Model.take_step(edit self, step: Step) -> Bool {
     }
     :revise(job, request) => {
       if not @is_waiting(job) { return false }
-      if request != @jobs[job].request { @jobs[job] = ModelJob { request } }
+      if request.sorted() != @jobs[job].request.sorted() { @jobs[job] = ModelJob { request } }
       request.week >= now
     }
     :withdraw(job) => {
