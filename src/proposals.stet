@@ -62,18 +62,14 @@ export mutation revise(
   check_is_waiting(found.job)
   terms = change.over(found.job.terms)
   check_terms(db, viewer, tx.now, terms)
-  if terms != found.job.terms {
-    save(
-      edit db,
-      tx,
-      id,
-      found.department_id,
-      Job { ..found.job, terms, status: :proposed },
-      :edited,
-    )
-  }
-
+  if with_stores_sorted(terms) == with_stores_sorted(found.job.terms) { return found.job.terms }
+  save(edit db, tx, id, found.department_id, Job { ..found.job, terms, status: :proposed }, :edited)
   terms
+}
+
+// The stores come in the order that they were ticked in, which means nothing.
+fn with_stores_sorted(terms: Terms) -> Terms {
+  Terms { ..terms, store_ids: terms.store_ids.sorted() }
 }
 
 export mutation withdraw(user: User, edit db: State, edit tx: Tx, seen: Seen<Proposal>) {
