@@ -49,3 +49,20 @@ test "a department follows its released job as stores tick it off" with scenario
     expect tab.count(css(".extra")) == 0
   })
 }
+
+test "a department can find out by keyboard who ticked a job off, and when"
+    with scenarios, test_tabs {
+  play(() => {
+    region = set_up_region()
+    id = region.release_new("Labels", 20, 10)
+    region.cora.send(region.ticking(id))
+    tab = region.pat.open_tab("/jobs/{id}")
+    for _ in 0..30 {
+      if tab.is_focused(css(".outcome .badge", text: "Done")) { break }
+      tab.press("tab")
+    }
+
+    scenarios.wait(1s)
+    expect tab.screen().contains("cora, Mar 1, 2027")
+  })
+}
