@@ -78,3 +78,33 @@ test "the list of jobs has the latest weeks first, and old ones when asked" with
     expect later.count(css(".row-link")) == 6
   })
 }
+
+// A tooltip shows while its element has the focus, so each has to be able to take that.
+test "every tooltip on every screen can be reached by keyboard" with test_tabs {
+  play(() => {
+    region = set_up_region()
+    fill_week(region)
+    _ = region.release_new("Stocktaking", 100, 0, week: this_week + 1)
+    shown = region.rita.send(Server.board.of_week(none))
+    (waiting, released) = ("/jobs/{shown.waiting[1].id}", "/jobs/{shown.released[0].id}")
+    member = each(region.rita, region.pat, region.cora)
+    tab = member.open_tab("/")
+    mouse_only = css("[data-tip]:not([tabindex='0']):not([href]):not(button)")
+    for path in [
+      "/week",
+      "/week?of=2027-03-08",
+      "/jobs",
+      "/stores",
+      "/stores/{region.corner}",
+      "/departments",
+      "/people",
+      "/propose",
+      released,
+      waiting,
+    ] {
+      tab.visit(path)
+      if tab.is_visible("Defer…") { tab.click("Defer…") }
+      expect (path, tab.texts(mouse_only)) == (path, [])
+    }
+  })
+}
