@@ -33,7 +33,7 @@ pub view FitBadge(overloaded: List<Text>) {
   if overloaded.is_empty() {
     <span class="badge success fit">"Fits"</span>
   } else {
-    <span class="badge danger fit" data-tip={locale.list(overloaded)}>
+    <span class="badge danger fit" tabindex="0" data-tip={locale.list(overloaded)}>
       "Overloads {overloaded.size.with_noun("store", "stores")}"
     </span>
   }

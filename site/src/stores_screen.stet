@@ -112,6 +112,7 @@ view WeekCell(load: Load, is_link: Bool) {
   <a
     class="week-cell"
     href={if is_link { "/stores/{load.store_id}?of={monday_of(load.week)}" }}
+    tabindex="0"
     data-tip="{time_text(load.used)} of {time_text(load.spare)} in use"
   >
     <Bar load={load}/>
