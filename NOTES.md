@@ -3,8 +3,11 @@
 ## Open questions
 - **Does a "weekly job" repeat?** Here a job belongs to one week, Monday to Sunday. A department can ask for the same job for several weeks running, and each week is then decided by itself.
 - **Who chooses the stores?** The department says which stores it wants. The regional manager releases to all or some of those, and can't add others.
-- **What if a store's hours fall, or its aisles grow, after a release?** The brief only limits releases. We refuse that change too if it would overload the store, and let the regional manager take a job back from the store first.
+- **What if a store's hours fall, or its aisles grow, after a release?** The brief only limits releases. We refuse that change too if it would overload the store, and let the regional manager take a job back from the store first. If that week's jobs are all ticked off, they have to give it more hours, or wait until Monday. The alternative is to let a change start in a later week.
 - **Can a proposal be turned down for good?** The brief has only release and defer, so no. The regional manager defers it with a reason, and its department can withdraw it.
+- **Who can undo a deferral?** Here the department can, by editing the job back into its old week, where it still needs a release. The regional manager can't, even after choosing the wrong week. The alternative is to let only the regional manager bring a deferred job forward.
+- **Should a job that wasn't done use up the next week's time?** Here it doesn't, and it isn't in "Still to do". So a store that's behind can be given a full week on top. The alternative is to count it until it's ticked off, which would let one store's late tick block a release.
+- **Should a regional manager's invitations end when they're disabled?** Here they last their week, even one to be a regional manager. They show as Invited on the People screen, and have to be withdrawn by hand.
 - **Is there more than one region?** We assume one. There can be several regional managers, who all look after every store.
 - **Should a week stay over if the server's clock is set back?** Here it opens again, so that a clock that was once wrongly fast can't close weeks for good. If a store changed in between, that week shows its old aisles and hours until its next change, and may really be overloaded. Every change to it has to fit the new ones, so the week may need more hours before a job can be taken back. The alternative is to save the latest week seen, and never reopen one.
 - **What happens when a store or a department closes?** The brief doesn't say. For now they can be renamed, but not removed.
@@ -43,4 +46,5 @@
 - Until its week is over, the regional manager can take a job back from a store, with a reason. It stays released, so its department still can't edit it.
 - A job can be ticked off early or late, and unticked. A tick frees no time, since that time has been spent.
 - A job that wasn't done stays on its store's list for four more weeks, but only counts against the week that it was released for.
-- A past week for which a store was never given a job, and whose hours were never set, shows that store's present aisles and hours.
+- A past week for which a store was never given a job, and whose hours were never set, shows that store's present aisles and hours, even if the store was added later.
+- Once a store has been ticked or unticked on a proposal's form, a reload or Back starts the form afresh, and only quotes what was typed.

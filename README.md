@@ -42,22 +42,24 @@ Open http://127.0.0.1:8081 and sign in with those details, as the regional manag
 
 - A job's sheet and its terms go only to its department and the regional manager, and the board and the list of jobs name it to nobody else.
 - A store's checklist goes only to its own manager and the regional manager. It lists exactly that week's jobs, each with its title, its minutes at that store, and whether it's done.
-- The functions that open private rows give a whole job only to its department and the regional manager. They give a store manager only their own store's weeks, and the wording of the jobs in those. The compiler checks that no other code opens those rows, apart from the rules.
+- The functions that open private rows give a whole job only to its department and the regional manager. They give a store manager only their own store's weeks, and the wording of the jobs in those. The compiler checks that no other code opens those rows, apart from the rules and the index of jobs by week.
 
 ### Where the proofs stop
 - They cover calls that return, and say nothing of one that panics, which saves nothing. They trust Stet's store, as to undo a refused release, and its accounts, to say who is calling.
-- They trust the server's clock and the time zones' data. If the clock is set back past a Monday's midnight, that week is open again.
+- They trust the server's clock and the time zones' data. If the clock is set back past a Monday's midnight, that week is open again, and lacks any change that was made to its store while it was over.
+- Only the contents of jobs and of stores' weeks are private rows. Nothing proved stops a query from showing a store's details, its ticks, or a job's department, its week and whether it's waiting or released.
 - They don't cover rows that another build saved. Those are checked when this one first starts, and it won't start on an overloaded week, a job that a store shouldn't have or has twice, or a tick for a job that isn't on its store's list (src/validity.stet).
 
 ## What's only tested
 Everything else, including:
-- All of the page, and accounts.
+- All of the page, and accounts, including who can make someone a regional manager.
 - That a valid proposal, edit, withdrawal, deferral, taking back or change of hours or zone is accepted, and that a proposal or a store is saved as it was typed.
+- That a withdrawn job stays withdrawn, and which saves count as an edit.
 - The figures on the board and on a job's sheet, each store's load, and the jobs left over from earlier weeks.
 - That names aren't shared, and that no zone's clock change reopens a week, up to 2040.
 - That no count or refusal gives a secret away. src/access.tests looks for such leaks through every route, and for a request that panics.
 
-src/region_model.tests compares the server with a plain model of two stores over several weeks, with edits, deferrals, ticks, changes of zone and restarts. Other tests read back the screens' figures, lose replies, crash the server during a release, and race changes against each other, in about ten orders each.
+src/region_model.tests compares the server with a plain model of two stores over several weeks, with edits, deferrals, ticks, changes of zone and restarts. src/gate_model.tests does that for one store's week, including one that the clock has reopened, and src/preview.tests compares a proposal's preview with the releases that follow. Other tests read back the screens' figures, lose replies, crash the server during a release, and race changes against each other, in about ten orders each.
 
 ## Finding your way
 - src/ is the server. Start with state.stet, job.stet and plan.stet for the data, rules.stet and access.stet for the rules, and gate.stet for releasing.
