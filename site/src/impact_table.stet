@@ -72,7 +72,11 @@ pub view ImpactTable(
 view Outcome(impact: Impact, is_chosen: Bool) {
   <span class="outcome">
     if impact.done is some(done) {
-      <span class="badge success" tabindex="0" data-tip="{done.by_name}, {locale.date_time(done.at)}">
+      <span
+        class="badge success"
+        tabindex="0"
+        data-tip="{done.by_name}, {locale.date_time(done.at)}"
+      >
         "Done"
       </span>
     } else if impact.is_released {
