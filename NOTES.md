@@ -1,16 +1,9 @@
 # Notes
 
 ## Open questions
-- **Does a "weekly job" repeat?** Here a job belongs to one week, Monday to Sunday. A department can ask for the same job for several weeks running, and each week is then decided by itself.
-- **Who chooses the stores?** The department says which stores it wants. The regional manager releases to all or some of those, and can't add others.
 - **What if a store's hours fall, or its aisles grow, after a release?** The brief only limits releases. We refuse that change too if it would overload the store, and let the regional manager take a job back from the store first. If that week's jobs are all ticked off, they have to give it more hours, or wait until Monday. The alternative is to let a change start in a later week.
-- **Can a proposal be turned down for good?** The brief has only release and defer, so no. The regional manager defers it with a reason, and its department can withdraw it.
 - **Who can undo a deferral?** Here the department can, by editing the job back into its old week, where it still needs a release. The regional manager can't, even after choosing the wrong week. The alternative is to let only the regional manager bring a deferred job forward.
-- **Should a job that wasn't done use up the next week's time?** Here it doesn't, and it isn't in "Still to do". So a store that's behind can be given a full week on top. The alternative is to count it until it's ticked off, which would let one store's late tick block a release.
 - **Should a regional manager's invitations end when they're disabled?** Here they last their week, even one to be a regional manager. They show as Invited on the People screen, and have to be withdrawn by hand.
-- **Is there more than one region?** We assume one. There can be several regional managers, who all look after every store.
-- **Should a week stay over if the server's clock is set back?** Here it opens again, so that a clock that was once wrongly fast can't close weeks for good. If a store changed in between, that week shows its old aisles and hours until its next change, and may really be overloaded. Every change to it has to fit the new ones, so the week may need more hours before a job can be taken back. The alternative is to save the latest week seen, and never reopen one.
-- **What happens when a store or a department closes?** The brief doesn't say. For now they can be renamed, but not removed.
 
 ## Rules that always hold
 ### The gate
@@ -32,19 +25,24 @@
 12. Someone who has joined, but hasn't been given a department or a store, sees nothing.
 
 ## Other rules
+- There is one region. It can have several regional managers, who all look after every store.
 - Anyone can join with an email address that they confirm, or be invited. Each person works in one place: a department, a store, or the region.
-- No two stores share a name, and no two departments do, whatever the capitals.
+- No two stores share a name, and no two departments do, whatever the capitals. They can be renamed, but not removed.
 - A store has 1 to 500 aisles, and 0 to 1,000 spare hours a week, to the quarter hour.
 - A week turns on Monday at midnight in the region's time zone, which is UTC until the regional manager sets it.
+- If the server's clock is set back, a week that was over opens again. If a store changed in between, that week shows its old aisles and hours until its next change, and may really be overloaded. Every change to it has to fit the new ones, so the week may need more hours before a job can be taken back.
+- A job belongs to one week, Monday to Sunday. A department can ask for the same job for several weeks running, and each week is then decided by itself.
+- The department says which stores it wants. The regional manager releases to all or some of those, and can't add others.
 - A job is for this week or one of the next 52, and takes at least a minute. It can have up to 6,000 fixed minutes and 600 per aisle, in whole minutes, and be proposed for up to 13 weeks at once.
 - A job that repeats is previewed in each store's tightest week, so a warning covers all its weeks. There's no preview until both numbers of minutes can be read, and those weeks' loads have come.
 - A deferred job that its department edits becomes a fresh proposal, for whichever week they then ask for. A save that asks for the same as before isn't an edit, whatever order its stores were ticked in.
 - A job may fill a store's spare time exactly. Proposals hold no time until they're released.
 - Deferring moves a proposal to a later week, with a reason, and it waits there for another decision. A proposal whose week is over has to be deferred or edited before it can be released.
+- A proposal can't be turned down for good. The regional manager defers it with a reason, and its department can withdraw it.
 - A store that was left out of a release can be given the job later, until the job's week is over.
 - A change to a store's aisles or usual hours applies from this week on. A week that has been given hours of its own keeps them.
 - Until its week is over, the regional manager can take a job back from a store, with a reason. It stays released, so its department still can't edit it.
 - A job can be ticked off early or late, and unticked. A tick frees no time, since that time has been spent.
-- A job that wasn't done stays on its store's list for four more weeks, but only counts against the week that it was released for.
+- A job that wasn't done stays on its store's list for four more weeks, but only counts against the week that it was released for. It isn't in a later week's "Still to do", so a store that's behind can be given a full week on top.
 - A past week for which a store was never given a job, and whose hours were never set, shows that store's present aisles and hours, even if the store was added later.
 - Once a store has been ticked or unticked on a proposal's form, a reload or Back starts the form afresh, and only quotes what was typed.
