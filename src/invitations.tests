@@ -1,5 +1,6 @@
 // An invitation lasts only as long as its sender is a regional manager.
 import calls { Seen }
+import random
 import server/scenarios { TestClient, anonymous, checkpoint, consistently, kill, start }
 import ./access { Seat }
 import ./account { mailed_code, signed_in }
@@ -7,6 +8,7 @@ import ./main { play }
 import ./people { id_of, invited }
 import ./region { set_up_region }
 import ./reset
+import ./departments
 
 with scenarios
 
@@ -73,5 +75,100 @@ test "moving a regional manager ends their invitations, and a change to a store 
       Server.people.move(ann_id, Seen.of(Seat.regional_manager), :department(region.pricing))
     )
     expect not accept(bea)
+  })
+}
+
+// ## Against a plain model
+// The model is written from NOTES.md. Everyone is known by name, and "admin" is never changed.
+
+const guests: List<Text> = ["ann", "bea", "cy", "dee"]
+
+// `sender` is none once they've accepted.
+data Account { seat: Seat, sender: Text?, is_disabled: Bool = false }
+
+fn Account.can_manage(self) -> Bool {
+  @seat is :regional_manager and @sender is none and not @is_disabled
+}
+
+type Step = invite(Seat) | accept | withdraw | move(Seat) | set_disabled(Bool) | restart
+
+fn any_step(edit rng: random.Rng, account: Account?, department_id: Str) -> Step {
+  seat: Seat = if rng.below(4) == 0 { :department(department_id) } else { :regional_manager }
+  found = account else return :invite(seat)
+  match rng.below(10) {
+    0 => :restart
+    1..=2 => :set_disabled(not found.is_disabled)
+    3..=4 => :move(seat)
+    _ if found.sender is none or found.is_disabled => :move(seat)
+    5..=6 => :invite(seat)
+    7 => :withdraw
+    else => :accept
+  }
+}
+
+// Takes a step that `by` makes about `name`.
+fn step_model(edit model: Map<Text, Account>, by: Str, name: Str, step: Step) {
+  match step {
+    :invite(seat) => model[name] = Account { seat, sender: by }
+    :accept => if edit model.get(name) is some(account) { account.sender = none }
+    :withdraw => _ = model.swap_remove(name)
+    :move(seat) => if edit model.get(name) is some(account) { account.seat = seat }
+    :set_disabled(is_disabled) => if edit model.get(name) is some(account) {
+      account.is_disabled = is_disabled
+    }
+    :restart => {}
+  }
+
+  managers = model.filter((_, account) => account.can_manage()).keys()
+  model.retain((_, account) => account.sender is none or managers.has(account.sender else ""))
+}
+
+test "a link works just while whoever sent it last has stayed a regional manager" (seed: u64) {
+  set_time_limit(5m)
+  play(() => {
+    admin = signed_in("admin")
+    department_id = admin.send(Server.departments.add("Pricing"))
+    var model = Map<Text, Account>(), codes = Map<Text, Text>(), rng = random.new(seed)
+    model["admin"] = Account { seat: :regional_manager, sender: none }
+    for _ in 0..30 {
+      name = guests[rng.below(guests.size)]
+      managers = model.filter((other, account) => account.can_manage() and other != name).keys()
+      by = managers[max(rng.below(managers.size), rng.below(managers.size))]
+      (client, was) = (signed_in(by), copy model.get(name))
+      step = any_step(edit rng, was, department_id)
+      match step {
+        :invite(seat) => codes[name] = invite(client, name, seat)
+        :accept => if codes.swap_remove(name) is some(code) {
+          expect accept(code)
+        } else {
+          continue
+        }
+        :withdraw => client.send(Server.people.withdraw(id_of(admin, name)))
+        :move(seat) =>
+          client.send(Server.people.move(id_of(admin, name), Seen.of(was?.seat else never), seat))
+        :set_disabled(is_disabled) => {
+          client.send(Server.people.set_disabled(id_of(admin, name), is_disabled))
+          if codes.swap_remove(name) is some(code) { expect not accept(code) }
+        }
+        :restart => {
+          kill()
+          start([])
+        }
+      }
+
+      step_model(edit model, by, name, step)
+      for other, code in codes {
+        if not model.has(other) { expect (step, other, accept(code)) == (step, other, false) }
+      }
+
+      codes.retain((other, _) => model.has(other))
+      listed = admin.send(Server.people.list())
+      expect listed.size == model.size
+      for person in listed {
+        account = model.get(person.email.cut('@').0) else never
+        expect (person.place.seat, person.is_invited, person.is_disabled)
+          == (account.seat, account.sender is not none, account.is_disabled)
+      }
+    }
   })
 }
