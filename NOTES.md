@@ -1,9 +1,9 @@
 # Notes
 
 ## Open questions
+- **Should an old invitation end if its sender had already left before senders were recorded?** Nothing says who sent it, so it works until its week runs out or the next regional manager is disabled or moved. That is the one gap in rule 9. If one left in the week before that upgrade, withdraw the invitations on People that you don't know.
 - **What if a store's hours fall, or its aisles grow, after a release?** The brief only limits releases. We refuse that change too if it would overload the store, and let the regional manager take a job back from the store first. If that week's jobs are all ticked off, they have to give it more hours, or wait until Monday. The alternative is to let a change start in a later week.
 - **Who can undo a deferral?** Here the department can, by editing the job back into its old week, where it still needs a release. The regional manager can't, even after choosing the wrong week. The alternative is to let only the regional manager bring a deferred job forward.
-- **Should a regional manager's invitations end when they're disabled?** Here they last their week, even one to be a regional manager. They show as Invited on the People screen, and have to be withdrawn by hand.
 
 ## Rules that always hold
 ### The gate
@@ -17,16 +17,19 @@
 6. Only the regional manager records stores, spare hours and departments, and says where each person works.
 7. Only a department proposes, edits or withdraws its own jobs. Only the regional manager releases or defers one, and can change nothing in it but its week.
 8. Only a store's own manager ticks off its jobs, and only those on its list. A job that is ticked off can't be taken back.
+9. Nobody joins on an invitation whose sender is no longer a regional manager.
 
 ### Who may see what
-9. The regional manager sees everything.
-10. A department sees its own jobs and how far each store has got with them. It sees every store's aisles and spare time, and how much of that each department uses, but never another department's jobs.
-11. A store manager sees their own store and the jobs released to it. They never see a proposal, or another store.
-12. Someone who has joined, but hasn't been given a department or a store, sees nothing.
+10. The regional manager sees everything.
+11. A department sees its own jobs and how far each store has got with them. It sees every store's aisles and spare time, and how much of that each department uses, but never another department's jobs.
+12. A store manager sees their own store and the jobs released to it. They never see a proposal, or another store.
+13. Someone who has joined, but hasn't been given a department or a store, sees nothing.
 
 ## Other rules
 - There is one region. It can have several regional managers, who all look after every store.
 - Anyone can join with an email address that they confirm, or be invited. Each person works in one place: a department, a store, or the region.
+- An invitation belongs to whoever sent it last. When a regional manager is disabled or moved, all of theirs that haven't been accepted are withdrawn, for any place and for good. Whoever made the change is shown those addresses, until they dismiss the notice or reload. People who have accepted stay.
+- An invitation from before senders were recorded ends when any regional manager is disabled or moved. Someone who has only been invited to be one doesn't count, and nor does saving a regional manager's place unchanged.
 - No two stores share a name, and no two departments do, whatever the capitals. They can be renamed, but not removed.
 - A store has 1 to 500 aisles, and 0 to 1,000 spare hours a week, to the quarter hour.
 - A week turns on Monday at midnight in the region's time zone, which is UTC until the regional manager sets it.

@@ -53,13 +53,14 @@ Open http://127.0.0.1:8081 and sign in with those details, as the regional manag
 ## What's only tested
 Everything else, including:
 - All of the page, and accounts, including who can make someone a regional manager.
+- That a leaver's invitations end. A change is also refused if it leaves an invitation whose recorded sender is disabled or isn't a regional manager. That's checked on every change by a regional manager, and isn't proved.
 - That a valid proposal, edit, withdrawal, deferral, taking back or change of hours or zone is accepted, and that a proposal or a store is saved as it was typed.
 - That a withdrawn job stays withdrawn, and which saves count as an edit.
 - The figures on the board and on a job's sheet, each store's load, and the jobs left over from earlier weeks.
 - That names aren't shared, and that no zone's clock change reopens a week, up to 2040.
 - That no count or refusal gives a secret away. src/access.tests looks for such leaks through every route, and for a request that panics.
 
-src/region_model.tests compares the server with a plain model of two stores over several weeks, with edits, deferrals, ticks, changes of zone and restarts. src/gate_model.tests does that for one store's week, including one that the clock has reopened, and src/preview.tests compares a proposal's preview with the releases that follow. Other tests read back the screens' figures, lose replies, crash the server during a release, and race changes against each other, in about ten orders each.
+src/region_model.tests compares the server with a plain model of two stores over several weeks, with edits, deferrals, ticks, changes of zone and restarts. src/gate_model.tests does that for one store's week, including one that the clock has reopened, src/invitations.tests does it for invitations, and src/preview.tests compares a proposal's preview with the releases that follow. Other tests read back the screens' figures, lose replies, crash the server during a release, and race changes against each other, in about ten orders each.
 
 ## Finding your way
 - src/ is the server. Start with state.stet, job.stet and plan.stet for the data, rules.stet and access.stet for the rules, and gate.stet for releasing.

@@ -74,16 +74,41 @@ Invitation is backend.Change {
     member = password_reset.invite(edit tx, @email, members.as_staff(staff), database)
     give_seat(staff, edit db, edit tx, member.id, @seat)
     db.names.put(member.id, @name)
+    db.senders.put(member.id, tx.user_id)
   }
 }
 
-// Removes someone who hasn't accepted, which ends their link and frees their address.
 export mutation withdraw(staff: Staff, edit db: State, edit tx: Tx, id: Text) {
+  end_invitation(staff, edit db, edit tx, id)
+}
+
+// Removes someone who hasn't accepted, which ends their link and frees their address.
+fn end_invitation(staff: Staff, edit db: State, edit tx: Tx, id: Str) {
   members.withdraw_invitation(edit tx, id, members.as_staff(staff), database)
   db.names.remove(id)
   db.posts.remove(id)
+  db.senders.remove(id)
 }
 
+// Ends the invitations that someone who is leaving their place sent, or may have sent, and returns
+// their addresses.
+fn end_invitations_from(
+  staff: Staff,
+  edit db: State,
+  edit tx: Tx,
+  leaver: members.Member,
+) -> List<Text> {
+  if leaver.invited or roles.with_rank(leaver.role) is not :regional_manager { return [] }
+  ended = tx.members.list().items.filter(member => {
+    sender = db.senders.get(member.id)
+    member.invited and (sender is none or sender == leaver.id)
+  })
+
+  for member in ended { end_invitation(staff, edit db, edit tx, member.id) }
+  ended.map(member => member.name)
+}
+
+// Returns the addresses whose invitations this has ended.
 export mutation move(
   staff: Staff,
   edit db: State,
@@ -91,7 +116,7 @@ export mutation move(
   id: Text,
   seen: Seen<Seat>,
   seat: Seat,
-) {
+) -> List<Text> {
   if id == staff.id {
     fail calls.forbidden("Ask another regional manager to move you.")
   }
@@ -99,6 +124,7 @@ export mutation move(
   member = tx.members.get(id) else fail calls.not_found("We can't find that person.")
   seen.check_unchanged(access.seat_of(db, id, member.role))
   give_seat(staff, edit db, edit tx, id, seat)
+  if seat is :regional_manager { [] } else { end_invitations_from(staff, edit db, edit tx, member) }
 }
 
 fn give_seat(staff: Staff, edit db: State, edit tx: Tx, user_id: Str, seat: Seat) {
@@ -112,17 +138,21 @@ fn give_seat(staff: Staff, edit db: State, edit tx: Tx, user_id: Str, seat: Seat
   }
 }
 
-// For someone who has left. They're signed out and can't sign in, and their rows stay.
+// For someone who has left. They're signed out and can't sign in, and their rows stay. Returns
+// the addresses whose invitations this has ended.
 export mutation set_disabled(
   staff: Staff,
-  edit _db: State,
+  edit db: State,
   edit tx: Tx,
   id: Text,
   is_disabled: Bool,
-) {
-  if is_disabled {
-    members.disable(edit tx, id, members.as_staff(staff), database)
-  } else {
+) -> List<Text> {
+  if not is_disabled {
     members.enable(edit tx, id, members.as_staff(staff), database)
+    return []
   }
+
+  members.disable(edit tx, id, members.as_staff(staff), database)
+  leaver = tx.members.get(id) else panic("only an account that's there can be disabled")
+  end_invitations_from(staff, edit db, edit tx, leaver)
 }

@@ -48,7 +48,7 @@ test "a regional manager invites another, demotes them, and disables them"
 test "a regional manager can disable another, even the first, but not themselves" with scenarios {
   play(() => {
     ((ann, ann_id), first) = (invited("ann", :regional_manager), signed_in("admin"))
-    ann.send(Server.people.set_disabled(id_of(ann, "admin"), true))
+    _ = ann.send(Server.people.set_disabled(id_of(ann, "admin"), true))
     expect first.send(Server.people.list()) fails e and e.kind is :signed_out
     expect ann.send(Server.people.set_disabled(ann_id, true)) fails e and e.kind is :forbidden
   })
@@ -86,7 +86,7 @@ test "nobody moves themselves, or is moved to a place that doesn't exist" with s
     expect region.rita.send(Server.people.move(pat_id, seen, :store("nowhere"))) fails e
       and e.message == "We can't find that store."
 
-    region.rita.send(Server.people.move(pat_id, seen, :waiting))
+    _ = region.rita.send(Server.people.move(pat_id, seen, :waiting))
     expect region.rita.send(promotion) fails e and e.code == "changed_elsewhere"
   })
 }

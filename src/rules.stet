@@ -8,7 +8,7 @@ pub State is saved_state.Stored {
   staff_role = Role.regional_manager.rank()
 
   fn rules(before: State, after: State, edit tx: saved_state.Tx) {
-    State { names, posts, departments, stores, jobs, plans, ticks, time_zone } = after
+    State { names, posts, senders, departments, stores, jobs, plans, ticks, time_zone } = after
     is_regional_manager = tx.role >= Role.regional_manager.rank()
 
     only_own_name = names.all_changes(before.names, (id, _, _) => id == tx.user_id)
@@ -27,6 +27,19 @@ pub State is saved_state.Stored {
       is_regional_manager or same_region,
     )
     proved require kept_region
+
+    // These two are about accounts, which a proof can't see into. Only a regional manager can move
+    // or disable someone, so nobody else's change pays for the walk.
+    senders_remain =
+      not is_regional_manager or senders.all().values().all(id => can_invite(tx.members.get(id)))
+    tx.guard_rule("an invitation's sender is still a regional manager", senders_remain)
+
+    senders_are_true = senders.all_changes(before.senders, (id, _, now) => {
+      sender = now else return tx.members.get(id)?.invited != true
+      is_regional_manager and sender == tx.user_id
+    })
+
+    tx.guard_rule("an invitation belongs to whoever sent it last", senders_are_true)
 
     post = before.posts.get(tx.user_id)
     by_its_department = jobs.all_changes(before.jobs, (_, was, now) => {
@@ -146,6 +159,12 @@ pub State is saved_state.Stored {
 pub fn inside<T: Copy + Owned>(row: Private<T>?) -> T? {
   stored = try row
   stored.read(private_rows.read_as(stored.owner))
+}
+
+// ## Invitations
+
+fn can_invite(account: members.Member?) -> Bool {
+  account is some(found) and found.role >= Role.regional_manager.rank() and not found.disabled
 }
 
 // ## Jobs

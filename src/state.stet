@@ -35,6 +35,10 @@ pub type State {
   // By user id. Show these to others, and not email addresses.
   pub names: store.Table<Text, UserName> = store.Table(),
   pub posts: store.Table<Text, Post> = store.Table(),  // by user id
+
+  // Who last sent each invitation that hasn't been accepted, by the invitee's id. One that's older
+  // than this table has no row.
+  pub senders: store.Table<Text, Text> = store.Table(),
   pub departments: store.Table<Text, Department> = store.Table(),
   pub stores: store.Table<Text, Store> = store.Table(),
   pub jobs: store.Table<Text, Private<Job>, store.InMemory, JobIndexes> = store.Table(),

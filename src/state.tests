@@ -80,6 +80,22 @@ test "only the regional manager sets up the region" {
   expect broken_by("bo", db => db.departments.put("mine", mine)).contains("sets up the region")
 }
 
+// These changes have no accounts, so whoever sent an invitation isn't a regional manager any more.
+test "an invitation's sender is still a regional manager" {
+  expect broken_by("rita", db => db.senders.put("bea", "rita")).contains("still a regional manager")
+}
+
+test "an invitation belongs to whoever sent it last" {
+  expect broken_by("pat", db => db.senders.put("bea", each("pat", "rita"))).contains("sent it last")
+}
+
+test can_invite {
+  none => false
+  members.Member { id: "ann", name: "", role: 5 } => true
+  members.Member { id: "ann", name: "", role: 0 } => false
+  members.Member { id: "ann", name: "", role: 5, disabled: true } => false
+}
+
 test "only its department proposes, edits or withdraws a job" {
   (id, row) = each(
     ("new", job_of("pricing", :proposed)),

@@ -33,7 +33,8 @@ pub view MoveDialog(person: Person, places: List<Place>, on.close) {
   live decision = calls.deciding_on(person.place.seat)
 
   fn move(place: Text) {
-    await Server.people.move(person.id, @decision.seen, seat_with_key(places, place))
+    ended = await Server.people.move(person.id, @decision.seen, seat_with_key(places, place))
+    report_ended_invitations(ended)
     await on.close()
   }
 
@@ -51,6 +52,13 @@ pub view MoveDialog(person: Person, places: List<Place>, on.close) {
       </footer>
     </form>
   </Dialog>
+}
+
+// The notice stays until it's dismissed, since nothing else has these addresses now.
+pub fn report_ended_invitations(addresses: [Text]) {
+  if addresses.is_empty() { return }
+  text = "These invitations have ended, so send any that are still wanted again: {addresses.join(", ")}"
+  toasts.show(text, kind: :warning, duration: 0s)
 }
 
 view PlaceField(places: List<Place>, current: Seat) {

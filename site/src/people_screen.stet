@@ -5,7 +5,7 @@ import extra/data_table { DataTable, column }
 import widgets/menus { Menu, MenuItem }
 import ../../src/people { Person }
 import ./layout { Shell }
-import ./people_forms { InviteDialog, MoveDialog }
+import ./people_forms { InviteDialog, MoveDialog, report_ended_invitations }
 
 data PersonRow { person: Person }
 
@@ -76,11 +76,15 @@ view Whereabouts(person: Person, on.move) {
 }
 
 view PersonMenu(person: Person, on.move) {
+  fn set_disabled(is_disabled: Bool) {
+    report_ended_invitations(await Server.people.set_disabled(person.id, is_disabled))
+  }
+
   if not person.may_change { return }
   <Menu class="ghost icon" aria-label="Change {person.email}">
     view label() { <Icon name={icons.ellipsis}/> }
     <MenuItem on.click={on.move()}>"Change where they work"</MenuItem>
-    <MenuItem on.click={Server.people.set_disabled(person.id, not person.is_disabled)}>
+    <MenuItem on.click={await set_disabled(not person.is_disabled)}>
       if person.is_disabled { "Enable their account" } else { "Disable their account" }
     </MenuItem>
     if person.is_invited {
