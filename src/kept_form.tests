@@ -1,0 +1,96 @@
+// A proposal's form keeps what's in it until it's sent or cancelled.
+import test_tabs { BrowserTab, css }
+import server/scenarios { wait }
+import ./account { sign_in_by_form }
+import ./board
+import ./job { Terms }
+import ./main { play }
+import ./region { Region, proposal, propose_job, set_up_region, this_week }
+
+with scenarios, test_tabs
+
+data Shown {
+  title: Text = "",
+  instructions: Text = "",
+  fixed: Text = "0",
+  per_aisle: Text = "0",
+  week: Text = "{this_week + 1}",
+  repeat: Text = "1",
+  corner: Bool = true,
+  mall: Bool = true,
+}
+
+// An edit's form has no Repeat.
+fn shown(tab: BrowserTab) -> Shown {
+  Shown {
+    title: tab.value("What should stores do?"),
+    instructions: tab.value("Instructions for stores"),
+    fixed: tab.value("Fixed minutes"),
+    per_aisle: tab.value("Minutes per aisle"),
+    week: tab.value("Which week?"),
+    repeat: if tab.address().ends_with("/edit") { "1" } else { tab.value("Repeat") },
+    corner: tab.is_checked("Corner"),
+    mall: tab.is_checked("Mall"),
+  }
+}
+
+fn fill_in(tab: BrowserTab) -> Shown {
+  tab.type("What should stores do?", "Change labels")
+  tab.type("Instructions for stores", "Start at the door.")
+  tab.type("Fixed minutes", "20")
+  tab.type("Minutes per aisle", "5")
+  tab.type("Which week?", "Mar 15 – Mar 21 · In 2 weeks")
+  tab.type("Repeat", "3 weeks running")
+  tab.click("Corner")
+  Shown {
+    title: "Change labels",
+    instructions: "Start at the door.",
+    fixed: "20",
+    per_aisle: "5",
+    week: "{this_week + 2}",
+    repeat: "3",
+    corner: false,
+  }
+}
+
+test "a proposal outlasts a reload and a visit elsewhere, and is then sent as it was left" {
+  play(() => {
+    region = set_up_region()
+    tab = region.pat.open_tab("/propose")
+    filled = fill_in(tab)
+    tab.reload()
+    expect shown(tab) == filled and tab.is_visible("6 h in all")
+    tab.click(css("nav a", text: "Stores"))
+    tab.back()
+    expect shown(tab) == filled and tab.is_visible("6 h in all")
+
+    tab.click("Send for a decision")
+    terms = Terms {
+      ..region.terms("Change labels", 20, 5),
+      instructions: "Start at the door.",
+      store_ids: [region.mall],
+    }
+
+    expect region.pat.send(Server.board.every_job(true))
+        .map(it => proposal(region.pat, it.id).terms)
+      == [2, 3, 4].map(ahead => Terms { ..terms, week: this_week + ahead })
+    tab.visit("/propose")
+    expect shown(tab) == Shown {}
+  })
+}
+
+test "the next person to sign in on a device finds nothing of an unsent proposal" {
+  play(() => {
+    tab = set_up_region().pat.open_tab("/propose")
+    _ = fill_in(tab)
+    tab.click("Your menu")
+    tab.click("Sign out")
+    sign_in_by_form(tab, "sam", "a-password")
+    tab.visit("/propose")
+    expect shown(tab) == Shown {} and not tab.screen().contains("Change labels")
+    for area in test_tabs.TabStorageArea.all {
+      expect tab.stored_keys(area)
+        .all(key => not (tab.stored(area, key) else "").contains("labels"))
+    }
+  })
+}
