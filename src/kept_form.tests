@@ -94,3 +94,73 @@ test "the next person to sign in on a device finds nothing of an unsent proposal
     }
   })
 }
+
+// ## Any form, left at any point
+
+type Form = new | again | again_for_left_out | edited
+
+type Step =
+  | title(is_blank: Bool)
+  | instructions
+  | minutes(is_fixed: Bool, is_readable: Bool)
+  | week
+  | repeat
+  | toggle(is_corner: Bool)
+  | tick_all(Bool)
+  | reload
+  | leave_and_come_back
+
+// Returns the address of a form of this kind.
+fn address_of(region: Region, form: Form) -> Text {
+  id = propose_job(region.pat, Terms {
+    ..region.terms("Signs", 10, 1),
+    instructions: "By the tills.",
+  })
+
+  if form is not :edited { region.rita.send(region.releasing(id, [region.mall])) }
+  match form {
+    :new => "/propose"
+    :again => "/jobs/{id}/again"
+    :again_for_left_out => "/jobs/{id}/again?left_out=true"
+    :edited => "/jobs/{id}/edit"
+  }
+}
+
+fn take_step(tab: BrowserTab, form: Form, step: Step) {
+  match step {
+    :title(is_blank) => tab.type("What should stores do?", if is_blank { "" } else { "Labels" })
+    :instructions => tab.type("Instructions for stores", "First line\nSecond line")
+    :minutes(is_fixed, is_readable) => tab.type(
+      if is_fixed { "Fixed minutes" } else { "Minutes per aisle" },
+      if is_readable { "7" } else { "2.5" },
+    )
+    :week => tab.type("Which week?", "Mar 22 – Mar 28 · In 3 weeks")
+    :repeat => if form is not :edited { tab.type("Repeat", "2 weeks running") }
+    :toggle(is_corner) => tab.click(if is_corner { "Corner" } else { "Mall" })
+    :tick_all(is_on) => tab.click(if is_on { "Tick all" } else { "Untick all" })
+    :reload => tab.reload()
+    :leave_and_come_back => {
+      tab.click(css("nav a", text: "Stores"))
+      tab.back()
+    }
+  }
+}
+
+test "every form is as it was left, until it's cancelled" (form: Form, steps: [Step; 8]) {
+  set_time_limit(5m)
+  play(() => {
+    region = set_up_region()
+    address = address_of(region, form)
+    tab = region.pat.open_tab(address)
+    fresh = shown(tab)
+    for step in steps {
+      was = shown(tab)
+      take_step(tab, form, step)
+      if step is :reload | :leave_and_come_back { expect shown(tab) == was }
+    }
+
+    tab.click("Cancel")
+    tab.visit(address)
+    expect shown(tab) == fresh
+  })
+}
