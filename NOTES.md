@@ -48,4 +48,4 @@
 - A job can be ticked off early or late, and unticked. A tick frees no time, since that time has been spent.
 - A job that wasn't done stays on its store's list for four more weeks, but only counts against the week that it was released for. It isn't in a later week's "Still to do", so a store that's behind can be given a full week on top.
 - A past week for which a store was never given a job, and whose hours were never set, shows that store's present aisles and hours, even if the store was added later.
-- Once a store has been ticked or unticked on a proposal's form, a reload or Back starts the form afresh, and only quotes what was typed.
+- A proposal's form, whether it's new, a repeat of an earlier job or an edit, stays on that device as it was left until it's sent, cancelled or discarded. A store that's added meanwhile isn't ticked, and an edit shows others' changes to the fields that it hasn't touched. Signing out erases it, and so does anyone else's signing in.

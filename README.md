@@ -65,7 +65,7 @@ src/region_model.tests compares the server with a plain model of two stores over
 ## Finding your way
 - src/ is the server. Start with state.stet, job.stet and plan.stet for the data, rules.stet and access.stet for the rules, and gate.stet for releasing.
 - site/ is the page, which starts in site/src/app.stet. share/ has the arithmetic of weeks and minutes, which both sides use.
-- The page uses Stet's look, data tables, dialogs, menus, toasts and tooltips. It leaves out MultiSelect, because a store is chosen beside its load, in a table, and the combobox, because a plain select is enough for a week or a place of work. Weeks have arrows and not tabs, since they have no end.
+- The page uses Stet's look, data tables, dialogs, drafts, menus, toasts and tooltips. It leaves out MultiSelect, because a store is chosen beside its load, in a table, and the combobox, because a plain select is enough for a week or a place of work. Weeks have arrows and not tabs, since they have no end.
 - Regional managers can move or disable each other. Nobody sets another's password: invitations and forgotten passwords go by mail.
 
 ## Putting it online

@@ -46,6 +46,7 @@ tr:has(.overloaded) { --row-background: color-mix(in srgb, var(--destructive-sof
 .who small { color: var(--muted-foreground); font-weight: 400 }
 
 .pair { display: grid; grid-template-columns: 1fr 1fr; gap: 1rem; align-items: start; align-content: start }
+.stack:has(+ .pair) { --gap: 1rem }
 .short-form { max-width: 28rem }
 
 .lobby { box-sizing: border-box; max-width: 32rem; margin-inline: auto; padding: 10vh 1rem 2rem }

@@ -13,7 +13,7 @@ import ./gate
 import ./job { Terms }
 import ./main { play }
 import ./people { invited }
-import ./proposals { Proposal }
+import ./proposals { NewJob, Proposal }
 import ./region { Region, proposal, propose_job, set_up_region, this_week }
 import ./stores { StoreDetails }
 
@@ -136,7 +136,7 @@ fn set_up_search(name: Str) -> Customer {
 // job, as the outsider would see it if they could.
 fn try_hard_calls(region: Region, outsider: TestClient, seen: Proposal) {
   _ = outsider.post_call(Server.calendar.set_time_zone(Edit.of("UTC", "Asia/Tokyo")))
-  _ = outsider.post_call(Server.proposals.propose(seen.terms, 2))
+  _ = outsider.post_call(Server.proposals.propose(NewJob { terms: seen.terms, week_count: 2 }))
   _ = outsider.post_call(
     Server.proposals.revise(seen.id, Edit.of(seen.terms, region.terms("Mine", 1, 0)))
   )
@@ -167,7 +167,7 @@ test "neither a store nor another department can tell that a job has been propos
   two_worlds.run(play, worlds => {
     region = set_up_region()
     terms = region.terms("Labels", 20, 10)
-    proposing = Server.proposals.propose(terms, 1)
+    proposing = Server.proposals.propose(NewJob { terms })
     reply = worlds.secretly(
       owner: region.pat,
       outsiders: [region.cora, region.sam],
@@ -218,8 +218,8 @@ test "nobody can confirm a guess at a proposal's wording by deciding on it" {
     reply = worlds.secretly_either(
       owner: region.pat,
       outsiders: [region.cora, region.sam],
-      () => region.pat.post_call(Server.proposals.propose(guess, 1)),
-      () => region.pat.post_call(Server.proposals.propose(other, 1)),
+      () => region.pat.post_call(Server.proposals.propose(NewJob { terms: guess })),
+      () => region.pat.post_call(Server.proposals.propose(NewJob { terms: other })),
     )
 
     seen = Proposal { id: reply.text_at(""), terms: guess, status: :proposed }

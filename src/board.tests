@@ -13,7 +13,11 @@ fn fill_week(region: Region) {
   region.cora.send(region.ticking(region.release_new("Labels", 20, 10)))
   signs = propose_job(region.sam, region.terms("Signs", 5, 1))
   region.rita.send(region.releasing(signs, [region.mall]))
-  _ = region.sam.send(Server.proposals.propose(region.terms("Drill", 61, 0), 3))
+  _ = region.sam.send(Server.proposals.propose(proposals.NewJob {
+    terms: region.terms("Drill", 61, 0),
+    week_count: 3,
+  }))
+
   _ = propose_job(region.pat, region.terms("Posters", 60, 0))
 }
 

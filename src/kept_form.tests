@@ -6,6 +6,7 @@ import ./board
 import ./job { Terms }
 import ./main { play }
 import ./region { Region, proposal, propose_job, set_up_region, this_week }
+import ./stores
 
 with scenarios, test_tabs
 
@@ -83,15 +84,99 @@ test "the next person to sign in on a device finds nothing of an unsent proposal
   play(() => {
     tab = set_up_region().pat.open_tab("/propose")
     _ = fill_in(tab)
-    tab.click("Your menu")
-    tab.click("Sign out")
+    signs_out = each(true, false)
+    if signs_out {
+      tab.click("Your menu")
+      tab.click("Sign out")
+    } else {
+      scenarios.move_clock(scenarios.day * 31)
+      expect scenarios.becomes_true(1m, () => tab.is_visible("Your session has ended."))
+    }
+
     sign_in_by_form(tab, "sam", "a-password")
     tab.visit("/propose")
-    expect shown(tab) == Shown {} and not tab.screen().contains("Change labels")
+    expect shown(tab) == Shown { week: "{this_week + if signs_out { 1 } else { 5 }}" }
+    expect not tab.screen().contains("Change labels")
     for area in test_tabs.TabStorageArea.all {
       expect tab.stored_keys(area)
         .all(key => not (tab.stored(area, key) else "").contains("labels"))
     }
+  })
+}
+
+test "a new week or a new store changes a fresh form, and not one that has been begun" {
+  play(() => {
+    region = set_up_region()
+    tab = region.pat.open_tab("/propose")
+    tab.type("What should stores do?", "Labels")
+    if each(true, false) { tab.click("Corner") }
+    begun = shown(tab)
+    _ = region.rita.send(Server.stores.add(stores.StoreDetails {
+      name: "Kiosk",
+      aisles: 1,
+      spare_hours: 2,
+    }))
+
+    scenarios.move_clock(168h)
+    wait(15s)
+    take_step(tab, :new, each(:reload, :leave_and_come_back))
+    expect shown(tab) == begun and not tab.is_checked("Kiosk")
+
+    tab.click(each("Discard", "Cancel"))
+    if tab.address() != "/propose" { tab.click("Propose a job") }
+    expect shown(tab) == Shown { week: "{this_week + 2}" } and tab.is_checked("Kiosk")
+  })
+}
+
+test "a form that's reloaded while its answer is lost is sent once, and then starts afresh" {
+  play(() => {
+    region = set_up_region()
+    tab = region.pat.open_tab("/propose")
+    _ = fill_in(tab)
+    tab.set_network(:lost_reply(50), only: "/_calls/proposals/propose")
+    tab.click("Send for a decision")
+    tab.reload()
+    tab.set_network(:ok)
+    wait(1m)
+    expect shown(tab) == Shown {} and region.pat.send(Server.board.every_job(true)).size == 3
+  })
+}
+
+test "an edit is saved as it was left, and isn't brought back after that" {
+  play(() => {
+    region = set_up_region()
+    id = propose_job(region.pat, region.terms("Signs", 10, 1))
+    tab = region.pat.open_tab("/jobs/{id}/edit")
+    tab.type("Fixed minutes", "20")
+    tab.click("Corner")
+    tab.reload()
+    expect tab.is_visible("You typed this earlier, and it hasn't been saved.")
+    tab.click("Save")
+    expect proposal(region.pat, id).terms
+      == Terms { ..region.terms("Signs", 20, 1), store_ids: [region.mall] }
+    tab.click("Edit")
+    expect not tab.is_visible("You typed this earlier, and it hasn't been saved.")
+  })
+}
+
+test "proposing again for the stores left out doesn't take another form's stores" {
+  play(() => {
+    region = set_up_region()
+    address = address_of(region, :again)
+    tab = region.pat.open_tab(address)
+    filled = fill_in(tab)
+    tab.visit("{address}?left_out=true")
+    expect shown(tab).title == "Signs" and tab.is_checked("Corner") and not tab.is_checked("Mall")
+    tab.back()
+    expect shown(tab) == filled
+  })
+}
+
+test "the week's field lines up with the instructions" {
+  test_tabs.browser_only()
+  play(() => {
+    tab = set_up_region().pat.open_tab("/propose")
+    expect tab.bounding_box("Which week?").y == tab.bounding_box("Instructions for stores").y
   })
 }
 

@@ -22,14 +22,12 @@ export query one(user: User, db: State, id: Text) -> Proposal {
   Proposal(id, access.permit(db, user, :see_region).job(db, id).job)
 }
 
-// Proposes a job for `week_count` weeks running, and returns the id of the first week's.
-export mutation propose(
-  user: User,
-  edit db: State,
-  edit tx: Tx,
-  terms: Terms,
-  week_count: WeekCount = 1,
-) -> Text {
+// A job for `week_count` weeks running. It's one record so that a form's draft holds all of it.
+pub data NewJob { terms: Terms, week_count: WeekCount = 1 }
+
+// Returns the id of the first week's proposal.
+export mutation propose(user: User, edit db: State, edit tx: Tx, new_job: NewJob) -> Text {
+  NewJob { terms, week_count } = new_job
   viewer = access.permit(db, user, :propose)
   first_id = add_job(edit db, edit tx, viewer, terms)
   for later in 1..week_count {

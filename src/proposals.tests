@@ -37,7 +37,7 @@ test "a proposal that makes no sense is refused, with the reason" {
     ]
 
     for (bad, reason) in mistakes {
-      expect region.pat.send(Server.proposals.propose(bad, 2)) fails e
+      expect region.pat.send(Server.proposals.propose(NewJob { terms: bad, week_count: 2 })) fails e
         and e.message.contains(reason)
       expect region.pat.send(Server.proposals.revise(id, Edit.of(good, bad))) fails e
         and e.message.contains(reason)
@@ -211,8 +211,10 @@ test "a job that repeats is proposed once for each week, or not at all" with tes
   play(() => {
     region = set_up_region()
     last_week = Terms { ..region.terms("Too far", 5, 0), week: this_week + 52 }
-    expect region.pat.send(Server.proposals.propose(last_week, 2)) fails e
-      and e.message.contains("within the next year")
+    expect region.pat.send(Server.proposals.propose(NewJob {
+      terms: last_week,
+      week_count: 2,
+    })) fails e and e.message.contains("within the next year")
 
     tab = region.pat.open_tab("/propose")
     tab.type("What should stores do?", "Labels")

@@ -10,7 +10,7 @@ import ./gate
 import ./job { Terms }
 import ./loads
 import ./people { invited }
-import ./proposals { Proposal }
+import ./proposals { NewJob, Proposal }
 import ./stores { StoreDetails }
 
 // A scene starts on Monday, March 1, 2027.
@@ -57,7 +57,7 @@ pub fn Region.terms(self, title: Str, fixed: Int, per_aisle: Int) -> Terms {
 }
 
 pub fn propose_job(member: TestClient, terms: Terms) -> Text {
-  member.send(Server.proposals.propose(terms, 1))
+  member.send(Server.proposals.propose(NewJob { terms }))
 }
 
 pub fn proposal(member: TestClient, id: Str) -> Proposal { member.send(Server.proposals.one(id)) }

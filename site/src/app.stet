@@ -15,8 +15,8 @@ import ./sign_in { SignInForm }
 import ./store_screen
 import ./stores_screen
 
-// The page's settings, which an ordinary app leaves as they are.
-const config = site.Config {}
+// People share devices, so an unsent proposal doesn't outlast its author's sign-out.
+const config = site.Config { erase_unsent_at_sign_out: true }
 
 // This takes a screen's place if there's no such address, or if a query that the screen awaits is
 // refused.

@@ -57,7 +57,8 @@ pub view MoveDialog(person: Person, places: List<Place>, on.close) {
 // The notice stays until it's dismissed, since nothing else has these addresses now.
 pub fn report_ended_invitations(addresses: [Text]) {
   if addresses.is_empty() { return }
-  text = "These invitations have ended, so send any that are still wanted again: {addresses.join(", ")}"
+  text =
+    "These invitations have ended, so send any that are still wanted again: {addresses.join(", ")}"
   toasts.show(text, kind: :warning, duration: 0s)
 }
 

@@ -1,12 +1,15 @@
 // Where a department writes a proposal: a new one, a repeat of an earlier job, or an edit.
+import drafts
 import editing { Draft }
+import json { Json }
 import router
-import ../../share/weeks { Week, WeekCount, horizon }
+import storage
+import ../../share/weeks { Week, horizon }
 import ../../share/workload { Effort }
 import ../../src/account
 import ../../src/job { Terms }
 import ../../src/jobs
-import ../../src/proposals
+import ../../src/proposals { NewJob }
 import ../../src/stores
 import ./layout { Shell }
 import ./terms_fields { TermsFields }
@@ -24,9 +27,9 @@ view ProposeScreen() at "/propose" in Shell {
     <p class="empty">"The regional manager hasn't added any stores yet."</p>
   } else {
     <ProposalForm
+      name="new"
       this_week={@me.this_week}
-      week={@me.this_week + 1}
-      store_ids={@listed.map(it => it.id)}
+      suggested={Start { week: @me.this_week + 1, store_ids: @listed.map(it => it.id) }}
     />
   }
 }
@@ -43,27 +46,47 @@ view ProposeAgainScreen(id: Text, left_out: Bool = false) at "/jobs/{id}/again" 
     <p>"This makes a new proposal, and leaves the earlier job as it is."</p>
   </hgroup>
   <ProposalForm
+    key={left_out}
+    name={if left_out { "rest of {id}" } else { "copy of {id}" }}
     this_week={@me.this_week}
-    week={(@earlier.week + 1).clamp(@me.this_week, @me.this_week + horizon)}
-    store_ids={@wanted.map(it => it.load.store_id)}
+    suggested={Start {
+      week: (@earlier.week + 1).clamp(@me.this_week, @me.this_week + horizon),
+      store_ids: @wanted.map(it => it.load.store_id),
+    }}
     like={@earlier}
   />
 }
 
-view ProposalForm(this_week: Week, week: Week, store_ids: List<Text>, like: Terms? = none) {
-  var draft = Draft<Terms>.blank().preset((edit new) => {
+// The week and the stores that a form begins with.
+data Start { week: Week, store_ids: List<Text> }
+
+Start is Json
+
+// `name` is what the form's draft is kept under.
+view ProposalForm(name: Str, this_week: Week, suggested: Start, like: Terms? = none) {
+  // A draft only comes back by itself into a form that begins as it did. The suggestion changes
+  // with each new week or store, so the one that a draft began with is kept beside it.
+  live kept_start = storage.slot<Start?>("start of {name}", none)
+  live has_draft = drafts.exists(name)
+  live start = if @has_draft { @kept_start.value else suggested } else { suggested }
+
+  task keep_start {
+    restart on @has_draft
+
+    @kept_start.set(if @has_draft { @start } else { none })
+  }
+
+  var draft = Draft<NewJob>.blank().preset((edit new) => {
     if like is some(earlier) {
-      new.set(earlier)
+      new.terms.set(earlier)
     } else {
-      new.effort.set(Effort { fixed: 0, per_aisle: 0 })
+      new.terms.effort.set(Effort { fixed: 0, per_aisle: 0 })
     }
 
-    new.week.set(week)
-    new.store_ids.clear()
-    for id in store_ids { new.store_ids.push(Draft.of(id)) }
+    new.terms.week.set(@start.week)
+    new.terms.store_ids.clear()
+    for id in @start.store_ids { new.terms.store_ids.push(Draft.of(id)) }
   })
-
-  var week_count: WeekCount = 1
 
   <form
     edits={edit @draft}
@@ -73,10 +96,15 @@ view ProposalForm(this_week: Week, week: Week, store_ids: List<Text>, like: Term
       router.push("/jobs/{id}")
     }
   >
-    <TermsFields terms={edit @draft} this_week={this_week} week_count={@week_count}>
+    <drafts.Autosave name={name}/>
+    <TermsFields
+      terms={edit @draft.terms}
+      this_week={this_week}
+      week_count={@draft.week_count.value() else 1}
+    >
       <label>
         "Repeat"
-        <select name="week_count" value={edit @week_count}>
+        <select value={edit @draft.week_count}>
           <option value="1">"Just that week"</option>
           for count in 2..=13 { <option value="{count}">"{count} weeks running"</option> }
         </select>
@@ -84,7 +112,15 @@ view ProposalForm(this_week: Week, week: Week, store_ids: List<Text>, like: Term
     </TermsFields>
     <footer>
       <button class="primary">"Send for a decision"</button>
-      <button type="button" on.click={router.push("/")}>"Cancel"</button>
+      <button
+        type="button"
+        on.click={
+          form.reset()
+          router.push("/")
+        }
+      >
+        "Cancel"
+      </button>
     </footer>
   </form>
 }
@@ -107,10 +143,19 @@ view EditScreen(id: Text) at "/jobs/{id}/edit" in Shell {
       router.push("/jobs/{id}")
     }
   >
+    <drafts.Autosave name="edit"/>
     <TermsFields terms={edit @draft} this_week={@me.this_week}/>
     <footer>
       <button class="primary">"Save"</button>
-      <button type="button" on.click={router.push("/jobs/{id}")}>"Cancel"</button>
+      <button
+        type="button"
+        on.click={
+          form.reset()
+          router.push("/jobs/{id}")
+        }
+      >
+        "Cancel"
+      </button>
     </footer>
   </form>
 }
