@@ -104,6 +104,39 @@ test "one week's own hours limit its releases, and outlast a change to the usual
   })
 }
 
+test "a refusal gives the hours that the week needs, and doesn't offer a ticked job back"
+    with scenarios {
+  play(() => {
+    region = set_up_region()
+    region.cora.send(region.ticking(region.release_new("Labels", 20, 20)))
+    expect change_corner(region, 4, 1) fails e
+      and e.message
+        == "That would overload the store by 40 min in the week of March 1, which needs at least 1 h 45 min. Give that week 1.75 hours."
+    expect change_corner(region, 6, 2) fails e
+      and e.message
+        == "That would overload the store by 20 min in the week of March 1, which needs at least 2 h 30 min. Give that week 2.50 hours."
+
+    _ = region.rita.send(adjusting_corner(region, none, 1.75))
+    change_corner(region, 4, 1)
+    expect corner_spare(region, this_week) == 105 and corner_spare(region, this_week + 1) == 60
+  })
+}
+
+test "a refusal only suggests taking jobs back if the unticked ones would free enough"
+    with scenarios {
+  play(() => {
+    region = set_up_region()
+    region.cora.send(region.ticking(region.release_new("Labels", 60, 0)))
+    _ = region.release_new("Signs", 40, 0)
+    expect change_corner(region, 4, 1) fails e
+      and e.message
+        == "That would overload the store by 40 min in the week of March 1, which needs at least 1 h 45 min. Give that week 1.75 hours, or take jobs back from it."
+    expect change_corner(region, 4, 0.75) fails e
+      and e.message
+        == "That would overload the store by 55 min in the week of March 1, which needs at least 1 h 45 min. Give that week 1.75 hours."
+  })
+}
+
 test "a week that a fast clock kept from a store's change can still be lightened" with scenarios {
   play(() => {
     region = set_up_region()
