@@ -1,8 +1,7 @@
 # Notes
 
 ## Open questions
-- **Should an old invitation end if its sender had already left before senders were recorded?** Nothing says who sent it, so it works until its week runs out or the next regional manager is disabled or moved. That is the one gap in rule 9. If one left in the week before that upgrade, withdraw the invitations on People that you don't know.
-- **What if a store's hours fall, or its aisles grow, after a release?** The brief only limits releases. We refuse that change too if it would overload the store, and let the regional manager take a job back from the store first. If that week's jobs are all ticked off, they have to give it more hours, or wait until Monday. The alternative is to let a change start in a later week.
+- **Should an old invitation end if its sender had already left before senders were recorded?** Nothing says who sent it, so it works until its week runs out or the next regional manager is disabled or moved. That is the one gap in rule 10. If one left in the week before that upgrade, withdraw the invitations on People that you don't know.
 - **Who can undo a deferral?** Here the department can, by editing the job back into its old week, where it still needs a release. The regional manager can't, even after choosing the wrong week. The alternative is to let only the regional manager bring a deferred job forward.
 
 ## Rules that always hold
@@ -12,18 +11,19 @@
 3. Work only reaches a store when the regional manager releases it, and only a store that it was proposed for. A store never has the same job twice.
 4. Once a job is released, nobody can change or withdraw it.
 5. A week that is over keeps its jobs, and the aisles and spare time that they were measured by. A change of time zone can't reopen it.
+6. Every way out that a refusal suggests clears the week that it names.
 
 ### Who may do what
-6. Only the regional manager records stores, spare hours and departments, and says where each person works.
-7. Only a department proposes, edits or withdraws its own jobs. Only the regional manager releases or defers one, and can change nothing in it but its week.
-8. Only a store's own manager ticks off its jobs, and only those on its list. A job that is ticked off can't be taken back.
-9. Nobody joins on an invitation whose sender is no longer a regional manager.
+7. Only the regional manager records stores, spare hours and departments, and says where each person works.
+8. Only a department proposes, edits or withdraws its own jobs. Only the regional manager releases or defers one, and can change nothing in it but its week.
+9. Only a store's own manager ticks off its jobs, and only those on its list. A job that is ticked off can't be taken back.
+10. Nobody joins on an invitation whose sender is no longer a regional manager.
 
 ### Who may see what
-10. The regional manager sees everything.
-11. A department sees its own jobs and how far each store has got with them. It sees every store's aisles and spare time, and how much of that each department uses, but never another department's jobs.
-12. A store manager sees their own store and the jobs released to it. They never see a proposal, or another store.
-13. Someone who has joined, but hasn't been given a department or a store, sees nothing.
+11. The regional manager sees everything.
+12. A department sees its own jobs and how far each store has got with them. It sees every store's aisles and spare time, and how much of that each department uses, but never another department's jobs.
+13. A store manager sees their own store and the jobs released to it. They never see a proposal, or another store.
+14. Someone who has joined, but hasn't been given a department or a store, sees nothing.
 
 ## Other rules
 - There is one region. It can have several regional managers, who all look after every store.
@@ -43,7 +43,9 @@
 - Deferring moves a proposal to a later week, with a reason, and it waits there for another decision. A proposal whose week is over has to be deferred or edited before it can be released.
 - A proposal can't be turned down for good. The regional manager defers it with a reason, and its department can withdraw it.
 - A store that was left out of a release can be given the job later, until the job's week is over.
-- A change to a store's aisles or usual hours applies from this week on. A week that has been given hours of its own keeps them.
+- A change to a store's aisles or usual hours applies from this week on. It can't start later. A week that has been given hours of its own keeps them.
+- A change of aisles, usual hours or one week's hours is refused if it would overload a week. The refusal names the earliest such week and the excess, and the least hours that it needs, to the quarter hour above, unless that's over 1,000.
+- That refusal suggests giving the week those hours. If the store is losing aisles too, and the week couldn't be given so few yet, it suggests them as the usual hours. It only suggests taking jobs back if the unticked ones would free enough, and the week isn't overloaded already.
 - Until its week is over, the regional manager can take a job back from a store, with a reason. It stays released, so its department still can't edit it.
 - A job can be ticked off early or late, and unticked. A tick frees no time, since that time has been spent.
 - A job that wasn't done stays on its store's list for four more weeks, but only counts against the week that it was released for. It isn't in a later week's "Still to do", so a store that's behind can be given a full week on top.

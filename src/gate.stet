@@ -143,7 +143,8 @@ export mutation take_back(
   viewer = access.permit(db, user, :decide)
   access.FoundJob { department_id, job: saved, .. } = viewer.job(db, id)
   (store, week) = (viewer.store(db, store_id), saved.terms.week)
-  var plan = viewer.plan(db, store_id, week).following(store)
+  present = viewer.plan(db, store_id, week).following(store)
+  var plan = copy present
   if saved.status is not :released or not plan.has(id) {
     fail calls.invalid("{store.name} doesn't have this job.")
   }
@@ -161,7 +162,8 @@ export mutation take_back(
   // Less work may not fit, if the store changed while a fast clock had this week as over.
   if not save_if_it_fits(edit db, store_id, week, plan) {
     overload = "would still be over by {time_text(-plan.left())}"
-    fail calls.invalid("{store.name} has changed, and {overload}. Give that week more hours first.")
+    way_out = if present.least_hours() is none { "" } else { " Give that week more hours first." }
+    fail calls.invalid("{store.name} has changed, and {overload}.{way_out}")
   }
 
   proposals.save(edit db, tx, id, department_id, saved, :taken_back(store_id, reason))

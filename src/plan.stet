@@ -1,7 +1,7 @@
 // One store's week, as it's saved. Its row's owner is the store.
 import server/private_rows { Private }
 import ../share/weeks { Week }
-import ../share/workload { Aisles, Effort, SpareHours, minutes_for, minutes_in }
+import ../share/workload { Aisles, Effort, Hours, SpareHours, minutes_for, minutes_in }
 import ./state { State, Store }
 
 // A released job's place in a store's week.
@@ -20,6 +20,15 @@ pub fn Plan.used(self) -> Int { @tasks.sum(task => minutes_for(task.effort, @ais
 
 // This is negative if the week is overloaded.
 pub fn Plan.left(self) -> Int { minutes_in(@spare_hours) - @used() }
+
+// The fewest hours that this week's work fits in, or none if a week can't have that many.
+pub fn Plan.least_hours(self) -> SpareHours? {
+  spec work = @tasks.sum(task => task.effort.fixed + task.effort.per_aisle * @aisles)
+  claim (result is none) == (work > 1_000 * 60)
+  claim if result is some(hours) { (hours.units - 25) * 60 < work * 100 <= hours.units * 60 }
+
+  SpareHours.of(Hours.units(@used().ceil_div(15) * 25))
+}
 
 pub fn Plan.has(self, job_id: Str) -> Bool { @tasks.any(task => task.job_id == job_id) }
 

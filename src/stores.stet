@@ -3,10 +3,10 @@ import calls { Edit }
 import unicode
 import server/backend { Tx, User }
 import ../share/weeks { Week }
-import ../share/workload { Aisles, SpareHours, time_text }
+import ../share/workload { Aisles, SpareHours, minutes_in, time_text }
 import ./access { Viewer }
 import ./calendar
-import ./plan { Plan, save_if_it_fits }
+import ./plan { Plan, Task, save_if_it_fits }
 import ./state { PlaceName, State, Store }
 
 pub data StoreDetails { name: PlaceName, aisles: Aisles, spare_hours: SpareHours }
@@ -49,16 +49,24 @@ export mutation update(
   }
 
   viewer = access.permit(db, user, :set_up)
-  details = change.over(details_of(viewer.store(db, id)))
+  was = viewer.store(db, id)
+  details = change.over(details_of(was))
   check_name_is_free(db, id, details.name)
   store = details.to_store()
   db.stores.put(id, store)
-  carry_into_weeks(edit db, viewer, id, store, calendar.week_at(db.time_zone, tx.now))
+  carry_into_weeks(edit db, viewer, id, was, store, calendar.week_at(db.time_zone, tx.now))
   details
 }
 
 // Gives a store's new aisles and hours to each of its saved weeks, from `first` on.
-fn carry_into_weeks(edit db: State, viewer: Viewer, id: Str, store: Store, first: Week) {
+fn carry_into_weeks(
+  edit db: State,
+  viewer: Viewer,
+  id: Str,
+  was: Store,
+  store: Store,
+  first: Week,
+) {
   proved require identical(db.stores.row(id), some(store))
   claim if succeeds { db.matches_store_from(id, first) }
   claim db.has_the_same_jobs_as(old db) and edits_only_weeks_from(old db, db, id, first)
@@ -83,7 +91,8 @@ fn carry_into_weeks(edit db: State, viewer: Viewer, id: Str, store: Store, first
 
     prove keys[done].0 == id and identical(keys[done], (id, week))
     if week >= first {
-      save_plan(edit db, id, week, viewer.plan(db, id, week).following(store))
+      plan = viewer.plan(db, id, week)
+      save_plan(edit db, viewer, id, week, plan.following(was), plan.following(store))
     }
   }
 }
@@ -118,19 +127,42 @@ export mutation adjust_week(
   }
 
   viewer = access.permit(db, user, :set_up)
-  var plan = viewer.plan(db, id, week)
+  store = viewer.store(db, id)
+  present = viewer.plan(db, id, week).following(store)
+  var plan = copy present
   calendar.check_is_open(db, tx.now, week)
   adjusted = change.over(WeekHours(plan))
   plan.is_adjusted = adjusted.hours is not none
   if adjusted.hours is some(hours) { plan.spare_hours = hours }
-  save_plan(edit db, id, week, plan.following(viewer.store(db, id)))
+  save_plan(edit db, viewer, id, week, present, plan.following(store))
   adjusted
 }
 
-fn save_plan(edit db: State, id: Str, week: Week, plan: Plan) {
-  if not save_if_it_fits(edit db, id, week, plan) {
-    overload = "by {time_text(-plan.left())} in the week of {calendar.name_of(week)}"
-    fail calls.invalid("That would overload the store {overload}. Take a job back from it first.")
+// `present` is the week without the change, and `wanted` is the week with it.
+fn save_plan(edit db: State, viewer: Viewer, id: Str, week: Week, present: Plan, wanted: Plan) {
+  if not save_if_it_fits(edit db, id, week, wanted) {
+    done = wanted.tasks.filter(task => viewer.tick(db, id, task.job_id) is not none)
+    fail calls.invalid(overload_text(week, present, wanted, done))
+  }
+}
+
+// A way out that's taken before the change has to be accepted in the week as it is at present.
+fn overload_text(week: Week, present: Plan, wanted: Plan, done: List<Task>) -> Text {
+  overload = "That would overload the store by {time_text(-wanted.left())} in the week of {calendar.name_of(week)}"
+  can_take_back = present.left() >= 0 and Plan { ..wanted, tasks: done }.left() >= 0
+  hours = wanted.least_hours() else {
+    return if can_take_back { "{overload}. Take jobs back from it first." } else { "{overload}." }
+  }
+
+  need = "{overload}, which needs at least {time_text(minutes_in(hours))}."
+  or_take_back = if can_take_back { ", or take jobs back from it" } else { "" }
+  if present.used() <= minutes_in(hours) {
+    "{need} Give that week {hours} hours{or_take_back}."
+  } else if not wanted.is_adjusted {
+    // The store is losing aisles too, so these hours are only enough as part of the same change.
+    "{need} Enter {hours} spare hours a week{or_take_back}."
+  } else {
+    need
   }
 }
 

@@ -137,6 +137,56 @@ test "a refusal only suggests taking jobs back if the unticked ones would free e
   })
 }
 
+test "a refusal gives no hours that a week can't have, or can't be given with its present aisles"
+    with scenarios {
+  play(() => {
+    region = set_up_region()
+    change_corner(region, 4, 10)
+    id = propose_job(region.pat, region.terms("Refit", 0, 125))
+    region.rita.send(region.releasing(id, [region.corner]))
+    expect change_corner(region, 480, 10) fails e and e.message.contains("needs at least 1,000 h.")
+    expect change_corner(region, 481, 1_000) fails e
+      and e.message
+        == "That would overload the store by 2 h 5 min in the week of March 1. Take jobs back from it first."
+    region.cora.send(region.ticking(id))
+    expect change_corner(region, 481, 1_000) fails e
+      and e.message == "That would overload the store by 2 h 5 min in the week of March 1."
+
+    expect change_corner(region, 2, 4) fails e
+      and e.message.ends_with("which needs at least 4 h 15 min. Enter 4.25 spare hours a week.")
+    change_corner(region, 2, 4.25)
+  })
+}
+
+test "a refused taking back doesn't ask for more hours than a week can have" with scenarios {
+  play(() => {
+    region = set_up_region()
+    change_corner(region, 4, 10)
+    ids = [125, 1].map(per_aisle => propose_job(region.pat, region.terms("Refit", 0, per_aisle)))
+    for id in ids { region.rita.send(region.releasing(id, [region.corner])) }
+    move_clock(168h)
+    change_corner(region, 480, 10)
+    move_clock(-168h)
+    expect region.rita.send(Server.gate.take_back(ids[1], region.corner, "Too much")) fails e
+      and e.message == "Corner has changed, and would still be over by 990 h."
+  })
+}
+
+test "the store's form shows why a change is refused, and the way out" with scenarios, test_tabs {
+  play(() => {
+    region = set_up_region()
+    _ = region.release_new("Labels", 20, 20)
+    tab = region.rita.open_tab("/stores")
+    tab.click("Edit Corner")
+    tab.type("Spare hours a week", "1")
+    tab.click("Save")
+    expect tab.has_text(
+      css("dialog"),
+      "at least 1 h 45 min. Give that week 1.75 hours, or take jobs back",
+    )
+  })
+}
+
 test "a week that a fast clock kept from a store's change can still be lightened" with scenarios {
   play(() => {
     region = set_up_region()
