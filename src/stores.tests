@@ -158,6 +158,20 @@ test "a refusal gives no hours that a week can't have, or can't be given with it
   })
 }
 
+test "a week that's already overloaded isn't offered a way out that would itself be refused"
+    with scenarios {
+  play(() => {
+    region = set_up_region()
+    _ = (region.release_new("Labels", 20, 20), region.release_new("Signs", 5, 0))
+    _ = region.rita.send(adjusting_corner(region, none, 2))
+    move_clock(168h)
+    change_corner(region, 8, 2)
+    move_clock(-168h)
+    expect change_corner(region, 9, 2) fails e and e.message.ends_with("Give that week 3.50 hours.")
+    expect change_corner(region, 5, 2) fails e and e.message.ends_with("needs at least 2 h 15 min.")
+  })
+}
+
 test "a refused taking back doesn't ask for more hours than a week can have" with scenarios {
   play(() => {
     region = set_up_region()
