@@ -1,0 +1,73 @@
+// Correcting a deferral, by moving the job to an earlier week.
+import calls { Edit, Seen }
+import server/scenarios { move_clock }
+import ../share/weeks { Week }
+import ./gate
+import ./job { Status, Terms }
+import ./jobs
+import ./main { play }
+import ./proposals
+import ./region { Region, proposal, propose_job, set_up_region, this_week }
+
+with scenarios
+
+const march_8 = this_week + 1
+const march_15 = this_week + 2
+const march_22 = this_week + 3
+const march_29 = this_week + 4
+const april_5 = this_week + 5
+
+fn propose_for(region: Region, week: Week) -> Text {
+  propose_job(region.pat, Terms { ..region.terms("Labels", 20, 10), week })
+}
+
+// Returns the job's week and status afterward.
+fn move(region: Region, id: Str, week: Week, reason: Str = "Too busy") -> (Week, Status) {
+  region.rita.send(Server.gate.defer(Seen.of(proposal(region.rita, id)), week, reason))
+  moved = proposal(region.pat, id)
+  (moved.terms.week, moved.status)
+}
+
+test "a deferred job is moved back, as far as the week that was asked for, and still waits" {
+  play(() => {
+    region = set_up_region()
+    id = propose_for(region, march_8)
+    expect move(region, id, april_5, "Stocktaking") == (april_5, :deferred)
+    expect move(region, id, march_15, "Wrong week") == (march_15, :deferred)
+    expect move(region, id, this_week) fails e
+      and e.message == "Choose the week of March 8 or a later one."
+    expect move(region, id, march_8, "There's room") == (march_8, :proposed)
+
+    history = region.pat.send(Server.jobs.sheet(id)).history
+    expect history.map(line => "{line.text}: {line.reason else "-"}") == [
+      "Regional manager moved it back to the week of March 8: There's room",
+      "Regional manager moved it back to the week of March 15: Wrong week",
+      "Regional manager deferred it to the week of April 5: Stocktaking",
+      "pat proposed it: -",
+    ]
+
+    expect [march_8, march_15, april_5].all(week => region.used(week: week) == [0, 0])
+    region.rita.send(region.releasing(id, [region.corner]))
+    expect region.used(week: march_8) == [60, 0]
+  })
+}
+
+test "a job isn't moved before the week of its last edit, or into one that's over" {
+  play(() => {
+    region = set_up_region()
+    id = propose_for(region, march_8)
+    _ = move(region, id, march_15)
+    was = proposal(region.pat, id).terms
+    _ = region.pat.send(Server.proposals.revise(id, Edit.of(was, Terms { ..was, week: march_22 })))
+    _ = move(region, id, april_5)
+    expect move(region, id, march_15) fails e
+      and e.message == "Choose the week of March 22 or a later one."
+    if each(true, false) {
+      expect move(region, id, march_22) == (march_22, :proposed)
+    } else {
+      move_clock(168h * 4)
+      expect move(region, id, march_22) fails e and e.message.contains("That week is over")
+      expect move(region, id, march_29) == (march_29, :deferred)
+    }
+  })
+}
