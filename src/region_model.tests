@@ -46,7 +46,8 @@ type Step =
 
 fn Request.sorted(self) -> Request { Request { ..self, stores: @stores.sorted() } }
 
-data ModelJob { request: Request, status: Status = :proposed }
+// `request` has the week that the job is in, and `asked_week` the one that its department wanted.
+data ModelJob { request: Request, asked_week: Int, status: Status = :proposed }
 
 // `final_size` is what the store was like when this week ended.
 data StoreWeek { jobs: List<Int> = [], own_hours: Int? = none, final_size: Size? = none }
@@ -108,12 +109,15 @@ fn Model.take_step(edit self, step: Step) -> Bool {
   now = @week()
   match step {
     :propose(request) => {
-      @jobs.push(ModelJob { request })
+      @jobs.push(ModelJob { request, asked_week: request.week })
       request.week >= now
     }
     :revise(job, request) => {
       if not @is_waiting(job) { return false }
-      if request.sorted() != @jobs[job].request.sorted() { @jobs[job] = ModelJob { request } }
+      if request.sorted() != @jobs[job].request.sorted() {
+        @jobs[job] = ModelJob { request, asked_week: request.week }
+      }
+
       request.week >= now
     }
     :withdraw(job) => {
@@ -122,7 +126,7 @@ fn Model.take_step(edit self, step: Step) -> Bool {
       true
     }
     :release(job, stores) => {
-      ModelJob { request, status } = copy @jobs[job]
+      ModelJob { request, status, .. } = copy @jobs[job]
       for store in stores {
         if @has(store, job) or not request.stores.has(store) { return false }
         @weeks.get_or_insert((store, request.week), StoreWeek {}).jobs.push(job)
@@ -132,9 +136,10 @@ fn Model.take_step(edit self, step: Step) -> Bool {
       status is not :withdrawn and request.week >= now
     }
     :defer(job, week) => {
-      if not @is_waiting(job) or week <= @jobs[job].request.week { return false }
-      @jobs[job] = ModelJob { request: Request { ..@jobs[job].request, week }, status: :deferred }
-      week >= now
+      if not @is_waiting(job) or week == @jobs[job].request.week { return false }
+      @jobs[job].request.week = week
+      @jobs[job].status = if week == @jobs[job].asked_week { :proposed } else { :deferred }
+      week >= now and week >= @jobs[job].asked_week
     }
     :take_back(job, store) => {
       if not @has(store, job) or @ticks.has((store, job)) { return false }
@@ -191,7 +196,11 @@ fn any_step(edit rng: random.Rng, model: Model) -> Step {
   week = model.week() + pick(edit rng, [-1, 0, 0, 0, 1])
   if model.jobs.size < 2 { return :propose(any_request(edit rng, model.week())) }
   (job, store) = (model.jobs.size - 1 - rng.below(min(3, model.jobs.size)), rng.below(2))
-  match rng.below(40) {
+  if model.jobs[job].status is :deferred and rng.below(2) == 0 {
+    return :defer(job, model.jobs[job].request.week - rng.below(4))
+  }
+
+  match rng.below(42) {
     0..=4 => :propose(any_request(edit rng, week))
     5..=6 => :revise(job, any_request(edit rng, week))
     7 => :withdraw(job)
@@ -206,6 +215,7 @@ fn any_step(edit rng: random.Rng, model: Model) -> Step {
     32..=33 => :adjust(store, week, if rng.below(3) == 0 { none } else { rng.below(4) })
     34..=35 => :set_zone(pick(edit rng, Zone.all))
     36..=38 => :pass(if model.hour % 168 == 9 { pick(edit rng, [156, 168]) } else { 12 })
+    39..=40 => :defer(job, week + 3)
     else => :restart
   }
 }
@@ -332,7 +342,7 @@ fn World.expect_checklists(self, model: Model, store: Int) {
 
 // A job's figures count the stores that have it, or before its release, those that it's for.
 fn Model.expect_summary(self, job: Int, summary: board.JobSummary) {
-  ModelJob { request, status } = @jobs[job]
+  ModelJob { request, status, .. } = @jobs[job]
   stores = request.stores.filter(store => status is not :released or @has(store, job))
   full = stores.filter(store => {
     not @has(store, job)
