@@ -1,8 +1,7 @@
 # Notes
 
 ## Open questions
-- **Should an old invitation end if its sender had already left before senders were recorded?** Nothing says who sent it, so it works until its week runs out or the next regional manager is disabled or moved. That is the one gap in rule 10. If one left in the week before that upgrade, withdraw the invitations on People that you don't know.
-- **Who can undo a deferral?** Here the department can, by editing the job back into its old week, where it still needs a release. The regional manager can't, even after choosing the wrong week. The alternative is to let only the regional manager bring a deferred job forward.
+- **Should an old invitation end if its sender had already left before senders were recorded?** Nothing says who sent it, so it works until its week runs out or the next regional manager is disabled or moved. That is the one gap in rule 11. If one left in the week before that upgrade, withdraw the invitations on People that you don't know.
 
 ## Rules that always hold
 ### The gate
@@ -11,19 +10,20 @@
 3. Work only reaches a store when the regional manager releases it, and only a store that it was proposed for. A store never has the same job twice.
 4. Once a job is released, nobody can change or withdraw it.
 5. A week that is over keeps its jobs, and the aisles and spare time that they were measured by. A change of time zone can't reopen it.
-6. Every way out that a refusal suggests clears the week that it names.
+6. A job is never moved to before the week that its department asked for.
+7. Every way out that a refusal suggests clears the week that it names.
 
 ### Who may do what
-7. Only the regional manager records stores, spare hours and departments, and says where each person works.
-8. Only a department proposes, edits or withdraws its own jobs. Only the regional manager releases or defers one, and can change nothing in it but its week.
-9. Only a store's own manager ticks off its jobs, and only those on its list. A job that is ticked off can't be taken back.
-10. Nobody joins on an invitation whose sender is no longer a regional manager.
+8. Only the regional manager records stores, spare hours and departments, and says where each person works.
+9. Only a department proposes, edits or withdraws its own jobs. Only the regional manager releases or defers one, and can change nothing in it but its week.
+10. Only a store's own manager ticks off its jobs, and only those on its list. A job that is ticked off can't be taken back.
+11. Nobody joins on an invitation whose sender is no longer a regional manager.
 
 ### Who may see what
-11. The regional manager sees everything.
-12. A department sees its own jobs and how far each store has got with them. It sees every store's aisles and spare time, and how much of that each department uses, but never another department's jobs.
-13. A store manager sees their own store and the jobs released to it. They never see a proposal, or another store.
-14. Someone who has joined, but hasn't been given a department or a store, sees nothing.
+12. The regional manager sees everything.
+13. A department sees its own jobs and how far each store has got with them. It sees every store's aisles and spare time, and how much of that each department uses, but never another department's jobs.
+14. A store manager sees their own store and the jobs released to it. They never see a proposal, or another store.
+15. Someone who has joined, but hasn't been given a department or a store, sees nothing.
 
 ## Other rules
 - There is one region. It can have several regional managers, who all look after every store.
@@ -41,6 +41,9 @@
 - A deferred job that its department edits becomes a fresh proposal, for whichever week they then ask for. A save that asks for the same as before isn't an edit, whatever order its stores were ticked in.
 - A job may fill a store's spare time exactly. Proposals hold no time until they're released.
 - Deferring moves a proposal to a later week, with a reason, and it waits there for another decision. A proposal whose week is over has to be deferred or edited before it can be released.
+- The regional manager can move a deferred job back, with a reason, to any week that isn't over and isn't before the one that its department last asked for. In that one it's proposed again. It still waits for a release, and its history shows the move.
+- An edit asks for whichever week the form then has, even one that the job was deferred to.
+- A job that was deferred before the week asked for was recorded can go back as far as the earliest week that its history shows since its last edit. It's still deferred there, since that isn't the week that was asked for.
 - A proposal can't be turned down for good. The regional manager defers it with a reason, and its department can withdraw it.
 - A store that was left out of a release can be given the job later, until the job's week is over.
 - A change to a store's aisles or usual hours applies from this week on. It can't start later. A week that has been given hours of its own keeps them.

@@ -28,13 +28,14 @@ Open http://127.0.0.1:8081 and sign in with those details, as the regional manag
 - Nobody changes a saved week that is over, and a change of time zone never reopens one. The rules work out the week in their own way, and the server's calendar is proved to agree.
 - Only the regional manager releases or defers a job, records stores and departments, or puts someone in one.
 - Only a job's own department proposes, edits or withdraws it. The regional manager can change only its week.
+- The regional manager never moves a job to before the week that its department last asked for. For a job that was deferred before that week was recorded, the limit is read from its history, which is only tested.
 - A released job's wording, minutes, week and requested stores never change.
 - Only a store's own manager ticks or unticks its jobs, and only a job on its list is ever ticked. A job that is ticked off isn't taken back.
 
 **For one mutation each** (src/gate_spec.stet, src/stores.stet, src/plan.stet and src/checklist.stet).
 
 - A release is accepted exactly when the regional manager asks for it, the job is as they saw it and isn't withdrawn, its week isn't over, and each chosen store was asked for, is chosen once, doesn't have it yet and has room by its own aisles. Then every chosen store has the job, and no other store's week changes.
-- Deferring moves just that job to the later week. Taking back removes just that job from just that store.
+- Deferring a job, or moving it back, puts just that job in the chosen week, and gives it to no store. It's then proposed if that's the week that was asked for, and otherwise deferred. Taking back removes just that job from just that store.
 - Changing a store, or one week's hours, never adds or drops a job. A week's own hours outlast a release, a taking back and a change to its store.
 - The hours that a week is found to need are the fewest quarter hours that its work fits in, and there are none just when that's over 1,000. Putting them in a refusal is only tested.
 - A store's manager can tick or untick every job on their list, which changes no other tick.
@@ -55,7 +56,7 @@ Open http://127.0.0.1:8081 and sign in with those details, as the regional manag
 Everything else, including:
 - All of the page, and accounts, including who can make someone a regional manager.
 - That a leaver's invitations end. A change is also refused if it leaves an invitation whose recorded sender is disabled or isn't a regional manager. That's checked on every change by a regional manager, and isn't proved.
-- That a valid proposal, edit, withdrawal, deferral, taking back or change of hours or zone is accepted, and that a proposal or a store is saved as it was typed.
+- That a valid proposal, edit, withdrawal, deferral, move back, taking back or change of hours or zone is accepted, and that a proposal or a store is saved as it was typed.
 - What an overload's refusal suggests. src/ways_out.tests follows each suggestion, and expects it to clear the week.
 - That a withdrawn job stays withdrawn, and which saves count as an edit.
 - The figures on the board and on a job's sheet, each store's load, and the jobs left over from earlier weeks.

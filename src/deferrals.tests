@@ -35,7 +35,7 @@ test "a deferred job is moved back, as far as the week that was asked for, and s
     expect move(region, id, april_5, "Stocktaking") == (april_5, :deferred)
     expect move(region, id, march_15, "Wrong week") == (march_15, :deferred)
     expect move(region, id, this_week) fails e
-      and e.message == "Choose the week of March 8 or a later one."
+      and e.message == "It can't be moved to before the week of March 8."
     expect move(region, id, march_8, "There's room") == (march_8, :proposed)
 
     history = region.pat.send(Server.jobs.sheet(id)).history
@@ -61,7 +61,7 @@ test "a job isn't moved before the week of its last edit, or into one that's ove
     _ = region.pat.send(Server.proposals.revise(id, Edit.of(was, Terms { ..was, week: march_22 })))
     _ = move(region, id, april_5)
     expect move(region, id, march_15) fails e
-      and e.message == "Choose the week of March 22 or a later one."
+      and e.message == "It can't be moved to before the week of March 22."
     if each(true, false) {
       expect move(region, id, march_22) == (march_22, :proposed)
     } else {

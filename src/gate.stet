@@ -8,7 +8,7 @@ import ../share/weeks { Week }
 import ../share/workload { Effort, time_text }
 import ./access { Viewer }
 import ./calendar
-import ./job { Job, Reason, StoreIds, Terms }
+import ./job { Happening, Job, Reason, StoreIds, Terms }
 import ./plan { Plan, Task, save_if_it_fits }
 import ./proposals { Proposal }
 import ./roles { Role }
@@ -103,7 +103,8 @@ fn check_can_release(db: State, now: Moment, saved: Job) {
   }
 }
 
-// Moves a proposal to a later week, where it waits for another decision.
+// Moves a proposal to a later week, or a deferred one back to an earlier week. It waits there for
+// another decision.
 export mutation defer(
   user: User,
   edit db: State,
@@ -118,13 +119,23 @@ export mutation defer(
     access.permit(db, user, :decide).job(db, seen.value.id)
   proposals.check_is_waiting(saved)
   seen.check_unchanged(Proposal(id, saved))
-  calendar.check_is_open(db, tx.now, week)
-  if week <= saved.terms.week {
-    fail calls.invalid("Choose a later week than the one it's in.")
+  earliest = saved.earliest_week()
+  if week < earliest and earliest > calendar.week_at(db.time_zone, tx.now) {
+    fail calls.invalid("It can't be moved to before the week of {calendar.name_of(earliest)}.")
   }
 
-  deferred = Job { ..saved, terms: Terms { ..saved.terms, week }, status: :deferred }
-  proposals.save(edit db, tx, id, department_id, deferred, :deferred(week, reason))
+  calendar.check_is_open(db, tx.now, week)
+  if week == saved.terms.week {
+    fail calls.invalid("It's already in that week. Choose another.")
+  }
+
+  what: Happening = if week > saved.terms.week {
+    :deferred(week, reason)
+  } else {
+    :moved_back(week, reason)
+  }
+
+  proposals.save(edit db, tx, id, department_id, saved.moved_to(week), what)
 }
 
 // Takes a released job off one store's list, which frees that time. The job itself doesn't change.

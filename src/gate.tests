@@ -87,7 +87,7 @@ test "a proposal whose week is over has to be deferred, and then uses its new we
     region = set_up_region()
     id = propose_job(region.pat, region.terms("Labels", 20, 10))
     expect region.rita.send(region.deferring(id, this_week)) fails e
-      and e.message.contains("a later week")
+      and e.message.contains("already in that week")
     wait(168h)
     expect region.rita.send(region.releasing(id, [region.mall])) fails e
       and e.message.contains("week is over")

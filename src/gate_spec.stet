@@ -74,13 +74,14 @@ spec fn has_room(db: State, store_id: Str, week: Week, effort: Effort) -> Bool {
   (used + effort.fixed + effort.per_aisle * store.aisles) * 100 <= hours.units * 60
 }
 
-// A job that wasn't released now waits in this later week, and no store's week has changed.
+// A job that wasn't released now waits in this other week, and no store's week has changed. It's
+// proposed if that's the week that was asked for, and otherwise deferred.
 spec fn is_deferral(before: State, after: State, id: Str, week: Week) -> Bool {
   (some(earlier), some(later)) =
     (state.inside(before.jobs.row(id)), state.inside(after.jobs.row(id))) else return false
   earlier.status is :proposed | :deferred
-    and later.status is :deferred
-    and earlier.terms.week < week
+    and later.status == (if state.week_asked_for(earlier) == week { :proposed } else { :deferred })
+    and earlier.terms.week != week
     and later.terms == Terms { ..earlier.terms, week }
     and after.jobs.differs_only_at(before.jobs, id)
     and identical(after.plans, before.plans)

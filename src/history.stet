@@ -22,6 +22,7 @@ fn describe(db: State, viewer: Viewer, what: Happening) -> Text {
     :edited => "edited it"
     :withdrawn => "withdrew it"
     :deferred(week, _) => "deferred it to the week of {calendar.name_of(week)}"
+    :moved_back(week, _) => "moved it back to the week of {calendar.name_of(week)}"
     :released(ids) if ids.size == 1 => "released it to {viewer.store(db, ids[0]).name}"
     :released(ids) => "released it to {ids.size} stores"
     :taken_back(id, _) => "took it back from {viewer.store(db, id).name}"
@@ -30,7 +31,7 @@ fn describe(db: State, viewer: Viewer, what: Happening) -> Text {
 
 fn reason_for(what: Happening) -> Text? {
   match what {
-    :deferred(_, reason) | :taken_back(_, reason) => reason
+    :deferred(_, reason) | :moved_back(_, reason) | :taken_back(_, reason) => reason
     :proposed | :edited | :withdrawn | :released(_) => none
   }
 }

@@ -31,14 +31,44 @@ pub type Happening =
   | edited
   | withdrawn
   | deferred(to: Week, reason: Reason)
+  | moved_back(to: Week, reason: Reason)
   | released(store_ids: StoreIds)
   | taken_back(store_id: Text, reason: Reason)
 
 pub data Event { at: Moment, user_id: Text, what: Happening }
 
-pub data Job { terms: Terms, status: Status = :proposed, history: List<Event> = [] }
+// While a job is deferred, `deferred_from` is the week that its department last asked for. It's
+// none if the job was deferred before that was recorded.
+pub data Job {
+  terms: Terms,
+  status: Status = :proposed,
+  history: List<Event> = [],
+  deferred_from: Week? = none,
+}
 
 pub fn Job.is_waiting(self) -> Bool { @status is :proposed | :deferred }
+
+fn Job.asked_week(self) -> Week? {
+  if @status is :proposed { @terms.week } else { @deferred_from }
+}
+
+// The earliest week that a waiting job may be moved to. If the week that was asked for isn't known,
+// it's the earliest that the job has been deferred to since its last edit, which is later.
+pub fn Job.earliest_week(self) -> Week {
+  if @asked_week() is some(week) { return week }
+  var earliest = @terms.week
+  for event in reverse @history {
+    if event.what is :edited { break }
+    if event.what is :deferred(week, _) { earliest = min(earliest, week) }
+  }
+
+  earliest
+}
+
+pub fn Job.moved_to(self, week: Week) -> Job {
+  status: Status = if @asked_week() == week { :proposed } else { :deferred }
+  Job { ..self, terms: Terms { ..@terms, week }, status, deferred_from: @asked_week() }
+}
 
 pub data JobIndexes { waiting: store.Index<Week>, released: store.Index<Week> }
 

@@ -91,6 +91,7 @@ pub fn save(
   claim state.inside(db.jobs.row(id)) is some(saved)
     and identical(saved.terms, old changed.terms)
     and saved.status == old changed.status
+    and saved.deferred_from == old changed.deferred_from
 
   changed.history.push(Event { at: tx.now, user_id: tx.user_id, what })
   db.jobs.put(id, Private(department_id, changed))

@@ -62,6 +62,14 @@ pub State is saved_state.Stored {
     kept_releases = tx.keeps_rule("a released job never changes", stays_released)
     proved require kept_releases
 
+    // Any other change is its department's own, and leaves it proposed or withdrawn.
+    never_early = jobs.all_changes(before.jobs, (_, was, now) => keeps_to_asked_week(was, now))
+    kept_weeks = tx.keeps_rule(
+      "a job is never moved to before the week that was asked for",
+      not is_regional_manager or never_early,
+    )
+    proved require kept_weeks
+
     same_plans = plans.all_changes(before.plans, (_, _, _) => false)
     kept_gate = tx.keeps_rule(
       "only the regional manager changes a store's week",
@@ -200,6 +208,20 @@ fn keeps_release(was: Private<Job>?, now: Private<Job>?) -> Bool {
   if earlier.status is not :released { return true }
   later = inside(now) else return false
   now?.owner == was?.owner and later.terms == earlier.terms and later.status is :released
+}
+
+// This doesn't use job.stet, so that a mistake there can't pass here too.
+pub fn week_asked_for(saved: Job) -> Week? {
+  if saved.status is :proposed { saved.terms.week } else { saved.deferred_from }
+}
+
+// A job that still waits has to remember the week that was asked for, or a second move could pass
+// it.
+fn keeps_to_asked_week(was: Private<Job>?, now: Private<Job>?) -> Bool {
+  (some(earlier), some(later)) = (inside(was), inside(now)) else return true
+  if later.status is :released { return later.terms.week == earlier.terms.week }
+  asked = week_asked_for(earlier)
+  week_asked_for(later) == asked and (asked is not some(week) or later.terms.week >= week)
 }
 
 // ## Time

@@ -15,7 +15,7 @@ const labels = Terms {
 }
 
 fn job_of(department_id: Str, status: Status, terms: Terms = labels) -> Private<Job> {
-  Private(department_id, Job { terms, status })
+  Private(department_id, Job { terms, status, deferred_from: labels.week })
 }
 
 // This takes an hour at Corner.
@@ -114,6 +114,26 @@ test "only the regional manager releases or defers a job" {
   decided = job_of("pricing", each(:released, :deferred))
   expect broken_by("rita", db => db.jobs.put("waiting", decided)) == ""
   expect broken_by("pat", db => db.jobs.put("waiting", decided)).contains("releases or defers")
+}
+
+test "a job is never moved to before the week that was asked for" {
+  var before = sample_state()
+  deferred = Job { terms: Terms { ..labels, week: 13 }, status: :deferred, deferred_from: 10 }
+  before.jobs.put("waiting", Private("pricing", deferred))
+  (moved, is_allowed) = each(
+    (Job { ..deferred, terms: Terms { ..labels, week: 11 } }, true),
+    (Job { terms: labels }, true),
+    (Job { ..deferred, terms: Terms { ..labels, week: 9 } }, false),
+    (Job { ..deferred, terms: Terms { ..labels, week: 9 }, status: :released }, false),
+    (Job { terms: Terms { ..labels, week: 9 } }, false),
+    (Job { ..deferred, deferred_from: 9 }, false),
+    (Job { ..deferred, deferred_from: none }, false),
+  )
+
+  var after = copy before
+  after.jobs.put("waiting", Private("pricing", moved))
+  expect broken_between(before, after, "rita")
+    == if is_allowed { "" } else { "a job is never moved to before the week that was asked for" }
 }
 
 test "a released job never changes" {
