@@ -3,7 +3,7 @@
 A task gate for a grocery chain. It turns each head office request into each store's own hours, so that small stores aren't swamped.
 
 - **Departments** propose jobs, as fixed minutes plus minutes per aisle. As they type, they see which stores a job would overload, and which departments already use those stores' time.
-- **The regional manager** records each store's aisles and spare hours, and releases or defers each proposal. They can leave stores out of a release, give one week different hours, and take a job back from a store.
+- **The regional manager** records each store's aisles and spare hours, and releases or defers each proposal. They can move a deferred job back, leave stores out of a release, give one week different hours, and take a job back from a store.
 - **Store managers** see only the jobs released to their own store, and tick them off.
 
 NOTES.md has the rules, and the questions that the brief left open.

@@ -41,7 +41,7 @@ const for_the_regional_manager: List<Text> = [
   "/_calls/calendar/set_time_zone",
   "/_calls/departments/*",
   "/_calls/gate/*",
-  "/_calls/jobs/later_weeks",
+  "/_calls/jobs/other_weeks",
   "/_calls/people/*",
   "/_calls/stores/* except /_calls/stores/list",
 ]

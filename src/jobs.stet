@@ -29,6 +29,7 @@ pub data JobSheet {
   is_over: Bool,
   may_release: Bool,
   may_defer: Bool,
+  may_move_back: Bool,
   may_edit: Bool,
   may_copy: Bool,
 }
@@ -39,7 +40,8 @@ export query sheet(user: User, now: Now, db: State, id: Text) -> JobSheet {
   viewer = access.permit(db, user, :see_region)
   found = viewer.job(db, id)
   impacts = impacts_of(db, viewer, found)
-  is_over = found.job.terms.week < calendar.week_at(db.time_zone, now)
+  this_week = calendar.week_at(db.time_zone, now)
+  is_over = found.job.terms.week < this_week
   is_releasable =
     not is_over and found.job.status is not :withdrawn and impacts.any(it => not it.is_released)
   JobSheet {
@@ -50,6 +52,9 @@ export query sheet(user: User, now: Now, db: State, id: Text) -> JobSheet {
     is_over,
     may_release: viewer.may(:decide) and is_releasable,
     may_defer: viewer.may(:decide) and found.job.is_waiting(),
+    may_move_back: viewer.may(:decide)
+      and found.job.status is :deferred
+      and max(this_week, found.job.earliest_week()) < found.job.terms.week,
     may_edit: viewer.may(:propose) and found.job.is_waiting(),
     may_copy: viewer.may(:propose),
   }
@@ -60,13 +65,24 @@ pub data WeekFit { week: Week, overloaded: List<Text> }
 
 const weeks_offered = 13
 
-// How a job would fit in each of the next weeks that it could be deferred to.
-export query later_weeks(user: User, now: Now, db: State, id: Text) -> List<WeekFit> {
+pub type Direction = earlier | later
+
+// How a job would fit in each week that it could be moved back to, or in the next ones that it
+// could be deferred to.
+export query other_weeks(
+  user: User,
+  now: Now,
+  db: State,
+  id: Text,
+  direction: Direction,
+) -> List<WeekFit> {
   viewer = access.permit(db, user, :decide)
   var found = viewer.job(db, id), fits = List<WeekFit>()
-  this_week = calendar.week_at(db.time_zone, now)
-  first = max(this_week, found.job.terms.week + 1)
-  for week in first..min(first + weeks_offered, this_week + horizon + 1) {
+  (this_week, its_week) = (calendar.week_at(db.time_zone, now), found.job.terms.week)
+  first =
+    max(this_week, if direction is :earlier { found.job.earliest_week() } else { its_week + 1 })
+  end = if direction is :earlier { its_week } else { first + weeks_offered }
+  for week in first..min(end, this_week + horizon + 1) {
     found.job.terms.week = week
     fits.push(WeekFit { week, overloaded: overloaded_names(impacts_of(db, viewer, found)) })
   }

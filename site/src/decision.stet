@@ -1,10 +1,10 @@
-// The regional manager's choice of stores for a job, and the buttons that release or defer it.
+// The regional manager's choice of stores for a job, and the buttons that release or move it.
 import calls
 import widgets/dialog
 import widgets/toasts
 import ../../src/gate
 import ../../src/job { StoreIds }
-import ../../src/jobs { JobSheet }
+import ../../src/jobs { Direction, JobSheet }
 import ./defer_dialog { DeferDialog }
 import ./impact_table { ImpactTable, Verdict, overloaded_names }
 import ./week_names { dates_text }
@@ -12,7 +12,7 @@ import ./week_names { dates_text }
 pub view Decision(sheet: JobSheet) {
   live decision = calls.deciding_on(sheet.proposal)
   var picked: List<Text>? = none
-  var is_deferring = false
+  var moving: Direction? = none
 
   // A proposal starts with all its stores chosen, and a job that's already out with none.
   live open = sheet.impacts.filter(it => not it.is_released and sheet.may_release)
@@ -45,7 +45,10 @@ pub view Decision(sheet: JobSheet) {
       if @is_blocked and not @with_room.is_empty() {
         <button on.click={@picked = @with_room}>"Leave out overloaded stores"</button>
       }
-      if sheet.may_defer { <button on.click={@is_deferring = true}>"Defer…"</button> }
+      if sheet.may_move_back {
+        <button on.click={@moving = :earlier}>"Move earlier…"</button>
+      }
+      if sheet.may_defer { <button on.click={@moving = :later}>"Defer…"</button> }
       if sheet.may_release {
         <button
           class="primary"
@@ -65,14 +68,17 @@ pub view Decision(sheet: JobSheet) {
       on.choose={@picked = value}
     />
   }
-  if @is_deferring {
+  if @moving is some(direction) {
     <DeferDialog
       sheet={sheet}
-      on.close={@is_deferring = false}
+      direction={direction}
+      on.close={@moving = none}
       on.defer={
         await Server.gate.defer(@decision.seen, value.week, value.reason)
-        (@is_deferring, @picked) = (false, none)
-        toasts.show("Deferred to {dates_text(value.week)}.")
+        (@moving, @picked) = (none, none)
+        toasts.show(
+          "{if direction is :later { "Deferred" } else { "Moved" }} to {dates_text(value.week)}."
+        )
       }
     />
   }

@@ -1,39 +1,48 @@
-// Asks which week to defer a job to, and shows which of them have room for it.
+// Asks which week to defer a job to, or to move it back to, and shows which of them have room for
+// it.
 import widgets/dialog { Dialog }
 import ../../share/weeks { Week }
 import ../../src/job { Reason }
-import ../../src/jobs { JobSheet, WeekFit }
+import ../../src/jobs { Direction, JobSheet, WeekFit }
 import ./labels { FitBadge }
 import ./layout { Field }
 import ./week_names { dates_text }
 
 pub data Deferral { week: Week, reason: Reason }
 
-pub view DeferDialog(sheet: JobSheet, on.defer: Deferral, on.close) {
-  live later = Server.jobs.later_weeks(sheet.proposal.id)
+pub view DeferDialog(sheet: JobSheet, direction: Direction, on.defer: Deferral, on.close) {
+  live offered = Server.jobs.other_weeks(sheet.proposal.id, direction)
+  live is_later = direction is :later
 
-  <Dialog aria-label="Defer this job" on.close={on.close()}>
+  <Dialog
+    aria-label={if @is_later { "Defer this job" } else { "Move this job back" }}
+    on.close={on.close()}
+  >
     // allow(unchecked-edit): The week that starts out chosen is only a suggestion.
     <form on.submit={await on.defer(form)}>
       <hgroup>
-        <h2>"Defer to a later week"</h2>
+        <h2>
+          if @is_later { "Defer to a later week" } else { "Move to an earlier week" }
+        </h2>
         <p>"It will wait there for you to decide again."</p>
       </hgroup>
-      if @later is some(fits) {
-        <WeekChoices fits={fits}/>
+      if @offered is some(fits) {
+        <WeekChoices fits={fits} direction={direction}/>
       } else {
         <p class="skeleton">"Loading"</p>
       }
       <Field label="Tell {sheet.department.name} why" name="reason" required autocomplete="off"/>
       <footer>
-        <button class="primary">"Defer"</button>
+        <button class="primary">
+          if @is_later { "Defer" } else { "Move" }
+        </button>
         <button type="button" on.click={on.close()}>"Cancel"</button>
       </footer>
     </form>
   </Dialog>
 }
 
-view WeekChoices(fits: List<WeekFit>) {
+view WeekChoices(fits: List<WeekFit>, direction: Direction) {
   live first_with_room = fits.first_where(fit => fit.overloaded.is_empty())?.week
 
   <fieldset name="week" class="week-choices" aria-label="Week">
@@ -51,7 +60,12 @@ view WeekChoices(fits: List<WeekFit>) {
       </label>
     }
     if fits.is_empty() {
-      <p class="muted">"It's already in the last week that can be planned."</p>
+      <p class="muted">
+        match direction {
+          :later => "It's already in the last week that can be planned."
+          :earlier => "It's already in the earliest week that it can have."
+        }
+      </p>
     }
   </fieldset>
 }
