@@ -33,16 +33,15 @@
 - No two stores share a name, and no two departments do, whatever the capitals. They can be renamed, but not removed.
 - A store has 1 to 500 aisles, and 0 to 1,000 spare hours a week, to the quarter hour.
 - A week turns on Monday at midnight in the region's time zone, which is UTC until the regional manager sets it.
-- If the server's clock is set back, a week that was over opens again. If a store changed in between, that week shows its old aisles and hours until its next change, and may really be overloaded. Every change to it has to fit the new ones, so the week may need more hours before a job can be taken back.
+- If the server's clock is set back, a week that was over opens again. If a store changed in between, that week shows its old aisles and hours until its next change, and may really be overloaded. Every change to it has to fit the new ones, so the week may need more hours before a job can be taken back, and the refusal says how many.
 - A job belongs to one week, Monday to Sunday. A department can ask for the same job for several weeks running, and each week is then decided by itself.
 - The department says which stores it wants. The regional manager releases to all or some of those, and can't add others.
 - A job is for this week or one of the next 52, and takes at least a minute. It can have up to 6,000 fixed minutes and 600 per aisle, in whole minutes, and be proposed for up to 13 weeks at once.
 - A job that repeats is previewed in each store's tightest week, so a warning covers all its weeks. There's no preview until both numbers of minutes can be read, and those weeks' loads have come.
-- A deferred job that its department edits becomes a fresh proposal, for whichever week they then ask for. A save that asks for the same as before isn't an edit, whatever order its stores were ticked in.
+- A deferred job that its department edits becomes a fresh proposal, for whichever week they then ask for, even the one that it was deferred to. A save that asks for the same as before isn't an edit, whatever order its stores were ticked in.
 - A job may fill a store's spare time exactly. Proposals hold no time until they're released.
 - Deferring moves a proposal to a later week, with a reason, and it waits there for another decision. A proposal whose week is over has to be deferred or edited before it can be released.
 - The regional manager can move a deferred job back, with a reason, to any week that isn't over and isn't before the one that its department last asked for. In that one it's proposed again. It still waits for a release, and its history shows the move.
-- An edit asks for whichever week the form then has, even one that the job was deferred to.
 - A job that was deferred before the week asked for was recorded can go back as far as the earliest week that its history shows since its last edit. It's still deferred there, since that isn't the week that was asked for.
 - A proposal can't be turned down for good. The regional manager defers it with a reason, and its department can withdraw it.
 - A store that was left out of a release can be given the job later, until the job's week is over.

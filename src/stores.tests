@@ -212,7 +212,7 @@ test "a week that a fast clock kept from a store's change can still be lightened
     taking_back = Server.gate.take_back(signs, region.corner, "Too much")
     expect region.rita.send(taking_back) fails e
       and e.message
-        == "Corner has changed, and would still be over by 1 h. Give that week more hours first."
+        == "Corner has changed, and would still be over by 1 h. Give that week 3.25 hours first."
     _ = region.rita.send(adjusting_corner(region, none, 3.25))
     region.rita.send(taking_back)
     expect region.used()[0] == 180
