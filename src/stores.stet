@@ -148,16 +148,16 @@ fn save_plan(edit db: State, viewer: Viewer, id: Str, week: Week, present: Plan,
 
 // A way out that's taken before the change has to be accepted in the week as it is at present.
 fn overload_text(week: Week, present: Plan, wanted: Plan, done: List<Task>) -> Text {
-  overload = "That would overload the store by {time_text(-wanted.left())} in the week of {calendar.name_of(week)}"
+  overload = "That would overload the store by {time_text(-wanted.left())} in the week of {calendar.name_of(week)}."
   can_take_back = present.left() >= 0 and Plan { ..wanted, tasks: done }.left() >= 0
   hours = wanted.least_hours() else {
-    return if can_take_back { "{overload}. Take jobs back from it first." } else { "{overload}." }
+    return if can_take_back { "{overload} Take jobs back from it first." } else { overload }
   }
 
-  need = "{overload}, which needs at least {time_text(minutes_in(hours))}."
+  need = "{overload} That week needs at least {time_text(minutes_in(hours))}."
   or_take_back = if can_take_back { ", or take jobs back from it" } else { "" }
   if present.used() <= minutes_in(hours) {
-    "{need} Give that week {hours} hours{or_take_back}."
+    "{need} Give it {hours} hours{or_take_back}."
   } else if not wanted.is_adjusted {
     // The store is losing aisles too, so these hours are only enough as part of the same change.
     "{need} Enter {hours} spare hours a week{or_take_back}."

@@ -111,10 +111,10 @@ test "a refusal gives the hours that the week needs, and doesn't offer a ticked 
     region.cora.send(region.ticking(region.release_new("Labels", 20, 20)))
     expect change_corner(region, 4, 1) fails e
       and e.message
-        == "That would overload the store by 40 min in the week of March 1, which needs at least 1 h 45 min. Give that week 1.75 hours."
+        == "That would overload the store by 40 min in the week of March 1. That week needs at least 1 h 45 min. Give it 1.75 hours."
     expect change_corner(region, 6, 2) fails e
       and e.message
-        == "That would overload the store by 20 min in the week of March 1, which needs at least 2 h 30 min. Give that week 2.50 hours."
+        == "That would overload the store by 20 min in the week of March 1. That week needs at least 2 h 30 min. Give it 2.50 hours."
 
     _ = region.rita.send(adjusting_corner(region, none, 1.75))
     change_corner(region, 4, 1)
@@ -130,10 +130,10 @@ test "a refusal only suggests taking jobs back if the unticked ones would free e
     _ = region.release_new("Signs", 40, 0)
     expect change_corner(region, 4, 1) fails e
       and e.message
-        == "That would overload the store by 40 min in the week of March 1, which needs at least 1 h 45 min. Give that week 1.75 hours, or take jobs back from it."
+        == "That would overload the store by 40 min in the week of March 1. That week needs at least 1 h 45 min. Give it 1.75 hours, or take jobs back from it."
     expect change_corner(region, 4, 0.75) fails e
       and e.message
-        == "That would overload the store by 55 min in the week of March 1, which needs at least 1 h 45 min. Give that week 1.75 hours."
+        == "That would overload the store by 55 min in the week of March 1. That week needs at least 1 h 45 min. Give it 1.75 hours."
   })
 }
 
@@ -153,7 +153,7 @@ test "a refusal gives no hours that a week can't have, or can't be given with it
       and e.message == "That would overload the store by 2 h 5 min in the week of March 1."
 
     expect change_corner(region, 2, 4) fails e
-      and e.message.ends_with("which needs at least 4 h 15 min. Enter 4.25 spare hours a week.")
+      and e.message.ends_with("That week needs at least 4 h 15 min. Enter 4.25 spare hours a week.")
     change_corner(region, 2, 4.25)
   })
 }
@@ -167,7 +167,7 @@ test "a week that's already overloaded isn't offered a way out that would itself
     move_clock(168h)
     change_corner(region, 8, 2)
     move_clock(-168h)
-    expect change_corner(region, 9, 2) fails e and e.message.ends_with("Give that week 3.50 hours.")
+    expect change_corner(region, 9, 2) fails e and e.message.ends_with("Give it 3.50 hours.")
     expect change_corner(region, 5, 2) fails e and e.message.ends_with("needs at least 2 h 15 min.")
   })
 }
@@ -194,10 +194,7 @@ test "the store's form shows why a change is refused, and the way out" with scen
     tab.click("Edit Corner")
     tab.type("Spare hours a week", "1")
     tab.click("Save")
-    expect tab.has_text(
-      css("dialog"),
-      "at least 1 h 45 min. Give that week 1.75 hours, or take jobs back",
-    )
+    expect tab.has_text(css("dialog"), "at least 1 h 45 min. Give it 1.75 hours, or take jobs back")
   })
 }
 

@@ -130,7 +130,7 @@ test "every way out that a refusal suggests clears the week that it names" (seed
       used = work.sum(it => it.0)
       (excess, needed) = (used - spare.units * 60 / 100, used.ceil_div(15))
       offered = WayOut.all.filter(it => match it {
-        :own_hours => refusal.contains("Give that week {hours(needed)} hours")
+        :own_hours => refusal.contains("Give it {hours(needed)} hours")
         :usual_hours => refusal.contains("Enter {hours(needed)} spare hours a week")
         :taking_back => refusal.contains(" back ")
       })
