@@ -173,7 +173,12 @@ export mutation take_back(
   // Less work may not fit, if the store changed while a fast clock had this week as over.
   if not save_if_it_fits(edit db, store_id, week, plan) {
     overload = "would still be over by {time_text(-plan.left())}"
-    way_out = if present.least_hours() is some(hours) { " Give that week {hours} hours first." } else { "" }
+    way_out = if present.least_hours() is some(hours) {
+      " Give that week {hours} hours first."
+    } else {
+      ""
+    }
+
     fail calls.invalid("{store.name} has changed, and {overload}.{way_out}")
   }
 
