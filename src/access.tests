@@ -117,10 +117,17 @@ fn set_up_search(name: Str) -> Customer {
 
   _ = proposer.send(Server.account.rename(Edit.of(name, "Dr {name}")))
 
+  (mover, mover_id) = invited("moved-{name}", :regional_manager)
+  mover.send(Server.people.invite("Guest", "guest-{name}@example.com", :waiting))
+  _ = rita.send(Server.people.move(mover_id, Seen.of(Seat.regional_manager), :waiting))
+
   terms = proposal(proposer, waiting.id).terms
   id = propose_job(proposer, terms)
   _ = proposer.send(Server.proposals.revise(id, Edit.of(terms, Terms { ..terms, title: "Edited" })))
-  rita.send(Server.gate.defer(Seen.of(proposal(rita, id)), this_week + 1, "Busy"))
+  for week in [this_week + 2, this_week + 1] {
+    rita.send(Server.gate.defer(Seen.of(proposal(rita, id)), week, "Busy"))
+  }
+
   proposer.send(Server.proposals.withdraw(Seen.of(proposal(proposer, id))))
 
   released = copy proposer.send(Server.board.of_week(none)).released[0]
