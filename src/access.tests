@@ -111,9 +111,13 @@ fn set_up_search(name: Str) -> Customer {
     Server.calendar.set_time_zone(Edit.of(zone, if zone == "UTC" { "Asia/Tokyo" } else { "UTC" }))
   )
   waiting = copy proposer.send(Server.board.of_week(none)).waiting[0]
-  _ = rita.send(
-    Server.departments.rename(waiting.department.id, Edit.of("Team {name}", "Office {name}"))
-  )
+
+  // The name is changed back, so that the search can send the first change again.
+  for (was, now) in [("Team", "Office"), ("Office", "Team")] {
+    _ = rita.send(
+      Server.departments.rename(waiting.department.id, Edit.of("{was} {name}", "{now} {name}"))
+    )
+  }
 
   _ = proposer.send(Server.account.rename(Edit.of(name, "Dr {name}")))
 
