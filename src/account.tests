@@ -1,5 +1,5 @@
 // Scenes get their users from `joined`, `signed_in` and `join_by_form`, and from people.tests.
-import test_tabs { BrowserTab, open_tab }
+import test_tabs { BrowserTab, css, open_tab }
 import server/scenarios {
   Checkpoint, Reply, TestClient, anonymous, as_user, becomes_true, checkpoint, last_as_reply,
 }
@@ -87,5 +87,15 @@ test "someone changes their own name" with scenarios, test_tabs {
     tab.type("Your name", "Rita Okafor")
     tab.click("Change name")
     expect tab.has_text("Your menu", "Rita Okafor")
+  })
+}
+
+test "the header says “Regional manager” once, with or without a name" with scenarios, test_tabs {
+  play(() => {
+    tab = signed_in("admin").open_tab("/account")
+    expect tab.texts(css(".who")) == ["Regional manager"]
+    tab.type("Your name", "Rita Okafor")
+    tab.click("Change name")
+    expect tab.texts(css(".who small")) == ["Regional manager"]
   })
 }

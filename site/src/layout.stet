@@ -47,7 +47,10 @@ pub view Shell(children: view()) in Layout {
         <menus.Menu class="ghost" aria-label="Your menu">
           view label() {
             <Avatar name={@me.name}/>
-            <span class="who">{@me.name}<small>{@me.place.name}</small></span>
+            <span class="who">
+              {@me.name}
+              if @me.place.name != @me.name { <small>{@me.place.name}</small> }
+            </span>
           }
           <menus.MenuLink href="/account">"Your account"</menus.MenuLink>
           <menus.MenuItem on.click={Server.sign_out("/")}>"Sign out"</menus.MenuItem>
