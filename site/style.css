@@ -37,6 +37,7 @@ h1 { overflow-wrap: anywhere }
 
 .store-name { display: grid; line-height: 1.3 }
 .store-name small { font-weight: 400 }
+.store-week { display: block }
 .store-choice { display: flex; align-items: center; gap: .75rem }
 .bar-cell { width: 50%; white-space: normal }
 tr:has(.overloaded) { --row-background: color-mix(in srgb, var(--destructive-soft) 45%, var(--background)) }

@@ -5,11 +5,11 @@ import ./access { FoundJob, Viewer }
 import ./calendar
 import ./departments { DepartmentTag }
 import ./job { Status }
-import ./jobs
+import ./jobs { Tally }
 import ./loads { Load }
 import ./state { State }
 
-// Once a job is released, its figures count only the stores that have it.
+// On a board, a released job's figures count only the stores that have it in that week.
 pub data JobSummary {
   key id: Text,
   title: Text,
@@ -18,6 +18,7 @@ pub data JobSummary {
   status: Status,
   store_count: Int,
   done_count: Int,
+  outstanding_count: Int,
   minutes: Int,
   overloaded: List<Text>,
 }
@@ -50,7 +51,7 @@ export query of_week(user: User, now: Now, db: State, wanted: Week?) -> Board {
   for found in viewer.waiting_jobs(db) {
     due = max(found.job.terms.week, this_week)
     if week == due or week == found.job.terms.week {
-      waiting.push(summary(db, viewer, found))
+      waiting.push(overall(db, viewer, found, this_week))
     } else {
       elsewhere.get_or_insert(due, 0) += 1
     }
@@ -59,7 +60,7 @@ export query of_week(user: User, now: Now, db: State, wanted: Week?) -> Board {
   Board {
     week,
     waiting,
-    released: viewer.released_jobs(db, week).map(found => summary(db, viewer, found)),
+    released: viewer.released_jobs(db, week).map(found => in_week(db, viewer, found, this_week)),
     elsewhere: elsewhere.map((due, count) => Backlog { week: due, count }),
     loads: loads.of_every_store(db, viewer, week),
   }
@@ -71,26 +72,40 @@ export query every_job(user: User, now: Now, db: State, with_older: Bool) -> Lis
   }
 
   viewer = access.permit(db, user, :see_region)
-  since = if with_older { 0 } else { calendar.week_at(db.time_zone, now) - recent_weeks }
+  this_week = calendar.week_at(db.time_zone, now)
+  since = if with_older { 0 } else { this_week - recent_weeks }
   viewer.jobs(db)
     .filter(found => found.job.terms.week >= since)
-    .map(found => summary(db, viewer, found))
+    .map(found => overall(db, viewer, found, this_week))
 }
 
-fn summary(db: State, viewer: Viewer, found: FoundJob) -> JobSummary {
+fn overall(db: State, viewer: Viewer, found: FoundJob, this_week: Week) -> JobSummary {
   claim if succeeds { result.id == found.id }
 
-  impacts = jobs.impacts_of(db, viewer, found)
-  counted = impacts.filter(it => it.is_released or found.job.status is not :released)
+  impacts = jobs.impacts_of(db, viewer, found, this_week)
+  var shown = summary(db, viewer, found, jobs.tally_of(impacts))
+  if found.job.status is not :released { shown.overloaded = jobs.overloaded_names(impacts) }
+  shown
+}
+
+fn in_week(db: State, viewer: Viewer, found: FoundJob, this_week: Week) -> JobSummary {
+  claim if succeeds { result.id == found.id }
+
+  impacts = jobs.impacts_of(db, viewer, found, this_week).filter(it => it.is_released)
+  summary(db, viewer, found, Tally { ..jobs.tally_of(impacts), outstanding: 0 })
+}
+
+fn summary(db: State, viewer: Viewer, found: FoundJob, tally: Tally) -> JobSummary {
   JobSummary {
     id: found.id,
     title: found.job.terms.title,
     department: departments.tag(db, viewer, found.department_id),
     week: found.job.terms.week,
     status: found.job.status,
-    store_count: counted.size,
-    done_count: counted.count(it => it.done is not none),
-    minutes: counted.sum(it => it.minutes),
-    overloaded: jobs.overloaded_names(counted),
+    store_count: tally.stores,
+    done_count: tally.done,
+    outstanding_count: tally.outstanding,
+    minutes: tally.minutes,
+    overloaded: [],
   }
 }

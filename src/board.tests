@@ -72,7 +72,7 @@ test "the list of jobs has the latest weeks first, and old ones when asked" with
     tab = region.sam.open_tab("/jobs")
     expect tab.texts(css(".row-link")) == ["Drill", "Drill", "Signs", "Drill"]
     expect tab.texts(css("td:nth-child(3)"))[..3] == ["Mar 15, 2027", "Mar 8, 2027", "Mar 1, 2027"]
-    expect tab.texts(css("td:nth-child(6)"))[2..] == ["25 min", "2 h 2 min"]
+    expect tab.texts(css("td:nth-child(6)"))[2..] == ["34 min", "2 h 2 min"]
     tab.close()
 
     wait(168h * 9)

@@ -142,7 +142,7 @@ test "the regional manager leaves out an overloaded store, and releases to it on
     tab.click("Release…")
     tab.click("Release")
     expect region.used() == [60, 310]
-      and tab.texts(css(".stats dd"))[2..] == ["1 h 30 min", "0 of 1"]
+      and tab.texts(css(".stats dd"))[2..] == ["3 h", "0 of 2", "1 outstanding"]
 
     region.rita.send(Server.gate.take_back(labels, region.corner, "The drill comes first"))
     tab.click("Corner")

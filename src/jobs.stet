@@ -9,22 +9,38 @@ import ./departments { DepartmentTag }
 import ./history { HistoryLine }
 import ./loads { Load }
 import ./proposals { Proposal }
+import ./standing { Standing }
 import ./state { State }
 
 // What a job means for one store. `left` is the spare time that remains with the job counted once,
 // whether or not the store has it yet. It's negative if the job would overload the store.
+// `standing` is none until the job is released.
 pub data Impact {
   load: Load,
   minutes: Int,
   left: Int,
   is_released: Bool = false,
   done: Done? = none,
+  standing: Standing? = none,
+}
+
+// A job's figures, which count each store once.
+pub data Tally { stores: Int, done: Int, outstanding: Int, minutes: Int }
+
+pub fn tally_of(impacts: [Impact]) -> Tally {
+  Tally {
+    stores: impacts.size,
+    done: impacts.count(it => it.standing is some(:done)),
+    outstanding: impacts.count(it => it.standing is some(:outstanding(_))),
+    minutes: impacts.sum(it => it.minutes),
+  }
 }
 
 pub data JobSheet {
   proposal: Proposal,
   department: DepartmentTag,
   impacts: List<Impact>,
+  tally: Tally,
   history: List<HistoryLine>,
   is_over: Bool,
   may_release: Bool,
@@ -39,14 +55,15 @@ export query sheet(user: User, now: Now, db: State, id: Text) -> JobSheet {
 
   viewer = access.permit(db, user, :see_region)
   found = viewer.job(db, id)
-  impacts = impacts_of(db, viewer, found)
   this_week = calendar.week_at(db.time_zone, now)
+  impacts = impacts_of(db, viewer, found, this_week)
   is_over = found.job.terms.week < this_week
   is_releasable =
     not is_over and found.job.status is not :withdrawn and impacts.any(it => not it.is_released)
   JobSheet {
     proposal: Proposal(id, found.job),
     department: departments.tag(db, viewer, found.department_id),
+    tally: tally_of(impacts),
     impacts,
     history: history.of_job(db, viewer, found.job),
     is_over,
@@ -84,7 +101,8 @@ export query other_weeks(
   end = if direction is :earlier { its_week } else { first + weeks_offered }
   for week in first..min(end, this_week + horizon + 1) {
     found.job.terms.week = week
-    fits.push(WeekFit { week, overloaded: overloaded_names(impacts_of(db, viewer, found)) })
+    impacts = impacts_of(db, viewer, found, this_week)
+    fits.push(WeekFit { week, overloaded: overloaded_names(impacts) })
   }
 
   fits
@@ -94,12 +112,20 @@ pub fn overloaded_names(impacts: [Impact]) -> List<Text> {
   impacts.filter(it => it.left < 0).map(it => it.load.name).sorted()
 }
 
-pub fn impacts_of(db: State, viewer: Viewer, found: FoundJob) -> List<Impact> {
-  terms = found.job.terms
+pub fn impacts_of(db: State, viewer: Viewer, found: FoundJob, this_week: Week) -> List<Impact> {
+  (terms, is_out) = (found.job.terms, found.job.status is :released)
   terms.store_ids.map(store_id => {
     load = loads.of_store(db, viewer, store_id, terms.week)
-    minutes = minutes_for(terms.effort, load.aisles)
     is_released = viewer.plan(db, store_id, terms.week).has(found.id)
+
+    // A store that has yet to be given a released job would do it with the aisles that it has now.
+    aisles = if is_out and not is_released {
+      viewer.store(db, store_id).aisles
+    } else {
+      load.aisles
+    }
+
+    minutes = minutes_for(terms.effort, aisles)
     left = load.spare - load.used - (if is_released { 0 } else { minutes })
     Impact {
       load,
@@ -107,6 +133,11 @@ pub fn impacts_of(db: State, viewer: Viewer, found: FoundJob) -> List<Impact> {
       left,
       is_released,
       done: checklist.done_at(db, viewer, store_id, found.id),
+      standing: if is_out {
+        standing.of_store(db, viewer, found, store_id, this_week)
+      } else {
+        none
+      },
     }
   })
 }

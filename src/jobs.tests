@@ -1,5 +1,6 @@
 import test_tabs { BrowserTab, css }
 import server/scenarios
+import ./gate
 import ./main { play }
 import ./region { Region, propose_job, set_up_region }
 
@@ -64,5 +65,27 @@ test "a department can find out by keyboard who ticked a job off, and when"
 
     scenarios.wait(1s)
     expect tab.screen().contains("cora, Mar 1, 2027")
+  })
+}
+
+test "a job counts every store that it was proposed for, and says why one is outstanding"
+    with scenarios, test_tabs {
+  play(() => {
+    region = set_up_region()
+    id = propose_job(region.pat, region.terms("Labels", 20, 10))
+    region.rita.send(region.releasing(id, [region.mall]))
+    tab = region.pat.open_tab("/jobs/{id}")
+    expect tab.texts(css(".stats dd"))[2..] == ["4 h 40 min", "0 of 2", "1 outstanding"]
+    expect tab.texts(css(".outcome")) == ["Left out", "To do"]
+    expect tab.texts(css(".store-week")) == ["Week of Mar 1"]
+
+    region.rita.send(region.releasing(id, [region.corner]))
+    region.rita.send(Server.gate.take_back(id, region.corner, "Short of staff"))
+    scenarios.wait(168h)
+    tab.reload()
+    expect tab.texts(css(".outcome")) == ["Taken back", "Not done"]
+    tab.visit("/jobs")
+    expect tab.texts(css("td:nth-child(5) .badge")) == ["0 of 2 done", "2 outstanding"]
+    expect tab.texts(css("td:nth-child(6)")) == ["4 h 40 min"]
   })
 }

@@ -340,19 +340,33 @@ fn World.expect_checklists(self, model: Model, store: Int) {
   }
 }
 
-// A job's figures count the stores that have it, or before its release, those that it's for.
+fn Model.is_outstanding(self, store: Int, job: Int) -> Bool {
+  ModelJob { request, status, .. } = @jobs[job]
+  is_missed = request.week < @week() and not @ticks.has((store, job))
+  status is :released and request.stores.has(store) and (is_missed or not @has(store, job))
+}
+
+// What a job adds to its total for this store.
+fn Model.counted_minutes(self, store: Int, job: Int) -> Int {
+  ModelJob { request, status, .. } = @jobs[job]
+  if status is not :released or @has(store, job) { return @minutes(store, job) }
+  request.fixed + request.per_aisle * @sizes[store].aisles
+}
+
+// A job's figures count the stores that it's for.
 fn Model.expect_summary(self, job: Int, summary: board.JobSummary) {
   ModelJob { request, status, .. } = @jobs[job]
-  stores = request.stores.filter(store => status is not :released or @has(store, job))
+  stores = request.stores
   full = stores.filter(store => {
-    not @has(store, job)
+    status is not :released
       and @used(store, request.week) + @minutes(store, job) > @spare(store, request.week)
   })
 
   expect (summary.title, summary.week, summary.status)
     == ("Job {job}", this_week + request.week, status)
   expect summary.store_count == stores.size
-    and summary.minutes == stores.sum(store => @minutes(store, job))
+    and summary.minutes == stores.sum(store => @counted_minutes(store, job))
+  expect summary.outstanding_count == stores.count(store => @is_outstanding(store, job))
   expect summary.done_count == stores.count(store => @ticks.has((store, job)))
   expect summary.overloaded == full.sorted().map(store => details(store, @sizes[store]).name)
 }

@@ -6,7 +6,7 @@ import locale
 import extra/data_table { column }
 import ../../share/workload { time_text }
 import ../../src/jobs { Impact }
-import ./labels { StoreName }
+import ./labels { StoreName, cause_text }
 import ./layout { PageButtons }
 import ./load_bar { BarKey, LoadBar }
 import ./week_names { monday_text }
@@ -79,8 +79,10 @@ view Outcome(impact: Impact, is_chosen: Bool) {
       >
         "Done"
       </span>
-    } else if impact.is_released {
+    } else if impact.standing is some(:to_do) {
       <span class="badge">"To do"</span>
+    } else if not is_chosen and impact.standing is some(:outstanding(cause)) {
+      <span class="badge warning">{cause_text(cause)}</span>
     } else if not is_chosen {
       <span class="muted">"Left out"</span>
     } else if impact.left < 0 {
@@ -89,6 +91,9 @@ view Outcome(impact: Impact, is_chosen: Bool) {
       <span class="success">"{time_text(impact.left)} left"</span>
     }
   </span>
+  if impact.is_released {
+    <small class="muted store-week">"Week of {monday_text(impact.load.week)}"</small>
+  }
 }
 
 view StoreBox(impact: Impact, chosen: List<Text>, on.choose: List<Text>) {

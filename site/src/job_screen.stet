@@ -91,22 +91,22 @@ view Standing(sheet: JobSheet) {
   }
 }
 
-// Once a job is released, only the stores that have it count.
 view JobFigures(sheet: JobSheet) {
   live week = sheet.proposal.terms.week
-  live is_released = sheet.proposal.status is :released
-  live counted = sheet.impacts.filter(it => it.is_released or not @is_released)
+  live tally = sheet.tally
 
   <dl class="stats">
     <div><dt>"Week"</dt><dd><a href="/week?of={monday_of(@week)}">{dates_text(@week)}</a></dd></div>
     <div><dt>"Each store spends"</dt><dd>{effort_text(sheet.proposal.terms.effort)}</dd></div>
     <div>
-      <dt>"Across {@counted.size.with_noun("store", "stores")}"</dt>
-      <dd>{time_text(@counted.sum(it => it.minutes))}</dd>
+      <dt>"Across {@tally.stores.with_noun("store", "stores")}"</dt>
+      <dd>{time_text(@tally.minutes)}</dd>
     </div>
-    if @is_released {
+    if sheet.proposal.status is :released {
       <div>
-        <dt>"Done"</dt><dd>"{@counted.count(it => it.done is not none)} of {@counted.size}"</dd>
+        <dt>"Done"</dt>
+        <dd>"{@tally.done} of {@tally.stores}"</dd>
+        if @tally.outstanding > 0 { <dd>"{@tally.outstanding} outstanding"</dd> }
       </div>
     }
   </dl>

@@ -6,6 +6,7 @@ import ../../src/board { JobSummary }
 import ../../src/departments { DepartmentTag }
 import ../../src/job { Status }
 import ../../src/loads { Load }
+import ../../src/standing { Cause }
 
 pub view DepartmentLabel(department: DepartmentTag) {
   <span class="department color-{department.color}">{department.name}</span>
@@ -47,11 +48,23 @@ pub view JobOutlook(job: JobSummary, this_week: Week) {
     </span>
     :proposed | :deferred => <FitBadge overloaded={job.overloaded}/>
     :released if job.store_count == 0 => <span class="badge">"Taken back"</span>
-    :released => <span class="badge" class.success={job.done_count == job.store_count}>
-      "{job.done_count} of {job.store_count} done"
-    </span>
+    :released => {
+      <span class="badge" class.success={job.done_count == job.store_count}>
+        "{job.done_count} of {job.store_count} done"
+      </span>
+      if job.outstanding_count > 0 {
+        " "
+        <span class="badge warning">"{job.outstanding_count} outstanding"</span>
+      }
+    }
     :withdrawn => {}
   }
+}
+
+pub table cause_text(cause: Cause) -> Str {
+  :left_out => "Left out"
+  :taken_back => "Taken back"
+  :not_done => "Not done"
 }
 
 pub fn effort_text(effort: Effort) -> Text {
