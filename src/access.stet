@@ -158,6 +158,13 @@ pub fn Viewer.released_jobs(self, db: State, week: Week) -> List<FoundJob> {
   db.jobs.all_with_key(it => it.released, week).keys().filter_map(id => @find_job(db, id))
 }
 
+// These are in the order of their weeks.
+pub fn Viewer.all_released_jobs(self, db: State) -> List<FoundJob> {
+  claim every found in result { @may_read(db, found.id) }
+
+  db.jobs.all_by(it => it.released).keys().filter_map(id => @find_job(db, id))
+}
+
 // The part of a job that a store is told.
 pub data Brief { title: Text, instructions: Text }
 

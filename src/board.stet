@@ -7,6 +7,7 @@ import ./departments { DepartmentTag }
 import ./job { Status }
 import ./jobs { Tally }
 import ./loads { Load }
+import ./outstanding
 import ./state { State }
 
 // On a board, a released job's figures count only the stores that have it in that week.
@@ -26,12 +27,14 @@ pub data JobSummary {
 pub data Backlog { key week: Week, count: Int }
 
 // A proposal whose week is over also waits on the present week's board, so that it isn't forgotten.
-// `elsewhere` counts the proposals that wait on other boards.
+// `elsewhere` counts the proposals that wait on other boards. Only the present week's board
+// counts what's outstanding.
 pub data Board {
   week: Week,
   waiting: List<JobSummary>,
   released: List<JobSummary>,
   elsewhere: List<Backlog>,
+  outstanding: Int?,
   loads: List<Load>,
 }
 
@@ -62,6 +65,7 @@ export query of_week(user: User, now: Now, db: State, wanted: Week?) -> Board {
     waiting,
     released: viewer.released_jobs(db, week).map(found => in_week(db, viewer, found, this_week)),
     elsewhere: elsewhere.map((due, count) => Backlog { week: due, count }),
+    outstanding: if week == this_week { outstanding.count(db, viewer, this_week) } else { none },
     loads: loads.of_every_store(db, viewer, week),
   }
 }

@@ -98,6 +98,7 @@ test "every tooltip on every screen can be reached by keyboard" with test_tabs {
       "/week",
       "/week?of=2027-03-08",
       "/jobs",
+      "/outstanding",
       "/stores",
       "/stores/{region.corner}",
       "/departments",

@@ -1,17 +1,20 @@
 // The small region that most scenes begin with.
-import calls { ExportCall, Seen }
+import calls { Edit, ExportCall, Seen }
+import extra/data_table { Query }
 import server/scenarios { TestClient }
 import ../share/weeks { Week }
-import ../share/workload { Effort }
+import ../share/workload { Effort, SpareHours }
 import ./account { signed_in }
+import ./calendar
 import ./checklist
 import ./departments
 import ./gate
 import ./job { Terms }
 import ./loads
+import ./outstanding
 import ./people { invited }
 import ./proposals { NewJob, Proposal }
-import ./stores { StoreDetails }
+import ./stores { StoreDetails, WeekHours }
 
 // A scene starts on Monday, March 1, 2027.
 pub const this_week: Week = 2_982
@@ -90,4 +93,35 @@ pub fn Region.release_new(
 // The minutes that are in use at Corner and at Mall.
 pub fn Region.used(self, week: Week = this_week) -> List<Int> {
   @rita.send(Server.loads.tightest(week, 1)).map(load => load.used)
+}
+
+// Has Pricing propose Labels, which takes 1 h at Corner and 3 h 40 min at Mall, and releases it to
+// these stores.
+pub fn Region.release_labels(self, store_ids: List<Text>) -> Text {
+  id = propose_job(@pat, @terms("Labels", 20, 10))
+  @rita.send(@releasing(id, store_ids))
+  id
+}
+
+// Gives hours of its own to a week that has the store's usual ones.
+pub fn Region.give_hours(self, store_id: Str, week: Week, hours: SpareHours) {
+  change = Edit.of(WeekHours { hours: none }, WeekHours { hours })
+  _ = @rita.send(Server.stores.adjust_week(store_id, week, change))
+}
+
+pub fn Region.changing_corner(
+  self,
+  aisles: Int,
+  spare_hours: SpareHours,
+) -> ExportCall<StoreDetails> {
+  was = copy @rita.send(Server.stores.list())[0].details
+  Server.stores.update(@corner, Edit.of(was, StoreDetails { ..was, aisles, spare_hours }))
+}
+
+// The rows on the first page of someone's Outstanding.
+pub fn outstanding_rows(member: TestClient) -> List<Text> {
+  member.send(Server.outstanding.list(Query {})).page.rows.map(row => {
+    room: Text = if row.first_room is some(week) { calendar.name_of(week) } else { "no room" }
+    "{row.title}, {row.store_name}, {row.cause.name}, {row.minutes}, {room}"
+  })
 }

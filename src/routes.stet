@@ -10,6 +10,7 @@ import ./departments
 import ./gate
 import ./jobs
 import ./loads
+import ./outstanding
 import ./people
 import ./proposals
 import ./reset
@@ -32,6 +33,7 @@ pub fn add(edit router: backend.Router) {
   gate.add_routes(edit router)
   jobs.add_routes(edit router)
   loads.add_routes(edit router)
+  outstanding.add_routes(edit router)
   people.add_routes(edit router)
   proposals.add_routes(edit router)
   reset.add_routes(edit router)

@@ -1,5 +1,5 @@
-// How each store stands on a released job. This is worked out whenever it's asked for, so it follows
-// the clock, and covers jobs of any age.
+// How each store stands on a released job. This is worked out whenever it's asked for, so it
+// follows the clock, and covers jobs of any age.
 import ../share/weeks { Week }
 import ./access { FoundJob, Viewer }
 import ./state { State }

@@ -8,6 +8,7 @@ import ./departments_screen
 import ./home_screen
 import ./job_screen
 import ./jobs_screen
+import ./outstanding_screen
 import ./people_screen
 import ./proposal_screens
 import ./reset_screens

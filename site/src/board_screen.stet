@@ -57,6 +57,12 @@ view BoardScreen(edit of: Date? = none) at "/week" in Shell {
         this_week={@me.this_week}
         empty="Nothing has been released for this week."
       />
+      if @shown.outstanding is some(count) {
+        <p class="row muted outstanding">
+          "Jobs that stores have missed, in any week:"
+          <a href="/outstanding">"{count.with_commas()} outstanding"</a>
+        </p>
+      }
     </section>
   </div>
   <section>

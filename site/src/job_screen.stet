@@ -106,7 +106,9 @@ view JobFigures(sheet: JobSheet) {
       <div>
         <dt>"Done"</dt>
         <dd>"{@tally.done} of {@tally.stores}"</dd>
-        if @tally.outstanding > 0 { <dd>"{@tally.outstanding} outstanding"</dd> }
+        if @tally.outstanding > 0 {
+          <dd><a href="/outstanding">"{@tally.outstanding} outstanding"</a></dd>
+        }
       </div>
     }
   </dl>

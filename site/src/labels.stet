@@ -62,9 +62,9 @@ pub view JobOutlook(job: JobSummary, this_week: Week) {
 }
 
 pub table cause_text(cause: Cause) -> Str {
-  :left_out => "Left out"
+  :left_out   => "Left out"
   :taken_back => "Taken back"
-  :not_done => "Not done"
+  :not_done   => "Not done"
 }
 
 pub fn effort_text(effort: Effort) -> Text {

@@ -70,6 +70,7 @@ view Navigation(seat: Seat) {
   <nav>
     <NavLink to="week"><Icon name={icons.calendar_days}/>"Week"</NavLink>
     <NavLink to="jobs"><Icon name={icons.clipboard_list}/>"Jobs"</NavLink>
+    <NavLink to="outstanding"><Icon name={icons.list_todo}/>"Outstanding"</NavLink>
     <NavLink to="stores"><Icon name={icons.store}/>"Stores"</NavLink>
     if seat is :regional_manager {
       <NavLink to="departments"><Icon name={icons.building_2}/>"Departments"</NavLink>

@@ -5,6 +5,9 @@ import ../../share/weeks { Week, monday_of, sunday_of, week_of }
 
 pub fn monday_text(week: Week) -> Text { locale.date(monday_of(week), :month_and_day) }
 
+// For a week that may be in another year.
+pub fn full_monday_text(week: Week) -> Text { locale.date(monday_of(week)) }
+
 pub fn dates_text(week: Week) -> Text {
   "{monday_text(week)} – {locale.date(sunday_of(week), :month_and_day)}"
 }

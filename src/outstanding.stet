@@ -1,0 +1,96 @@
+// The jobs that stores have missed, and the weeks in which they'd have room for them.
+import extra/data_table { Query, ServerPage }
+import server/backend { Now, User }
+import ../share/weeks { Week, horizon }
+import ../share/workload { minutes_for }
+import ./access { FoundJob, Viewer }
+import ./calendar
+import ./departments { DepartmentTag }
+import ./standing { Cause }
+import ./state { State }
+
+// One job at one store. `week` is the job's own, and `minutes` is by the store's present aisles.
+pub data Row {
+  job_id: Text,
+  title: Text,
+  department: DepartmentTag,
+  week: Week,
+  store_id: Text,
+  store_name: Text,
+  cause: Cause,
+  minutes: Int,
+  first_room: Week?,
+}
+
+// `departments` are those that the list can be narrowed by.
+pub data Listing { page: ServerPage<Row>, departments: List<DepartmentTag>, may_act: Bool }
+
+// Rows never expire, so the list comes a page at a time. The query's filters are "store" and
+// "department", and the oldest job's week always comes first.
+export query list(user: User, now: Now, db: State, query: Query) -> Listing {
+  claim if succeeds {
+    every row in result.page.rows { access.may_read_job(db, user, row.job_id) }
+  }
+
+  viewer = access.permit(db, user, :see_region)
+  this_week = calendar.week_at(db.time_zone, now)
+  (store_ids, department_ids) = (query.filter_values("store"), query.filter_values("department"))
+  stores = viewer.stores(db).filter(((id, _)) => store_ids.is_empty() or store_ids.has(id))
+  var places = Map<Text, Int>()
+  for place, (id, _) in stores { places[id] = place }
+
+  released = viewer.all_released_jobs(db)
+  var matching = List<(Int, Int)>()  // positions in `released` and in `stores`
+  for at, found in released {
+    if not department_ids.is_empty() and not department_ids.has(found.department_id) { continue }
+    missed = stores_on(db, viewer, found, this_week).filter_map(id => places.get(id))
+    matching += missed.sorted().map(place => (at, place))
+  }
+
+  ServerPage { rows: shown, total, .. } = query.page_of(matching)
+  rows = shown.map(((at, place)) => {
+    row_for(db, viewer, released[at], stores[place].0, this_week)
+  })
+
+  may_act = viewer.may(:decide)
+  choices: List<Text> = if may_act { viewer.department_ids(db) } else { [] }
+  Listing {
+    page: ServerPage { rows, total, query },
+    departments: choices.map(id => departments.tag(db, viewer, id)),
+    may_act,
+  }
+}
+
+pub fn count(db: State, viewer: Viewer, this_week: Week) -> Int {
+  viewer.all_released_jobs(db).sum(found => stores_on(db, viewer, found, this_week).size)
+}
+
+// The stores that are outstanding on a released job.
+fn stores_on(db: State, viewer: Viewer, found: FoundJob, this_week: Week) -> List<Text> {
+  found.job.terms.store_ids.filter(id => standing.is_outstanding(db, viewer, found, id, this_week))
+}
+
+fn row_for(db: State, viewer: Viewer, found: FoundJob, store_id: Str, this_week: Week) -> Row {
+  (terms, store) = (found.job.terms, viewer.store(db, store_id))
+  Row {
+    job_id: found.id,
+    title: terms.title,
+    department: departments.tag(db, viewer, found.department_id),
+    week: terms.week,
+    store_id,
+    store_name: store.name,
+    cause: standing.cause(db, viewer, found, store_id),
+    minutes: minutes_for(terms.effort, store.aisles),
+    first_room: first_room(db, viewer, found, store_id, this_week),
+  }
+}
+
+fn first_room(db: State, viewer: Viewer, found: FoundJob, store_id: Str, this_week: Week) -> Week? {
+  store = viewer.store(db, store_id)
+  minutes = minutes_for(found.job.terms.effort, store.aisles)
+  for week in max(this_week, found.job.terms.week)..=this_week + horizon {
+    if viewer.plan(db, store_id, week).following(store).left() >= minutes { return week }
+  }
+
+  none
+}
