@@ -8,7 +8,19 @@ pub State is saved_state.Stored {
   staff_role = Role.regional_manager.rank()
 
   fn rules(before: State, after: State, edit tx: saved_state.Tx) {
-    State { names, posts, senders, departments, stores, jobs, plans, ticks, time_zone } = after
+    State {
+      names,
+      posts,
+      senders,
+      departments,
+      stores,
+      jobs,
+      plans,
+      ticks,
+      time_zone,
+      follow_ups,
+    } = after
+
     is_regional_manager = tx.role >= Role.regional_manager.rank()
 
     only_own_name = names.all_changes(before.names, (id, _, _) => id == tx.user_id)
@@ -122,6 +134,31 @@ pub State is saved_state.Stored {
       plans.all_changes(before.plans, (key, was, now) => keeps_done_work(after, key.0, was, now))
     kept_done = tx.keeps_rule("a job that's ticked off isn't taken back", done_work_stays)
     proved require kept_done
+
+    same_follow_ups = follow_ups.all_changes(before.follow_ups, (_, _, _) => false)
+    kept_follow_ups = tx.keeps_rule(
+      "only the regional manager catches a store up or excuses it",
+      is_regional_manager or same_follow_ups,
+    )
+    proved require kept_follow_ups
+
+    only_undone = follow_ups.all_changes(before.follow_ups, (key, _, _) => not ticks.has(key))
+    kept_undone = tx.keeps_rule("a job that's ticked off isn't caught up or excused", only_undone)
+    proved require kept_undone
+
+    leaves_records = follow_ups.all_changes(
+      before.follow_ups,
+      (key, _, _) => keeps_records(before, after, key.0, key.1),
+    )
+    kept_records = tx.keeps_rule("a week that a job has left keeps a record of it", leaves_records)
+    proved require kept_records
+
+    leaves_past_weeks = follow_ups.all_changes(
+      before.follow_ups,
+      (key, _, _) => stays_if_to_do(before, after, key.0, key.1, this_week),
+    )
+    kept_to_do = tx.keeps_rule("a job that's still to do stays in its week", leaves_past_weeks)
+    proved require kept_to_do
 
     // These three are proved from what's known of the rows that were already there.
     if not tx.skips_proof {
@@ -258,10 +295,10 @@ fn gains_only_released_work(
 ) -> Bool {
   later = inside(now) else return true
   earlier_tasks = inside(was)?.tasks else []
-  now?.owner == store_id
-    and later.tasks.all(
-      task => earlier_tasks.has(task) or is_released_for(db, task, store_id, week)
-    )
+  now?.owner == store_id and later.tasks.all(task => {
+    earlier_tasks.has(task)
+      or (is_released_for(db, task, store_id, week) and is_due(db, store_id, task.job_id, week))
+  })
 }
 
 pub spec fn State.adds_only_released_work_to(self, before: State) -> Bool {
@@ -297,7 +334,7 @@ pub fn is_released_for(db: State, task: Task, store_id: Str, week: Week) -> Bool
   saved.status is :released
     and row?.owner == task.department_id
     and saved.terms.effort == task.effort
-    and saved.terms.week == week
+    and saved.terms.week <= week
     and saved.terms.store_ids.has(store_id)
 }
 
@@ -349,12 +386,56 @@ fn has_each_job_once(tasks: [Task]) -> Bool {
   true
 }
 
+// ## Follow-ups
+
+// The week that a store was last given a job in, or else the job's own.
+pub fn due_week(db: State, store_id: Str, job_id: Str) -> Week? {
+  if db.follow_ups.get((store_id, job_id)) is some(saved) { return saved.week }
+  inside(db.jobs.get(job_id))?.terms.week
+}
+
+fn is_due(db: State, store_id: Str, job_id: Str, week: Week) -> Bool {
+  due_week(db, store_id, job_id) == week
+}
+
+pub fn is_in_week(db: State, store_id: Str, job_id: Str, week: Week) -> Bool {
+  tasks_in(db.plans.get((store_id, week))).any(task => task.job_id == job_id)
+}
+
+fn moves_of(db: State, store_id: Str, job_id: Str) -> List<Move> {
+  db.follow_ups.get((store_id, job_id))?.moves else []
+}
+
+// No record is lost or brought back to life, and a week that the job leaves says where it went.
+fn keeps_records(before: State, after: State, store_id: Str, job_id: Str) -> Bool {
+  (some(from), some(later)) =
+    (due_week(before, store_id, job_id), after.follow_ups.get((store_id, job_id))) else return false
+  if not moves_of(before, store_id, job_id).all(move => later.moves.has(move)) { return false }
+  if later.week == from { return true }
+  is_recorded = later.moves.has(Move { from, to: later.week })
+  not is_in_week(before, store_id, job_id, later.week)
+    and (is_recorded or not is_in_week(before, store_id, job_id, from))
+}
+
+fn stays_if_to_do(
+  before: State,
+  after: State,
+  store_id: Str,
+  job_id: Str,
+  this_week: Week,
+) -> Bool {
+  week = due_week(before, store_id, job_id) else return true
+  week < this_week
+    or not is_in_week(before, store_id, job_id, week)
+    or is_due(after, store_id, job_id, week)
+}
+
 // ## Ticks
 
-// Whether a store's list has this job, in the job's own week.
+// Whether a store's list has this job, and not just a record of it.
 fn has_job(db: State, store_id: Str, job_id: Str) -> Bool {
-  saved = inside(db.jobs.get(job_id)) else return false
-  tasks_in(db.plans.get((store_id, saved.terms.week))).any(task => task.job_id == job_id)
+  week = due_week(db, store_id, job_id) else return false
+  is_in_week(db, store_id, job_id, week)
 }
 
 fn keeps_done_work(db: State, store_id: Str, was: Private<Plan>?, now: Private<Plan>?) -> Bool {

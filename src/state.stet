@@ -9,6 +9,7 @@ import server/saved_state
 import server/store
 import ../share/weeks { Week }
 import ../share/workload { Aisles, SpareHours }
+import ./follow_up { FollowUp, Move }
 import ./job { Job, JobIndexes, Terms }
 import ./plan { Plan, Task }
 import ./roles { Role }
@@ -45,6 +46,9 @@ pub type State {
   pub plans: store.Table<(Text, Week), Private<Plan>> = store.Table(),  // by store and week
   pub ticks: store.Table<(Text, Text), Tick> = store.Table(),           // by store and job
   pub time_zone: Text = "UTC",
+
+  // By store and job. With no row, a store can only have a job in the job's own week.
+  pub follow_ups: store.Table<(Text, Text), FollowUp> = store.Table(),
 }
 
 pub State is store.Tables

@@ -233,6 +233,86 @@ test "a tick is for a job on that store's list" {
   expect broken_by("cora", db => db.ticks.put(("corner", job_id), tick)).contains("store's list")
 }
 
+// Corner missed this job in week 9, which is over.
+const missed = Task { ..labelling, job_id: "missed" }
+
+const caught_up = FollowUp { week: 11, moves: [Move { from: 9, to: 11 }] }
+
+fn with_missed_job() -> State {
+  var sample = sample_state()
+  sample.jobs.insert("missed", job_of("pricing", :released, Terms { ..labels, week: 9 }))
+  put_plan(edit sample, 9, Plan { ..quiet_week, tasks: [missed] })
+  sample
+}
+
+fn following(before: State, job_id: Str, saved: FollowUp) -> State {
+  var after = copy before
+  after.follow_ups.put(("corner", job_id), saved)
+  after
+}
+
+fn catching_up(before: State, task: Task, saved: FollowUp) -> State {
+  var after = following(before, task.job_id, saved)
+  put_plan(edit after, saved.week, Plan { ..quiet_week, tasks: [task] })
+  after
+}
+
+test "only the regional manager catches a store up" {
+  before = with_missed_job()
+  expect broken_between(before, catching_up(before, missed, caught_up), "rita") == ""
+  expect broken_between(before, following(before, "missed", caught_up), each("pat", "cora"))
+    .contains("catches a store up")
+}
+
+test "a store doesn't get a job in a second week, or before the job's own" {
+  before = with_missed_job()
+  var twice = copy before
+  put_plan(edit twice, 11, Plan { ..quiet_week, tasks: [missed] })
+  early = catching_up(before, Task { ..labelling, job_id: "listed" }, FollowUp { week: 11 })
+  expect broken_between(before, each(twice, early), "rita").contains("only gets a job")
+}
+
+test "a job that's ticked off isn't caught up" {
+  var before = with_missed_job()
+  before.ticks.put(("corner", "missed"), tick)
+  expect broken_between(before, catching_up(before, missed, caught_up), "rita")
+    .contains("isn't caught up")
+}
+
+test "a week that a job has left keeps a record of it" {
+  unmoved = with_missed_job()
+  moved = catching_up(unmoved, missed, caught_up)
+  var forgotten = copy moved
+  forgotten.follow_ups.remove(("corner", "missed"))
+  revived = FollowUp { week: 9, moves: caught_up.moves + [Move { from: 11, to: 9 }] }
+  (before, after) = each(
+    (unmoved, catching_up(unmoved, missed, FollowUp { week: 11 })),
+    (unmoved, catching_up(unmoved, missed, FollowUp { ..caught_up, week: 10 })),
+    (moved, following(moved, "missed", FollowUp { week: 11 })),
+    (moved, following(moved, "missed", revived)),
+    (moved, forgotten),
+  )
+
+  expect broken_between(before, after, "rita").contains("keeps a record")
+}
+
+test "a job that's still to do stays in its week" {
+  before = sample_state()
+  moved = FollowUp { week: 13, moves: [Move { from: 12, to: 13 }] }
+  expect broken_between(
+    before,
+    catching_up(before, Task { ..labelling, job_id: "listed" }, moved),
+    "rita",
+  ).contains("stays in its week")
+}
+
+test "a record isn't ticked off in place of a job that has been taken back" {
+  before = following(with_missed_job(), "missed", caught_up)
+  var after = copy before
+  after.ticks.put(("corner", "missed"), tick)
+  expect broken_between(before, after, "cora").contains("store's list")
+}
+
 // Returns the name of the rule that refuses these rows, which no change has touched. As at a start,
 // `before` has no stores.
 fn refused_at_start(make_rows: fn(edit State)) -> Text {

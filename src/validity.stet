@@ -20,7 +20,14 @@ spec fn State.has_sound_week(self, key: (Text, Week)) -> Bool {
   @stores.row(key.0) is not none
     and row?.owner == key.0
     and has_no_repeat(row)
-    and every task in tasks_in(row) { is_released_for(self, task, key.0, key.1) }
+    and every task in tasks_in(row) { belongs_in(self, task, key.0, key.1) }
+}
+
+// The job was released for this store, and is either due in this week or has left a record there.
+fn belongs_in(db: State, task: Task, store_id: Str, week: Week) -> Bool {
+  is_released_for(db, task, store_id, week)
+    and (due_week(db, store_id, task.job_id) == week
+      or moves_of(db, store_id, task.job_id).any(move => move.from == week))
 }
 
 spec fn has_no_repeat(row: Private<Plan>?) -> Bool {
@@ -50,7 +57,7 @@ fn State.check_every_week(self) -> Bool {
     is_sound = @stores.has(key.0)
       and row?.owner == key.0
       and has_each_job_once(tasks_in(row))
-      and tasks_in(row).all(task => is_released_for(self, task, key.0, key.1))
+      and tasks_in(row).all(task => belongs_in(self, task, key.0, key.1))
     if not is_sound { return false }
   }
 
@@ -73,6 +80,7 @@ spec fn State.follows_the_rules_from(self, before: State) -> Bool {
     and @adds_no_repeat_to(before)
     and @adds_only_listed_ticks_to(before)
     and @keeps_done_work_of(before)
+    and @keeps_records_of(before)
 }
 
 spec fn State.keeps_stores_of(self, before: State) -> Bool {
@@ -108,6 +116,13 @@ spec fn State.keeps_done_work_of(self, before: State) -> Bool {
   every key: (Text, Week) {
     identical(@plans.row(key), before.plans.row(key))
       or keeps_done_work(self, key.0, before.plans.row(key), @plans.row(key))
+  }
+}
+
+pub spec fn State.keeps_records_of(self, before: State) -> Bool {
+  every key: (Text, Text) {
+    identical(@follow_ups.row(key), before.follow_ups.row(key))
+      or (@ticks.row(key) is none and keeps_records(before, self, key.0, key.1))
   }
 }
 

@@ -1,0 +1,9 @@
+// What has become of a job at one store since its release, as it's saved. It's kept apart from the
+// store's weeks, since one that's over never changes.
+import ../share/weeks { Week }
+
+// An undone job was caught up, and left a record of itself in the week `from`.
+pub data Move { from: Week, to: Week }
+
+// `week` is the last that the store was given the job in, even if it has been taken back since.
+pub data FollowUp { week: Week, moves: List<Move> = [] }
