@@ -5,6 +5,7 @@ import extra/text_order
 import server/backend { Staff, User }
 import server/private_rows { Private }
 import ../share/weeks { Week }
+import ./follow_up { FollowUp, Mark }
 import ./job { Job }
 import ./plan { Plan }
 import ./roles { Role }
@@ -168,7 +169,8 @@ pub fn Viewer.all_released_jobs(self, db: State) -> List<FoundJob> {
 // The part of a job that a store is told.
 pub data Brief { title: Text, instructions: Text }
 
-pub fn read_brief(db: State, asker: Viewer, job_id: Str) -> Brief? {
+// A store has to have the job in the week `listed_in`.
+pub fn read_brief(db: State, asker: Viewer, job_id: Str, listed_in: Week) -> Brief? {
   claim if result is not none {
     asker.seat is :regional_manager
       or (asker.seat is :store(own) and any week: Week { is_on_list(db, asker, own, week, job_id) })
@@ -177,7 +179,7 @@ pub fn read_brief(db: State, asker: Viewer, job_id: Str) -> Brief? {
   stored = try db.jobs.get(job_id)
   terms = (try stored.read(private_rows.read_as(stored.owner))).terms
   may_see = asker.seat is :regional_manager
-    or (asker.seat is :store(own) and is_on_list(db, asker, own, terms.week, job_id))
+    or (asker.seat is :store(own) and is_on_list(db, asker, own, listed_in, job_id))
   if may_see {
     Brief { title: terms.title, instructions: terms.instructions }
   } else {
@@ -197,8 +199,8 @@ fn is_on_list(db: State, asker: Viewer, store_id: Str, week: Week, job_id: Str) 
     and found.has(job_id)
 }
 
-pub fn Viewer.brief(self, db: State, job_id: Str) -> Brief {
-  read_brief(db, self, job_id) else fail calls.not_found("We can't find that job.")
+pub fn Viewer.brief(self, db: State, job_id: Str, listed_in: Week) -> Brief {
+  read_brief(db, self, job_id, listed_in) else fail calls.not_found("We can't find that job.")
 }
 
 // ## Stores' weeks
@@ -226,4 +228,13 @@ pub fn Viewer.plan(self, db: State, store_id: Str, week: Week) -> Plan {
 
 pub fn Viewer.tick(self, db: State, store_id: Str, job_id: Str) -> Tick? {
   if @sees_store(store_id) { db.ticks.get((store_id, job_id)) } else { none }
+}
+
+pub fn Viewer.follow_up(self, db: State, store_id: Str, job_id: Str) -> FollowUp? {
+  if @sees_store(store_id) { db.follow_ups.get((store_id, job_id)) } else { none }
+}
+
+// `week` is one in which the store has the job.
+pub fn Viewer.mark(self, db: State, store_id: Str, job_id: Str, week: Week) -> Mark? {
+  follow_up.mark_in(@follow_up(db, store_id, job_id), week)
 }

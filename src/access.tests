@@ -14,7 +14,7 @@ import ./job { Terms }
 import ./main { play }
 import ./people { invited }
 import ./proposals { NewJob, Proposal }
-import ./region { Region, proposal, propose_job, set_up_region, this_week }
+import ./region { Region, catching_up, proposal, propose_job, set_up_region, this_week }
 import ./stores { StoreDetails }
 
 with scenarios
@@ -155,6 +155,7 @@ fn try_hard_calls(region: Region, outsider: TestClient, seen: Proposal) {
   _ = outsider.post_call(Server.gate.defer(Seen.of(seen), this_week + 1, "Later"))
   _ = outsider.post_call(Server.gate.release(Seen.of(seen), [region.corner, region.mall]))
   _ = outsider.post_call(Server.gate.take_back(seen.id, region.mall, "Busy"))
+  _ = outsider.post_call(catching_up(seen.id, [(region.mall, this_week + 1)]))
 }
 
 test "only the regional manager can tell what a member's email address is" {

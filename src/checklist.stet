@@ -7,6 +7,7 @@ import ./access { Viewer }
 import ./account
 import ./calendar
 import ./departments { DepartmentTag }
+import ./follow_up { Mark }
 import ./loads { Load }
 import ./roles { Role }
 import ./state { State, Tick }
@@ -23,6 +24,7 @@ pub data Item {
   effort: Effort,
   minutes: Int,
   done: Done?,
+  mark: Mark?,
 }
 
 // `leftovers` are the jobs from earlier weeks that were still to do when this one began. Only the
@@ -60,8 +62,16 @@ spec fn lists_its_jobs(db: State, store_id: Str, week: Week, items: [Item]) -> B
     item.job_id == task.job_id
       and item.title == state.inside(db.jobs.row(task.job_id))?.terms.title
       and item.minutes == task.effort.fixed + task.effort.per_aisle * saved.aisles
-      and (item.done is none) == (db.ticks.row((store_id, task.job_id)) is none)
+      and (item.mark is none) == is_live_in(db, store_id, task.job_id, week)
+      and (item.done is none)
+        == (db.ticks.row((store_id, task.job_id)) is none or item.mark is not none)
   }
+}
+
+// What this week has of the job is more than a record.
+spec fn is_live_in(db: State, store_id: Str, job_id: Str, week: Week) -> Bool {
+  saved = db.follow_ups.row((store_id, job_id)) else return true
+  saved.week == week
 }
 
 fn items_in(db: State, viewer: Viewer, store_id: Str, week: Week) -> List<Item> {
@@ -69,7 +79,8 @@ fn items_in(db: State, viewer: Viewer, store_id: Str, week: Week) -> List<Item> 
 
   plan = viewer.plan(db, store_id, week)
   plan.tasks.map(task => {
-    brief = viewer.brief(db, task.job_id)
+    brief = viewer.brief(db, task.job_id, week)
+    mark = viewer.mark(db, store_id, task.job_id, week)
     Item {
       job_id: task.job_id,
       title: brief.title,
@@ -78,7 +89,8 @@ fn items_in(db: State, viewer: Viewer, store_id: Str, week: Week) -> List<Item> 
       week,
       effort: task.effort,
       minutes: minutes_for(task.effort, plan.aisles),
-      done: done_at(db, viewer, store_id, task.job_id),
+      done: if mark is none { done_at(db, viewer, store_id, task.job_id) } else { none },
+      mark,
     }
   })
 }
@@ -88,7 +100,7 @@ fn leftovers(db: State, viewer: Viewer, store_id: Str, this_week: Week) -> List<
   var found = List<Item>()
   for week in max(0, this_week - reminder_weeks)..this_week {
     found += items_in(db, viewer, store_id, week).filter(item => {
-      done = item.done else return true
+      done = item.done else return item.mark is none
       calendar.week_at(db.time_zone, done.at) >= this_week
     })
   }
@@ -115,6 +127,7 @@ export mutation set_done(
     and old db.posts.row(user.id) == :store(store_id)
     and old db.stores.row(store_id) is not none
     and any task in state.tasks_in(old db.plans.row((store_id, week))) { task.job_id == job_id }
+    and is_live_in(old db, store_id, job_id, week)
   claim succeeds == is_own_job
   claim if succeeds { (db.ticks.row((store_id, job_id)) is not none) == is_done }
   claim db.ticks.differs_only_at(old db.ticks, (store_id, job_id))
@@ -122,6 +135,10 @@ export mutation set_done(
   viewer = access.permit(db, user, :tick)
   if not viewer.plan(db, store_id, week).has(job_id) {
     fail calls.not_found("That job isn't on your list. It may have been taken back.")
+  }
+
+  if viewer.mark(db, store_id, job_id, week) is some(:moved(to)) {
+    fail calls.invalid("That job was moved to the week of {calendar.name_of(to)}.")
   }
 
   if not is_done {

@@ -6,16 +6,18 @@ import server/backend { Tx, User }
 import server/private_rows { Private }
 import ../share/weeks { Week }
 import ../share/workload { Effort, time_text }
-import ./access { Viewer }
+import ./access { FoundJob, Viewer }
 import ./calendar
-import ./job { Happening, Job, Reason, StoreIds, Terms }
+import ./follow_up { FollowUp, Move }
+import ./job { Happening, Job, Placement, Placements, Reason, StoreIds, Terms }
 import ./plan { Plan, Task, save_if_it_fits }
 import ./proposals { Proposal }
 import ./roles { Role }
+import ./standing
 import ./state { State }
 
 // Releases a job to all of these stores, or to none. It can be released again, to stores that it
-// was proposed for and that don't have it.
+// are outstanding on it.
 export mutation release(
   user: User,
   edit db: State,
@@ -30,7 +32,8 @@ export mutation release(
   claim db.has_the_same_own_hours_as(old db)
 
   viewer = access.permit(db, user, :decide)
-  access.FoundJob { id, department_id, job: saved } = viewer.job(db, seen.value.id)
+  found = viewer.job(db, seen.value.id)
+  FoundJob { id, department_id, job: saved } = found
   check_can_release(db, tx.now, saved)
   seen.check_unchanged(Proposal(id, saved))
   proposals.save(
@@ -42,58 +45,101 @@ export mutation release(
     :released(store_ids),
   )
 
-  Terms { week, effort, store_ids: wanted, .. } = saved.terms
-  task = Task { job_id: id, department_id, effort }
-  give_to_stores(edit db, viewer, task, week, store_ids, wanted)
+  placements = store_ids.map(store_id => Placement { store_id, week: saved.terms.week })
+  this_week = calendar.week_at(db.time_zone, tx.now)
+  give_to_stores(edit db, viewer, found, placements, this_week, is_catch_up: false)
 }
 
-// Adds a task to each chosen store's week. `wanted` has the stores that it was proposed for.
+// Gives a released job to all of these outstanding stores, each in its own week, or to none.
+export mutation catch_up(
+  user: User,
+  edit db: State,
+  edit tx: Tx,
+  id: Text,
+  placements: Placements,
+) {
+  claim succeeds
+    == (user.role >= Role.regional_manager.rank()
+      and can_catch_up(old db, old tx.now, id, placements))
+  claim if succeeds { is_giving(old db, db, id, placements) }
+  claim db.has_the_same_own_hours_as(old db)
+
+  viewer = access.permit(db, user, :decide)
+  found = viewer.job(db, id)
+  if found.job.status is not :released { fail calls.invalid("This job hasn't been released.") }
+  first = found.job.terms.week
+  for placement in placements {
+    calendar.check_is_open(db, tx.now, placement.week)
+    if placement.week < first {
+      fail calls.invalid("It can't be given before its own week, of {calendar.name_of(first)}.")
+    }
+  }
+
+  proposals.save(edit db, tx, id, found.department_id, found.job, :caught_up(placements))
+  this_week = calendar.week_at(db.time_zone, tx.now)
+  give_to_stores(edit db, viewer, found, placements, this_week, is_catch_up: true)
+}
+
+// Adds a job to each chosen store's week. `is_catch_up` only changes a refusal's words.
 fn give_to_stores(
   edit db: State,
   viewer: Viewer,
-  task: Task,
-  week: Week,
-  chosen: [Text],
-  wanted: [Text],
+  found: FoundJob,
+  chosen: [Placement],
+  this_week: Week,
+  is_catch_up: Bool = false,
 ) {
-  proved require viewer.seat is :regional_manager
-  proved require every store_id in wanted { state.is_released_for(db, task, store_id, week) }
-  claim succeeds == all_can_take(old db, task.job_id, task.effort, week, chosen, wanted)
-  claim if succeeds { gives(old db, db, task, week, chosen) }
-  claim db.has_the_same_own_hours_as(old db)
-
-  // The rules' proofs need these.
-  claim if succeeds { db.adds_only_released_work_to(old db) }
-  claim if succeeds {
-    db.adds_no_overload_to(old db) and db.has_matched_stores_since(old db)
-  }
-
   var overloads = List<Text>()
-  for done, store_id in chosen {
-    invariant db.has_matched_stores_since(old db)
-    invariant db.has_the_same_own_hours_as(old db)
-    invariant every i in 0..done { wanted.has(chosen[i]) }
-    invariant overloads.is_empty()
-      == all_can_take(old db, task.job_id, task.effort, week, chosen[..done], wanted)
-    invariant if overloads.is_empty() { gives(old db, db, task, week, chosen[..done]) }
-
-    store = viewer.store(db, store_id)
-    var plan = viewer.plan(db, store_id, week).following(store)
-    if not wanted.has(store_id) {
-      fail calls.invalid("This job wasn't proposed for {store.name}.")
-    }
-
-    if plan.has(task.job_id) { fail calls.invalid("{store.name} already has this job.") }
-    plan.tasks.push(task)
-    if not save_if_it_fits(edit db, store_id, week, plan) {
-      overloads.push("{store.name} by {time_text(-plan.left())}")
+  for Placement { store_id, week } in chosen {
+    if give_to_store(edit db, viewer, found, store_id, week, this_week) is some(excess) {
+      when: Text = if is_catch_up { " in the week of {calendar.name_of(week)}" } else { "" }
+      overloads.push("{viewer.store(db, store_id).name} by {time_text(excess)}{when}")
     }
   }
 
   // Failing undoes the whole change, including the stores that had room.
   if not overloads.is_empty() {
-    fail calls.invalid("Nothing was released. This job would overload {overloads.join(", ")}.")
+    verb = if is_catch_up { "caught up" } else { "released" }
+    fail calls.invalid("Nothing was {verb}. This job would overload {overloads.join(", ")}.")
   }
+}
+
+// If the job doesn't fit, this saves nothing, and returns the minutes that the week would be over.
+fn give_to_store(
+  edit db: State,
+  viewer: Viewer,
+  found: FoundJob,
+  store_id: Str,
+  week: Week,
+  this_week: Week,
+) -> Int? {
+  (id, terms, store) = (found.id, found.job.terms, viewer.store(db, store_id))
+  if not terms.store_ids.has(store_id) {
+    fail calls.invalid("This job wasn't proposed for {store.name}.")
+  }
+
+  match standing.of_store(db, viewer, found, store_id, this_week) {
+    :to_do => fail calls.invalid("{store.name} already has this job.")
+    :done => fail calls.invalid("{store.name} has already done this job.")
+    :outstanding(_) => {}
+  }
+
+  var plan = viewer.plan(db, store_id, week).following(store)
+  if plan.has(id) {
+    fail calls.invalid("{store.name} has already missed this job in that week.")
+  }
+
+  plan.tasks.push(Task { job_id: id, department_id: found.department_id, effort: terms.effort })
+  if not save_if_it_fits(edit db, store_id, week, plan) { return -plan.left() }
+
+  var followed = viewer.follow_up(db, store_id, id) else FollowUp { week: terms.week }
+  from = followed.week
+  if from != week {
+    if viewer.plan(db, store_id, from).has(id) { followed.moves.push(Move { from, to: week }) }
+    db.follow_ups.put((store_id, id), FollowUp { ..followed, week })
+  }
+
+  none
 }
 
 fn check_can_release(db: State, now: Moment, saved: Job) {
@@ -115,7 +161,7 @@ export mutation defer(
 ) {
   claim if succeeds { is_deferral(old db, db, seen.value.id, week) }
 
-  access.FoundJob { id, department_id, job: saved } =
+  FoundJob { id, department_id, job: saved } =
     access.permit(db, user, :decide).job(db, seen.value.id)
   proposals.check_is_waiting(saved)
   seen.check_unchanged(Proposal(id, saved))
@@ -139,6 +185,7 @@ export mutation defer(
 }
 
 // Takes a released job off one store's list, which frees that time. The job itself doesn't change.
+// `listed_in` is the week that the caller saw it in, and none means the job's own.
 export mutation take_back(
   user: User,
   edit db: State,
@@ -146,14 +193,15 @@ export mutation take_back(
   id: Text,
   store_id: Text,
   reason: Reason,
+  listed_in: Week? = none,
 ) {
-  claim if succeeds { is_taking_back(old db, db, id, store_id) }
+  claim if succeeds { is_taking_back(old db, db, id, store_id, listed_in) }
   claim db.has_the_same_own_hours_as(old db)
   claim if succeeds { db.adds_no_repeat_to(old db) }  // The rules' proofs need this.
 
   viewer = access.permit(db, user, :decide)
-  access.FoundJob { department_id, job: saved, .. } = viewer.job(db, id)
-  (store, week) = (viewer.store(db, store_id), saved.terms.week)
+  FoundJob { department_id, job: saved, .. } = viewer.job(db, id)
+  (store, week) = (viewer.store(db, store_id), listed_in else saved.terms.week)
   present = viewer.plan(db, store_id, week).following(store)
   var plan = copy present
   if saved.status is not :released or not plan.has(id) {
@@ -166,6 +214,11 @@ export mutation take_back(
 
   if week < calendar.week_at(db.time_zone, tx.now) {
     fail calls.invalid("This job's week is over, so it can't be taken back.")
+  }
+
+  // A week that isn't over only has a mark if the clock has been set back.
+  if viewer.mark(db, store_id, id, week) is not none {
+    fail calls.invalid("That week has only a record of this job, so it can't be taken back.")
   }
 
   plan.tasks.retain(task => task.job_id != id)

@@ -2,9 +2,19 @@
 // or lookups with the code that it describes.
 part of gate
 
-// The job is now released, as it was written. Each chosen store has it, and no other store's week
-// has changed.
+// The job is now released, and each chosen store has it in the job's own week.
 spec fn is_release(before: State, after: State, id: Str, chosen: [Text]) -> Bool {
+  saved = state.inside(before.jobs.row(id)) else return false
+  is_giving(before, after, id, all_in(saved.terms.week, chosen))
+}
+
+spec fn all_in(week: Week, store_ids: [Text]) -> [Placement] {
+  store_ids.map(store_id => Placement { store_id, week })
+}
+
+// The job is released, as it was written. Each chosen store has it, and no other store's week has
+// changed.
+spec fn is_giving(before: State, after: State, id: Str, chosen: [Placement]) -> Bool {
   row = before.jobs.row(id) else return false
   (some(earlier), some(later)) =
     (state.inside(row), state.inside(after.jobs.row(id))) else return false
@@ -12,14 +22,14 @@ spec fn is_release(before: State, after: State, id: Str, chosen: [Text]) -> Bool
   later.status is :released
     and identical(later.terms, earlier.terms)
     and after.jobs.differs_only_at(before.jobs, id)
-    and gives(before, after, task, earlier.terms.week, chosen)
+    and gives(before, after, task, chosen)
 }
 
-// Each chosen store's week has gained just this task, and every other week is as it was.
-spec fn gives(before: State, after: State, task: Task, week: Week, chosen: [Text]) -> Bool {
+// Each chosen week has gained just this task, and every other week is as it was.
+spec fn gives(before: State, after: State, task: Task, chosen: [Placement]) -> Bool {
   every key: (Text, Week) {
     (was, now) = (before.plans.row(key), after.plans.row(key))
-    if key.1 == week and chosen.has(key.0) {
+    if any it in chosen { it.store_id == key.0 and it.week == key.1 } {
       state.tasks_in(now) == state.tasks_in(was) + [task]
         and not has_job(was, task.job_id)
         and now?.owner == key.0
@@ -37,27 +47,48 @@ spec fn has_job(row: Private<Plan>?, id: Str) -> Bool {
 // it.
 spec fn can_release(db: State, now: Moment, seen: Proposal, chosen: [Text]) -> Bool {
   saved = state.inside(db.jobs.row(seen.id)) else return false
-  Terms { week, effort, store_ids: wanted, .. } = saved.terms
+  this_week = state.first_open_week(db.time_zone, now)
   saved.terms == seen.terms
     and saved.status == seen.status
     and saved.status is not :withdrawn
-    and week >= state.first_open_week(db.time_zone, now)
-    and all_can_take(db, seen.id, effort, week, chosen, wanted)
+    and saved.terms.week >= this_week
+    and all_can_take(db, seen.id, saved.terms, all_in(saved.terms.week, chosen), this_week)
+}
+
+// The job is released, each week is allowed, and the chosen stores can take it.
+spec fn can_catch_up(db: State, now: Moment, id: Str, chosen: [Placement]) -> Bool {
+  saved = state.inside(db.jobs.row(id)) else return false
+  this_week = state.first_open_week(db.time_zone, now)
+  saved.status is :released
+    and (every it in chosen {
+      max(this_week, saved.terms.week) <= it.week <= this_week + 52
+    })
+    and all_can_take(db, id, saved.terms, chosen, this_week)
 }
 
 spec fn all_can_take(
   db: State,
   id: Str,
-  effort: Effort,
-  week: Week,
-  chosen: [Text],
-  wanted: [Text],
+  terms: Terms,
+  chosen: [Placement],
+  this_week: Week,
 ) -> Bool {
-  chosen.all_distinct(store_id => store_id) and every store_id in chosen {
-    wanted.has(store_id)
-      and not has_job(db.plans.row((store_id, week)), id)
-      and has_room(db, store_id, week, effort)
-  }
+  chosen.all_distinct(it => it.store_id)
+    and every it in chosen { can_take(db, id, terms, it.store_id, it.week, this_week) }
+}
+
+spec fn can_take(
+  db: State,
+  id: Str,
+  terms: Terms,
+  store_id: Str,
+  week: Week,
+  this_week: Week,
+) -> Bool {
+  terms.store_ids.has(store_id)
+    and standing.still_needs(db, store_id, id, terms.week, this_week)
+    and not has_job(db.plans.row((store_id, week)), id)
+    and has_room(db, store_id, week, terms.effort)
 }
 
 // The store's total, by its own aisles, is within its spare minutes for that week.
@@ -88,9 +119,9 @@ spec fn is_deferral(before: State, after: State, id: Str, week: Week) -> Bool {
 }
 
 // This store has lost this job and no other, and no other store's week has changed.
-spec fn is_taking_back(before: State, after: State, id: Str, store_id: Str) -> Bool {
+spec fn is_taking_back(before: State, after: State, id: Str, store_id: Str, week: Week?) -> Bool {
   saved = state.inside(before.jobs.row(id)) else return false
-  key: (Text, Week) = (store_id, saved.terms.week)
+  key: (Text, Week) = (store_id, week else saved.terms.week)
   has_job(before.plans.row(key), id)
     and state.tasks_in(after.plans.row(key))
       == state.tasks_in(before.plans.row(key)).filter(task => task.job_id != id)

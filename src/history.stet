@@ -26,12 +26,19 @@ fn describe(db: State, viewer: Viewer, what: Happening) -> Text {
     :released(ids) if ids.size == 1 => "released it to {viewer.store(db, ids[0]).name}"
     :released(ids) => "released it to {ids.size} stores"
     :taken_back(id, _) => "took it back from {viewer.store(db, id).name}"
+    :caught_up(placements) => {
+      parts = placements.map(it => {
+        "{viewer.store(db, it.store_id).name} for the week of {calendar.name_of(it.week)}"
+      })
+
+      "gave it to {parts.join(", ")}"
+    }
   }
 }
 
 fn reason_for(what: Happening) -> Text? {
   match what {
     :deferred(_, reason) | :moved_back(_, reason) | :taken_back(_, reason) => reason
-    :proposed | :edited | :withdrawn | :released(_) => none
+    :proposed | :edited | :withdrawn | :released(_) | :caught_up(_) => none
   }
 }

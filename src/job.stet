@@ -26,6 +26,11 @@ pub data Terms {
 
 pub type Status = proposed | deferred | released | withdrawn
 
+// The week in which a store is given a job.
+pub data Placement { store_id: Text, week: Week }
+
+pub type Placements = List<Placement> where not it.is_empty(), "Choose at least one store."
+
 pub type Happening =
   | proposed
   | edited
@@ -34,6 +39,7 @@ pub type Happening =
   | moved_back(to: Week, reason: Reason)
   | released(store_ids: StoreIds)
   | taken_back(store_id: Text, reason: Reason)
+  | caught_up(placements: Placements)
 
 pub data Event { at: Moment, user_id: Text, what: Happening }
 

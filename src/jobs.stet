@@ -14,7 +14,8 @@ import ./state { State }
 
 // What a job means for one store. `left` is the spare time that remains with the job counted once,
 // whether or not the store has it yet. It's negative if the job would overload the store.
-// `standing` is none until the job is released.
+// `load` is of the week that the store has it in, or else the job's own. `standing` is none until
+// the job is released.
 pub data Impact {
   load: Load,
   minutes: Int,
@@ -115,8 +116,9 @@ pub fn overloaded_names(impacts: [Impact]) -> List<Text> {
 pub fn impacts_of(db: State, viewer: Viewer, found: FoundJob, this_week: Week) -> List<Impact> {
   (terms, is_out) = (found.job.terms, found.job.status is :released)
   terms.store_ids.map(store_id => {
-    load = loads.of_store(db, viewer, store_id, terms.week)
-    is_released = viewer.plan(db, store_id, terms.week).has(found.id)
+    due = standing.due_week(db, viewer, found, store_id)
+    is_released = viewer.plan(db, store_id, due).has(found.id)
+    load = loads.of_store(db, viewer, store_id, if is_released { due } else { terms.week })
 
     // A store that has yet to be given a released job would do it with the aisles that it has now.
     aisles = if is_out and not is_released {

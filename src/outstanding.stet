@@ -89,7 +89,10 @@ fn first_room(db: State, viewer: Viewer, found: FoundJob, store_id: Str, this_we
   store = viewer.store(db, store_id)
   minutes = minutes_for(found.job.terms.effort, store.aisles)
   for week in max(this_week, found.job.terms.week)..=this_week + horizon {
-    if viewer.plan(db, store_id, week).following(store).left() >= minutes { return week }
+    plan = viewer.plan(db, store_id, week).following(store)
+
+    // A week that isn't over only has a record of the job if the clock has been set back.
+    if plan.left() >= minutes and not plan.has(found.id) { return week }
   }
 
   none

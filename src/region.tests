@@ -9,7 +9,8 @@ import ./calendar
 import ./checklist
 import ./departments
 import ./gate
-import ./job { Terms }
+import ./job { Placement, Terms }
+import ./jobs
 import ./loads
 import ./outstanding
 import ./people { invited }
@@ -73,8 +74,17 @@ pub fn Region.deferring(self, id: Str, week: Week) -> ExportCall<()> {
   Server.gate.defer(Seen.of(proposal(@rita, id)), week, "Too busy")
 }
 
-pub fn Region.ticking(self, id: Str, is_done: Bool = true) -> ExportCall<()> {
-  Server.checklist.set_done(id, @corner, this_week, is_done)
+pub fn Region.ticking(
+  self,
+  id: Str,
+  is_done: Bool = true,
+  week: Week = this_week,
+) -> ExportCall<()> {
+  Server.checklist.set_done(id, @corner, week, is_done)
+}
+
+pub fn catching_up(id: Str, placements: [(Text, Int)]) -> ExportCall<()> {
+  Server.gate.catch_up(id, placements.map(((store_id, week)) => Placement { store_id, week }))
 }
 
 // Has Pricing propose a job, and releases it to both stores.
@@ -101,6 +111,23 @@ pub fn Region.release_labels(self, store_ids: List<Text>) -> Text {
   id = propose_job(@pat, @terms("Labels", 20, 10))
   @rita.send(@releasing(id, store_ids))
   id
+}
+
+// Labels is released to both stores, and only Mall ticks it off.
+pub fn Region.leave_labels_undone(self) -> Text {
+  id = @release_labels([@corner, @mall])
+  invited("max", :store(@mall)).0.send(Server.checklist.set_done(id, @mall, this_week, true))
+  id
+}
+
+pub fn Region.corner_list(self, week: Week? = none) -> checklist.Checklist {
+  @cora.send(Server.checklist.of_store(@corner, week))
+}
+
+// How many stores have done a job, out of how many, how many are outstanding, and their minutes.
+pub fn Region.figures(self, id: Str) -> (Int, Int, Int, Int) {
+  tally = @rita.send(Server.jobs.sheet(id)).tally
+  (tally.done, tally.stores, tally.outstanding, tally.minutes)
 }
 
 // Gives hours of its own to a week that has the store's usual ones.

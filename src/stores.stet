@@ -141,15 +141,20 @@ export mutation adjust_week(
 // `present` is the week without the change, and `wanted` is the week with it.
 fn save_plan(edit db: State, viewer: Viewer, id: Str, week: Week, present: Plan, wanted: Plan) {
   if not save_if_it_fits(edit db, id, week, wanted) {
-    done = wanted.tasks.filter(task => viewer.tick(db, id, task.job_id) is not none)
-    fail calls.invalid(overload_text(week, present, wanted, done))
+    staying = wanted.tasks.filter(task => {
+      viewer.tick(db, id, task.job_id) is not none
+        or viewer.mark(db, id, task.job_id, week) is not none
+    })
+
+    fail calls.invalid(overload_text(week, present, wanted, staying))
   }
 }
 
 // A way out that's taken before the change has to be accepted in the week as it is at present.
-fn overload_text(week: Week, present: Plan, wanted: Plan, done: List<Task>) -> Text {
+// `staying` has the jobs that can't be taken back.
+fn overload_text(week: Week, present: Plan, wanted: Plan, staying: List<Task>) -> Text {
   overload = "That would overload the store by {time_text(-wanted.left())} in the week of {calendar.name_of(week)}."
-  can_take_back = present.left() >= 0 and Plan { ..wanted, tasks: done }.left() >= 0
+  can_take_back = present.left() >= 0 and Plan { ..wanted, tasks: staying }.left() >= 0
   hours = wanted.least_hours() else {
     return if can_take_back { "{overload} Take jobs back from it first." } else { overload }
   }

@@ -5,6 +5,7 @@ import ../../share/workload { time_text }
 import ../../src/account { Me }
 import ../../src/checklist { Item }
 import ../../src/gate
+import ../../src/job { Reason }
 import ../../src/loads { Load }
 import ./labels { DepartmentLabel, effort_text }
 import ./layout { Field }
@@ -63,8 +64,12 @@ pub view ChecklistItem(item: Item, load: Load, me: Me) {
 }
 
 view TakeBackDialog(item: Item, load: Load, on.close) {
+  fn take_back(reason: Reason) {
+    await Server.gate.take_back(item.job_id, load.store_id, reason, listed_in: item.week)
+  }
+
   <Dialog aria-label="Take a job back" on.close={on.close()}>
-    <form on.submit={await Server.gate.take_back(item.job_id, load.store_id, form)}>
+    <form on.submit={await take_back(form)}>
       <hgroup>
         <h2>"Take back “{item.title}”?"</h2>
         <p>"This frees {time_text(item.minutes)} at {load.name}. Other stores keep the job."</p>
