@@ -166,6 +166,12 @@ pub fn Viewer.all_released_jobs(self, db: State) -> List<FoundJob> {
   db.jobs.all_by(it => it.released).keys().filter_map(id => @find_job(db, id))
 }
 
+pub fn Viewer.jobs_among(self, db: State, ids: [Text]) -> List<FoundJob> {
+  claim every found in result { @may_read(db, found.id) }
+
+  ids.filter_map(id => @find_job(db, id))
+}
+
 // The part of a job that a store is told.
 pub data Brief { title: Text, instructions: Text }
 

@@ -1,6 +1,7 @@
 // The region's week at a glance. A department gets the same board, with only its own jobs on it.
 import server/backend { Now, User }
 import ../share/weeks { Week, recent_weeks }
+import ../share/workload { minutes_for }
 import ./access { FoundJob, Viewer }
 import ./calendar
 import ./departments { DepartmentTag }
@@ -63,7 +64,7 @@ export query of_week(user: User, now: Now, db: State, wanted: Week?) -> Board {
   Board {
     week,
     waiting,
-    released: viewer.released_jobs(db, week).map(found => in_week(db, viewer, found, this_week)),
+    released: released_in(db, viewer, week),
     elsewhere: elsewhere.map((due, count) => Backlog { week: due, count }),
     outstanding: if week == this_week { outstanding.count(db, viewer, this_week) } else { none },
     loads: loads.of_every_store(db, viewer, week),
@@ -92,11 +93,25 @@ fn overall(db: State, viewer: Viewer, found: FoundJob, this_week: Week) -> JobSu
   shown
 }
 
-fn in_week(db: State, viewer: Viewer, found: FoundJob, this_week: Week) -> JobSummary {
-  claim if succeeds { result.id == found.id }
+// The jobs that were released for this week, and then those that are caught up in it.
+fn released_in(db: State, viewer: Viewer, week: Week) -> List<JobSummary> {
+  claim if succeeds {
+    every listed in result { viewer.may_read(db, listed.id) }
+  }
 
-  impacts = jobs.impacts_of(db, viewer, found, this_week).filter(it => it.is_released)
-  summary(db, viewer, found, Tally { ..jobs.tally_of(impacts), outstanding: 0 })
+  var tallies = Map.of(viewer.released_jobs(db, week), found => (copy found.id, Tally {}))
+  for (store_id, _) in viewer.stores(db) {
+    plan = viewer.plan(db, store_id, week)
+    for task in plan.tasks {
+      edit tally = tallies.get_or_insert(task.job_id, Tally {})
+      tally.stores += 1
+      tally.minutes += minutes_for(task.effort, plan.aisles)
+      is_ticked = viewer.tick(db, store_id, task.job_id) is not none
+      if is_ticked and viewer.mark(db, store_id, task.job_id, week) is none { tally.done += 1 }
+    }
+  }
+
+  viewer.jobs_among(db, tallies.keys()).map(found => summary(db, viewer, found, tallies[found.id]))
 }
 
 fn summary(db: State, viewer: Viewer, found: FoundJob, tally: Tally) -> JobSummary {

@@ -1,5 +1,6 @@
 // Giving a job to the stores that missed it.
 import tasks
+import test_tabs { css }
 import server/scenarios { kill, move_clock, start, wait }
 import ./account { signed_in }
 import ./gate
@@ -247,5 +248,58 @@ test "if a late tick races a catch-up, just one of them happens" {
         (replies.map(reply => reply.status()), region.figures(id).0, region.used(week: march_8)[0])
       expect outcome == ([200, 400], 2, 0) or outcome == ([400, 200], 1, 60)
     })
+  })
+}
+
+// ## Through the page
+
+test "each week's board counts only the stores that have a job in that week" with test_tabs {
+  play(() => {
+    region = set_up_region()
+    region.rita.send(catching_up(leave_corner_out(region), [(region.corner, march_15)]))
+    tab = region.pat.open_tab("/week")
+    expect tab.texts(css(".released small")) == ["Pricing · 3 h 40 min across 1 store"]
+    tab.visit("/week?of=2027-03-15")
+    expect tab.texts(css(".released small"))
+      == ["Pricing · 1 h across 1 store · caught up from Mar 1"]
+    expect tab.texts(css(".released .badge")) == ["0 of 1 done"]
+    expect region.sam.open_tab("/week?of=2027-03-15").count(css(".released li")) == 0
+    tab.click("Labels")
+    expect tab.texts(css(".store-week")) == ["Week of Mar 15", "Week of Mar 1"]
+  })
+}
+
+test "a record says where its job went, and is never done or still to do" with test_tabs {
+  play(() => {
+    region = set_up_region()
+    id = region.leave_labels_undone()
+    wait(168h)
+    region.rita.send(catching_up(id, [(region.corner, march_8)]))
+    tab = region.cora.open_tab("/")
+    tab.click("Labels")
+    tab.click("Previous week")
+    expect tab.is_visible("Moved to the week of Mar 8")
+    expect tab.is_disabled("Labels") and not tab.is_checked("Labels")
+    expect tab.texts(css(".stats dd"))[..3] == ["0 min", "0 of 1 job done", "1 h"]
+
+    board = region.rita.open_tab("/week")
+    expect board.texts(css(".released .badge")) == ["1 of 1 done"]
+    board.click("Previous week")
+    expect board.texts(css(".released small")) == ["Pricing · 4 h 40 min across 2 stores"]
+    expect board.texts(css(".released .badge")) == ["1 of 2 done"]
+    board.visit("/jobs")
+    expect board.texts(css("td:nth-child(5) .badge")) == ["2 of 2 done"]
+  })
+}
+
+test "a catch-up is taken back from the store's list for that week" with test_tabs {
+  play(() => {
+    region = set_up_region()
+    region.rita.send(catching_up(region.release_labels([region.mall]), [(region.corner, march_8)]))
+    tab = region.rita.open_tab("/stores/{region.corner}?of=2027-03-08")
+    tab.click("Take back Labels")
+    tab.type("Tell Pricing why", "Two people are off sick")
+    tab.click("Take it back")
+    expect outstanding_rows(region.rita) == ["Labels, Corner, taken_back, 60, March 1"]
   })
 }

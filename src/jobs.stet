@@ -26,7 +26,7 @@ pub data Impact {
 }
 
 // A job's figures, which count each store once.
-pub data Tally { stores: Int, done: Int, outstanding: Int, minutes: Int }
+pub data Tally { stores: Int = 0, done: Int = 0, outstanding: Int = 0, minutes: Int = 0 }
 
 pub fn tally_of(impacts: [Impact]) -> Tally {
   Tally {

@@ -43,6 +43,7 @@ view BoardScreen(edit of: Date? = none) at "/week" in Shell {
       </h2>
       <JobList
         jobs={@shown.waiting}
+        week={@shown.week}
         this_week={@me.this_week}
         empty="Nothing is waiting for this week."
       />
@@ -54,6 +55,7 @@ view BoardScreen(edit of: Date? = none) at "/week" in Shell {
       </h2>
       <JobList
         jobs={@shown.released}
+        week={@shown.week}
         this_week={@me.this_week}
         empty="Nothing has been released for this week."
       />
@@ -88,7 +90,7 @@ view BoardFigures(loads: List<Load>) {
   </dl>
 }
 
-view JobList(jobs: List<JobSummary>, this_week: Week, empty: Str) {
+view JobList(jobs: List<JobSummary>, week: Week, this_week: Week, empty: Str) {
   if jobs.is_empty() { <p class="empty">{empty}</p> }
   <ul class="list job-list">
     for job in jobs {
@@ -99,6 +101,9 @@ view JobList(jobs: List<JobSummary>, this_week: Week, empty: Str) {
             <DepartmentLabel department={job.department}/>
             " · {time_text(job.minutes)} across {job.store_count.with_noun("store", "stores")}"
             if job.status is :deferred { " · deferred" }
+            if job.status is :released and job.week != week {
+              " · caught up from {monday_text(job.week)}"
+            }
           </small>
         </div>
         <JobOutlook job={job} this_week={this_week}/>

@@ -13,8 +13,8 @@ import ./week_names { monday_text }
 
 pub view ChecklistItem(item: Item, load: Load, me: Me) {
   // The box shows a tick at once, and goes back if the server refuses it.
-  live is_done =
-    Server.checklist.set_done.pending_for(item.job_id)?.is_done else (item.done is not none)
+  live is_done = item.mark is none
+    and (Server.checklist.set_done.pending_for(item.job_id)?.is_done else (item.done is not none))
   live is_regional_manager = me.place.seat is :regional_manager
   var is_taking_back = false
 
@@ -23,7 +23,7 @@ pub view ChecklistItem(item: Item, load: Load, me: Me) {
       <input
         type="checkbox"
         checked={@is_done}
-        disabled={@is_regional_manager}
+        disabled={@is_regional_manager or item.mark is not none}
         on.change={Server.checklist.set_done(item.job_id, load.store_id, item.week, checked)}
       />
       <span class="title">{item.title}</span>
@@ -35,7 +35,9 @@ pub view ChecklistItem(item: Item, load: Load, me: Me) {
         " · {effort_text(item.effort)}"
         if item.week != load.week { " · week of {monday_text(item.week)}" }
       </small>
-      if item.done is some(done) {
+      if item.mark is some(:moved(to)) {
+        <p><span class="badge mark">"Moved to the week of {monday_text(to)}"</span></p>
+      } else if item.done is some(done) {
         <small>"Ticked off by {done.by_name}, {locale.date_time(done.at)}"</small>
       } else if not item.instructions.is_blank() {
         <p class="instructions">{item.instructions}</p>
@@ -45,7 +47,7 @@ pub view ChecklistItem(item: Item, load: Load, me: Me) {
           <a href="/jobs/{item.job_id}" aria-label="See {item.title} in every store">
             "See it in every store"
           </a>
-          if not @is_done and item.week >= me.this_week {
+          if not @is_done and item.mark is none and item.week >= me.this_week {
             <button
               class="small"
               aria-label="Take back {item.title}"

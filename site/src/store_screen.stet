@@ -53,13 +53,14 @@ view StoreScreen(id: Text, edit of: Date? = none) at "/stores/{id}" in Shell {
 }
 
 view StoreFigures(list: Checklist) {
-  live to_do = list.items.filter(item => item.done is none)
+  live to_do = list.items.filter(item => item.done is none and item.mark is none)
+  live done_count = list.items.count(item => item.done is not none)
 
   <dl class="stats">
     <div>
       <dt>"Still to do"</dt>
       <dd>{time_text(@to_do.sum(item => item.minutes))}</dd>
-      <dd>"{list.items.size - @to_do.size} of {list.items.size.with_noun("job", "jobs")} done"</dd>
+      <dd>"{@done_count} of {list.items.size.with_noun("job", "jobs")} done"</dd>
     </div>
     <div>
       <dt>"Asked by head office"</dt>
