@@ -42,6 +42,7 @@ const for_the_regional_manager: List<Text> = [
   "/_calls/departments/*",
   "/_calls/gate/*",
   "/_calls/jobs/other_weeks",
+  "/_calls/outstanding/choices",
   "/_calls/people/*",
   "/_calls/stores/* except /_calls/stores/list",
 ]

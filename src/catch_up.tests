@@ -1,7 +1,7 @@
 // Giving a job to the stores that missed it.
 import tasks
 import test_tabs { css }
-import server/scenarios { kill, move_clock, start, wait }
+import server/scenarios { becomes_true, kill, move_clock, start, wait }
 import ./account { signed_in }
 import ./gate
 import ./job { Terms }
@@ -301,5 +301,59 @@ test "a catch-up is taken back from the store's list for that week" with test_ta
     tab.type("Tell Pricing why", "Two people are off sick")
     tab.click("Take it back")
     expect outstanding_rows(region.rita) == ["Labels, Corner, taken_back, 60, March 1"]
+  })
+}
+
+test "the first week with room is preselected, and a full one is refused" with test_tabs {
+  play(() => {
+    region = set_up_region()
+    _ = leave_corner_out(region)
+    tab = region.rita.open_tab("/outstanding")
+    tab.click("Catch Corner up on Labels")
+    expect tab.value("Week for Corner") == "{march_15}"
+    options = tab.texts(css("dialog option"))
+    expect options.size == 53 and options[52] == "Feb 28, 2028 · 1 h left"
+    tab.type("Week for Corner", "Mar 8, 2027 · 30 min over")
+    tab.click("Give it to 1 store")
+    expect tab.screen().contains("Corner by 30 min in the week of March 8.")
+    tab.type("Week for Corner", "Mar 15, 2027 · 1 h left")
+    tab.click("Give it to 1 store")
+    expect tab.is_visible("Nothing is outstanding.") and tab.count(css("dialog.catch-up")) == 0
+    expect region.used(week: march_15) == [60, 0]
+  })
+}
+
+test "several stores are caught up in one step, once, whatever the network does" with test_tabs {
+  play(() => {
+    region = set_up_region()
+    _ = region.release_labels([region.corner, region.mall])
+    wait(168h)
+    tab = region.rita.open_tab("/outstanding")
+    tab.click("Catch Mall up on Labels")
+    expect tab.is_checked("Mall") and not tab.is_checked("Corner")
+    tab.click("Tick all that have a week")
+    tab.type("Week for Corner", "Mar 22, 2027 · 1 h left")
+    tab.set_network(each(:ok, :lost_request(1), :lost_reply(1), :repeat(5s)))
+    tab.click("Give it to 2 stores")
+    expect becomes_true(45s, () => tab.is_visible("Given to 2 stores."))
+    wait(45s)
+    expect [march_8, march_15, march_22].map(week => region.used(week: week))
+      == [[0, 220], [0, 0], [60, 0]]
+  })
+}
+
+test "a store with no room has no week preselected, and one that ticks late drops out"
+    with test_tabs {
+  play(() => {
+    region = set_up_region()
+    id = region.leave_labels_undone()
+    wait(168h)
+    _ = region.rita.send(region.changing_corner(4, 0.75))
+    tab = region.rita.open_tab("/outstanding")
+    tab.click("Catch Corner up on Labels")
+    expect tab.value("Week for Corner") == "" and tab.is_disabled("Give it to 1 store")
+    region.cora.send(region.ticking(id))
+    expect becomes_true(15s, () => tab.is_visible("No store is outstanding on this job any more."))
+    expect tab.is_disabled("Give it to 0 stores")
   })
 }

@@ -85,15 +85,43 @@ fn row_for(db: State, viewer: Viewer, found: FoundJob, store_id: Str, this_week:
   }
 }
 
-fn first_room(db: State, viewer: Viewer, found: FoundJob, store_id: Str, this_week: Week) -> Week? {
-  store = viewer.store(db, store_id)
-  minutes = minutes_for(found.job.terms.effort, store.aisles)
-  for week in max(this_week, found.job.terms.week)..=this_week + horizon {
-    plan = viewer.plan(db, store_id, week).following(store)
+// `left` is the store's spare time with the job added, which is negative if it doesn't fit.
+pub data Room { week: Week, left: Int }
 
-    // A week that isn't over only has a record of the job if the clock has been set back.
-    if plan.left() >= minutes and not plan.has(found.id) { return week }
+// An outstanding store, and each week that it may be given the job in.
+pub data Choice { key store_id: Text, store_name: Text, minutes: Int, rooms: List<Room> }
+
+export query choices(user: User, now: Now, db: State, job_id: Text) -> List<Choice> {
+  viewer = access.permit(db, user, :decide)
+  (found, this_week) = (viewer.job(db, job_id), calendar.week_at(db.time_zone, now))
+  if found.job.status is not :released { return [] }
+  missed = Set.of(stores_on(db, viewer, found, this_week))
+  viewer.stores(db).filter(((id, _)) => missed.has(id)).map(((store_id, store)) => Choice {
+    store_id,
+    store_name: store.name,
+    minutes: minutes_for(found.job.terms.effort, store.aisles),
+    rooms: allowed_weeks(found, this_week)
+      .filter_map(week => room_in(db, viewer, found, store_id, week)),
+  })
+}
+
+fn allowed_weeks(found: FoundJob, this_week: Week) -> List<Week> {
+  var weeks = List<Week>()
+  for week in max(this_week, found.job.terms.week)..=this_week + horizon { weeks.push(week) }
+  weeks
+}
+
+fn first_room(db: State, viewer: Viewer, found: FoundJob, store_id: Str, this_week: Week) -> Week? {
+  for week in allowed_weeks(found, this_week) {
+    if room_in(db, viewer, found, store_id, week) is some(room) and room.left >= 0 { return week }
   }
 
   none
+}
+
+// This is none if the week has a record of the job, as it may after the clock has been set back.
+fn room_in(db: State, viewer: Viewer, found: FoundJob, store_id: Str, week: Week) -> Room? {
+  plan = viewer.plan(db, store_id, week).following(viewer.store(db, store_id))
+  if plan.has(found.id) { return none }
+  Room { week, left: plan.left() - minutes_for(found.job.terms.effort, plan.aisles) }
 }

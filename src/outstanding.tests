@@ -60,7 +60,7 @@ test "the board links to Outstanding, which is narrowed by store or department" 
     expect tab.count(css(".outstanding")) == 0
     tab.click("Today")
     tab.click("3 outstanding")
-    expect tab.texts(css("tbody td")) == [
+    expect tab.texts(css("tbody td:not(:has(button))")) == [
       "Labels", "Corner", "Pricing", "Mar 1, 2027", "Left out", "1 h", "Mar 1, 2027",
       "Labels", "Mall", "Pricing", "Mar 1, 2027", "Taken back", "3 h 40 min", "Mar 1, 2027",
       "Drill", "Corner", "Safety", "Mar 1, 2027", "Left out", "2 h 30 min", "No week has room",
@@ -83,6 +83,7 @@ test "a department sees only its own jobs there, and a store doesn't have it" wi
     tab = region.pat.open_tab("/")
     tab.click("2 outstanding")
     expect tab.texts(css("tbody a")) == ["Labels", "Labels"] and not tab.screen().contains("Safety")
+    expect tab.count(css("tbody button")) == 0
     asking = Server.outstanding.list(Query { filter: "department:{region.safety}" })
     expect region.pat.send(asking).page.total == 0
     expect region.cora.send(asking) fails e and e.kind is :forbidden

@@ -1,9 +1,10 @@
 // Each job that a store has missed, until it's done or the regional manager has dealt with it.
 import fields
-import extra/data_table { FilterOption, Query, column }
+import extra/data_table { Column, FilterOption, Query, column }
 import ../../share/workload { time_text }
 import ../../src/outstanding { Row }
 import ../../src/stores
+import ./catch_up_dialog { CatchUpDialog }
 import ./labels { DepartmentLabel, cause_text }
 import ./layout { Shell }
 import ./week_names { full_monday_text }
@@ -25,7 +26,7 @@ view OutstandingScreen(
   live store_options = @listed.map(it => FilterOption { value: it.id, label: it.details.name })
   live department_options =
     @listing.departments.map(it => FilterOption { value: it.id, label: it.name })
-  live columns = [
+  live facts: List<Column> = [
     column("job", "Job", sortable: false, cell_class: "wrap"),
     column("store", "Store", sortable: false, options: @store_options),
     column("department", "Department", sortable: false, options: @department_options),
@@ -34,6 +35,12 @@ view OutstandingScreen(
     column("minutes", "Time", sortable: false, numeric: true),
     column("room", "First room", sortable: false),
   ]
+  live columns = if @listing.may_act {
+    @facts + [data_table.actions_column("Catch up", width: 120)]
+  } else {
+    @facts
+  }
+
   live rows = @listing.page.rows.map(row => ShownRow { row })
   live table = data_table.table(
     @rows,
@@ -44,6 +51,7 @@ view OutstandingScreen(
     is_loading: @listing.page.query != @query,
     on.query: (@filter, @page, @page_size) = (value.filter, value.page, value.page_size),
   )
+  var catching_up: Row? = none
 
   <title>"Outstanding"</title>
   <hgroup>
@@ -64,6 +72,13 @@ view OutstandingScreen(
         "week" => "{full_monday_text(row.week)}"
         "cause" => <span class="badge warning">{cause_text(row.cause)}</span>
         "minutes" => "{time_text(row.minutes)}"
+        "actions" => <button
+          class="small"
+          aria-label="Catch {row.store_name} up on {row.title}"
+          on.click={@catching_up = row}
+        >
+          "Catch up…"
+        </button>
         else => if row.first_room is some(week) {
           "{full_monday_text(week)}"
         } else {
@@ -73,4 +88,7 @@ view OutstandingScreen(
     }
   </data_table.Table>
   <data_table.Footer table={@table}/>
+  if @catching_up is some(row) {
+    <CatchUpDialog row={row} on.close={@catching_up = none}/>
+  }
 }
