@@ -9,12 +9,13 @@ import ./board
 import ./calendar
 import ./checklist
 import ./departments
+import ./excuses
 import ./gate
 import ./job { Terms }
 import ./main { play }
 import ./people { invited }
 import ./proposals { NewJob, Proposal }
-import ./region { Region, catching_up, proposal, propose_job, set_up_region, this_week }
+import ./region { Region, catching_up, excusing, proposal, propose_job, set_up_region, this_week }
 import ./stores { StoreDetails }
 
 with scenarios
@@ -40,6 +41,7 @@ const for_everyone = "/_calls/account/* /_calls/reset/* /_calls/session /_calls/
 const for_the_regional_manager: List<Text> = [
   "/_calls/calendar/set_time_zone",
   "/_calls/departments/*",
+  "/_calls/excuses/*",
   "/_calls/gate/*",
   "/_calls/jobs/other_weeks",
   "/_calls/outstanding/choices",
@@ -157,6 +159,8 @@ fn try_hard_calls(region: Region, outsider: TestClient, seen: Proposal) {
   _ = outsider.post_call(Server.gate.release(Seen.of(seen), [region.corner, region.mall]))
   _ = outsider.post_call(Server.gate.take_back(seen.id, region.mall, "Busy"))
   _ = outsider.post_call(catching_up(seen.id, [(region.mall, this_week + 1)]))
+  _ = outsider.post_call(excusing([seen.id], region.corner))
+  _ = outsider.post_call(Server.excuses.undo(seen.id, region.corner))
 }
 
 test "only the regional manager can tell what a member's email address is" {

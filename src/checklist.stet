@@ -68,10 +68,10 @@ spec fn lists_its_jobs(db: State, store_id: Str, week: Week, items: [Item]) -> B
   }
 }
 
-// What this week has of the job is more than a record.
+// What this week has of the job is neither a record nor excused.
 spec fn is_live_in(db: State, store_id: Str, job_id: Str, week: Week) -> Bool {
   saved = db.follow_ups.row((store_id, job_id)) else return true
-  saved.week == week
+  saved.week == week and not saved.is_excused
 }
 
 fn items_in(db: State, viewer: Viewer, store_id: Str, week: Week) -> List<Item> {
@@ -137,8 +137,11 @@ export mutation set_done(
     fail calls.not_found("That job isn't on your list. It may have been taken back.")
   }
 
-  if viewer.mark(db, store_id, job_id, week) is some(:moved(to)) {
-    fail calls.invalid("That job was moved to the week of {calendar.name_of(to)}.")
+  match viewer.mark(db, store_id, job_id, week) {
+    some(:moved(to)) =>
+      fail calls.invalid("That job was moved to the week of {calendar.name_of(to)}.")
+    some(:excused) => fail calls.invalid("Your store has been excused from that job.")
+    none => {}
   }
 
   if not is_done {

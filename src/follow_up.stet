@@ -6,15 +6,18 @@ import ../share/weeks { Week }
 pub data Move { from: Week, to: Week }
 
 // `week` is the last that the store was given the job in, even if it has been taken back since.
-pub data FollowUp { week: Week, moves: List<Move> = [] }
+pub data FollowUp { week: Week, moves: List<Move> = [], is_excused: Bool = false }
 
 // Why a job that's in a store's week can't be ticked off or taken back there.
-pub type Mark = moved(to: Week)
+pub type Mark = moved(to: Week) | excused
 
 // `week` is one that has the job.
 pub fn mark_in(follow_up: FollowUp?, week: Week) -> Mark? {
   saved = try follow_up
-  if saved.week == week { return none }
+  if saved.week == week {
+    return if saved.is_excused { :excused } else { none }
+  }
+
   move = saved.moves.first_where(it => it.from == week) else {
     panic("a week that a job has left keeps a record of it")
   }

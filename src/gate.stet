@@ -121,6 +121,7 @@ fn give_to_store(
   match standing.of_store(db, viewer, found, store_id, this_week) {
     :to_do => fail calls.invalid("{store.name} already has this job.")
     :done => fail calls.invalid("{store.name} has already done this job.")
+    :excused => fail calls.invalid("{store.name} is excused from this job. Undo that first.")
     :outstanding(_) => {}
   }
 
@@ -132,7 +133,7 @@ fn give_to_store(
   plan.tasks.push(Task { job_id: id, department_id: found.department_id, effort: terms.effort })
   if not save_if_it_fits(edit db, store_id, week, plan) { return -plan.left() }
 
-  var followed = viewer.follow_up(db, store_id, id) else FollowUp { week: terms.week }
+  var followed = standing.follow_up_of(db, viewer, found, store_id)
   from = followed.week
   if from != week {
     if viewer.plan(db, store_id, from).has(id) { followed.moves.push(Move { from, to: week }) }

@@ -33,12 +33,15 @@ fn describe(db: State, viewer: Viewer, what: Happening) -> Text {
 
       "gave it to {parts.join(", ")}"
     }
+    :excused(ids, _) => "excused {ids.map(id => viewer.store(db, id).name).join(", ")}"
+    :excuse_undone(id) => "undid the excuse for {viewer.store(db, id).name}"
   }
 }
 
 fn reason_for(what: Happening) -> Text? {
   match what {
-    :deferred(_, reason) | :moved_back(_, reason) | :taken_back(_, reason) => reason
-    :proposed | :edited | :withdrawn | :released(_) | :caught_up(_) => none
+    :deferred(_, reason) | :moved_back(_, reason) | :taken_back(_, reason) | :excused(_, reason) =>
+      reason
+    :proposed | :edited | :withdrawn | :released(_) | :caught_up(_) | :excuse_undone(_) => none
   }
 }

@@ -40,6 +40,8 @@ pub type Happening =
   | released(store_ids: StoreIds)
   | taken_back(store_id: Text, reason: Reason)
   | caught_up(placements: Placements)
+  | excused(store_ids: StoreIds, reason: Reason)
+  | excuse_undone(store_id: Text)
 
 pub data Event { at: Moment, user_id: Text, what: Happening }
 

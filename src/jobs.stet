@@ -25,15 +25,16 @@ pub data Impact {
   standing: Standing? = none,
 }
 
-// A job's figures, which count each store once.
+// A job's figures, which count each store once, unless it's excused.
 pub data Tally { stores: Int = 0, done: Int = 0, outstanding: Int = 0, minutes: Int = 0 }
 
 pub fn tally_of(impacts: [Impact]) -> Tally {
+  counted = impacts.filter(it => it.standing is not some(:excused))
   Tally {
-    stores: impacts.size,
-    done: impacts.count(it => it.standing is some(:done)),
-    outstanding: impacts.count(it => it.standing is some(:outstanding(_))),
-    minutes: impacts.sum(it => it.minutes),
+    stores: counted.size,
+    done: counted.count(it => it.standing is some(:done)),
+    outstanding: counted.count(it => it.standing is some(:outstanding(_))),
+    minutes: counted.sum(it => it.minutes),
   }
 }
 
@@ -47,6 +48,7 @@ pub data JobSheet {
   may_release: Bool,
   may_defer: Bool,
   may_move_back: Bool,
+  may_undo_excuse: Bool,
   may_edit: Bool,
   may_copy: Bool,
 }
@@ -59,8 +61,9 @@ export query sheet(user: User, now: Now, db: State, id: Text) -> JobSheet {
   this_week = calendar.week_at(db.time_zone, now)
   impacts = impacts_of(db, viewer, found, this_week)
   is_over = found.job.terms.week < this_week
-  is_releasable =
-    not is_over and found.job.status is not :withdrawn and impacts.any(it => not it.is_released)
+  is_releasable = not is_over
+    and found.job.status is not :withdrawn
+    and impacts.any(it => it.standing is none | some(:outstanding(_)))
   JobSheet {
     proposal: Proposal(id, found.job),
     department: departments.tag(db, viewer, found.department_id),
@@ -73,6 +76,7 @@ export query sheet(user: User, now: Now, db: State, id: Text) -> JobSheet {
     may_move_back: viewer.may(:decide)
       and found.job.status is :deferred
       and max(this_week, found.job.earliest_week()) < found.job.terms.week,
+    may_undo_excuse: viewer.may(:decide),
     may_edit: viewer.may(:propose) and found.job.is_waiting(),
     may_copy: viewer.may(:propose),
   }
@@ -116,7 +120,7 @@ pub fn overloaded_names(impacts: [Impact]) -> List<Text> {
 pub fn impacts_of(db: State, viewer: Viewer, found: FoundJob, this_week: Week) -> List<Impact> {
   (terms, is_out) = (found.job.terms, found.job.status is :released)
   terms.store_ids.map(store_id => {
-    due = standing.due_week(db, viewer, found, store_id)
+    due = standing.follow_up_of(db, viewer, found, store_id).week
     is_released = viewer.plan(db, store_id, due).has(found.id)
     load = loads.of_store(db, viewer, store_id, if is_released { due } else { terms.week })
 

@@ -8,6 +8,7 @@ import ./account { signed_in }
 import ./calendar
 import ./checklist
 import ./departments
+import ./excuses { Excuse }
 import ./gate
 import ./job { Placement, Terms }
 import ./jobs
@@ -85,6 +86,12 @@ pub fn Region.ticking(
 
 pub fn catching_up(id: Str, placements: [(Text, Int)]) -> ExportCall<()> {
   Server.gate.catch_up(id, placements.map(((store_id, week)) => Placement { store_id, week }))
+}
+
+// Excuses one store from each of these jobs.
+pub fn excusing(job_ids: [Text], store_id: Str) -> ExportCall<()> {
+  chosen = job_ids.map(job_id => Excuse { job_id, store_ids: [store_id] })
+  Server.excuses.excuse(chosen, "Prices changed again")
 }
 
 // Has Pricing propose a job, and releases it to both stores.

@@ -7,6 +7,7 @@ import ./board
 import ./calendar
 import ./checklist
 import ./departments
+import ./excuses
 import ./gate
 import ./jobs
 import ./loads
@@ -30,6 +31,7 @@ pub fn add(edit router: backend.Router) {
   calendar.add_routes(edit router)
   checklist.add_routes(edit router)
   departments.add_routes(edit router)
+  excuses.add_routes(edit router)
   gate.add_routes(edit router)
   jobs.add_routes(edit router)
   loads.add_routes(edit router)

@@ -395,7 +395,11 @@ pub fn due_week(db: State, store_id: Str, job_id: Str) -> Week? {
 }
 
 fn is_due(db: State, store_id: Str, job_id: Str, week: Week) -> Bool {
-  due_week(db, store_id, job_id) == week
+  due_week(db, store_id, job_id) == week and not is_excused(db, store_id, job_id)
+}
+
+pub fn is_excused(db: State, store_id: Str, job_id: Str) -> Bool {
+  db.follow_ups.get((store_id, job_id)) is some(saved) and saved.is_excused
 }
 
 pub fn is_in_week(db: State, store_id: Str, job_id: Str, week: Week) -> Bool {
@@ -432,10 +436,10 @@ fn stays_if_to_do(
 
 // ## Ticks
 
-// Whether a store's list has this job, and not just a record of it.
+// Whether a store's list has this job, other than as a record or excused.
 fn has_job(db: State, store_id: Str, job_id: Str) -> Bool {
   week = due_week(db, store_id, job_id) else return false
-  is_in_week(db, store_id, job_id, week)
+  is_in_week(db, store_id, job_id, week) and not is_excused(db, store_id, job_id)
 }
 
 fn keeps_done_work(db: State, store_id: Str, was: Private<Plan>?, now: Private<Plan>?) -> Bool {

@@ -306,6 +306,20 @@ test "a job that's still to do stays in its week" {
   ).contains("stays in its week")
 }
 
+test "only an outstanding store is excused, and it then can't get the job or tick it" {
+  excused = following(with_missed_job(), "missed", FollowUp { week: 9, is_excused: true })
+  expect broken_between(with_missed_job(), excused, "rita") == ""
+  var ticked = copy excused
+  ticked.ticks.put(("corner", "missed"), tick)
+  expect broken_between(excused, ticked, "cora").contains("store's list")
+  given = catching_up(excused, missed, FollowUp { ..caught_up, is_excused: true })
+  expect broken_between(excused, given, "rita").contains("only gets a job")
+
+  (job_id, words) = each(("listed", "stays in its week"), ("done", "or excused"))
+  early = following(sample_state(), job_id, FollowUp { week: 12, is_excused: true })
+  expect broken_between(sample_state(), early, "rita").contains(words)
+}
+
 test "a record isn't ticked off in place of a job that has been taken back" {
   before = following(with_missed_job(), "missed", caught_up)
   var after = copy before

@@ -1,0 +1,117 @@
+import tasks
+import server/scenarios { wait }
+import ./gate
+import ./job { Terms }
+import ./jobs
+import ./main { play }
+import ./region {
+  Region, catching_up, excusing, outstanding_rows, propose_job, set_up_region, this_week,
+}
+
+with scenarios
+
+const march_8 = this_week + 1
+
+test "an excused job keeps its minutes but can't be ticked or given, until the excuse is undone" {
+  play(() => {
+    region = set_up_region()
+    (rita, corner, id) = (region.rita, region.corner, region.leave_labels_undone())
+    refusal = "Nothing was excused. Corner isn't outstanding on “Labels”."
+    expect rita.send(excusing([id], corner)) fails e and e.message == refusal
+    wait(168h)
+    region.cora.send(region.ticking(id))
+    expect rita.send(excusing([id], corner)) fails e and e.message == refusal
+    region.cora.send(region.ticking(id, is_done: false))
+
+    rita.send(excusing([id], corner))
+    expect outstanding_rows(rita).is_empty() and region.figures(id) == (1, 1, 0, 220)
+    expect region.corner_list().leftovers.is_empty()
+    past = region.corner_list(week: this_week)
+    expect past.load.used == 60 and past.items[0].mark == :excused
+    expect region.cora.send(region.ticking(id)) fails e and e.message.contains("excused")
+    expect rita.send(catching_up(id, [(corner, march_8)])) fails e
+      and e.message == "Corner is excused from this job. Undo that first."
+
+    rita.send(Server.excuses.undo(id, corner))
+    expect outstanding_rows(rita) == ["Labels, Corner, not_done, 60, March 8"]
+    expect region.corner_list().leftovers.map(it => it.title) == ["Labels"]
+    expect rita.send(Server.excuses.undo(id, corner)) fails e
+      and e.message == "Corner isn't excused from this job."
+    expect region.pat.send(Server.jobs.sheet(id)).history[..2].map(it => (it.text, it.reason)) == [
+      ("Regional manager undid the excuse for Corner", none),
+      ("Regional manager excused Corner", some("Prices changed again")),
+    ]
+  })
+}
+
+// Safety's Drill takes 150 minutes. It and Labels are released to Mall alone.
+fn leave_corner_out(region: Region) -> (Text, Text) {
+  drill = propose_job(region.sam, region.terms("Drill", 150, 0))
+  region.rita.send(region.releasing(drill, [region.mall]))
+  (drill, region.release_labels([region.mall]))
+}
+
+test "only the regional manager excuses, across jobs, and all or nothing" {
+  play(() => {
+    region = set_up_region()
+    (rita, corner, (drill, labels)) = (region.rita, region.corner, leave_corner_out(region))
+    labels_row = "Labels, Corner, left_out, 60, March 1"
+    expect outstanding_rows(rita) == ["Drill, Corner, left_out, 150, no room", labels_row]
+    region.give_hours(corner, this_week + 5, 2.5)
+    expect outstanding_rows(region.pat) == [labels_row]
+    for call in [excusing([labels], corner), Server.excuses.undo(labels, corner)] {
+      for other in [region.pat, region.cora] {
+        expect other.send(call) fails e and e.kind is :forbidden
+      }
+    }
+
+    waiting = propose_job(region.pat, region.terms("Posters", 5, 0))
+    for_mall =
+      propose_job(region.pat, Terms { ..region.terms("Lift", 5, 0), store_ids: [region.mall] })
+    rita.send(region.releasing(for_mall, [region.mall]))
+    for wrong in [waiting, for_mall, drill] {
+      expect rita.send(excusing([drill, labels, wrong], corner)) fails e and e.kind is :invalid
+    }
+
+    expect outstanding_rows(rita) == ["Drill, Corner, left_out, 150, April 5", labels_row]
+    rita.send(excusing([drill, labels], corner))
+    expect outstanding_rows(rita).is_empty()
+    expect rita.send(region.releasing(labels, [corner])) fails e
+      and e.message.contains("is excused")
+    expect not rita.send(Server.jobs.sheet(labels)).may_release
+  })
+}
+
+test "undoing an excuse keeps the store's records, and why it was outstanding" {
+  play(() => {
+    region = set_up_region()
+    (rita, corner, id) = (region.rita, region.corner, region.leave_labels_undone())
+    wait(168h)
+    rita.send(catching_up(id, [(corner, march_8)]))
+    rita.send(Server.gate.take_back(id, corner, "Busy", listed_in: march_8))
+    rita.send(excusing([id], corner))
+    expect region.corner_list(week: this_week).items[0].mark == :moved(march_8)
+    rita.send(Server.excuses.undo(id, corner))
+    expect outstanding_rows(rita) == ["Labels, Corner, taken_back, 60, March 8"]
+    expect region.corner_list().leftovers.is_empty()
+  })
+}
+
+test "if an excuse races a catch-up and a late tick, just one of them happens" {
+  play(() => {
+    region = set_up_region()
+    id = region.leave_labels_undone()
+    wait(168h)
+    racers = [
+      (region.rita, excusing([id], region.corner)),
+      (region.rita, catching_up(id, [(region.corner, march_8)])),
+      (region.cora, region.ticking(id)),
+    ]
+    figures = [(1, 1, 0, 220), (1, 2, 0, 280), (2, 2, 0, 280)]
+    simulate(only: [], () => {
+      statuses = tasks.map_index(3, i => racers[i].0.post_call(racers[i].1).status())
+      expect statuses.sorted() == [200, 400, 400]
+      expect region.figures(id) == figures[statuses.find(200) else never]
+    })
+  })
+}
