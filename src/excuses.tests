@@ -1,4 +1,5 @@
 import tasks
+import test_tabs { css }
 import server/scenarios { wait }
 import ./gate
 import ./job { Terms }
@@ -113,5 +114,71 @@ test "if an excuse races a catch-up and a late tick, just one of them happens" {
       expect statuses.sorted() == [200, 400, 400]
       expect region.figures(id) == figures[statuses.find(200) else never]
     })
+  })
+}
+
+// ## Through the page
+
+test "rows from several jobs are excused with one reason, and one is undone" with test_tabs {
+  play(() => {
+    region = set_up_region()
+    (drill, labels) = leave_corner_out(region)
+    wait(168h)
+    tab = region.rita.open_tab("/outstanding")
+    expect tab.is_disabled("Excuse selected…")
+    for row in ["Drill at Corner", "Labels at Corner", "Labels at Mall"] {
+      tab.click("Select {row}")
+    }
+
+    tab.click("Excuse selected…")
+    tab.type("Tell head office why", "Prices changed again")
+    tab.click("Excuse")
+    expect outstanding_rows(region.rita) == ["Drill, Mall, not_done, 150, March 8"]
+    expect tab.count(css("tbody a")) == 1 and tab.is_disabled("Excuse selected…")
+    tab.visit("/jobs")
+    expect tab.texts(css("td:nth-child(5) .badge"))
+      == ["0 of 1 done", "1 outstanding", "All excused"]
+    tab.visit("/stores/{region.mall}?of=2027-03-01")
+    expect tab.texts(css(".item .badge")) == ["Excused"]
+    expect tab.texts(css(".stats dd"))[..3] == ["2 h 30 min", "0 of 2 jobs done", "6 h 10 min"]
+
+    theirs = region.pat.open_tab("/jobs/{labels}")
+    expect theirs.is_visible("Regional manager excused Corner, Mall: “Prices changed again”")
+    expect theirs.texts(css(".outcome")) == ["Excused", "Excused"]
+    expect not theirs.is_visible("Undo the excuse for Mall")
+    tab.visit("/jobs/{labels}")
+    tab.click("Undo the excuse for Mall")
+    expect tab.texts(css(".outcome")) == ["Excused", "Not done"]
+    expect tab.texts(css(".stats dd"))[2..] == ["3 h 40 min", "0 of 1", "1 outstanding"]
+    expect region.figures(drill) == (0, 1, 1, 150)
+  })
+}
+
+test "an excuse is refused if a row is settled while its question is open" with test_tabs {
+  play(() => {
+    region = set_up_region()
+    id = region.release_labels([region.corner, region.mall])
+    wait(168h)
+    tab = region.rita.open_tab("/outstanding")
+    for store in ["Corner", "Mall"] { tab.click("Select Labels at {store}") }
+    tab.click("Excuse selected…")
+    region.cora.send(region.ticking(id))
+    wait(15s)
+    tab.type("Tell head office why", "Too late")
+    tab.click("Excuse")
+    expect tab.screen().contains("Nothing was excused. Corner isn't outstanding on “Labels”.")
+    expect region.figures(id) == (1, 2, 1, 280)
+  })
+}
+
+test "an excused store can't be chosen for a release" with test_tabs {
+  play(() => {
+    region = set_up_region()
+    id = region.release_labels([region.mall])
+    region.rita.send(Server.gate.take_back(id, region.mall, "Busy"))
+    region.rita.send(excusing([id], region.corner))
+    tab = region.rita.open_tab("/jobs/{id}")
+    expect tab.is_disabled("Corner") and not tab.is_disabled("Mall")
+    expect tab.texts(css(".outcome")) == ["Excused", "Taken back"]
   })
 }

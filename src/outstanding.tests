@@ -60,7 +60,7 @@ test "the board links to Outstanding, which is narrowed by store or department" 
     expect tab.count(css(".outstanding")) == 0
     tab.click("Today")
     tab.click("3 outstanding")
-    expect tab.texts(css("tbody td:not(:has(button))")) == [
+    expect tab.texts(css("tbody td:not(:has(button, input))")) == [
       "Labels", "Corner", "Pricing", "Mar 1, 2027", "Left out", "1 h", "Mar 1, 2027",
       "Labels", "Mall", "Pricing", "Mar 1, 2027", "Taken back", "3 h 40 min", "Mar 1, 2027",
       "Drill", "Corner", "Safety", "Mar 1, 2027", "Left out", "2 h 30 min", "No week has room",

@@ -106,7 +106,7 @@ view JobList(jobs: List<JobSummary>, week: Week, this_week: Week, empty: Str) {
             }
           </small>
         </div>
-        <JobOutlook job={job} this_week={this_week}/>
+        <JobOutlook job={job} this_week={this_week} no_stores="Taken back"/>
       </li>
     }
   </ul>

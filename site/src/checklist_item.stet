@@ -36,7 +36,9 @@ pub view ChecklistItem(item: Item, load: Load, me: Me) {
         if item.week != load.week { " · week of {monday_text(item.week)}" }
       </small>
       if item.mark is some(:moved(to)) {
-        <p><span class="badge mark">"Moved to the week of {monday_text(to)}"</span></p>
+        <p><span class="badge">"Moved to the week of {monday_text(to)}"</span></p>
+      } else if item.mark is some(:excused) {
+        <p><span class="badge">"Excused"</span></p>
       } else if item.done is some(done) {
         <small>"Ticked off by {done.by_name}, {locale.date_time(done.at)}"</small>
       } else if not item.instructions.is_blank() {

@@ -6,7 +6,7 @@ import ../../src/gate
 import ../../src/job { StoreIds }
 import ../../src/jobs { Direction, JobSheet }
 import ./defer_dialog { DeferDialog }
-import ./impact_table { ImpactTable, Verdict, overloaded_names }
+import ./impact_table { ImpactTable, Verdict, is_open, overloaded_names }
 import ./week_names { dates_text }
 
 pub view Decision(sheet: JobSheet) {
@@ -15,7 +15,7 @@ pub view Decision(sheet: JobSheet) {
   var moving: Direction? = none
 
   // A proposal starts with all its stores chosen, and a job that's already out with none.
-  live open = sheet.impacts.filter(it => not it.is_released and sheet.may_release)
+  live open = sheet.impacts.filter(it => is_open(it) and sheet.may_release)
   live chosen =
     @open.map(it => it.load.store_id).filter(id => @picked?.has(id) else sheet.may_defer)
   live with_room =

@@ -81,6 +81,8 @@ view Outcome(impact: Impact, is_chosen: Bool) {
       </span>
     } else if impact.standing is some(:to_do) {
       <span class="badge">"To do"</span>
+    } else if impact.standing is some(:excused) {
+      <span class="badge muted">"Excused"</span>
     } else if not is_chosen and impact.standing is some(:outstanding(cause)) {
       <span class="badge warning">{cause_text(cause)}</span>
     } else if not is_chosen {
@@ -104,7 +106,7 @@ view StoreBox(impact: Impact, chosen: List<Text>, on.choose: List<Text>) {
     type="checkbox"
     aria-label={impact.load.name}
     checked={impact.is_released or chosen.has(@id)}
-    disabled={impact.is_released}
+    disabled={not is_open(impact)}
     on.change={on.choose(if checked { @others + [@id] } else { @others })}
   />
 }
@@ -129,6 +131,9 @@ pub view Verdict(impacts: List<Impact>, chosen: List<Text>) {
     }
   </p>
 }
+
+// Whether a release could still give this store the job.
+pub fn is_open(impact: Impact) -> Bool { impact.standing is none | some(:outstanding(_)) }
 
 // The names of the chosen stores that the job would overload.
 pub fn overloaded_names(impacts: [Impact], chosen: [Text]) -> List<Text> {

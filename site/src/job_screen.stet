@@ -4,6 +4,7 @@ import locale
 import widgets/dialog
 import ../../share/weeks { monday_of }
 import ../../share/workload { time_text }
+import ../../src/excuses
 import ../../src/history { HistoryLine }
 import ../../src/jobs { JobSheet }
 import ../../src/proposals
@@ -35,6 +36,7 @@ view JobScreen(id: Text) at "/jobs/{id}" in Shell {
   } else {
     <Standing sheet={@sheet}/>
   }
+  if @sheet.may_undo_excuse { <ExcusedStores sheet={@sheet}/> }
   <div class="columns">
     <section>
       <h2>"Instructions for stores"</h2>
@@ -89,6 +91,29 @@ view Standing(sheet: JobSheet) {
     <div class="decision"><Verdict impacts={sheet.impacts} chosen={@asked}/></div>
     <ImpactTable impacts={sheet.impacts} chosen={@asked}/>
   }
+}
+
+view ExcusedStores(sheet: JobSheet) {
+  live excused = sheet.impacts.filter(it => it.standing is some(:excused)).map(it => it.load)
+
+  if @excused.is_empty() { return }
+  <section>
+    <h2>"Excused stores"</h2>
+    <ul class="list">
+      for load in @excused key load.store_id {
+        <li>
+          <div>{load.name}</div>
+          <button
+            class="small"
+            aria-label="Undo the excuse for {load.name}"
+            on.click={await Server.excuses.undo(sheet.proposal.id, load.store_id)}
+          >
+            "Undo the excuse"
+          </button>
+        </li>
+      }
+    </ul>
+  </section>
 }
 
 view JobFigures(sheet: JobSheet) {

@@ -50,7 +50,7 @@ view JobsScreen(edit older: Bool = false) at "/jobs" in Shell {
         "job.title" => <a class="row-link" href="/jobs/{row.job.id}">{row.job.title}</a>
         "job.department.name" => <DepartmentLabel department={row.job.department}/>
         "job.status" => <StatusBadge status={row.job.status}/>
-        "outlook" => <JobOutlook job={row.job} this_week={@me.this_week}/>
+        "outlook" => <JobOutlook job={row.job} this_week={@me.this_week} no_stores="All excused"/>
         "monday" => "{locale.date(row.monday)}"
         else => "{time_text(row.job.minutes)}"
       }

@@ -40,14 +40,15 @@ pub view FitBadge(overloaded: List<Text>) {
   }
 }
 
-// Says whether a waiting job fits, or how far stores have got with a released one.
-pub view JobOutlook(job: JobSummary, this_week: Week) {
+// Says whether a waiting job fits, or how far stores have got with a released one. `no_stores` says
+// why a released job's figures would count none.
+pub view JobOutlook(job: JobSummary, this_week: Week, no_stores: Str) {
   match job.status {
     :proposed | :deferred if job.week < this_week => <span class="badge warning">
       "Missed its week"
     </span>
     :proposed | :deferred => <FitBadge overloaded={job.overloaded}/>
-    :released if job.store_count == 0 => <span class="badge">"Taken back"</span>
+    :released if job.store_count == 0 => <span class="badge">{no_stores}</span>
     :released => {
       <span class="badge" class.success={job.done_count == job.store_count}>
         "{job.done_count} of {job.store_count} done"

@@ -5,11 +5,13 @@ import ../../share/workload { time_text }
 import ../../src/outstanding { Row }
 import ../../src/stores
 import ./catch_up_dialog { CatchUpDialog }
+import ./excuse_dialog { ExcuseDialog }
 import ./labels { DepartmentLabel, cause_text }
 import ./layout { Shell }
 import ./week_names { full_monday_text }
 
-data ShownRow { row: Row }
+// The first column's field names a row's checkbox.
+data ShownRow { job: Text, row: Row }
 
 ShownRow is fields.Fields
 
@@ -41,17 +43,20 @@ view OutstandingScreen(
     @facts
   }
 
-  live rows = @listing.page.rows.map(row => ShownRow { row })
+  live rows =
+    @listing.page.rows.map(row => ShownRow { job: "{row.title} at {row.store_name}", row })
   live table = data_table.table(
     @rows,
     it => "{it.row.job_id} {it.row.store_id}",
     @columns,
     @query,
+    selectable: @listing.may_act,
     server_total: @listing.page.total,
     is_loading: @listing.page.query != @query,
     on.query: (@filter, @page, @page_size) = (value.filter, value.page, value.page_size),
   )
   var catching_up: Row? = none
+  var excusing = List<Row>()
 
   <title>"Outstanding"</title>
   <hgroup>
@@ -60,7 +65,16 @@ view OutstandingScreen(
   </hgroup>
   <div class="row">
     <data_table.Filter table={@table} field="store"/>
-    if @listing.may_act { <data_table.Filter table={@table} field="department"/> }
+    if @listing.may_act {
+      <data_table.Filter table={@table} field="department"/>
+      <button
+        class="end"
+        disabled={@table.selected.is_empty()}
+        on.click={@excusing = @table.selected_rows().map(it => it.row)}
+      >
+        "Excuse selected…"
+      </button>
+    }
   </div>
   <data_table.Table table={@table} label="Outstanding jobs" empty="Nothing is outstanding.">
     view cell(shown, field) {
@@ -90,5 +104,15 @@ view OutstandingScreen(
   <data_table.Footer table={@table}/>
   if @catching_up is some(row) {
     <CatchUpDialog row={row} on.close={@catching_up = none}/>
+  }
+  if not @excusing.is_empty() {
+    <ExcuseDialog
+      rows={@excusing}
+      on.close={@excusing = []}
+      on.excused={
+        @excusing = []
+        @table.clear_selection()
+      }
+    />
   }
 }
