@@ -159,19 +159,6 @@ test "an edit is saved as it was left, and isn't brought back after that" {
   })
 }
 
-test "proposing again for the stores left out doesn't take another form's stores" {
-  play(() => {
-    region = set_up_region()
-    address = address_of(region, :again)
-    tab = region.pat.open_tab(address)
-    filled = fill_in(tab)
-    tab.visit("{address}?left_out=true")
-    expect shown(tab).title == "Signs" and tab.is_checked("Corner") and not tab.is_checked("Mall")
-    tab.back()
-    expect shown(tab) == filled
-  })
-}
-
 test "the week's field lines up with the instructions" {
   test_tabs.browser_only()
   play(() => {
@@ -182,7 +169,7 @@ test "the week's field lines up with the instructions" {
 
 // ## Any form, left at any point
 
-type Form = new | again | again_for_left_out | edited
+type Form = new | again | edited
 
 type Step =
   | title(is_blank: Bool)
@@ -206,7 +193,6 @@ fn address_of(region: Region, form: Form) -> Text {
   match form {
     :new => "/propose"
     :again => "/jobs/{id}/again"
-    :again_for_left_out => "/jobs/{id}/again?left_out=true"
     :edited => "/jobs/{id}/edit"
   }
 }

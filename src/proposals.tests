@@ -192,18 +192,18 @@ test "an edit that was begun before a release is refused" with test_tabs {
   })
 }
 
-test "a job is proposed again, a week later, for the store that was left out" with test_tabs {
+test "a job is proposed again, a week later, for all its stores" with test_tabs {
   play(() => {
     region = set_up_region()
     labels = region.terms("Labels", 20, 10)
     first_id = propose_job(region.pat, labels)
     region.rita.send(region.releasing(first_id, [region.mall]))
     tab = region.pat.open_tab("/jobs/{first_id}")
-    tab.click("Propose for the stores left out")
+    expect not tab.is_visible("Propose for the stores left out")
+    tab.click("Propose again")
     tab.click("Send for a decision")
     id = tab.address().strip_prefix("/jobs/") else never
-    expect proposal(region.pat, id).terms
-      == Terms { ..labels, week: this_week + 1, store_ids: [region.corner] }
+    expect proposal(region.pat, id).terms == Terms { ..labels, week: this_week + 1 }
   })
 }
 

@@ -64,9 +64,6 @@ view DepartmentButtons(sheet: JobSheet) {
     <button class="ghost" on.click={await withdraw()}>"Withdraw…"</button>
     <a class="button primary" href="/jobs/{@id}/edit">"Edit"</a>
   } else if sheet.may_copy {
-    if sheet.impacts.any(it => it.is_released) and sheet.impacts.any(it => not it.is_released) {
-      <a class="button" href="/jobs/{@id}/again?left_out=true">"Propose for the stores left out"</a>
-    }
     <a class="button" href="/jobs/{@id}/again">"Propose again"</a>
   }
 }

@@ -34,11 +34,10 @@ view ProposeScreen() at "/propose" in Shell {
   }
 }
 
-view ProposeAgainScreen(id: Text, left_out: Bool = false) at "/jobs/{id}/again" in Shell {
+view ProposeAgainScreen(id: Text) at "/jobs/{id}/again" in Shell {
   live me = await Server.account.me()
   live sheet = await Server.jobs.sheet(id)
   live earlier = @sheet.proposal.terms
-  live wanted = @sheet.impacts.filter(it => not (left_out and it.is_released))
 
   <title>"Propose it again"</title>
   <hgroup>
@@ -46,12 +45,11 @@ view ProposeAgainScreen(id: Text, left_out: Bool = false) at "/jobs/{id}/again" 
     <p>"This makes a new proposal, and leaves the earlier job as it is."</p>
   </hgroup>
   <ProposalForm
-    key={left_out}
-    name={if left_out { "rest of {id}" } else { "copy of {id}" }}
+    name="copy of {id}"
     this_week={@me.this_week}
     suggested={Start {
       week: (@earlier.week + 1).clamp(@me.this_week, @me.this_week + horizon),
-      store_ids: @wanted.map(it => it.load.store_id),
+      store_ids: @earlier.store_ids,
     }}
     like={@earlier}
   />
