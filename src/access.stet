@@ -88,6 +88,10 @@ pub fn Viewer.stores(self, db: State) -> List<(Text, Store)> {
   stores
 }
 
+pub fn Viewer.store_ids(self, db: State) -> List<Text> {
+  db.stores.all().keys().filter(id => @sees_store(id))
+}
+
 pub fn Viewer.department(self, db: State, id: Str) -> Department {
   if @seat is not :waiting and db.departments.get(id) is some(department) { return department }
   fail calls.not_found("We can't find that department.")
@@ -238,6 +242,17 @@ pub fn Viewer.tick(self, db: State, store_id: Str, job_id: Str) -> Tick? {
 
 pub fn Viewer.follow_up(self, db: State, store_id: Str, job_id: Str) -> FollowUp? {
   if @sees_store(store_id) { db.follow_ups.get((store_id, job_id)) } else { none }
+}
+
+// How many stores have ticked a job off.
+pub fn Viewer.tick_count(self, db: State, job_id: Str) -> Int {
+  if @may(:see_region) { db.ticks.count_by(it => it.job, job_id) } else { 0 }
+}
+
+// The stores that have a follow-up on a job.
+pub fn Viewer.followed_stores(self, db: State, job_id: Str) -> List<Text> {
+  keys = db.follow_ups.all_with_key(it => it.job, job_id).keys()
+  keys.map(key => copy key.0).filter(id => @sees_store(id))
 }
 
 // `week` is one in which the store has the job.

@@ -120,8 +120,19 @@ pub fn overloaded_names(impacts: [Impact]) -> List<Text> {
 pub fn impacts_of(db: State, viewer: Viewer, found: FoundJob, this_week: Week) -> List<Impact> {
   (terms, is_out) = (found.job.terms, found.job.status is :released)
   terms.store_ids.map(store_id => {
+    stands: Standing? = if is_out {
+      standing.of_store(db, viewer, found, store_id, this_week)
+    } else {
+      none
+    }
+
     due = standing.follow_up_of(db, viewer, found, store_id).week
-    is_released = viewer.plan(db, store_id, due).has(found.id)
+    is_released = match stands {
+      some(:to_do | :done | :outstanding(:not_done)) => true
+      some(:excused) => viewer.plan(db, store_id, due).has(found.id)
+      else => false
+    }
+
     load = loads.of_store(db, viewer, store_id, if is_released { due } else { terms.week })
 
     // A store that has yet to be given a released job would do it with the aisles that it has now.
@@ -139,11 +150,7 @@ pub fn impacts_of(db: State, viewer: Viewer, found: FoundJob, this_week: Week) -
       left,
       is_released,
       done: checklist.done_at(db, viewer, store_id, found.id),
-      standing: if is_out {
-        standing.of_store(db, viewer, found, store_id, this_week)
-      } else {
-        none
-      },
+      standing: stands,
     }
   })
 }

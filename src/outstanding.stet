@@ -35,22 +35,30 @@ export query list(user: User, now: Now, db: State, query: Query) -> Listing {
   viewer = access.permit(db, user, :see_region)
   this_week = calendar.week_at(db.time_zone, now)
   (store_ids, department_ids) = (query.filter_values("store"), query.filter_values("department"))
-  stores = viewer.stores(db).filter(((id, _)) => store_ids.is_empty() or store_ids.has(id))
-  var places = Map<Text, Int>()
-  for place, (id, _) in stores { places[id] = place }
+  stores =
+    viewer.stores(db).map(((id, _)) => id).filter(id => store_ids.is_empty() or store_ids.has(id))
+  var released = viewer.all_released_jobs(db)
+  released.retain(found => department_ids.is_empty() or department_ids.has(found.department_id))
+  counts = if store_ids.is_empty() {
+    standing.outstanding_counts(db, viewer, released, this_week)
+  } else {
+    released.map(found => missed_among(db, viewer, found, stores, this_week).size)
+  }
 
-  released = viewer.all_released_jobs(db)
-  var matching = List<(Int, Int)>()  // positions in `released` and in `stores`
-  for at, found in released {
-    if not department_ids.is_empty() and not department_ids.has(found.department_id) { continue }
-    missed = stores_on(db, viewer, found, this_week).filter_map(id => places.get(id))
-    matching += missed.sorted().map(place => (at, place))
+  var matching = List<(Int, Int)>()  // a position in `released`, and one among that job's stores
+  for at, count in counts {
+    for place in 0..count { matching.push((at, place)) }
   }
 
   ServerPage { rows: shown, total, .. } = query.page_of(matching)
-  rows = shown.map(((at, place)) => {
-    row_for(db, viewer, released[at], stores[place].0, this_week)
-  })
+  var missed = Map<Int, List<Text>>(), rows = List<Row>()
+  for (at, place) in shown {
+    if not missed.has(at) {
+      missed[at] = missed_among(db, viewer, released[at], stores, this_week)
+    }
+
+    rows.push(row_for(db, viewer, released[at], missed[at][place], this_week))
+  }
 
   may_act = viewer.may(:decide)
   choices: List<Text> = if may_act { viewer.department_ids(db) } else { [] }
@@ -62,12 +70,20 @@ export query list(user: User, now: Now, db: State, query: Query) -> Listing {
 }
 
 pub fn count(db: State, viewer: Viewer, this_week: Week) -> Int {
-  viewer.all_released_jobs(db).sum(found => stores_on(db, viewer, found, this_week).size)
+  standing.outstanding_counts(db, viewer, viewer.all_released_jobs(db), this_week).sum()
 }
 
-// The stores that are outstanding on a released job.
-fn stores_on(db: State, viewer: Viewer, found: FoundJob, this_week: Week) -> List<Text> {
-  found.job.terms.store_ids.filter(id => standing.is_outstanding(db, viewer, found, id, this_week))
+// Those of these stores that are outstanding on a released job.
+fn missed_among(
+  db: State,
+  viewer: Viewer,
+  found: FoundJob,
+  store_ids: [Text],
+  this_week: Week,
+) -> List<Text> {
+  store_ids.filter(id => {
+    found.job.terms.store_ids.has(id) and standing.is_outstanding(db, viewer, found, id, this_week)
+  })
 }
 
 fn row_for(db: State, viewer: Viewer, found: FoundJob, store_id: Str, this_week: Week) -> Row {
@@ -95,7 +111,7 @@ export query choices(user: User, now: Now, db: State, job_id: Text) -> List<Choi
   viewer = access.permit(db, user, :decide)
   (found, this_week) = (viewer.job(db, job_id), calendar.week_at(db.time_zone, now))
   if found.job.status is not :released { return [] }
-  missed = Set.of(stores_on(db, viewer, found, this_week))
+  missed = Set.of(missed_among(db, viewer, found, found.job.terms.store_ids, this_week))
   viewer.stores(db).filter(((id, _)) => missed.has(id)).map(((store_id, store)) => Choice {
     store_id,
     store_name: store.name,

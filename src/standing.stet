@@ -23,7 +23,6 @@ pub fn of_store(
   if follow_up_of(db, viewer, found, store_id).is_excused { :excused } else { :to_do }
 }
 
-// This doesn't read a week that's over, since a count goes through every job that there has been.
 pub fn is_outstanding(
   db: State,
   viewer: Viewer,
@@ -34,6 +33,49 @@ pub fn is_outstanding(
   if viewer.tick(db, store_id, found.id) is not none { return false }
   FollowUp { week, is_excused, .. } = follow_up_of(db, viewer, found, store_id)
   not is_excused and (week < this_week or not viewer.plan(db, store_id, week).has(found.id))
+}
+
+// How many stores are outstanding on each of these released jobs. The board asks this of every job
+// that there has been, so it only looks one by one at the stores that have a follow-up. Any other
+// is settled if it has the job in a week that isn't over, or has ticked it off in one that is.
+pub fn outstanding_counts(
+  db: State,
+  viewer: Viewer,
+  released: [FoundJob],
+  this_week: Week,
+) -> List<Int> {
+  var holders = Map<Week, Map<Text, Int>>(), counts = List<Int>()
+  for found in released {
+    (id, week) = (found.id, found.job.terms.week)
+    is_over = week < this_week
+    if not is_over and not holders.has(week) { holders[week] = holders_in(db, viewer, week) }
+    settled = if is_over { viewer.tick_count(db, id) } else { holders[week].get(id) else 0 }
+    var count = found.job.terms.store_ids.size - settled
+    for store_id in viewer.followed_stores(db, id) {
+      was_settled = if is_over {
+        viewer.tick(db, store_id, id) is not none
+      } else {
+        viewer.plan(db, store_id, week).has(id)
+      }
+
+      if not was_settled { count -= 1 }
+      if is_outstanding(db, viewer, found, store_id, this_week) { count += 1 }
+    }
+
+    counts.push(count)
+  }
+
+  counts
+}
+
+// How many stores have each job in this week.
+fn holders_in(db: State, viewer: Viewer, week: Week) -> Map<Text, Int> {
+  var counts = Map<Text, Int>()
+  for store_id in viewer.store_ids(db) {
+    for task in viewer.plan(db, store_id, week).tasks { counts.get_or_insert(task.job_id, 0) += 1 }
+  }
+
+  counts
 }
 
 // Why a store is outstanding.

@@ -9,7 +9,7 @@ import server/saved_state
 import server/store
 import ../share/weeks { Week }
 import ../share/workload { Aisles, SpareHours }
-import ./follow_up { FollowUp, Move }
+import ./follow_up { FollowUp, FollowUpIndexes, Move }
 import ./job { Job, JobIndexes, Terms }
 import ./plan { Plan, Task }
 import ./roles { Role }
@@ -32,6 +32,12 @@ pub type Post = department(id: Text) | store(id: Text)
 // Says that a store has done a job.
 pub data Tick { user_id: Text, at: Moment }
 
+pub data TickIndexes { job: store.Index<Text> }
+
+pub TickIndexes is store.Indexes<(Text, Text), Tick> {
+  fn add_keys(edit self, key: (Text, Text), _tick: Tick) { @job.add(key.1) }
+}
+
 pub type State {
   // By user id. Show these to others, and not email addresses.
   pub names: store.Table<Text, UserName> = store.Table(),
@@ -44,11 +50,13 @@ pub type State {
   pub stores: store.Table<Text, Store> = store.Table(),
   pub jobs: store.Table<Text, Private<Job>, store.InMemory, JobIndexes> = store.Table(),
   pub plans: store.Table<(Text, Week), Private<Plan>> = store.Table(),  // by store and week
-  pub ticks: store.Table<(Text, Text), Tick> = store.Table(),           // by store and job
+  // by store and job
+  pub ticks: store.Table<(Text, Text), Tick, store.InMemory, TickIndexes> = store.Table(),
   pub time_zone: Text = "UTC",
 
   // By store and job. With no row, a store can only have a job in the job's own week.
-  pub follow_ups: store.Table<(Text, Text), FollowUp> = store.Table(),
+  pub follow_ups: store.Table<(Text, Text), FollowUp, store.InMemory, FollowUpIndexes> =
+    store.Table(),
 }
 
 pub State is store.Tables
