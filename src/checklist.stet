@@ -62,16 +62,10 @@ spec fn lists_its_jobs(db: State, store_id: Str, week: Week, items: [Item]) -> B
     item.job_id == task.job_id
       and item.title == state.inside(db.jobs.row(task.job_id))?.terms.title
       and item.minutes == task.effort.fixed + task.effort.per_aisle * saved.aisles
-      and (item.mark is none) == is_live_in(db, store_id, task.job_id, week)
+      and (item.mark is none) == state.can_tick(db, store_id, task.job_id, week)
       and (item.done is none)
         == (db.ticks.row((store_id, task.job_id)) is none or item.mark is not none)
   }
-}
-
-// What this week has of the job is neither a record nor excused.
-spec fn is_live_in(db: State, store_id: Str, job_id: Str, week: Week) -> Bool {
-  saved = db.follow_ups.row((store_id, job_id)) else return true
-  saved.week == week and not saved.is_excused
 }
 
 fn items_in(db: State, viewer: Viewer, store_id: Str, week: Week) -> List<Item> {
@@ -126,8 +120,7 @@ export mutation set_done(
   spec is_own_job = user.role < Role.regional_manager.rank()
     and old db.posts.row(user.id) == :store(store_id)
     and old db.stores.row(store_id) is not none
-    and any task in state.tasks_in(old db.plans.row((store_id, week))) { task.job_id == job_id }
-    and is_live_in(old db, store_id, job_id, week)
+    and state.can_tick(old db, store_id, job_id, week)
   claim succeeds == is_own_job
   claim if succeeds { (db.ticks.row((store_id, job_id)) is not none) == is_done }
   claim db.ticks.differs_only_at(old db.ticks, (store_id, job_id))

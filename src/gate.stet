@@ -66,15 +66,7 @@ export mutation catch_up(
 
   viewer = access.permit(db, user, :decide)
   found = viewer.job(db, id)
-  if found.job.status is not :released { fail calls.invalid("This job hasn't been released.") }
-  first = found.job.terms.week
-  for placement in placements {
-    calendar.check_is_open(db, tx.now, placement.week)
-    if placement.week < first {
-      fail calls.invalid("It can't be given before its own week, of {calendar.name_of(first)}.")
-    }
-  }
-
+  check_can_catch_up(db, tx.now, found.job, placements)
   proposals.save(edit db, tx, id, found.department_id, found.job, :caught_up(placements))
   this_week = calendar.week_at(db.time_zone, tx.now)
   give_to_stores(edit db, viewer, found, placements, this_week, is_catch_up: true)
@@ -89,8 +81,37 @@ fn give_to_stores(
   this_week: Week,
   is_catch_up: Bool = false,
 ) {
+  proved require viewer.seat is :regional_manager and is_out(db, found)
+  proved require every it in chosen { it.week >= this_week and it.week >= found.job.terms.week }
+  claim succeeds == all_can_take(old db, found.id, found.job.terms, chosen, this_week)
+  claim if succeeds {
+    gives(old db, db, task_for(found), chosen) and makes_due(old db, db, found.id, chosen)
+  }
+
+  claim db.has_the_same_own_hours_as(old db)
+  claim if succeeds { keeps_rules(old db, db, this_week) }  // The rules' proofs need this.
+
   var overloads = List<Text>()
-  for Placement { store_id, week } in chosen {
+  for done, Placement { store_id, week } in chosen {
+    invariant db.has_the_same_own_hours_as(old db)
+    invariant overloads.is_empty()
+      == all_can_take(old db, found.id, found.job.terms, chosen[..done], this_week)
+    invariant if overloads.is_empty() { gives(old db, db, task_for(found), chosen[..done]) }
+    invariant if overloads.is_empty() { makes_due(old db, db, found.id, chosen[..done]) }
+    invariant if overloads.is_empty() { keeps_rules(old db, db, this_week) }
+
+    // A store that has just been given the job no longer needs it, and no other store has changed.
+    spec is_repeat = any i in 0..done { chosen[i].store_id == store_id }
+    prove if overloads.is_empty() and is_repeat {
+      not standing.still_needs(db, store_id, found.id, found.job.terms.week, this_week)
+    }
+
+    prove if overloads.is_empty() and not is_repeat { is_untouched(old db, db, store_id, found.id) }
+    prove if overloads.is_empty() and not is_repeat {
+      can_take(db, found.id, found.job.terms, store_id, week, this_week)
+        == can_take(old db, found.id, found.job.terms, store_id, week, this_week)
+    }
+
     if give_to_store(edit db, viewer, found, store_id, week, this_week) is some(excess) {
       when: Text = if is_catch_up { " in the week of {calendar.name_of(week)}" } else { "" }
       overloads.push("{viewer.store(db, store_id).name} by {time_text(excess)}{when}")
@@ -113,6 +134,24 @@ fn give_to_store(
   week: Week,
   this_week: Week,
 ) -> Int? {
+  proved require viewer.seat is :regional_manager and is_out(db, found)
+  proved require week >= this_week and week >= found.job.terms.week
+  spec is_given = succeeds and result is none
+  claim is_given == can_take(old db, found.id, found.job.terms, store_id, week, this_week)
+  claim db.plans.differs_only_at(old db.plans, (store_id, week))
+  claim db.follow_ups.differs_only_at(old db.follow_ups, (store_id, found.id))
+  claim db.has_the_same_own_hours_as(old db)
+  claim if is_given {
+    gains(
+      old db.plans.row((store_id, week)),
+      db.plans.row((store_id, week)),
+      store_id,
+      task_for(found),
+    )
+      and state.can_tick(db, store_id, found.id, week)
+      and keeps_rules(old db, db, this_week)
+  }
+
   (id, terms, store) = (found.id, found.job.terms, viewer.store(db, store_id))
   if not terms.store_ids.has(store_id) {
     fail calls.invalid("This job wasn't proposed for {store.name}.")
@@ -147,6 +186,21 @@ fn check_can_release(db: State, now: Moment, saved: Job) {
   if saved.status is not :released { proposals.check_is_waiting(saved) }
   if saved.terms.week < calendar.week_at(db.time_zone, now) {
     fail calls.invalid("This job's week is over, so it can't be released into it.")
+  }
+}
+
+fn check_can_catch_up(db: State, now: Moment, saved: Job, placements: [Placement]) {
+  spec this_week = state.first_open_week(db.time_zone, now)
+  claim succeeds
+    == (saved.status is :released and are_allowed(placements, saved.terms.week, this_week))
+
+  if saved.status is not :released { fail calls.invalid("This job hasn't been released.") }
+  first = saved.terms.week
+  for placement in placements {
+    calendar.check_is_open(db, now, placement.week)
+    if placement.week < first {
+      fail calls.invalid("It can't be given before its own week, of {calendar.name_of(first)}.")
+    }
   }
 }
 

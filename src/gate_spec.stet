@@ -23,6 +23,7 @@ spec fn is_giving(before: State, after: State, id: Str, chosen: [Placement]) -> 
     and identical(later.terms, earlier.terms)
     and after.jobs.differs_only_at(before.jobs, id)
     and gives(before, after, task, chosen)
+    and makes_due(before, after, id, chosen)
 }
 
 // Each chosen week has gained just this task, and every other week is as it was.
@@ -30,13 +31,26 @@ spec fn gives(before: State, after: State, task: Task, chosen: [Placement]) -> B
   every key: (Text, Week) {
     (was, now) = (before.plans.row(key), after.plans.row(key))
     if any it in chosen { it.store_id == key.0 and it.week == key.1 } {
-      state.tasks_in(now) == state.tasks_in(was) + [task]
-        and not has_job(was, task.job_id)
-        and now?.owner == key.0
+      gains(was, now, key.0, task)
     } else {
       identical(now, was)
     }
   }
+}
+
+spec fn gains(was: Private<Plan>?, now: Private<Plan>?, store_id: Str, task: Task) -> Bool {
+  state.tasks_in(now) == state.tasks_in(was) + [task]
+    and not has_job(was, task.job_id)
+    and now?.owner == store_id
+}
+
+// Each chosen store can tick the job off in its chosen week, and no other follow-up has changed.
+spec fn makes_due(before: State, after: State, id: Str, chosen: [Placement]) -> Bool {
+  (every it in chosen { state.can_tick(after, it.store_id, id, it.week) })
+    and every key: (Text, Text) {
+      identical(after.follow_ups.row(key), before.follow_ups.row(key))
+        or (key.1 == id and any it in chosen { it.store_id == key.0 })
+    }
 }
 
 spec fn has_job(row: Private<Plan>?, id: Str) -> Bool {
@@ -60,10 +74,14 @@ spec fn can_catch_up(db: State, now: Moment, id: Str, chosen: [Placement]) -> Bo
   saved = state.inside(db.jobs.row(id)) else return false
   this_week = state.first_open_week(db.time_zone, now)
   saved.status is :released
-    and (every it in chosen {
-      max(this_week, saved.terms.week) <= it.week <= this_week + 52
-    })
+    and are_allowed(chosen, saved.terms.week, this_week)
     and all_can_take(db, id, saved.terms, chosen, this_week)
+}
+
+spec fn are_allowed(chosen: [Placement], own_week: Week, this_week: Week) -> Bool {
+  every it in chosen {
+    it.week >= own_week and this_week <= it.week <= this_week + 52
+  }
 }
 
 spec fn all_can_take(
@@ -126,4 +144,35 @@ spec fn is_taking_back(before: State, after: State, id: Str, store_id: Str, week
     and state.tasks_in(after.plans.row(key))
       == state.tasks_in(before.plans.row(key)).filter(task => task.job_id != id)
     and after.plans.differs_only_at(before.plans, key)
+}
+
+// ## For the proofs
+
+spec fn task_for(found: FoundJob) -> Task {
+  Task { job_id: found.id, department_id: found.department_id, effort: found.job.terms.effort }
+}
+
+// The job is saved as released, with the terms that it was found with.
+spec fn is_out(db: State, found: FoundJob) -> Bool {
+  row = db.jobs.row(found.id) else return false
+  saved = state.inside(row) else return false
+  row.owner == found.department_id
+    and saved.status is :released
+    and identical(saved.terms, found.job.terms)
+}
+
+// What the rules ask of the weeks and follow-ups that have changed.
+spec fn keeps_rules(before: State, after: State, this_week: Week) -> Bool {
+  after.adds_only_released_work_to(before)
+    and after.adds_no_overload_to(before)
+    and after.has_matched_stores_since(before)
+    and after.keeps_records_of(before)
+    and after.keeps_work_to_do_of(before, this_week)
+}
+
+spec fn is_untouched(before: State, after: State, store_id: Str, id: Str) -> Bool {
+  identical(after.follow_ups.row((store_id, id)), before.follow_ups.row((store_id, id)))
+    and every week: Week {
+      identical(after.plans.row((store_id, week)), before.plans.row((store_id, week)))
+    }
 }

@@ -143,8 +143,7 @@ pub State is saved_state.Stored {
     proved require kept_follow_ups
 
     only_undone = follow_ups.all_changes(before.follow_ups, (key, _, _) => not ticks.has(key))
-    kept_undone = tx.keeps_rule("a job that's ticked off isn't caught up or excused", only_undone)
-    proved require kept_undone
+    tx.guard_rule("a job that's ticked off isn't caught up or excused", only_undone)
 
     leaves_records = follow_ups.all_changes(
       before.follow_ups,
@@ -160,11 +159,12 @@ pub State is saved_state.Stored {
     kept_to_do = tx.keeps_rule("a job that's still to do stays in its week", leaves_past_weeks)
     proved require kept_to_do
 
-    // These three are proved from what's known of the rows that were already there.
+    // These four are proved from what's known of the rows that were already there.
     if not tx.skips_proof {
       proved require if before.is_valid() { no_repeats }
       proved require if before.is_valid() { weeks_follow }
       proved require if before.is_valid() { only_listed_ticks }
+      proved require if before.is_valid() { only_undone }
     }
   }
 
@@ -432,6 +432,14 @@ fn stays_if_to_do(
   week < this_week
     or not is_in_week(before, store_id, job_id, week)
     or is_due(after, store_id, job_id, week)
+}
+
+// This is for the invariant of a loop that saves follow-ups.
+pub spec fn State.keeps_work_to_do_of(self, before: State, this_week: Week) -> Bool {
+  every key: (Text, Text) {
+    identical(@follow_ups.row(key), before.follow_ups.row(key))
+      or stays_if_to_do(before, self, key.0, key.1, this_week)
+  }
 }
 
 // ## Ticks

@@ -15,6 +15,10 @@ pub fn of_store(
   store_id: Str,
   this_week: Week,
 ) -> Standing {
+  claim if succeeds and viewer.seat is :regional_manager | :department(_) {
+    stands_as(db, store_id, found.id, found.job.terms.week, this_week, result)
+  }
+
   if is_outstanding(db, viewer, found, store_id, this_week) {
     return :outstanding(cause(db, viewer, found, store_id))
   }
@@ -30,6 +34,10 @@ pub fn is_outstanding(
   store_id: Str,
   this_week: Week,
 ) -> Bool {
+  claim if succeeds and viewer.seat is :regional_manager | :department(_) {
+    result == still_needs(db, store_id, found.id, found.job.terms.week, this_week)
+  }
+
   if viewer.tick(db, store_id, found.id) is not none { return false }
   FollowUp { week, is_excused, .. } = follow_up_of(db, viewer, found, store_id)
   not is_excused and (week < this_week or not viewer.plan(db, store_id, week).has(found.id))
@@ -104,4 +112,41 @@ pub spec fn still_needs(
   db.ticks.row((store_id, id)) is none
     and not state.is_excused(db, store_id, id)
     and (week < this_week or not state.is_in_week(db, store_id, id, week))
+}
+
+spec fn stands_as(
+  db: State,
+  store_id: Str,
+  id: Str,
+  own_week: Week,
+  this_week: Week,
+  how: Standing,
+) -> Bool {
+  is_ticked = db.ticks.row((store_id, id)) is not none
+  week = db.follow_ups.row((store_id, id))?.week else own_week
+  match how {
+    :to_do => not is_ticked and week >= this_week and state.can_tick(db, store_id, id, week)
+    :done => is_ticked
+    :outstanding(_) => still_needs(db, store_id, id, own_week, this_week)
+    :excused => state.is_excused(db, store_id, id)
+  }
+}
+
+// of_store gives a standing that fits, and this says that no other does.
+pub proof fn stands_one_way(
+  db: State,
+  store_id: Str,
+  id: Str,
+  own_week: Week,
+  this_week: Week,
+  a: Standing,
+  b: Standing,
+) {
+  claim if db.is_valid()
+      and stands_as(db, store_id, id, own_week, this_week, a)
+      and stands_as(db, store_id, id, own_week, this_week, b) {
+    a == b or (a is :outstanding(_) and b is :outstanding(_))
+  }
+
+  state.done_is_not_excused(db, store_id, id)
 }

@@ -38,6 +38,28 @@ spec fn State.has_only_listed_ticks(self) -> Bool {
   every key: (Text, Text) { @ticks.row(key) is none or has_job(self, key.0, key.1) }
 }
 
+// ## What follows from that
+
+// A store's week has this job, and it's neither a record nor excused.
+pub spec fn can_tick(db: State, store_id: Str, job_id: Str, week: Week) -> Bool {
+  saved = db.follow_ups.row((store_id, job_id)) else return is_in_week(db, store_id, job_id, week)
+  is_in_week(db, store_id, job_id, week) and saved.week == week and not saved.is_excused
+}
+
+pub proof fn one_week_to_tick(db: State, store_id: Str, job_id: Str, a: Week, b: Week) {
+  claim if db.is_valid()
+      and can_tick(db, store_id, job_id, a)
+      and can_tick(db, store_id, job_id, b) {
+    a == b
+  }
+}
+
+pub proof fn done_is_not_excused(db: State, store_id: Str, job_id: Str) {
+  claim if db.is_valid() and db.ticks.row((store_id, job_id)) is not none {
+    not is_excused(db, store_id, job_id)
+  }
+}
+
 // ## At a start
 
 fn State.check_every_row(self) -> Bool {
