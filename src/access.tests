@@ -79,7 +79,8 @@ fn add_store(rita: TestClient, name: Str) -> Text {
   rita.send(Server.stores.add(StoreDetails { name, aisles: 2, spare_hours: 90 }))
 }
 
-// Adds a job that waits and one that's released, and returns the id of the second.
+// Adds a job that waits, one that's released, and two that the second store has missed. Returns the
+// id of the released one.
 fn add_jobs(rita: TestClient, proposer: TestClient, name: Str, store_ids: List<Text>) -> Text {
   terms = Terms {
     title: "Job {name}",
@@ -92,7 +93,25 @@ fn add_jobs(rita: TestClient, proposer: TestClient, name: Str, store_ids: List<T
   _ = propose_job(proposer, terms)
   id = propose_job(proposer, terms)
   rita.send(Server.gate.release(Seen.of(proposal(rita, id)), store_ids))
+  for is_excused in [false, true] {
+    miss_job(rita, propose_job(proposer, terms), store_ids, is_excused)
+  }
+
   id
+}
+
+// Each change is then reversed, so that a search can send it again.
+fn miss_job(rita: TestClient, id: Str, store_ids: [Text], is_excused: Bool) {
+  missing = store_ids[1]
+  rita.send(Server.gate.release(Seen.of(proposal(rita, id)), [store_ids[0]]))
+  if is_excused {
+    rita.send(excusing([id], missing))
+    rita.send(Server.excuses.undo(id, missing))
+    rita.send(excusing([id], missing))
+  } else {
+    rita.send(catching_up(id, [(missing, this_week + 1)]))
+    rita.send(Server.gate.take_back(id, missing, "Busy", listed_in: this_week + 1))
+  }
 }
 
 // ## Requests that nobody thought of
@@ -256,6 +275,22 @@ test "a store can't tell whether another has done a job that they share, or had 
       outsiders: [region.cora],
       () => max_of_mall.post_call(Server.checklist.set_done(id, region.mall, this_week, true)),
       () => region.rita.post_call(Server.gate.take_back(id, region.mall, "Short of staff")),
+    )
+    try_hard_calls(region, region.cora, seen)
+  })
+}
+
+test "a store can't tell whether another has been caught up or excused" {
+  set_time_limit(10m)
+  two_worlds.run(play, worlds => {
+    region = set_up_region()
+    id = region.release_labels([region.corner])
+    seen = proposal(region.rita, id)
+    _ = worlds.secretly_either(
+      owner: region.rita,
+      outsiders: [region.cora],
+      () => region.rita.post_call(catching_up(id, [(region.mall, this_week + 1)])),
+      () => region.rita.post_call(excusing([id], region.mall)),
     )
     try_hard_calls(region, region.cora, seen)
   })
