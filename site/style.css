@@ -60,6 +60,11 @@ tr:has(.overloaded) { --row-background: color-mix(in srgb, var(--destructive-sof
 .sign-in-again::backdrop { background: var(--background) }
 fieldset[name=code] { display: contents }
 
+/* The regional manager's six links only fit beside the name without their icons. */
+@media (48rem < width <= 70rem) {
+  .shell > header nav svg { display: none }
+}
+
 @media (max-width: 60rem) {
   .who { display: none }
 }
