@@ -115,6 +115,8 @@ fn released_in(db: State, viewer: Viewer, week: Week) -> List<JobSummary> {
 }
 
 fn summary(db: State, viewer: Viewer, found: FoundJob, tally: Tally) -> JobSummary {
+  claim if succeeds { result.id == found.id }
+
   JobSummary {
     id: found.id,
     title: found.job.terms.title,

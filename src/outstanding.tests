@@ -91,14 +91,20 @@ test "a department sees only its own jobs there, and a store doesn't have it" wi
   })
 }
 
-test "a long list comes in pages" with test_tabs {
+test "a long list comes in pages, and only the rows on show can be excused" with test_tabs {
   play(() => {
     region = set_up_region()
     for n in 1..=13 { _ = region.release_new("Job {n}", 1, 0) }
     wait(168h)
     tab = region.rita.open_tab("/outstanding")
     expect tab.count(css("tbody a")) == 25
+    tab.click("Select Job 1 at Corner")
     tab.click("Next page")
-    expect tab.texts(css("tbody a")) == ["Job 13"]
+    expect tab.texts(css("tbody a")) == ["Job 13"] and tab.is_disabled("Excuse selected…")
+    tab.click("Select Job 13 at Mall")
+    tab.click("Excuse selected…")
+    tab.type("Tell head office why", "Too late")
+    tab.click("Excuse")
+    expect tab.count(css("tbody a")) == 25 and tab.is_visible("Select Job 1 at Corner")
   })
 }

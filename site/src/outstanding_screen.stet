@@ -76,7 +76,7 @@ view OutstandingScreen(
       </button>
     }
   </div>
-  <data_table.Table table={@table} class="in-pane" label="Outstanding jobs" empty="Nothing is outstanding.">
+  <data_table.Table table={@table} label="Outstanding jobs" empty="Nothing is outstanding.">
     view cell(shown, field) {
       row = shown.row
       match field {
