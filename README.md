@@ -3,7 +3,7 @@
 A task gate for a grocery chain. It turns each head office request into each store's own hours, so that small stores aren't swamped.
 
 - **Departments** propose jobs, as fixed minutes plus minutes per aisle. As they type, they see which stores a job would overload, and which departments already use those stores' time.
-- **The regional manager** records each store's aisles and spare hours, and releases or defers each proposal. They can move a deferred job back, leave stores out of a release, give one week different hours, and take a job back from a store.
+- **The regional manager** records each store's aisles and spare hours, and releases or defers each proposal. They can move a deferred job back, leave stores out of a release, give one week different hours, and take a job back from a store. Outstanding lists each job that a store has missed, and they catch that store up in a week with room, or excuse it.
 - **Store managers** see only the jobs released to their own store, and tick them off.
 
 NOTES.md has the rules, and the questions that the brief left open.
@@ -22,7 +22,9 @@ Open http://127.0.0.1:8081 and sign in with those details, as the regional manag
 **For every mutation,** including any that's added later (src/rules.stet). These are also checked on every change.
 
 - No store's week is ever saved with more work than spare time, and each is saved with that store's own aisle count.
-- A store only gets a job that is released and was proposed for it, with that job's minutes and in that job's week. It never has the same job twice.
+- A store only gets a job that is released and was proposed for it, with that job's minutes, and not before that job's week. No week has the same job twice.
+- There's never more than one week in which a store can tick a job. When an undone job is caught up, its week keeps a record of where it went, which never becomes a job again.
+- Only the regional manager catches a store up, excuses it or undoes that, and never for a job that's ticked off or still to do. A store isn't given a job, and doesn't tick it, while it stays excused.
 - A change to a store's aisles or usual hours reaches all its weeks that aren't over.
 - Only the regional manager changes what's in a store's week.
 - Nobody changes a saved week that is over, and a change of time zone never reopens one. The rules work out the week in their own way, and the server's calendar is proved to agree.
@@ -32,41 +34,46 @@ Open http://127.0.0.1:8081 and sign in with those details, as the regional manag
 - A released job's wording, minutes, week and requested stores never change.
 - Only a store's own manager ticks or unticks its jobs, and only a job on its list is ever ticked. A job that is ticked off isn't taken back.
 
-**For one mutation each** (src/gate_spec.stet, src/stores.stet, src/plan.stet and src/checklist.stet).
+**For one mutation each** (src/gate_spec.stet, src/excuses.stet, src/stores.stet, src/plan.stet and src/checklist.stet).
 
-- A release is accepted exactly when the regional manager asks for it, the job is as they saw it and isn't withdrawn, its week isn't over, and each chosen store was asked for, is chosen once, doesn't have it yet and has room by its own aisles. Then every chosen store has the job, and no other store's week changes.
-- Deferring a job, or moving it back, puts just that job in the chosen week, and gives it to no store. It's then proposed if that's the week that was asked for, and otherwise deferred. Taking back removes just that job from just that store.
+- A release is accepted exactly when the regional manager asks for it, the job is as they saw it and isn't withdrawn, its week isn't over, and each chosen store was asked for, is chosen once, is outstanding (or would be), has no record of it in that week and has room by its own aisles. Then every chosen store has the job, and no other store's week changes.
+- A catch-up is accepted exactly when the regional manager asks for it, the job is released, each week is allowed, and each store passes those same tests in its week. Then each can tick the job in that week, and no other week changes.
+- An excuse that's accepted excuses just the chosen stores, which were all outstanding. Neither it nor its undoing changes a store's weeks, its records or the week that it was given the job in.
+- Deferring a job, or moving it back, puts just that job in the chosen week, and gives it to no store. It's then proposed if that's the week that was asked for, and otherwise deferred. Taking back removes just that job from just that week of that store.
 - Changing a store, or one week's hours, never adds or drops a job. A week's own hours outlast a release, a taking back and a change to its store.
 - The hours that a week is found to need are the fewest quarter hours that its work fits in, and there are none just when that's over 1,000. Putting them in a refusal is only tested.
-- A store's manager can tick or untick every job on their list, which changes no other tick.
+- A store's manager can tick or untick exactly those jobs on their list that aren't records or excused, which changes no other tick.
 
 **For reading.**
 
-- A job's sheet and its terms go only to its department and the regional manager, and the board and the list of jobs name it to nobody else.
-- A store's checklist goes only to its own manager and the regional manager. It lists exactly that week's jobs, each with its title, its minutes at that store, and whether it's done.
+- A job's sheet and its terms go only to its department and the regional manager, and the board, the list of jobs and Outstanding name it to nobody else.
+- A store's checklist goes only to its own manager and the regional manager. It lists exactly that week's jobs, each with its title, its minutes at that store, whether it can be ticked, and whether it's done, which a record never is.
+- A store is just one of to do, done, outstanding or excused on a job, and the function that works out which (src/standing.stet) gets it right. Showing and counting its answers is only tested.
 - The functions that open private rows give a whole job only to its department and the regional manager. They give a store manager only their own store's weeks, and the wording of the jobs in those. The compiler checks that no other code opens those rows, apart from the rules and the index of jobs by week.
 
 ### Where the proofs stop
 - They cover calls that return, and say nothing of one that panics, which saves nothing. They trust Stet's store, as to undo a refused release, and its accounts, to say who is calling.
 - They trust the server's clock and the time zones' data. If the clock is set back past a Monday's midnight, that week is open again, and lacks any change that was made to its store while it was over.
-- Only the contents of jobs and of stores' weeks are private rows. Nothing proved stops a query from showing a store's details, its ticks, or a job's department, its week and whether it's waiting or released.
-- They don't cover rows that another build saved. Those are checked when this one first starts, and it won't start on an overloaded week, a job that a store shouldn't have or has twice, or a tick for a job that isn't on its store's list (src/validity.stet).
+- Only the contents of jobs and of stores' weeks are private rows. Nothing proved stops a query from showing a store's details, its ticks, its catch-ups and excuses, or a job's department, its week and whether it's waiting or released.
+- They don't cover rows that another build saved. Those are checked when this one first starts, and it won't start on an overloaded week, a job that a store shouldn't have or has twice other than as a record, or a tick for a job that isn't on its store's list (src/validity.stet).
 
 ## What's only tested
 Everything else, including:
 - All of the page, and accounts, including who can make someone a regional manager.
 - That a leaver's invitations end. A change is also refused if it leaves an invitation whose recorded sender is disabled or isn't a regional manager. That's checked on every change by a regional manager, and isn't proved.
-- That a valid proposal, edit, withdrawal, deferral, move back, taking back or change of hours or zone is accepted, and that a proposal or a store is saved as it was typed.
+- That a valid proposal, edit, withdrawal, deferral, move back, taking back, excuse, undoing or change of hours or zone is accepted, and that a proposal or a store is saved as it was typed.
 - What an overload's refusal suggests. src/ways_out.tests follows each suggestion, and expects it to clear the week.
 - That a withdrawn job stays withdrawn, and which saves count as an edit.
 - The figures on the board and on a job's sheet, each store's load, and the jobs left over from earlier weeks.
+- Which rows Outstanding has, with their order, reasons, minutes and first room, and its count. The count takes a short cut, which the region's model checks after every step.
+- What a job's history says, and the week that a record is shown to have moved to.
 - That names aren't shared, and that no zone's clock change reopens a week, up to 2040.
 - That no count or refusal gives a secret away. src/access.tests looks for such leaks through every route, and for a request that panics.
 
-src/region_model.tests compares the server with a plain model of two stores over several weeks, with edits, deferrals, ticks, changes of zone and restarts. src/gate_model.tests does that for one store's week, including one that the clock has reopened, src/invitations.tests does it for invitations, and src/preview.tests compares a proposal's preview with the releases that follow. Other tests read back the screens' figures, lose replies, crash the server during a release, and race changes against each other, in about ten orders each.
+src/region_model.tests compares the server with a plain model of two stores over several weeks, with edits, deferrals, ticks, catch-ups, excuses, changes of zone and restarts. src/gate_model.tests does that for one store's week, including one that the clock has reopened, src/invitations.tests does it for invitations, and src/preview.tests compares a proposal's preview with the releases that follow. Other tests read back the screens' figures, lose replies, crash the server during a release, and race changes against each other, in about ten orders each.
 
 ## Finding your way
-- src/ is the server. Start with state.stet, job.stet and plan.stet for the data, rules.stet and access.stet for the rules, and gate.stet for releasing.
+- src/ is the server. Start with state.stet, job.stet, plan.stet and follow_up.stet for the data, rules.stet and access.stet for the rules, gate.stet for releasing and catching up, and standing.stet for how a store stands on a job.
 - site/ is the page, which starts in site/src/app.stet. share/ has the arithmetic of weeks and minutes, which both sides use.
 - The page uses Stet's look, data tables, dialogs, drafts, menus, toasts and tooltips. It leaves out MultiSelect, because a store is chosen beside its load, in a table, and the combobox, because a plain select is enough for a week or a place of work. Weeks have arrows and not tabs, since they have no end.
 - Regional managers can move or disable each other. Nobody sets another's password: invitations and forgotten passwords go by mail.
