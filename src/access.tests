@@ -12,6 +12,8 @@ import ./departments
 import ./excuses
 import ./gate
 import ./job { Terms }
+import ./jobs
+import ./loads
 import ./main { play }
 import ./people { invited }
 import ./proposals { NewJob, Proposal }
@@ -180,6 +182,8 @@ fn try_hard_calls(region: Region, outsider: TestClient, seen: Proposal) {
   _ = outsider.post_call(catching_up(seen.id, [(region.mall, this_week + 1)]))
   _ = outsider.post_call(excusing([seen.id], region.corner))
   _ = outsider.post_call(Server.excuses.undo(seen.id, region.corner))
+  _ = outsider.post_call(Server.jobs.other_weeks(seen.id, :later))
+  _ = outsider.post_call(Server.loads.tightest(this_week, 1))
 }
 
 test "only the regional manager can tell what a member's email address is" {

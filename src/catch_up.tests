@@ -237,7 +237,7 @@ test "if a late tick races a catch-up, just one of them happens" {
   play(() => {
     region = set_up_region()
     id = region.leave_labels_undone()
-    wait(168h)
+    move_clock(168h)
     racers = [
       (region.cora, region.ticking(id)),
       (region.rita, catching_up(id, [(region.corner, march_8)])),

@@ -1,6 +1,6 @@
 import tasks
 import test_tabs { css }
-import server/scenarios { wait }
+import server/scenarios { move_clock, wait }
 import ./gate
 import ./job { Terms }
 import ./jobs
@@ -102,7 +102,7 @@ test "if an excuse races a catch-up and a late tick, just one of them happens" {
   play(() => {
     region = set_up_region()
     id = region.leave_labels_undone()
-    wait(168h)
+    move_clock(168h)
     racers = [
       (region.rita, excusing([id], region.corner)),
       (region.rita, catching_up(id, [(region.corner, march_8)])),
