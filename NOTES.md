@@ -1,7 +1,7 @@
 # Notes
 
 ## Open questions
-- **Which aisles should a job's total time use for a store that missed it?** Outstanding gives the minutes by the store's present aisles. The job's page and the list of jobs go by the week that the store still has the job in, as its own list does. So the two differ if its aisles have changed since, until it's caught up.
+- **Should a department see the titles of other departments' leftovers?** The ticket for Behind lists each job's title and link, but rule 14 says that a department never sees another's jobs, so that rule was kept. A department gets the whole figure, with its own jobs by title. The rest is one line of minutes for each other department and week, which does tell it how much of that department's time a store hasn't ticked off.
 
 ## Rules that always hold
 ### The gate
@@ -22,9 +22,13 @@
 
 ### Who may see what
 13. The regional manager sees everything.
-14. A department sees its own jobs and how far each store has got with them. It sees every store's aisles and spare time, and how much of that each department uses, but never another department's jobs.
+14. A department sees its own jobs and how far each store has got with them. It sees every store's aisles and spare time, and how much of that each department uses or has left over, but never another department's jobs.
 15. A store manager sees their own store and the jobs released to it. They never see a proposal, another store, or Outstanding.
 16. Someone who has joined, but hasn't been given a department or a store, sees nothing.
+
+### How far behind a store is
+17. A store's Behind figure is the same on everyone's board, and equals the unticked leftovers on that store's own list.
+18. What's shown on opening a figure adds up to that figure.
 
 ## Other rules
 - There is one region. It can have several regional managers, who all look after every store.
@@ -64,5 +68,7 @@
 - When an undone job is caught up, the week that's over keeps a record of it, marked with the week that it went to. That mark stays, even if the job is then taken back. A record isn't left over or still to do, can't be ticked or unticked, and never counts as done. If the clock is set back, a week with a record can't be given that job again.
 - The regional manager can excuse any outstanding rows on one page of the list, with one reason. An undone job is then marked excused in its week, which keeps its minutes. It isn't left over or still to do. The store isn't told the reason.
 - An excuse is undone on the job's page, which puts the store back as it stood. A catch-up and an undoing take no reason. The job's history shows all three.
-- A released job's page and the list of jobs count each store that isn't excused, once. Its minutes go by the week that it has the job in, or by its present aisles if it has it in none.
+- A released job's page and the list of jobs count each store that isn't excused, once. Its minutes go by the week that it has the job in, or by its present aisles if it has it in none. So they differ from Outstanding's if a store missed the job and its aisles have changed since.
 - A week's board lists the jobs released for that week and those caught up in it. It counts only the stores that have the job in that week, including as a record or excused.
+- Only this week's board has Behind: the time of each store's leftovers that aren't ticked off, by the minutes on its own list. So it covers the last four weeks, and nothing that was caught up, excused, left out or taken back. It only informs, and uses none of a store's spare time.
+- Opening a store's figure lists those jobs, each with its department, the week that it's left over from and its minutes. The oldest week comes first, and then they go by title. On a department's board, each week ends with a line for each other department, which has no title, link or count of jobs.
