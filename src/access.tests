@@ -1,7 +1,7 @@
 import calls { Edit, Seen }
 import server/access_test { Customer }
 import server/request_search
-import server/scenarios { TestClient, anonymous }
+import server/scenarios { Reply, TestClient, anonymous, move_clock }
 import server/two_worlds
 import ../share/workload { Effort }
 import ./account { joined, signed_in }
@@ -232,6 +232,37 @@ test "another department can't tell what a released job is about" {
       ),
     )
   })
+}
+
+test "another department can't tell what a store's leftovers are about, or how many there are" {
+  set_time_limit(10m)
+  two_worlds.run(play, worlds => {
+    region = set_up_region()
+    own = propose_job(region.sam, region.terms("Exits", 45, 0))
+    region.rita.send(region.releasing(own, [region.corner]))
+    _ = worlds.secretly_either(
+      owner: region.pat,
+      outsiders: [region.sam],
+      () => leave_over(region, ["Banners", "Coupons"]),
+      () => leave_over(region, ["Recall"]),
+    )
+
+    terms = Terms { ..region.terms("Labels", 20, 10), week: this_week + 1 }
+    id = propose_job(region.sam, terms)
+    _ = region.sam.send(Server.proposals.revise(id, Edit.of(terms, Terms {
+      ..terms,
+      title: "Mine",
+    })))
+
+    try_hard_calls(region, region.sam, proposal(region.sam, id))
+  })
+}
+
+// Both stores miss an hour of Pricing's work, which is split among these jobs.
+fn leave_over(region: Region, titles: [Str]) -> Reply {
+  for title in titles { _ = region.release_new(title, 60 / titles.size, 0) }
+  move_clock(168h)
+  region.pat.post_call(Server.board.of_week(none))
 }
 
 test "a store can't tell what another store has been given" {

@@ -3,6 +3,7 @@ import server/backend { Now, User }
 import ../share/weeks { Week, recent_weeks }
 import ../share/workload { minutes_for }
 import ./access { FoundJob, Viewer }
+import ./behind { Behind }
 import ./calendar
 import ./departments { DepartmentTag }
 import ./job { Status }
@@ -29,7 +30,7 @@ pub data Backlog { key week: Week, count: Int }
 
 // A proposal whose week is over also waits on the present week's board, so that it isn't forgotten.
 // `elsewhere` counts the proposals that wait on other boards. Only the present week's board
-// counts what's outstanding.
+// counts what's outstanding, and says how far behind each store is.
 pub data Board {
   week: Week,
   waiting: List<JobSummary>,
@@ -37,6 +38,7 @@ pub data Board {
   elsewhere: List<Backlog>,
   outstanding: Int?,
   loads: List<Load>,
+  behind: List<Behind>?,
 }
 
 export query of_week(user: User, now: Now, db: State, wanted: Week?) -> Board {
@@ -68,6 +70,7 @@ export query of_week(user: User, now: Now, db: State, wanted: Week?) -> Board {
     elsewhere: elsewhere.map((due, count) => Backlog { week: due, count }),
     outstanding: if week == this_week { outstanding.count(db, viewer, this_week) } else { none },
     loads: loads.of_every_store(db, viewer, week),
+    behind: if week == this_week { behind.of_every_store(db, viewer, this_week) } else { none },
   }
 }
 

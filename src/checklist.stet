@@ -32,7 +32,7 @@ pub data Item {
 pub data Checklist { load: Load, hours: WeekHours, items: List<Item>, leftovers: List<Item> }
 
 // How many weeks a store is reminded of a job that it hasn't done.
-const reminder_weeks = 4
+pub const reminder_weeks = 4
 
 export query of_store(user: User, now: Now, db: State, store_id: Text, week: Week?) -> Checklist {
   claim if succeeds {

@@ -7,6 +7,7 @@ import extra/data_table { Query }
 import server/scenarios { TestClient, kill, move_clock, start }
 import ../share/workload { Effort, Hours }
 import ./account { signed_in }
+import ./behind { Behind }
 import ./board
 import ./calendar
 import ./checklist
@@ -543,6 +544,7 @@ fn World.expect_board(self, model: Model, week: Int) {
   board = @region.rita.send(Server.board.of_week(this_week + week))
   expect board.outstanding
     == if week == model.week() { some(model.outstanding().size) } else { none }
+  expect (board.behind is not none) == (week == model.week())
   var expected = List<(Text, Int, Int, Int)>()
   for job, ModelJob { request, status, .. } in model.jobs {
     stores = [0, 1].filter(store => model.at(store, week).jobs.has(job))
@@ -555,6 +557,53 @@ fn World.expect_board(self, model: Model, week: Int) {
 
   expect board.released.map(it => (it.title, it.store_count, it.done_count, it.minutes)).sorted()
     == expected.sorted()
+}
+
+// Another department's line has no title.
+data BehindLine { week: Int, title: Text?, department: Text, minutes: Int }
+
+fn behind_line(line: behind.Line) -> BehindLine {
+  BehindLine {
+    week: line.week - this_week,
+    title: line.job?.title,
+    department: line.department.name,
+    minutes: line.minutes,
+  }
+}
+
+// What opening a store's figure shows to a department, or with none to the regional manager.
+fn Model.behind(self, store: Int, reader: Int?) -> List<BehindLine> {
+  var lines = List<BehindLine>()
+  names: List<Text> = ["Pricing", "Safety"]
+  for week in @week() - 4..@week() {
+    undone = @at(store, week).jobs
+      .filter(job => { @can_tick(store, job, week) and not @ticks.has((store, job)) })
+
+    named = undone.filter(job => reader is none or reader == job % 2)
+    for job in named.sorted() {
+      minutes = @minutes(store, job, week)
+      lines.push(BehindLine { week, title: "Job {job}", department: names[job % 2], minutes })
+    }
+
+    others = undone.filter(job => not named.has(job))
+    if others.first() is some(other) {
+      minutes = others.sum(job => @minutes(store, job, week))
+      lines.push(BehindLine { week, title: none, department: names[other % 2], minutes })
+    }
+  }
+
+  lines
+}
+
+fn World.expect_behind(self, model: Model, reader: Int?) {
+  member = if reader is some(department) { @author(department) } else { @region.rita }
+  stores = member.send(Server.board.of_week(none)).behind else []
+  expect stores.map(it => it.store_id).sorted() == @store_ids.sorted()
+  for Behind { store_id, minutes, lines } in stores {
+    store = @store_ids.find(store_id) else panic("that was just checked")
+    expect minutes == model.leftovers(store).filter(it => not it.is_done).sum(it => it.minutes)
+    expect lines.map(behind_line) == model.behind(store, reader)
+  }
 }
 
 // A tick in a week that doesn't have the job finds nothing.
@@ -579,8 +628,10 @@ test "the region agrees with a plain model, week after week" (seed: u64) with sc
       for side in 0..2 {
         world.expect_checklists(model, side)
         world.expect_jobs(model, side)
+        world.expect_behind(model, side)
       }
 
+      world.expect_behind(model, none)
       world.expect_outstanding(model)
       world.expect_board(model, model.week() + pick(edit rng, [-1, 0, 0, 1]))
     }
