@@ -36,12 +36,15 @@ h1 { overflow-wrap: anywhere }
 .job-list [data-tip] { position: relative }
 
 .store-name { display: grid; line-height: 1.3 }
-.store-name small { font-weight: 400 }
+.store-name small { font-weight: 400; white-space: nowrap }
 .store-week { display: block }
 .store-choice { display: flex; align-items: center; gap: .75rem }
 .bar-cell { width: 50%; white-space: normal }
 tr:has(.overloaded) { --row-background: color-mix(in srgb, var(--destructive-soft) 45%, var(--background)) }
 .instructions { white-space: pre-wrap; overflow-wrap: anywhere }
+
+/* The rest of its row is a link to the store, so a finger needs some room around it. */
+.behind { margin: -.5rem; padding: .5rem; white-space: nowrap }
 
 .who { display: grid; text-align: start; line-height: 1.2 }
 .who small { color: var(--muted-foreground); font-weight: 400 }

@@ -1,4 +1,5 @@
-import server/scenarios { TestClient, wait }
+import test_tabs { BrowserTab, css }
+import server/scenarios { TestClient, becomes_true, wait }
 import ./account { signed_in }
 import ./board
 import ./calendar
@@ -9,6 +10,7 @@ import ./main { play }
 import ./region {
   Region, catching_up, excusing, outstanding_rows, propose_job, set_up_region, this_week,
 }
+import ./stores { StoreDetails }
 
 with scenarios
 
@@ -116,5 +118,133 @@ test "everyone has the same figure, but a department only gets the time of other
       "-, Pricing, March 8, 32",
     ]
     expect behind_at(region.cora, region.corner) fails e and e.kind is :forbidden
+  })
+}
+
+// ## Through the page
+
+fn figures(tab: BrowserTab) -> List<Text> { tab.texts(css("tbody .store-name strong, .behind")) }
+
+fn opened(tab: BrowserTab) -> List<Text> {
+  tab.texts(css("dialog h2, dialog li > div > *, dialog strong"))
+}
+
+test "only this week's board has Behind, which opens and takes none of a store's time"
+    with test_tabs {
+  play(() => {
+    region = set_up_region()
+    _ = region.leave_labels_undone()
+    region.release_to_corner(region.sam, "Exits", 45)
+    wait(158h)  // It's now after 23:00 on Sunday.
+    tab = region.rita.open_tab("/")
+    expect figures(tab) == ["Corner", "0 min", "Mall", "0 min"]
+    tab.click("Corner is 0 min behind")
+    expect opened(tab) == ["Corner is 0 min behind"] and tab.is_visible("There are none.")
+    tab.close()
+
+    wait(1h)
+    later = region.rita.open_tab("/week")
+    expect figures(later) == ["Corner", "1 h 45 min", "Mall", "0 min"]
+    later.click("Corner is 1 h 45 min behind")
+    expect later.address() == "/week"
+      and opened(later) == [
+        "Corner is 1 h 45 min behind",
+        "Exits", "Safety · week of Mar 1", "45 min",
+        "Labels", "Pricing · week of Mar 1", "1 h",
+      ]
+    later.click("Close")
+    expect later.texts(css("td:nth-child(4)")) == ["2 h", "10 h"] and later.is_visible("Behind")
+    region.release_to_corner(region.pat, "Stocktaking", 120, week: march_8)
+    for day in ["2027-03-01", "2027-03-15"] {
+      later.visit("/week?of={day}")
+      expect figures(later) == ["Corner", "Mall"] and not later.is_visible("Behind")
+    }
+  })
+}
+
+test "a department sorts by Behind, follows its job's link, and sees a late tick" with test_tabs {
+  play(() => {
+    region = set_up_region()
+    id = region.release_labels([region.corner, region.mall])
+    wait(168h)
+    tab = region.pat.open_tab("/")
+    expect figures(tab) == ["Corner", "1 h", "Mall", "3 h 40 min"]
+    for _ in 0..2 { tab.click("Behind") }
+    expect figures(tab) == ["Mall", "3 h 40 min", "Corner", "1 h"]
+    tab.click("Following week")
+    expect figures(tab) == ["Corner", "Mall"]
+    tab.click("Today")
+    tab.click("Corner is 1 h behind")
+    tab.click("Labels")
+    expect tab.address() == "/jobs/{id}" and tab.texts(css("h1")) == ["Labels"]
+
+    tab.visit("/week")
+    tab.click("Corner is 1 h behind")
+    region.cora.send(region.ticking(id))
+    expect becomes_true(15s, () => opened(tab) == ["Corner is 0 min behind"])
+    expect figures(tab) == ["Corner", "0 min", "Mall", "3 h 40 min"]
+    expect region.corner_list().leftovers.map(it => it.title) == ["Labels"]
+    region.cora.send(region.ticking(id, is_done: false))
+    expect becomes_true(15s, () => figures(tab) == ["Corner", "1 h", "Mall", "3 h 40 min"])
+  })
+}
+
+test "a department opens a figure by keyboard, and isn't sent another's job" with test_tabs {
+  play(() => {
+    region = set_up_region()
+    labels = region.release_labels([region.corner, region.mall])
+    region.release_to_corner(region.sam, "Exits", 45)
+    wait(168h)
+    tab = region.sam.open_tab("/")
+    figure = css("button", text: "1 h 45 min")
+    tab.press_in(figure, "enter")
+    expect opened(tab) == [
+      "Corner is 1 h 45 min behind",
+      "Exits", "Safety · week of Mar 1", "45 min",
+      "Another department's work", "Pricing · week of Mar 1", "1 h",
+    ]
+    expect tab.texts(css("dialog a")) == ["Exits"] and tab.is_focused("Exits")
+    received = tab.received_text()
+    expect received.contains("Exits")
+      and not received.contains("Labels")
+      and not received.contains(labels)
+    tab.press("escape")
+    expect opened(tab).is_empty() and tab.is_focused(figure)
+  })
+}
+
+test "a figure that was left open doesn't come back with this week's board" with test_tabs {
+  play(() => {
+    region = set_up_region()
+    _ = propose_job(region.pat, region.terms("Posters", 60, 0))
+    tab = region.rita.open_tab("/week?of=2027-03-08")
+    tab.click("Mar 1 (1)")
+    tab.click("Corner is 0 min behind")
+    tab.back()
+    expect figures(tab) == ["Corner", "Mall"] and opened(tab).is_empty()
+    tab.click("Today")
+    expect figures(tab) == ["Corner", "0 min", "Mall", "0 min"] and opened(tab).is_empty()
+  })
+}
+
+test "a figure is in view on a tablet and a phone, and a tap opens it and not its store"
+    with test_tabs {
+  set_time_limit(2m)
+  play(() => {
+    region = set_up_region()
+    name = "Harbour Road Express and Garden Centre 2"
+    _ = region.rita.send(Server.stores.add(StoreDetails { name, aisles: 6, spare_hours: 2.5 }))
+    _ = region.release_labels([region.corner, region.mall])
+    region.release_to_corner(region.sam, "W".repeat(80), 45)
+    wait(168h)
+    tab = region.rita.open_tab("/week")
+    for width in [800, 390] {
+      tab.resize(width, 800)
+      expect tab.bounding_boxes(css(".behind")).all(box => box.x + box.width <= F64(width))
+      tab.tap("Corner is 1 h 45 min behind")
+      expect tab.address() == "/week" and tab.is_visible("Labels")
+      expect not tab.overflows_horizontally(css("html, dialog, div:has(> table)"))
+      tab.tap("Close")
+    }
   })
 }

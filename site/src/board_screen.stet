@@ -2,12 +2,14 @@
 import fields
 import icons { Icon }
 import time { Date }
-import extra/data_table { column }
+import extra/data_table { Column, column }
 import ../../share/weeks { Week, monday_of }
 import ../../share/workload { time_text }
 import ../../src/account
+import ../../src/behind { Behind }
 import ../../src/board { Board, JobSummary }
 import ../../src/loads { Load }
+import ./behind_dialog { BehindDialog }
 import ./first_steps { FirstSteps }
 import ./labels { DepartmentLabel, JobOutlook, StoreName }
 import ./layout { PageButtons, Shell }
@@ -69,7 +71,7 @@ view BoardScreen(edit of: Date? = none) at "/week" in Shell {
   </div>
   <section>
     <h2>"Who is using each store's time"</h2>
-    <LoadTable loads={@shown.loads} has_links={not @is_department}/>
+    <LoadTable loads={@shown.loads} behind={@shown.behind} has_links={not @is_department}/>
   </section>
 }
 
@@ -124,19 +126,34 @@ view Elsewhere(shown: Board) {
   </p>
 }
 
-data LoadRow { load: Load, left: Int }
+data LoadRow { load: Load, left: Int, behind: Int? }
 
 LoadRow is fields.Fields
 
-view LoadTable(loads: List<Load>, has_links: Bool) {
-  live columns = [
-    column("load.name", "Store"),
+view LoadTable(loads: List<Load>, behind: List<Behind>?, has_links: Bool) {
+  live usual: List<Column> = [
+    column("load.name", "Store", cell_class: "wrap"),
     column("bar", "Spare time in use", cell_class: "bar-cell", has_data: false),
     column("load.used", "Released"),
     column("left", "Left"),
   ]
-  live rows = loads.map(load => LoadRow { load, left: load.spare - load.used })
+  live columns = if behind is none { @usual } else { @usual + [column("behind", "Behind")] }
+  live by_store = Map.of(behind else [], it => (copy it.store_id, copy it))
+  live rows = loads.map(load => LoadRow {
+    load,
+    left: load.spare - load.used,
+    behind: @by_store.get(load.store_id)?.minutes,
+  })
+
   live table = data_table.table(@rows, row => row.load.store_id, @columns, default_sort: "left")
+  var opened_id: Text? = none
+
+  // Going Back to another week closes an open figure for good.
+  task close_figure {
+    run while behind is none
+
+    @opened_id = none
+  }
 
   <data_table.Table table={@table} label="Each store's time" empty="There are no stores yet.">
     view cell(row, field) {
@@ -150,9 +167,25 @@ view LoadTable(loads: List<Load>, has_links: Bool) {
         "load.name" => <StoreName load={row.load}/>
         "bar" => <LoadBar load={row.load}/>
         "load.used" => "{time_text(row.load.used)}"
+        "behind" => if row.behind is some(minutes) {
+          <button
+            class="link behind"
+            aria-haspopup="dialog"
+            aria-label="{row.load.name} is {time_text(minutes)} behind"
+            on.click={@opened_id = row.load.store_id}
+          >
+            {time_text(minutes)}
+          </button>
+        }
         else => <strong>{time_text(row.left)}</strong>
       }
     }
   </data_table.Table>
   <PageButtons table={@table}/>
+
+  load = loads.first_where(it => it.store_id == @opened_id) else return
+
+  if @by_store.get(load.store_id) is some(opened) {
+    <BehindDialog store_name={load.name} behind={opened} on.close={@opened_id = none}/>
+  }
 }

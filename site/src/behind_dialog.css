@@ -1,0 +1,2 @@
+.behind-dialog { width: 32rem; overflow-wrap: anywhere }
+.behind-dialog strong { white-space: nowrap }

@@ -1,0 +1,35 @@
+// Shows what makes up a store's Behind figure.
+import widgets/dialog { Dialog }
+import ../../share/workload { time_text }
+import ../../src/behind { Behind }
+import ./labels { DepartmentLabel }
+import ./week_names { monday_text }
+
+pub view BehindDialog(store_name: Str, behind: Behind, on.close) {
+  <Dialog class="behind-dialog stack" aria-label="Left over at {store_name}" on.close={on.close()}>
+    <hgroup>
+      <h2>"{store_name} is {time_text(behind.minutes)} behind"</h2>
+      <p>"Jobs from earlier weeks that are still on its list, and aren't ticked off."</p>
+    </hgroup>
+    if behind.lines.is_empty() { <p class="empty">"There are none."</p> }
+    <ul class="list">
+      for line in behind.lines key "{line.week} {line.job?.id else line.department.id}" {
+        <li>
+          <div>
+            if line.job is some(job) {
+              <a href="/jobs/{job.id}">{job.title}</a>
+            } else {
+              <span>"Another department's work"</span>
+            }
+            <small>
+              <DepartmentLabel department={line.department}/>
+              " · week of {monday_text(line.week)}"
+            </small>
+          </div>
+          <strong>{time_text(line.minutes)}</strong>
+        </li>
+      }
+    </ul>
+    <footer><button type="button" on.click={on.close()}>"Close"</button></footer>
+  </Dialog>
+}
