@@ -68,6 +68,17 @@ fieldset[name=code] { display: contents }
   .shell > header nav svg { display: none }
 }
 
+/* Any narrower, and Outstanding's rows are cards. */
+@media (width > 48rem) {
+  .outstanding-table .name-cell { min-width: 5.5rem; white-space: normal; overflow-wrap: anywhere }
+}
+
+/* Its columns only fit on a tablet if they're closer together, and dates and times wrap. */
+@media (48rem < width <= 64rem) {
+  .outstanding-table :is(th, td) { padding: .375rem; white-space: normal; text-wrap: balance }
+  .outstanding-table .name-cell { max-width: 8rem }
+}
+
 @media (max-width: 60rem) {
   .who { display: none }
 }

@@ -29,16 +29,16 @@ view OutstandingScreen(
   live department_options =
     @listing.departments.map(it => FilterOption { value: it.id, label: it.name })
   live facts: List<Column> = [
-    column("job", "Job", sortable: false, cell_class: "wrap"),
-    column("store", "Store", sortable: false, options: @store_options),
-    column("department", "Department", sortable: false, options: @department_options),
+    column("job", "Job", sortable: false, cell_class: "name-cell"),
+    column("store", "Store", sortable: false, options: @store_options, cell_class: "name-cell"),
+    column("department", "Department", sortable: false, options: @department_options, cell_class: "name-cell"),
     column("week", "Job's week", sortable: false),
     column("cause", "Why", sortable: false),
     column("minutes", "Time", sortable: false, numeric: true),
     column("room", "First room", sortable: false),
   ]
   live columns = if @listing.may_act {
-    @facts + [data_table.actions_column("Catch up", width: 120)]
+    @facts + [data_table.actions_column("Catch up", width: 104)]
   } else {
     @facts
   }
@@ -76,7 +76,7 @@ view OutstandingScreen(
       </button>
     }
   </div>
-  <data_table.Table table={@table} label="Outstanding jobs" empty="Nothing is outstanding.">
+  <data_table.Table table={@table} class="outstanding-table" label="Outstanding jobs" empty="Nothing is outstanding.">
     view cell(shown, field) {
       row = shown.row
       match field {
