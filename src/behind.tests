@@ -203,7 +203,9 @@ test "a department opens a figure by keyboard, and isn't sent another's job" wit
       "Exits", "Safety · week of Mar 1", "45 min",
       "Another department's work", "Pricing · week of Mar 1", "1 h",
     ]
-    expect tab.texts(css("dialog a")) == ["Exits"] and tab.is_focused("Exits")
+    expect tab.texts(css("dialog a")) == ["Exits"] and tab.is_focused("Close")
+    tab.press("tab")
+    expect tab.is_focused("Exits")
     received = tab.received_text()
     expect received.contains("Exits")
       and not received.contains("Labels")

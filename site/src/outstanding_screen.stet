@@ -31,7 +31,13 @@ view OutstandingScreen(
   live facts: List<Column> = [
     column("job", "Job", sortable: false, cell_class: "name-cell"),
     column("store", "Store", sortable: false, options: @store_options, cell_class: "name-cell"),
-    column("department", "Department", sortable: false, options: @department_options, cell_class: "name-cell"),
+    column(
+      "department",
+      "Department",
+      sortable: false,
+      options: @department_options,
+      cell_class: "name-cell",
+    ),
     column("week", "Job's week", sortable: false),
     column("cause", "Why", sortable: false),
     column("minutes", "Time", sortable: false, numeric: true),
@@ -76,7 +82,12 @@ view OutstandingScreen(
       </button>
     }
   </div>
-  <data_table.Table table={@table} class="outstanding-table" label="Outstanding jobs" empty="Nothing is outstanding.">
+  <data_table.Table
+    table={@table}
+    class="outstanding-table"
+    label="Outstanding jobs"
+    empty="Nothing is outstanding."
+  >
     view cell(shown, field) {
       row = shown.row
       match field {
