@@ -50,6 +50,21 @@ export query of_week(user: User, now: Now, db: State, wanted: Week?) -> Board {
     every listed in result.released { access.may_read_job(db, user, listed.id) }
   }
 
+  spec open_week = state.first_open_week(db.time_zone, now)
+  claim if succeeds {
+    (result.behind is not none) == ((wanted else open_week) == open_week)
+  }
+
+  claim if succeeds and result.behind is some(stores) {
+    every store in stores {
+      store.minutes == behind.minutes_behind(db, store.store_id, open_week)
+        and store.lines.sum(line => line.minutes) == store.minutes
+        and every line in store.lines {
+          if line.job is some(job) { access.may_read_job(db, user, job.id) }
+        }
+    }
+  }
+
   viewer = access.permit(db, user, :see_region)
   this_week = calendar.week_at(db.time_zone, now)
   week = wanted else this_week

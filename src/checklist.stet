@@ -5,6 +5,7 @@ import ../share/weeks { Week }
 import ../share/workload { Effort, minutes_for }
 import ./access { Viewer }
 import ./account
+import ./behind
 import ./calendar
 import ./departments { DepartmentTag }
 import ./follow_up { Mark }
@@ -43,6 +44,11 @@ export query of_store(user: User, now: Now, db: State, store_id: Text, week: Wee
     lists_its_jobs(db, store_id, week else state.first_open_week(db.time_zone, now), result.items)
   }
 
+  spec open_week = state.first_open_week(db.time_zone, now)
+  claim if succeeds and (week else open_week) == open_week {
+    unticked_minutes(result.leftovers) == behind.minutes_behind(db, store_id, open_week)
+  }
+
   viewer = access.permit(db, user, :see_checklist)
   this_week = calendar.week_at(db.time_zone, now)
   shown = week else this_week
@@ -68,6 +74,10 @@ spec fn lists_its_jobs(db: State, store_id: Str, week: Week, items: [Item]) -> B
   }
 }
 
+spec fn unticked_minutes(items: [Item]) -> Int {
+  items.sum(item => if item.done is none { item.minutes } else { 0 })
+}
+
 fn items_in(db: State, viewer: Viewer, store_id: Str, week: Week) -> List<Item> {
   claim if succeeds { lists_its_jobs(db, store_id, week, result) }
 
@@ -91,6 +101,10 @@ fn items_in(db: State, viewer: Viewer, store_id: Str, week: Week) -> List<Item> 
 
 // One that's ticked off stays for the rest of the week, so that a slip can be undone.
 fn leftovers(db: State, viewer: Viewer, store_id: Str, this_week: Week) -> List<Item> {
+  claim if succeeds {
+    unticked_minutes(result) == behind.minutes_behind(db, store_id, this_week)
+  }
+
   var found = List<Item>()
   for week in max(0, this_week - reminder_weeks)..this_week {
     found += items_in(db, viewer, store_id, week).filter(item => {
