@@ -6,10 +6,12 @@ A task gate for a grocery chain. It turns each head office request into each sto
 - **The regional manager** records each store's aisles and spare hours, and releases or defers each proposal. They can move a deferred job back, leave stores out of a release, give one week different hours, and take a job back from a store. Outstanding lists each job that a store has missed, and they catch that store up in a week with room, or excuse it.
 - **Store managers** see only the jobs released to their own store, and tick them off.
 
+This week's board tells departments and the regional manager how far behind each store is, and a store's figure opens to show what makes it up.
+
 NOTES.md has the rules, and the questions that the brief left open.
 
 ## Starting it
-The tests and `stet run --watch` need Node 22.15 or later.
+The tests and `stet run --watch` need Node 22.15 or later, and the tests of what fits on a tablet or a phone need Chromium.
 
     ADMIN_EMAIL=you@example.com ADMIN_PASSWORD=choose-a-password stet run --watch
 
@@ -48,6 +50,7 @@ Open http://127.0.0.1:8081 and sign in with those details, as the regional manag
 
 - A job's sheet and its terms go only to its department and the regional manager, and the board, the list of jobs and Outstanding name it to nobody else.
 - A store's checklist goes only to its own manager and the regional manager. It lists exactly that week's jobs, each with its title, its minutes at that store, whether it can be ticked, and whether it's done, which a record never is.
+- A store's Behind figure is the same whoever asks, and equals the minutes of the unticked leftovers on its own list. The lines that are sent with it add up to it, and link only to jobs that the reader may see. Only this week's board has the figures. That every store has one, and each line's title, department, week and own minutes, are only tested.
 - A store is just one of to do, done, outstanding or excused on a job, and the function that works out which (src/standing.stet) gets it right. Showing and counting its answers is only tested.
 - The functions that open private rows give a whole job only to its department and the regional manager. They give a store manager only their own store's weeks, and the wording of the jobs in those. The compiler checks that no other code opens those rows, apart from the rules and the index of jobs by week.
 
@@ -64,7 +67,8 @@ Everything else, including:
 - That a valid proposal, edit, withdrawal, deferral, move back, taking back, excuse, undoing or change of hours or zone is accepted, and that a proposal or a store is saved as it was typed.
 - What an overload's refusal suggests. src/ways_out.tests follows each suggestion, and expects it to clear the week.
 - That a withdrawn job stays withdrawn, and which saves count as an edit.
-- The figures on the board and on a job's sheet, each store's load, and the jobs left over from earlier weeks.
+- The board's other figures and those on a job's sheet, each store's load, and which jobs are listed as left over from earlier weeks.
+- The order of a Behind figure's lines, and that a department can't tell from them how another's time is split among its jobs.
 - Which rows Outstanding has, with their order, reasons, minutes and first room, and its count. The count takes a short cut, which the region's model checks after every step.
 - What a job's history says, and the week that a record is shown to have moved to.
 - That names aren't shared, and that no zone's clock change reopens a week, up to 2040.
@@ -73,9 +77,9 @@ Everything else, including:
 src/region_model.tests compares the server with a plain model of two stores over several weeks, with edits, deferrals, ticks, catch-ups, excuses, changes of zone and restarts. src/gate_model.tests does that for one store's week, including one that the clock has reopened, src/invitations.tests does it for invitations, and src/preview.tests compares a proposal's preview with the releases that follow. Other tests read back the screens' figures, lose replies, crash the server during a release, and race changes against each other, in about ten orders each.
 
 ## Finding your way
-- src/ is the server. Start with state.stet, job.stet, plan.stet and follow_up.stet for the data, rules.stet and access.stet for the rules, gate.stet for releasing and catching up, and standing.stet for how a store stands on a job.
+- src/ is the server. Start with state.stet, job.stet, plan.stet and follow_up.stet for the data, rules.stet and access.stet for the rules, gate.stet for releasing and catching up, standing.stet for how a store stands on a job, and behind.stet for how far behind it is.
 - site/ is the page, which starts in site/src/app.stet. share/ has the arithmetic of weeks and minutes, which both sides use.
-- The page uses Stet's look, data tables, dialogs, drafts, menus, toasts and tooltips. It leaves out MultiSelect, because a store is chosen beside its load, in a table, and the combobox, because a plain select is enough for a week or a place of work. Weeks have arrows and not tabs, since they have no end.
+- The page uses Stet's look, data tables, dialogs, drafts, menus, toasts and tooltips. It leaves out MultiSelect, because a store is chosen beside its load, in a table, and the combobox, because a plain select is enough for a week or a place of work. Weeks have arrows and not tabs, since they have no end. A Behind figure opens in a dialog, with a plain list like a store's own, since there's nothing in it to sort or filter.
 - Regional managers can move or disable each other. Nobody sets another's password: invitations and forgotten passwords go by mail.
 
 ## Putting it online
