@@ -21,44 +21,48 @@ Open http://127.0.0.1:8081 and sign in with those details, as the regional manag
     stet test --thorough --scripts
 
 ## What's proved
-**For every mutation,** including any that's added later (src/rules.stet). These are also checked on every change.
+These are all about the server. NOTES.md explains *outstanding* and *leftover*. A *record* is the entry that a missed job leaves in its week when it's caught up in a later one.
 
-- No store's week is ever saved with more work than spare time, and each is saved with that store's own aisle count.
+**For every change,** including any kind that's added later (src/rules.stet). The server also checks these before it saves.
+
+- No store's week is ever saved with more work than spare time, counted by that store's own aisles.
 - A store only gets a job that is released and was proposed for it, with that job's minutes, and not before that job's week. No week has the same job twice.
-- There's never more than one week in which a store can tick a job. When an undone job is caught up, its week keeps a record of where it went, which never becomes a job again.
-- Only the regional manager catches a store up, excuses it or undoes that, and never for a job that's ticked off or still to do. A store isn't given a job, and doesn't tick it, while it stays excused.
-- A change to a store's aisles or usual hours reaches all its weeks that aren't over.
-- Only the regional manager changes what's in a store's week.
-- Nobody changes a saved week that is over, and a change of time zone never reopens one. The rules work out the week in their own way, and the server's calendar is proved to agree.
+- There's never more than one week in which a store can tick a job. When a missed job is caught up, the week that was missed keeps a record, which can never be ticked.
+- Only the regional manager catches a store up, excuses it or undoes an excuse, and never for a job that's ticked off or still to do. While a store is excused from a job, it can't be given it or tick it.
+- A change to a store's aisles or usual hours reaches all its weeks that aren't over. A week with hours of its own takes only the aisles.
+- Only the regional manager changes the jobs or the hours in a store's week.
+- Once a week is over, the jobs, aisles and hours that were saved for it never change, and changing the time zone doesn't reopen it. Its jobs can still be ticked, unticked, caught up or excused.
 - Only the regional manager releases or defers a job, records stores and departments, or puts someone in one.
 - Only a job's own department proposes, edits or withdraws it. The regional manager can change only its week.
-- The regional manager never moves a job to before the week that its department last asked for. For a job that was deferred before that week was recorded, the limit is read from its history, which is only tested.
+- The regional manager never moves a job to before the week that its department last asked for. For a job that an older version deferred without saving that week, the limit is only tested.
 - A released job's wording, minutes, week and requested stores never change.
 - Only a store's own manager ticks or unticks its jobs, and only a job on its list is ever ticked. A job that is ticked off isn't taken back.
 
-**For one mutation each** (src/gate_spec.stet, src/excuses.stet, src/stores.stet, src/plan.stet and src/checklist.stet).
+**For particular actions** (src/gate_spec.stet, src/excuses.stet, src/stores.stet, src/plan.stet and src/checklist.stet).
 
-- A release is accepted exactly when the regional manager asks for it, the job is as they saw it and isn't withdrawn, its week isn't over, and each chosen store was asked for, is chosen once, is outstanding (or would be), has no record of it in that week and has room by its own aisles. Then every chosen store has the job, and no other store's week changes.
-- A catch-up is accepted exactly when the regional manager asks for it, the job is released, each week is allowed, and each store passes those same tests in its week. Then each can tick the job in that week, and no other week changes.
-- An excuse that's accepted excuses just the chosen stores, which were all outstanding. Neither it nor its undoing changes a store's weeks, its records or the week that it was given the job in.
-- Deferring a job, or moving it back, puts just that job in the chosen week, and gives it to no store. It's then proposed if that's the week that was asked for, and otherwise deferred. Taking back removes just that job from just that week of that store.
-- Changing a store, or one week's hours, never adds or drops a job. A week's own hours outlast a release, a taking back and a change to its store.
-- The hours that a week is found to need are the fewest quarter hours that its work fits in, and there are none just when that's over 1,000. Putting them in a refusal is only tested.
-- A store's manager can tick or untick exactly those jobs on their list that aren't records or excused, which changes no other tick.
+- A store *can take* a job in a week if the job was proposed for it, it has room by its own aisles, and that week has no record of the job. It mustn't have done the job, be excused from it, or have it still to do.
+- A release is accepted exactly when the regional manager asks, the job is as they saw it and isn't withdrawn, its week isn't over, and each chosen store is chosen once and can take it. Then each has the job, and no other store's week changes.
+- A catch-up is accepted exactly when the regional manager asks, the job is released, and each chosen store is chosen once and can take it in the week picked. That week can't be over, before the job's own, or more than 52 ahead. Then each store can tick the job there, and no other week changes.
+- An excuse covers just the chosen stores, and only if they're all outstanding. Neither it nor its undoing changes the jobs, hours or records in any week.
+- Deferring a job, or moving it back, puts just that job in the chosen week, and gives it to no store. It's then proposed if that's the week that was asked for, and otherwise deferred.
+- Taking a job back removes just that job, from just that week of that store.
+- Changing a store, or one week's hours, never adds or drops a job. A week keeps hours of its own through a release, a catch-up, a taking back and a change to its store.
+- The hours that a week is said to need are the fewest quarter hours that its work fits in. There's no figure only if that's over 1,000 hours. Putting it in a refusal is only tested.
+- A store's manager can tick or untick exactly those jobs on their list that aren't records or excused, and that changes no other tick.
 
-**For reading.**
+**For what people are sent.** These say who may get an answer, and what's true of it. That everyone who should get one does is only tested.
 
-- A job's sheet and its terms go only to its department and the regional manager, and the board, the list of jobs and Outstanding name it to nobody else.
-- A store's checklist goes only to its own manager and the regional manager. It lists exactly that week's jobs, each with its title, its minutes at that store, whether it can be ticked, and whether it's done, which a record never is.
-- A store's Behind figure is the same whoever asks, and equals the minutes of the unticked leftovers on its own list. The lines that are sent with it add up to it, and link only to jobs that the reader may see. Only this week's board has the figures. That every store has one, and each line's title, department, week and own minutes, are only tested.
-- A store is just one of to do, done, outstanding or excused on a job, and the function that works out which (src/standing.stet) gets it right. Showing and counting its answers is only tested.
-- The functions that open private rows give a whole job only to its department and the regional manager. They give a store manager only their own store's weeks, and the wording of the jobs in those. The compiler checks that no other code opens those rows, apart from the rules and the index of jobs by week.
+- A job's own page goes only to its department and the regional manager. The board, the list of jobs and Outstanding list it for nobody else.
+- No other department can read a job's title or instructions. A store manager can read only their own store's weeks, and the titles and instructions of the jobs in those. The compiler checks that only src/access.stet, the rules and the index of jobs by week can open a saved job or week.
+- A store's checklist goes only to its own manager and the regional manager. It lists exactly that week's jobs, each with its title, its minutes at that store, whether it can be ticked, and whether it's done. A record is never shown as done.
+- A store's Behind figure is the same whoever asks, and equals the minutes of the unticked leftovers on its own list. Its lines add up to it, and link only to jobs that the reader may see. Only this week's board has the figures. That every store has one, and each line's title, department, week and own minutes, are only tested.
+- A store is just one of to do, done, outstanding or excused on a job, and the server works out the right one (src/standing.stet). Showing and counting those is only tested.
 
 ### Where the proofs stop
-- They cover calls that return, and say nothing of one that panics, which saves nothing. They trust Stet's store, as to undo a refused release, and its accounts, to say who is calling.
-- They trust the server's clock and the time zones' data. If the clock is set back past a Monday's midnight, that week is open again, and lacks any change that was made to its store while it was over.
-- Only the contents of jobs and of stores' weeks are private rows. Nothing proved stops a query from showing a store's details, its ticks, its catch-ups and excuses, or a job's department, its week and whether it's waiting or released.
-- They don't cover rows that another build saved. Those are checked when this one first starts, and it won't start on an overloaded week, a job that a store shouldn't have or has twice other than as a record, or a tick for a job that isn't on its store's list (src/validity.stet).
+- They say nothing of a call that panics, which saves nothing. They trust Stet's database to undo a refused change, and its accounts to say who is calling.
+- They trust the server's clock and the time zones' data. If the clock is set back past a Monday's midnight, that week is open again. It lacks any change that was made to its store while it was over, so it may really be overloaded.
+- Less is proved to be private than NOTES.md keeps private. It's only tested that a department isn't sent the minutes of another's jobs one by one. The same goes for who is sent a store's details, ticks, catch-ups and excuses, or a job's department, its week and whether it's released.
+- They don't cover data that another version saved. That's checked when this one first starts. It won't start on an overloaded week, a job that a store shouldn't have or has twice other than as a record, or a tick for a job that isn't on its store's list (src/validity.stet).
 
 ## What's only tested
 Everything else, including:
@@ -67,8 +71,8 @@ Everything else, including:
 - That a valid proposal, edit, withdrawal, deferral, move back, taking back, excuse, undoing or change of hours or zone is accepted, and that a proposal or a store is saved as it was typed.
 - What an overload's refusal suggests. src/ways_out.tests follows each suggestion, and expects it to clear the week.
 - That a withdrawn job stays withdrawn, and which saves count as an edit.
-- The board's other figures and those on a job's sheet, each store's load, and which jobs are listed as left over from earlier weeks.
-- The order of a Behind figure's lines, and that a department can't tell from them how another's time is split among its jobs.
+- That the board and the list of jobs leave no job out. The board's other figures and those on a job's page, each store's load, and which jobs are listed as left over from earlier weeks.
+- The order of a Behind figure's lines, and that a department gets just one line for each other department and week.
 - Which rows Outstanding has, with their order, reasons, minutes and first room, and its count. The count takes a short cut, which the region's model checks after every step.
 - What a job's history says, and the week that a record is shown to have moved to.
 - That names aren't shared, and that no zone's clock change reopens a week, up to 2040.
