@@ -26,3 +26,33 @@ I saw each of these. They follow README.md or NOTES.md, so they aren't counted a
 - **Odd input:** hours such as 7,5 and 1,000, other languages and device time zones, unknown zones, near-duplicate names, and addresses with impossible pages, weeks and ids.
 - **Invitations** that were expired, disabled, for a taken address, or used through Join or Forgot your password.
 - I didn't try data saved by an older build, or a real mail relay.
+
+## January 8, 2027, a second look, at e321878
+One bug, which loses an unsent proposal. I looked where the review above didn't, and found nothing wrong with the gate, saved data or who may see what.
+
+### Bug
+**An unsent proposal is erased when its author's session ends, though they never signed out.**
+
+- **Input.** Pat signs in on March 1. On March 30, Pat opens Propose a job, types a title and instructions, and closes the tab. On April 1, Pat opens Propose a job in the same browser, and is asked to sign in, since a session lasts 30 days. Pat signs in. Nobody else has used the device.
+- **The right answer.** The form is as it was left. NOTES.md keeps it "until it's sent, cancelled or discarded", and names only two other things that erase it: signing out, and someone else's signing in.
+- **What it did.** The form was blank, and the text was nowhere on the page. A notice said only "Your last change may not have been saved before you left. Please check." Coming back before the session ended brought the form back.
+- **A quicker way to see it.** Begin the form and leave the page, change Pat's password from another device, and then open the form and sign in. I saw that with the built server in Chromium, for a new proposal and for an edit.
+- **The harm.** Every session ends this way, however often it's used. The work survives only if Pat signs in through "Your session has ended", in a tab that was left open. Reloading that tab first loses it too.
+
+### For the owner to decide
+I saw each of these. README.md and NOTES.md don't rule them out, so they aren't counted as bugs.
+
+- **An invitation that the mail relay refuses looks as if it was sent.** With the relay answering 550, Rita is told that it's on its way, and People shows Invited. Only the server's log says that it was given up. Should People say so?
+- **A store that has closed can't be retired.** With 0 spare hours, it's still ticked on a new proposal, which then "would overload" it. Leaving it out of the release adds a row to Outstanding, with "No week has room". Should a store be able to close?
+- **An upgrade keeps a leaver's old invitation alive.** On the build at 56c829b, Ann invites Bea as a regional manager, and is then disabled. After the upgrade, Bea's link still makes her one. NOTES.md allows that for the rest of its week. Should README.md tell whoever upgrades to check People's invitations?
+- **Other tables run off a tablet, as Outstanding did.** At 800 px, with long but likely names, Stores' Edit buttons, People's menus and Jobs' Total time are reached only by scrolling sideways. Should they fit too?
+- **A long link in a deferral's reason runs out of the notice on the job's page.** At 360 px, that cuts off the notice's other words, and the whole page scrolls sideways. Should it wrap?
+
+### What I tried
+- **An upgrade** from the build at 56c829b, with ticks, old deferrals, a taking back, sessions, invitations and a mail still queued. All of it came through, and could be moved back, caught up or excused as NOTES.md says.
+- **Mail through a small relay of my own, without TLS:** down, slow and refusing among good addresses, and addresses with capitals, apostrophes and accents. Good mail wasn't held up.
+- **Accounts:** two regional managers removing each other at once, 12 times (one won each time), and restarts with ADMIN_EMAIL naming a demoted manager, another member or a new address.
+- **The built page in Chromium:** double and triple clicks, searches, a dialog open as its session ends, and plain HTTP under a local network's name. With 200 stores, I paged through a proposal's form, caught up 199 at once in 0.5 s, and excused 80.
+- **Forms:** Back during a confirmation, a week filling while Defer is open, an edit that meets a deferral or a colleague's change of stores, sending while offline, and titles with markup, emoji and invisible characters.
+- **Layout:** the main screens and dialogs at five widths, from 360 to 1,280 px.
+- I didn't try a backup and restore, or Docker, since the tools that `stet deploy` needs weren't installed. Nor did I try a relay with TLS or a login.
