@@ -54,6 +54,10 @@ fn fill_in(tab: BrowserTab) -> Shown {
   }
 }
 
+fn add_store(region: Region, name: Str) {
+  _ = region.rita.send(Server.stores.add(stores.StoreDetails { name, aisles: 1, spare_hours: 2 }))
+}
+
 test "a proposal outlasts a reload and a visit elsewhere, and is then sent as it was left" {
   play(() => {
     region = set_up_region()
@@ -111,12 +115,7 @@ test "a new week or a new store changes a fresh form, and not one that has been 
     tab.type("What should stores do?", "Labels")
     if each(true, false) { tab.click("Corner") }
     begun = shown(tab)
-    _ = region.rita.send(Server.stores.add(stores.StoreDetails {
-      name: "Kiosk",
-      aisles: 1,
-      spare_hours: 2,
-    }))
-
+    add_store(region, "Kiosk")
     scenarios.move_clock(168h)
     wait(15s)
     take_step(tab, :new, each(:reload, :leave_and_come_back))
@@ -125,6 +124,35 @@ test "a new week or a new store changes a fresh form, and not one that has been 
     tab.click(each("Discard", "Cancel"))
     if tab.address() != "/propose" { tab.click("Propose a job") }
     expect shown(tab) == Shown { week: "{this_week + 2}" } and tab.is_checked("Kiosk")
+  })
+}
+
+test "a blank form starts afresh while a form that was begun weeks ago is open in another tab" {
+  play(() => {
+    region = set_up_region()
+    first = region.pat.open_tab("/propose")
+    first.type("What should stores do?", "Labels")
+    add_store(region, "Quay")
+    wait(168h)
+    second = region.pat.open_tab("/propose")
+    expect shown(second) == Shown { week: "{this_week + 2}" } and second.is_checked("Quay")
+
+    second.type("What should stores do?", "Posters")
+    second.type("Fixed minutes", "5")
+    second.click("Send for a decision")
+    sent = proposal(region.pat, region.pat.send(Server.board.every_job(true))[0].id).terms
+    expect (sent.title, sent.week, sent.store_ids.size) == ("Posters", this_week + 2, 3)
+    second.visit("/propose")
+    expect shown(second) == Shown { week: "{this_week + 2}" } and second.is_checked("Quay")
+
+    wait(168h)
+    second.visit("/propose")
+    expect shown(second) == Shown { week: "{this_week + 3}" } and second.is_checked("Quay")
+    expect shown(first) == Shown { title: "Labels" } and not first.is_checked("Quay")
+    second.click("Continue here")
+    expect shown(second) == Shown { title: "Labels" } and not second.is_checked("Quay")
+    second.reload()
+    expect shown(second) == Shown { title: "Labels" } and not second.is_checked("Quay")
   })
 }
 
