@@ -1,4 +1,5 @@
 // A proposal's form keeps what's in it until it's sent or cancelled.
+import random
 import test_tabs { BrowserTab, css }
 import server/scenarios { wait }
 import ./account { sign_in_by_form }
@@ -133,7 +134,7 @@ test "a blank form starts afresh while a form that was begun weeks ago is open i
     first = region.pat.open_tab("/propose")
     first.type("What should stores do?", "Labels")
     add_store(region, "Quay")
-    wait(168h)
+    scenarios.move_clock(168h)
     second = region.pat.open_tab("/propose")
     expect shown(second) == Shown { week: "{this_week + 2}" } and second.is_checked("Quay")
 
@@ -145,7 +146,7 @@ test "a blank form starts afresh while a form that was begun weeks ago is open i
     second.visit("/propose")
     expect shown(second) == Shown { week: "{this_week + 2}" } and second.is_checked("Quay")
 
-    wait(168h)
+    scenarios.move_clock(168h)
     second.visit("/propose")
     expect shown(second) == Shown { week: "{this_week + 3}" } and second.is_checked("Quay")
     expect shown(first) == Shown { title: "Labels" } and not first.is_checked("Quay")
@@ -261,5 +262,88 @@ test "every form is as it was left, until it's cancelled" (form: Form, steps: [S
     tab.click("Cancel")
     tab.visit(address)
     expect shown(tab) == fresh
+  })
+}
+
+// ## Several forms at once
+
+// What a form would propose.
+data Asked { week: Text, stores: List<Text> }
+
+fn asked(tab: BrowserTab, store_names: [Text]) -> Asked {
+  Asked { week: tab.value("Which week?"), stores: store_names.filter(it => tab.is_checked(it)) }
+}
+
+type TabStep = begin | reload | leave_and_come_back | reopen | continue_another | cancel | send
+
+// These steps mostly begin forms, so that there are several.
+const tab_steps: List<TabStep> = TabStep.all + [:begin, :begin, :reload]
+
+test "in any tab, a fresh form starts afresh and a begun one is as it was left" {
+  set_time_limit(10m)
+  seed = u64(each(60..72))
+  play(() => {
+    var rng = random.new(seed)
+    region = set_up_region()
+    form: Form = if rng.below(3) == 0 { :again } else { :new }
+    address = address_of(region, form)
+    var tabs = List.filled_by(3, _ => region.pat.open_tab(address))
+    fresh_title = tabs[0].value("What should stores do?")
+    var store_names: List<Text> = ["Corner", "Mall"]
+    var weeks_gone = 0, begun = Map<Text, Asked>()
+    for turn in 0..16 {
+      if turn % 5 == 2 {
+        store_names.push("Store {turn}")
+        add_store(region, "Store {turn}")
+        scenarios.move_clock(168h)
+        weeks_gone += 1
+        wait(15s)
+      }
+
+      fresh = if form is :new {
+        Asked { week: "{this_week + weeks_gone + 1}", stores: store_names }
+      } else {
+        Asked { week: "{this_week + max(weeks_gone, 1)}", stores: ["Corner", "Mall"] }
+      }
+
+      (at, step) = (rng.below(tabs.size), tab_steps[rng.below(tab_steps.size)])
+      tab = copy tabs[at]
+      title = tab.value("What should stores do?")
+      match step {
+        :begin => if title == fresh_title {
+          tab.type("What should stores do?", "Job {turn}.")
+          tab.type("Fixed minutes", "5")
+          begun["Job {turn}."] = fresh
+        }
+        :reload | :leave_and_come_back => {
+          // A form that no tab has may come back in this one's place, which is then listed.
+          titles = tabs.map(it => it.value("What should stores do?"))
+          are_all_open = begun.all((unsent, _) => titles.has(unsent))
+          take_step(tab, form, if step is :reload { :reload } else { :leave_and_come_back })
+          if title != fresh_title and are_all_open {
+            expect tab.value("What should stores do?") == title
+          }
+        }
+        :reopen => {
+          tab.close()
+          tabs[at] = region.pat.open_tab(address)
+        }
+        :continue_another => if tab.count("Continue here") == 1 { tab.click("Continue here") }
+        :cancel | :send => if begun.get(title) is some(left) {
+          is_over = left.week < "{this_week + weeks_gone}"
+          tab.click(if step is :cancel or is_over { "Cancel" } else { "Send for a decision" })
+          _ = begun.swap_remove(title)
+          tab.visit(address)
+        }
+      }
+
+      for open in tabs {
+        showing = open.value("What should stores do?")
+        expected = if showing == fresh_title { some(fresh) } else { begun.get(showing) }
+        expect (turn, step, some(asked(open, store_names))) == (turn, step, expected)
+        screen = open.screen()
+        for unsent, _ in begun { expect screen.contains(unsent) }
+      }
+    }
   })
 }
