@@ -1,4 +1,5 @@
 // A proposal's form keeps what's in it until it's sent or cancelled.
+import json
 import random
 import test_tabs { BrowserTab, css }
 import server/scenarios { wait }
@@ -154,6 +155,23 @@ test "a blank form starts afresh while a form that was begun weeks ago is open i
     expect shown(second) == Shown { title: "Labels" } and not second.is_checked("Quay")
     second.reload()
     expect shown(second) == Shown { title: "Labels" } and not second.is_checked("Quay")
+  })
+}
+
+test "a form comes back by the start that an older version kept for it" {
+  play(() => {
+    region = set_up_region()
+    tab = region.pat.open_tab("/propose")
+    filled = fill_in(tab)
+    tab.store(:local, "starts of drafts", none)
+    start = json.fill(`{"week": ?, "store_ids": [?, ?]}`, this_week + 1, region.corner, region.mall)
+    tab.store(:local, "start of new", start)
+    tab.close()
+    add_store(region, "Quay")
+    later = region.pat.open_tab("/propose")
+    expect shown(later) == filled and not later.is_checked("Quay")
+    later.click("Discard")
+    expect shown(later) == Shown {} and later.is_checked("Quay")
   })
 }
 

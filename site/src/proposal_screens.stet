@@ -1,9 +1,7 @@
 // Where a department writes a proposal: a new one, a repeat of an earlier job, or an edit.
 import drafts
 import editing { Draft }
-import json { Json }
 import router
-import storage
 import ../../share/weeks { Week, horizon }
 import ../../share/workload { Effort }
 import ../../src/account
@@ -11,6 +9,7 @@ import ../../src/job { Terms }
 import ../../src/jobs
 import ../../src/proposals { NewJob }
 import ../../src/stores
+import ./form_start { Start, form_start }
 import ./layout { Shell }
 import ./terms_fields { TermsFields }
 
@@ -55,25 +54,9 @@ view ProposeAgainScreen(id: Text) at "/jobs/{id}/again" in Shell {
   />
 }
 
-// The week and the stores that a form begins with.
-data Start { week: Week, store_ids: List<Text> }
-
-Start is Json
-
 // `name` is what the form's draft is kept under.
 view ProposalForm(name: Str, this_week: Week, suggested: Start, like: Terms? = none) {
-  // A draft only comes back by itself into a form that begins as it did. The suggestion changes
-  // with each new week or store, so the one that a draft began with is kept beside it.
-  live kept_start = storage.slot<Start?>("start of {name}", none)
-  live has_draft = drafts.exists(name)
-  live start = if @has_draft { @kept_start.value else suggested } else { suggested }
-
-  task keep_start {
-    restart on @has_draft
-
-    @kept_start.set(if @has_draft { @start } else { none })
-  }
-
+  live opening = form_start(name, suggested)
   var draft = Draft<NewJob>.blank().preset((edit new) => {
     if like is some(earlier) {
       new.terms.set(earlier)
@@ -81,11 +64,34 @@ view ProposalForm(name: Str, this_week: Week, suggested: Start, like: Terms? = n
       new.terms.effort.set(Effort { fixed: 0, per_aisle: 0 })
     }
 
-    new.terms.week.set(@start.week)
+    new.terms.week.set(@opening.start.week)
     new.terms.store_ids.clear()
-    for id in @start.store_ids { new.terms.store_ids.push(Draft.of(id)) }
+    for id in @opening.start.store_ids { new.terms.store_ids.push(Draft.of(id)) }
   })
 
+  // Once another tab has taken its draft, a form stops following its preset until it's drawn anew.
+  var is_drawn = true
+
+  task keep_fresh {
+    run while not @opening.has_draft
+    restart on @opening.start
+
+    await next_draw()
+    store_ids = @draft.terms.store_ids.map(id => Text(id.text()))
+    if @draft.terms.week.value() != @opening.start.week or store_ids != @opening.start.store_ids {
+      redraw()
+    }
+  }
+
+  action redraw() {
+    skip if running
+
+    @is_drawn = false
+    await next_draw()
+    @is_drawn = true
+  }
+
+  if not @is_drawn { return }
   <form
     edits={edit @draft}
     key={1}
