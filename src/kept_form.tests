@@ -3,7 +3,7 @@ import json
 import random
 import test_tabs { BrowserTab, css }
 import server/scenarios { wait }
-import ./account { sign_in_by_form }
+import ./account { sign_in_by_form, signed_in }
 import ./board
 import ./job { Terms }
 import ./main { play }
@@ -60,6 +60,11 @@ fn add_store(region: Region, name: Str) {
   _ = region.rita.send(Server.stores.add(stores.StoreDetails { name, aisles: 1, spare_hours: 2 }))
 }
 
+fn sign_out(tab: BrowserTab) {
+  tab.click("Your menu")
+  tab.click("Sign out")
+}
+
 test "a proposal outlasts a reload and a visit elsewhere, and is then sent as it was left" {
   play(() => {
     region = set_up_region()
@@ -92,8 +97,7 @@ test "the next person to sign in on a device finds nothing of an unsent proposal
     _ = fill_in(tab)
     signs_out = each(true, false)
     if signs_out {
-      tab.click("Your menu")
-      tab.click("Sign out")
+      sign_out(tab)
     } else {
       scenarios.move_clock(scenarios.day * 31)
       expect scenarios.becomes_true(1m, () => tab.is_visible("Your session has ended."))
@@ -186,6 +190,85 @@ test "a form that's reloaded while its answer is lost is sent once, and then sta
     tab.set_network(:ok)
     wait(1m)
     expect shown(tab) == Shown {} and region.pat.send(Server.board.every_job(true)).size == 3
+  })
+}
+
+// Pat leaves a form on March 30, in a session that began on March 1.
+fn leave_form_on_march_30(region: Region) -> BrowserTab {
+  scenarios.move_clock(scenarios.day * 29)
+  tab = region.pat.open_tab("/propose", browser: "office")
+  tab.type("What should stores do?", "Change labels")
+  tab.type("Instructions for stores", "Start at the door.")
+  tab.type("Fixed minutes", "20")
+  tab.type("Minutes per aisle", "5")
+  tab.type("Which week?", "Apr 12 – Apr 18 · In 2 weeks")
+  tab.click("Corner")
+  tab
+}
+
+const blank_on_april_1 = Shown { week: "{this_week + 5}" }
+
+test "a proposal outlasts its author's session" {
+  play(() => {
+    region = set_up_region()
+    first = leave_form_on_march_30(region)
+    left = shown(first)
+    first.close()
+    scenarios.move_clock(scenarios.day * 2)
+    tab = test_tabs.open_tab("/propose", browser: "office")
+    sign_in_by_form(tab, "pat", "a-password")
+    expect shown(tab) == left and tab.is_visible("2 h in all")
+
+    tab.click("Send for a decision")
+    pat = signed_in("pat")
+    expect pat.send(Server.board.every_job(true)).map(it => proposal(pat, it.id).terms) == [
+      Terms {
+        ..region.terms("Change labels", 20, 5),
+        instructions: "Start at the door.",
+        week: this_week + 6,
+        store_ids: [region.mall],
+      },
+    ]
+    tab.visit("/propose")
+    expect shown(tab) == blank_on_april_1
+  })
+}
+
+test "an edit outlasts a change of password on another device" {
+  play(() => {
+    region = set_up_region()
+    id = propose_job(region.pat, region.terms("Signs", 10, 1))
+    first = region.pat.open_tab("/jobs/{id}/edit", browser: "office")
+    first.type("Fixed minutes", "25")
+    first.close()
+    signed_in("pat").send(Server.account.change_password("a-password", "another-password"))
+    tab = test_tabs.open_tab("/jobs/{id}/edit", browser: "office")
+    sign_in_by_form(tab, "pat", "another-password")
+    expect tab.value("Fixed minutes") == "25" and proposal(region.rita, id).terms.effort.fixed == 10
+    tab.click("Save")
+    expect proposal(region.rita, id).terms.effort.fixed == 25
+  })
+}
+
+test "a proposal is erased by signing out, or by another's sign-in once its session has ended" {
+  set_time_limit(2m)
+  play(() => {
+    first = leave_form_on_march_30(set_up_region())
+    signs_out = each(true, false)
+    if signs_out { sign_out(first) }
+    first.close()
+    scenarios.move_clock(scenarios.day * 2)
+    tab = test_tabs.open_tab("/propose", browser: "office")
+    expect not tab.screen().contains("labels") and not tab.screen().contains("door")
+    if not signs_out {
+      sign_in_by_form(tab, "sam", "a-password")
+      expect shown(tab) == blank_on_april_1
+      sign_out(tab)
+    }
+
+    sign_in_by_form(tab, "pat", "a-password")
+    tab.visit("/propose")
+    expect shown(tab) == blank_on_april_1 and not tab.screen().contains("labels")
   })
 }
 
