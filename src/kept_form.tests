@@ -92,6 +92,7 @@ test "a proposal outlasts a reload and a visit elsewhere, and is then sent as it
 }
 
 test "the next person to sign in on a device finds nothing of an unsent proposal" {
+  set_time_limit(2m)
   play(() => {
     tab = set_up_region().pat.open_tab("/propose")
     _ = fill_in(tab)
@@ -445,6 +446,61 @@ test "in any tab, a fresh form starts afresh and a begun one is as it was left" 
         screen = open.screen()
         for unsent, _ in begun { expect screen.contains(unsent) }
       }
+    }
+  })
+}
+
+// ## Any end to a session
+
+type Ending = runs_out | password_changed | signs_out
+type TabFate = closed | reloaded | left_open
+
+test "however a session ends, only a sign-out or another's sign-in erases a begun form" {
+  set_time_limit(10m)
+  (form, ending, fate) = (each(Form.all), each(Ending.all), each(TabFate.all))
+  is_sam_next = each(false, true)
+  play(() => {
+    region = set_up_region()
+    address = address_of(region, form)
+    var tab = region.pat.open_tab(address, browser: "office")
+    tab.type("What should stores do?", "Labels")
+    tab.click("Corner")
+    left = shown(tab)
+    if fate is :closed { tab.close() }
+
+    var password = "a-password"
+    match ending {
+      :runs_out => scenarios.move_clock(scenarios.day * 31)
+      :password_changed => {
+        password = "another-password"
+        signed_in("pat").send(Server.account.change_password("a-password", password))
+      }
+      :signs_out => sign_out(test_tabs.open_tab("/stores", browser: "office"))
+    }
+
+    match fate {
+      :closed => tab = test_tabs.open_tab(address, browser: "office")
+      :reloaded => tab.reload()
+      :left_open => expect scenarios.becomes_true(1m, () => tab.is_visible("Sign in"))
+    }
+
+    expect not tab.screen().contains("Labels")
+
+    // Sam is refused Pat's job, and never signs out.
+    if is_sam_next {
+      sign_in_by_form(tab, "sam", "a-password")
+      expect not tab.screen().contains("Labels")
+      scenarios.move_clock(scenarios.day * 31)
+      tab.reload()
+    }
+
+    sign_in_by_form(tab, "pat", password)
+    if tab.address() != address { tab.visit(address) }
+    if is_sam_next or ending is :signs_out {
+      expect not tab.screen().contains("Labels") and tab.is_checked("Corner")
+      expect tab.stored_keys(:unsent).is_empty()
+    } else {
+      expect shown(tab) == left
     }
   })
 }
