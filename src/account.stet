@@ -31,11 +31,12 @@ fn own_name(db: State, user: User) -> UserName {
   db.names.get(user.id) else panic("every way of adding an account saves a name")
 }
 
-pub data Me { name: UserName, place: Place, this_week: Week }
+pub data Me { id: Text, name: UserName, place: Place, this_week: Week }
 
 export query me(user: User, now: Now, db: State) -> Me {
   viewer = access.viewer(db, user)
   Me {
+    id: user.id,
     name: own_name(db, user),
     place: place_of(db, viewer, viewer.seat),
     this_week: calendar.week_at(db.time_zone, now),

@@ -1,6 +1,5 @@
 // The page. Each screen is a view with an address, in one of the files that's imported here.
 import calls { CallError }
-import site
 import ./layout { Layout }
 import ./account_screen
 import ./board_screen
@@ -15,9 +14,7 @@ import ./reset_screens
 import ./sign_in { SignInForm }
 import ./store_screen
 import ./stores_screen
-
-// People share devices, so an unsent proposal doesn't outlast its author's sign-out.
-const config = site.Config { erase_unsent_at_sign_out: true }
+import ./unsent
 
 // This takes a screen's place if there's no such address, or if a query that the screen awaits is
 // refused.
