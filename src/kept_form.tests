@@ -163,6 +163,17 @@ test "a blank form starts afresh while a form that was begun weeks ago is open i
   })
 }
 
+test "a begun form stays through a new week, even if the device is too full to store it" {
+  play(() => {
+    tab = set_up_region().pat.open_tab("/propose")
+    tab.set_storage_full(true)
+    filled = fill_in(tab)
+    scenarios.move_clock(168h)
+    wait(15s)
+    expect shown(tab) == filled
+  })
+}
+
 test "a form comes back by the start that an older version kept for it" {
   play(() => {
     region = set_up_region()
