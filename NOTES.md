@@ -30,13 +30,15 @@
 17. A store's Behind figure is the same on everyone's board, and equals the unticked leftovers on that store's own list.
 18. What's shown on opening a figure adds up to that figure.
 
-### Unsent work
+### What isn't lost or hidden
 19. A begun proposal is as its author left it until it's sent, cancelled, discarded or erased. Nobody else sees it, and it never changes how a fresh form starts.
+20. People never shows "Invited" for an invitation whose mail has been given up.
 
 ## Other rules
 - There is one region. It can have several regional managers, who all look after every store.
 - Anyone can join with an email address that they confirm, or be invited. Each person works in one place: a department, a store, or the region.
 - An invitation belongs to whoever sent it last. When a regional manager is disabled or moved, all of theirs that haven't been accepted are withdrawn, for any place and for good. Whoever made the change is shown those addresses, until they dismiss the notice or reload. People who have accepted stay.
+- People shows "Not sent" in place of "Invited" once the mail for someone's latest invitation has been refused, has failed for three days, or has been dropped because they were disabled or it expired. That stays until they're invited again, even if they then get a link through Forgot your password. It can be withdrawn or sent again like any other.
 - An invitation from before senders were recorded ends when any regional manager is disabled or moved. Until then it works for the rest of its week, even if its sender had already left. Someone who has only been invited to be one doesn't count, and nor does saving a regional manager's place unchanged.
 - No two stores share a name, and no two departments do, whatever the capitals. They can be renamed, but not removed.
 - A store has 1 to 500 aisles, and 0 to 1,000 spare hours a week, to the quarter hour.

@@ -162,6 +162,19 @@ test "an invitation whose sender isn't known ends when any regional manager is d
   })
 }
 
+test "an invitation whose mail an older version had queued is followed like any other" {
+  scenarios.run(main_with_old_invitation, autostart: false, settings: main.scene_settings(), () => {
+    is_refused = each(false, true)
+    if is_refused { scenarios.set_peer("smtp", :status(550)) }
+    start([])
+    wait(5s)
+    scenarios.move_clock(scenarios.day * 35)
+    wait(5s)
+    invitees = signed_in("admin").send(Server.people.list()).filter(it => it.is_invited)
+    expect invitees.map(it => it.is_not_sent) == [is_refused]
+  })
+}
+
 test "whoever removes a regional manager is told which invitations ended, even if a reply is lost"
     with test_tabs {
   play(() => {

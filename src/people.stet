@@ -10,6 +10,7 @@ import server/password_reset
 import ./access { Seat }
 import ./account { Place, UserName, place_of }
 import ./account_mail
+import ./deliveries
 import ./roles { Role }
 import ./state { database, State }
 
@@ -31,6 +32,7 @@ pub data Person {
   email: Text,
   place: Place,
   is_invited: Bool,
+  is_not_sent: Bool,  // Their invitation's mail has been given up.
   is_disabled: Bool,
   may_change: Bool,
 }
@@ -38,12 +40,14 @@ pub data Person {
 export query list(staff: Staff) -> List<Person> {
   db = database.state()
   viewer = access.regional_manager(staff)
+  given_up = deliveries.given_up_ids()
   database.members().list().items.map(member => Person {
     id: member.id,
     name: account.name_of(db, member.id),
     email: member.name,
     place: place_of(db, viewer, access.seat_of(db, member.id, member.role)),
     is_invited: member.invited,
+    is_not_sent: given_up.has(member.id),
     is_disabled: member.disabled,
     may_change: member.id != staff.id,
   })
@@ -75,6 +79,7 @@ Invitation is backend.Change {
     give_seat(staff, edit db, edit tx, member.id, @seat)
     db.names.put(member.id, @name)
     db.senders.put(member.id, tx.user_id)
+    db.deliveries.put(member.id, :queued(tx.new_id()))
   }
 }
 
@@ -88,6 +93,7 @@ fn end_invitation(staff: Staff, edit db: State, edit tx: Tx, id: Str) {
   db.names.remove(id)
   db.posts.remove(id)
   db.senders.remove(id)
+  db.deliveries.remove(id)
 }
 
 // Ends the invitations that someone who is leaving their place sent, or may have sent, and returns

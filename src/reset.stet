@@ -14,5 +14,6 @@ export mutation send_link(edit session: Session, email: Text) by anyone {
 export mutation set_password(edit session: Session, code: Text, password: Password) by anyone {
   backend_password_reset.finish(session, code, password, database, (draft, member) => {
     draft.state.senders.remove(member.id)
+    draft.state.deliveries.remove(member.id)
   })
 }

@@ -6,6 +6,7 @@ import ./account_mail
 import ./board
 import ./calendar
 import ./checklist
+import ./deliveries
 import ./departments
 import ./excuses
 import ./gate
@@ -43,6 +44,7 @@ pub fn add(edit router: backend.Router) {
   backend.add_sign_out(edit router, database)
   router.background(() => account_mail.send_codes(database))
   router.background(() => account_mail.send_links(database))
+  router.background(() => deliveries.watch_queue())
 }
 
 // Says who sent each request.

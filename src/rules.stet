@@ -19,6 +19,7 @@ pub State is saved_state.Stored {
       ticks,
       time_zone,
       follow_ups,
+      deliveries,
     } = after
 
     is_regional_manager = tx.role >= Role.regional_manager.rank()
@@ -52,6 +53,12 @@ pub State is saved_state.Stored {
     })
 
     tx.guard_rule("an invitation belongs to whoever sent it last", senders_are_true)
+
+    stays_given_up = deliveries.all_changes(before.deliveries, (_, was, now) => {
+      was != :given_up or now is none or (is_regional_manager and now is some(:queued(_)))
+    })
+
+    tx.guard_rule("only a new invitation replaces one that wasn't sent", stays_given_up)
 
     post = before.posts.get(tx.user_id)
     by_its_department = jobs.all_changes(before.jobs, (_, was, now) => {

@@ -29,6 +29,9 @@ pub data Department { name: PlaceName, color: Int }
 // Where the regional manager has said that someone works.
 pub type Post = department(id: Text) | store(id: Text)
 
+// What has become of an invitation's mail. `id` tells an invitation from that person's next one.
+pub type Delivery = queued(id: Text) | sent | given_up
+
 // Says that a store has done a job.
 pub data Tick { user_id: Text, at: Moment }
 
@@ -57,6 +60,9 @@ pub type State {
   // By store and job. With no row, a store can only have a job in the job's own week.
   pub follow_ups: store.Table<(Text, Text), FollowUp, store.InMemory, FollowUpIndexes> =
     store.Table(),
+
+  // By invitee's id, for each invitation that hasn't been accepted.
+  pub deliveries: store.Table<Text, Delivery> = store.Table(),
 }
 
 pub State is store.Tables

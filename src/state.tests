@@ -89,6 +89,17 @@ test "an invitation belongs to whoever sent it last" {
   expect broken_by("pat", db => db.senders.put("bea", each("pat", "rita"))).contains("sent it last")
 }
 
+test "only a new invitation replaces one that wasn't sent" {
+  var before = sample_state()
+  before.deliveries.put("bea", :given_up)
+  var after = copy before
+  after.deliveries.put("bea", :queued("next"))
+  expect broken_between(before, after, "rita") == ""
+  expect broken_between(before, after, "").contains("wasn't sent")
+  after.deliveries.put("bea", :sent)
+  expect broken_between(before, after, "rita").contains("wasn't sent")
+}
+
 test can_invite {
   none => false
   members.Member { id: "ann", name: "", role: 5 } => true

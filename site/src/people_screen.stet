@@ -70,7 +70,11 @@ view Whereabouts(person: Person, on.move) {
       :department(_) => <span>{person.place.name}<span class="muted">" · head office"</span></span>
       :store(_) => <span>{person.place.name}<span class="muted">" · store manager"</span></span>
     }
-    if person.is_invited { <span class="badge">"Invited"</span> }
+    if person.is_not_sent {
+      <span class="badge warning">"Not sent"</span>
+    } else if person.is_invited {
+      <span class="badge">"Invited"</span>
+    }
     if person.is_disabled { <span class="badge danger">"Disabled"</span> }
   </span>
 }
