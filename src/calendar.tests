@@ -2,8 +2,9 @@ import test_tabs
 import time
 import server/scenarios
 import ../share/weeks { monday_of }
+import ./board
 import ./main { play }
-import ./region { set_up_region }
+import ./region { outstanding_rows, set_up_region, this_week }
 
 test "a week turns at midnight in the region" {
   sunday_evening_in_chicago = time.parse("2027-03-08T05:59:00Z") else never
@@ -55,5 +56,48 @@ test "a change of time zone can't reopen a week that's over" with scenarios {
     // The scene starts at 09:00 UTC on a Monday, when it's Sunday evening in Hawaii.
     to_hawaii = Server.calendar.set_time_zone(Edit.of("UTC", "Pacific/Honolulu"))
     expect set_up_region().rita.send(to_hawaii) fails e and e.message.contains("still last week")
+  })
+}
+
+fn save_zone(tab: test_tabs.BrowserTab, name: Str) {
+  if not tab.is_visible("Time zone") { tab.click("Change the time zone") }
+  tab.type("Time zone", name)
+  tab.click("Save")
+}
+
+test "a time zone that would end the week is saved only once that's confirmed"
+    with scenarios, test_tabs {
+  play(() => {
+    region = set_up_region()
+    rita = copy region.rita
+    _ = region.release_labels([region.corner, region.mall])
+    scenarios.move_clock(scenarios.day * 6 + 50m)
+    tab = rita.open_tab("/stores")
+    tab.click("Change the time zone")
+    tab.type("Time zone", "Pacific/Kiritimati")
+    scenarios.move_clock(15m)
+    tab.click("Save")
+    expect tab.screen().contains("ends the week of March 1 for good, and it can't be reopened")
+    tab.click("Keep the week open")
+    expect rita.send(Server.calendar.time_zone()) == "UTC" and outstanding_rows(rita).is_empty()
+
+    save_zone(tab, "Europe/London")
+    expect rita.send(Server.calendar.time_zone()) == "Europe/London"
+    save_zone(tab, "Pacific/Kiritimati")
+    tab.click("End the week")
+    expect tab.has_text(test_tabs.css("main"), "at midnight, Pacific/Kiritimati time.")
+    expect rita.send(Server.board.of_week(none)).week == this_week + 1
+    expect outstanding_rows(rita).size == 2
+    save_zone(tab, "Europe/London")
+    expect tab.screen().contains("It's still last week there")
+  })
+}
+
+test "a time zone that only changes the day is saved with no warning" with scenarios, test_tabs {
+  play(() => {
+    rita = set_up_region().rita
+    scenarios.move_clock(scenarios.day * 2 + 65m)
+    save_zone(rita.open_tab("/stores"), "Pacific/Kiritimati")
+    expect rita.send(Server.calendar.time_zone()) == "Pacific/Kiritimati"
   })
 }
