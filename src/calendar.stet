@@ -32,7 +32,17 @@ export query time_zone(user: User, db: State) -> Text {
   db.time_zone
 }
 
-export mutation set_time_zone(user: User, now: Now, edit db: State, change: Edit<Text>) -> Text {
+// `may_end` is the week that the regional manager has agreed to end, if any.
+export mutation set_time_zone(
+  user: User,
+  now: Now,
+  edit db: State,
+  change: Edit<Text>,
+  may_end: Week? = none,
+) -> Text {
+  spec open_week = state.first_open_week((old db).time_zone, now)
+  claim state.first_open_week(db.time_zone, now) == open_week or may_end == open_week
+
   _ = access.permit(db, user, :set_up)
   name = change.over(db.time_zone)
   if tzdata.load(name) is none {

@@ -2,6 +2,7 @@ import test_tabs
 import time
 import server/scenarios
 import ../share/weeks { monday_of }
+import ./account
 import ./board
 import ./main { play }
 import ./region { outstanding_rows, set_up_region, this_week }
@@ -99,5 +100,24 @@ test "a time zone that only changes the day is saved with no warning" with scena
     scenarios.move_clock(scenarios.day * 2 + 65m)
     save_zone(rita.open_tab("/stores"), "Pacific/Kiritimati")
     expect rita.send(Server.calendar.time_zone()) == "Pacific/Kiritimati"
+  })
+}
+
+test "a week only ends early if that very week was confirmed" with scenarios {
+  // These are from 09:00 UTC on Monday: Wednesday, and either side of each midnight on Sunday.
+  (hours, name) = (each(48, 144, 145, 149, 150, 158, 159), each("Pacific/Kiritimati", "Asia/Tokyo"))
+  ahead: Int? = each(none, some(-1), some(0), some(1))
+  play(() => {
+    rita = account.signed_in("admin")
+    scenarios.move_clock(1h * hours)
+    week = rita.send(Server.account.me()).this_week
+    may_end = ahead.map(it => week + it)
+    _ = rita.post_call(Server.calendar.set_time_zone(Edit.of("UTC", name), may_end))
+
+    is_monday_only_there = (if name == "Asia/Tokyo" { 150 } else { 145 }) <= hours < 159
+    is_saved = not is_monday_only_there or may_end == week
+    expect rita.send(Server.calendar.time_zone()) == if is_saved { name } else { "UTC" }
+    expect rita.send(Server.account.me()).this_week
+      == if is_saved and is_monday_only_there { week + 1 } else { week }
   })
 }

@@ -47,7 +47,7 @@ type Step =
   | undo_excuse(job: Int, store: Int)
   | record(store: Int, Size)
   | adjust(store: Int, week: Int, hours: Int?)
-  | set_zone(Zone)
+  | set_zone(Zone, may_end: Int?)
   | pass(hours: Int)
   | restart
 
@@ -254,9 +254,9 @@ fn Model.take_step(edit self, step: Step) -> Bool {
       @weeks.get_or_insert((store, week), StoreWeek {}).own_hours = hours
       week >= now
     }
-    :set_zone(zone) => {
+    :set_zone(zone, may_end) => {
       @zone = zone
-      @week() >= now
+      @week() == now or (@week() > now and may_end == now)
     }
     :pass(hours) => {
       @hour += hours
@@ -337,7 +337,10 @@ fn any_step(edit rng: random.Rng, model: Model) -> Step {
       hours: pick(edit rng, [1, 2, 3, 10]),
     })
     32..=33 => :adjust(store, week, if rng.below(3) == 0 { none } else { rng.below(4) })
-    34..=35 => :set_zone(pick(edit rng, Zone.all))
+    34..=35 => :set_zone(
+      pick(edit rng, Zone.all),
+      if rng.below(4) == 0 { none } else { model.week() + pick(edit rng, [0, 0, 0, 0, -1, 1]) },
+    )
     36..=38 => :pass(if model.hour % 168 == 9 { pick(edit rng, [156, 168]) } else { 12 })
     39..=40 => :defer(job, week + 3)
     else => :restart
@@ -433,7 +436,10 @@ fn World.send(edit self, model: Model, step: Step) {
       change = Edit.of(week_hours(model.at(store, week).own_hours), week_hours(hours))
       _ = rita.send(Server.stores.adjust_week(@store_ids[store], this_week + week, change))
     }
-    :set_zone(zone) => _ = rita.send(Server.calendar.set_time_zone(Edit.of(model.zone.id, zone.id)))
+    :set_zone(zone, may_end) => {
+      change: Edit<Text> = Edit.of(model.zone.id, zone.id)
+      _ = rita.send(Server.calendar.set_time_zone(change, may_end.map(week => this_week + week)))
+    }
     :pass(hours) => {
       move_clock(1h * hours)
       @sign_in_again()
