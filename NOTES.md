@@ -9,7 +9,7 @@
 2. A release, a catch-up or an excuse is all or nothing. If a job would overload one of the chosen stores, none of them gets it.
 3. Work only reaches a store when the regional manager releases it or catches the store up on it, and only a store that it was proposed for. There's never more than one week in which a store can tick a job. Any other week that has the job has only a record of it.
 4. Once a job is released, nobody can change or withdraw it.
-5. A week that is over keeps its jobs and their minutes, and the aisles and spare time that they were measured by. A change of time zone can't reopen it.
+5. A week that is over keeps its jobs and their minutes, and the aisles and spare time that they were measured by. A change of time zone can't reopen it, and never ends a week unless the regional manager has confirmed that.
 6. A job is never moved to before the week that its department asked for, or caught up before its own week.
 7. Every way out that a refusal suggests clears the week that it names.
 8. Each store that a released job was proposed for is exactly one of these: to do, done, outstanding or excused. An excused store can't be given the job, or tick it.
@@ -43,6 +43,7 @@
 - No two stores share a name, and no two departments do, whatever the capitals. They can be renamed, but not removed.
 - A store has 1 to 500 aisles, and 0 to 1,000 spare hours a week, to the quarter hour.
 - A week turns on Monday at midnight in the region's time zone, which is UTC until the regional manager sets it.
+- If a zone would end the present week at the moment that it's saved, the regional manager is told which week, and that it can't be reopened. Confirming covers only that week. A zone that only brings its end nearer is saved with no warning.
 - If the server's clock is set back, a week that was over opens again. If a store changed in between, that week shows its old aisles and hours until its next change, and may really be overloaded. Every change to it has to fit the new ones, so the week may need more hours before a job can be taken back, and the refusal says how many.
 - A job belongs to one week, Monday to Sunday. A department can ask for the same job for several weeks running, and each week is then decided by itself.
 - The department says which stores it wants. The regional manager releases to all or some of those, and can't add others.

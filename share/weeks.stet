@@ -19,6 +19,9 @@ pub const recent_weeks = 8
 // How many weeks the list of stores shows, from this one on.
 pub const outlook_weeks = 6
 
+// A change that would end a week is refused with this code, followed by that week's number.
+pub const ends_week_code = "ends_week_"
+
 pub fn week_of(day: Date) -> Week? { Week.of((day.day_number() - first_monday).floor_div(7)) }
 
 pub fn monday_of(week: Week) -> Date { Date.from_day_number(first_monday + week * 7) }

@@ -3,7 +3,7 @@ import calls { Edit }
 import tzdata
 import zone
 import server/backend { Now, User }
-import ../share/weeks { Week, horizon, monday_of, week_of }
+import ../share/weeks { Week, ends_week_code, horizon, monday_of, week_of }
 import ./access
 import ./state { State }
 
@@ -49,10 +49,17 @@ export mutation set_time_zone(
     fail calls.invalid("Enter a time zone such as Europe/London or America/Chicago.")
   }
 
-  if week_at(name, now) < week_at(db.time_zone, now) {
+  (this_week, week_there) = (week_at(db.time_zone, now), week_at(name, now))
+  if week_there < this_week {
     fail calls.invalid(
       "It's still last week there, and that week is over here. Try again tomorrow."
     )
+  }
+
+  if week_there > this_week and may_end != this_week {
+    fail calls.invalid(
+      "It's already Monday in {name}. Saving it ends the week of {name_of(this_week)} for good, and it can't be reopened."
+    ).with_code("{ends_week_code}{this_week}")
   }
 
   db.time_zone = name

@@ -1,7 +1,9 @@
 // Says when the region's weeks turn, and lets the regional manager change that.
+import calls { CallError, Edit }
 import editing { Draft }
 import locale
 import widgets/dialog { Dialog }
+import ../../share/weeks { Week, ends_week_code }
 import ../../src/calendar
 import ./layout { Field }
 
@@ -22,14 +24,25 @@ pub view TimeZoneNote(name: Text, may_change: Bool) {
 view TimeZoneDialog(name: Text, on.close) {
   var draft = Draft.of(name)
 
+  // Only the server knows whether a zone ends the week at the moment that it's saved.
+  fn save(change: Edit<Text>) {
+    var may_end: Week? = none
+    loop {
+      await Server.calendar.set_time_zone(change, may_end) catch error {
+        may_end = week_ended_by(error) else fail error
+        if await confirm_ending(error.message) { continue }
+        return
+      }
+
+      return await on.close()
+    }
+  }
+
   <Dialog aria-label="The region's time zone" on.close={on.close()}>
     <form
       edits={edit @draft}
       key={1}
-      on.submit={
-        await Server.calendar.set_time_zone(form)
-        await on.close()
-      }
+      on.submit={await save(form)}
     >
       <h2>"The region's time zone"</h2>
       <Field label="Time zone" value={edit @draft} required/>
@@ -42,4 +55,18 @@ view TimeZoneDialog(name: Text, on.close) {
       </footer>
     </form>
   </Dialog>
+}
+
+fn week_ended_by(error: CallError) -> Week? {
+  Week.of(try (try (try error.code).strip_prefix(ends_week_code)).to_int())
+}
+
+fn confirm_ending(warning: Str) -> Bool {
+  await dialog.confirm(
+    "End this week now?",
+    detail: "{warning} Every job that isn't ticked off becomes outstanding.",
+    accept: "End the week",
+    decline: "Keep the week open",
+    is_destructive: true,
+  )
 }
