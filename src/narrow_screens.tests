@@ -47,7 +47,14 @@ test "Stores, People and Jobs keep what matters in view, with long names" {
       "/stores",
       [css("td[data-label=Store]"), css(".week-cell[href*='2027-03-01']"), "Edit {likely.store}"],
     ),
-    ("/people", [in_row(likely.email, css(".row > span")), "Invited", "Change {likely.email}"]),
+    (
+      "/people",
+      [
+        in_row(likely.email, css(".row > span")),
+        css(".badge", text: "Invited"),
+        "Change {likely.email}",
+      ],
+    ),
     ("/jobs", [Text(likely.job), css(".department"), css("td", showing: "4 h 40 min")]),
   )
   play(() => {
@@ -59,4 +66,74 @@ test "Stores, People and Jobs keep what matters in view, with long names" {
       }
     }
   })
+}
+
+// Each is as long as is allowed, in the widest letters, with nowhere to break.
+const longest = Names {
+  store: "W".repeat(40),
+  department: "M".repeat(40),
+  person: "W".repeat(100),
+  email: "{"w".repeat(64)}@{"m".repeat(60)}.{"m".repeat(60)}.example.com",
+  job: "W".repeat(80),
+}
+
+// Adds the widest figures and the most badges that a row can have.
+fn crowd_rows(region: Region, names: Names) {
+  rita = copy region.rita
+  huge = StoreDetails { name: "Huge", aisles: 500, spare_hours: 999.75 }
+  store_ids: List<Text> = [region.corner, region.mall, rita.send(Server.stores.add(huge))]
+  _ = propose_job(region.sam, Terms { ..region.terms(names.job, 5_999, 600), store_ids })
+  _ = region.release_labels([region.mall])
+  invitee = rita.send(Server.people.list()).first_where(it => it.email == names.email) else never
+  _ = rita.send(Server.people.set_disabled(invitee.id, true))
+  rita.send(Server.people.invite("Nia", "nia@example.com", :waiting))
+}
+
+test "at any width, every cell of a table is in view and whole, apart from Stores' later weeks" {
+  set_time_limit(5m)
+  names = each(likely, longest)
+  play(() => {
+    region = set_up(names)
+    crowd_rows(region, names)
+    for (reader, address) in [
+      (region.rita, "/stores"),
+      (region.rita, "/people"),
+      (region.rita, "/jobs"),
+      (region.rita, "/outstanding"),
+      (region.sam, "/stores"),
+      (region.sam, "/jobs"),
+      (region.sam, "/week"),
+      (region.sam, "/propose"),
+    ] {
+      tab = reader.open_tab(address)
+      cells: Text = if address == "/stores" { "td:nth-child(-n+4)" } else { "td" }
+
+      // These buttons are meant to overhang their cells, so they're measured by themselves.
+      parts = css("{cells}:not(.table-actions, :has(.behind)), .table-actions > button, .behind")
+
+      // Rows are cards up to 768 px, and close together up to 1,024.
+      for width in [360, 480, 768, 769, 800, 900, 1_024, 1_025, 1_280] {
+        tab.resize(width, 1_000)
+        is_cut = tab.overflows_horizontally(css("html")) or tab.overflows_horizontally(parts)
+        expect (address, width, is_in_view(tab, parts), is_cut) == (address, width, true, false)
+        if address != "/stores" { continue }
+
+        // The Edit buttons may cover a later week, but not this one.
+        boxes = tab.bounding_boxes(parts)
+        for i in 1..boxes.size { expect not shrunk(boxes[i]).overlaps(boxes[i - 1]) }
+      }
+
+      tab.close()
+    }
+  })
+}
+
+// Neighbors may share a border.
+fn shrunk(box: test_tabs.BoundingBox) -> test_tabs.BoundingBox {
+  test_tabs.BoundingBox {
+    x: box.x + 1.0,
+    y: box.y + 1.0,
+    width: box.width - 2.0,
+    height: box.height - 2.0,
+  }
 }
