@@ -11,7 +11,7 @@
 .color-7 { --color: light-dark(#96664a, #bd8f73) }
 .color-8 { --color: light-dark(#4d5f80, #94a5c4) }
 
-.department { display: inline-flex; align-items: baseline; gap: .4em }
+.department { display: inline-flex; align-items: baseline; gap: .4em; overflow-wrap: anywhere }
 .department::before { content: ""; flex: none; width: .7em; height: .7em; border-radius: 3px; background: var(--color) }
 
 .stats dd:first-of-type { font-size: 1.375rem }
@@ -46,6 +46,8 @@ tr:has(.overloaded) { --row-background: color-mix(in srgb, var(--destructive-sof
 /* The rest of its row is a link to the store, so a finger needs some room around it. */
 .behind { margin: -.5rem; padding: .5rem; white-space: nowrap }
 
+.people-table .row { flex-wrap: wrap; row-gap: .25rem }
+
 .who { display: grid; text-align: start; line-height: 1.2 }
 .who small { color: var(--muted-foreground); font-weight: 400 }
 
@@ -68,14 +70,19 @@ fieldset[name=code] { display: contents }
   .shell > header nav svg { display: none }
 }
 
-/* Any narrower, and Outstanding's rows are cards. */
+/* Any narrower, and a table's rows are cards. */
 @media (width > 48rem) {
-  .outstanding-table .name-cell { min-width: 5.5rem; white-space: normal; overflow-wrap: anywhere }
+  .data-table .name-cell { min-width: 5.5rem; white-space: normal; overflow-wrap: anywhere }
+  :is(.people-table, .stores-table) .name-cell { min-width: 9rem }
+
+  /* The later weeks scroll under the Edit buttons. */
+  .stores-table { margin-inline-end: 0; padding-inline-end: 0; scroll-padding-inline-end: 3.5rem }
+  .stores-table tr:has(.table-actions) > :last-child { position: sticky; inset-inline-end: 0 }
 }
 
-/* Its columns only fit on a tablet if they're closer together, and dates and times wrap. */
+/* Their columns only fit on a tablet if they're closer together, and dates and times wrap. */
 @media (48rem < width <= 64rem) {
-  .outstanding-table :is(th, td) { padding: .375rem; white-space: normal; text-wrap: balance }
+  :is(.outstanding-table, .jobs-table) :is(th, td) { padding: .375rem; white-space: normal; text-wrap: balance }
   .outstanding-table .name-cell { max-width: 8rem }
 }
 

@@ -132,7 +132,7 @@ LoadRow is fields.Fields
 
 view LoadTable(loads: List<Load>, behind: List<Behind>?, has_links: Bool) {
   live usual: List<Column> = [
-    column("load.name", "Store", cell_class: "wrap"),
+    column("load.name", "Store", cell_class: "name-cell"),
     column("bar", "Spare time in use", cell_class: "bar-cell", has_data: false),
     column("load.used", "Released"),
     column("left", "Left"),

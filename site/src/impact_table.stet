@@ -26,7 +26,7 @@ pub view ImpactTable(
   on.choose: List<Text>,
 ) {
   live columns = [
-    column("impact.load.name", "Store"),
+    column("impact.load.name", "Store", cell_class: "name-cell"),
     column("load", "Spare time in use", cell_class: "bar-cell", has_data: false),
     column("impact.minutes", "This job"),
     column("impact.left", "Outcome"),

@@ -20,8 +20,8 @@ view JobsScreen(edit older: Bool = false) at "/jobs" in Shell {
   live listed = await Server.board.every_job(@older)
 
   live columns = [
-    column("job.title", "Job", cell_class: "wrap"),
-    column("job.department.name", "Department", filter: @me.place.seat is :regional_manager),
+    column("job.title", "Job", cell_class: "name-cell"),
+    column("job.department.name", "Department", filter: @me.place.seat is :regional_manager, cell_class: "name-cell"),
     column("monday", "Week of"),
     column("job.status", "Status", filter: true),
     column("outlook", "At the stores", has_data: false),
@@ -39,7 +39,7 @@ view JobsScreen(edit older: Bool = false) at "/jobs" in Shell {
       <h1>"Jobs"</h1>
     }
   </header>
-  <DataTable table={@table} label="Jobs" empty="No jobs have been proposed lately.">
+  <DataTable table={@table} label="Jobs" class="jobs-table" empty="No jobs have been proposed lately.">
     view buttons() {
       <label>
         <input type="checkbox" checked={edit @older}/>"Go back more than {recent_weeks} weeks"

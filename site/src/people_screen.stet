@@ -18,9 +18,9 @@ view PeopleScreen() at "/people" in Shell {
   var moved_id: Text? = none
 
   live columns = [
-    column("person.name", "Name"),
-    column("person.email", "Email"),
-    column("person.place.name", "Works in"),
+    column("person.name", "Name", cell_class: "name-cell"),
+    column("person.email", "Email", cell_class: "name-cell"),
+    column("person.place.name", "Works in", cell_class: "name-cell"),
     data_table.actions_column("Actions"),
   ]
   live rows = @everyone.map(person => PersonRow { person })
@@ -36,7 +36,7 @@ view PeopleScreen() at "/people" in Shell {
       <Icon name={icons.plus}/>"Invite someone"
     </button>
   </header>
-  <DataTable table={@table} label="People">
+  <DataTable table={@table} label="People" class="people-table">
     view cell(row, field) {
       match field {
         "person.place.name" => <Whereabouts

@@ -72,7 +72,7 @@ view StoreTable(
   live columns = store_columns(this_week, may_edit)
   live table = data_table.table(@rows, row => row.id, @columns, default_sort: "name")
 
-  <DataTable table={@table} label="Stores" empty="There are no stores yet.">
+  <DataTable table={@table} label="Stores" class="stores-table" empty="There are no stores yet.">
     view cell(row, field) {
       if outlook.first_where(it => it.store_id == row.id and "{it.week}" == field) is some(load) {
         <WeekCell load={load} is_link={may_edit}/>
@@ -92,7 +92,9 @@ view StoreTable(
 // A week's column goes by that week's number.
 fn store_columns(this_week: Week, may_edit: Bool) -> List<Column> {
   var columns: List<Column> = [
-    column("name", "Store"), column("aisles", "Aisles"), column("spare", "Usual spare"),
+    column("name", "Store", cell_class: "name-cell"),
+    column("aisles", "Aisles"),
+    column("spare", "Usual spare"),
   ]
   for week in this_week..this_week + outlook_weeks {
     columns.push(
