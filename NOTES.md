@@ -1,7 +1,7 @@
 # Notes
 
 ## Open questions
-- **Should a department see the titles of other departments' leftovers?** The ticket for Behind lists each job's title and link, but rule 14 says that a department never sees another's jobs, so that rule was kept. A department gets the whole figure, with its own jobs by title. The rest is one line of minutes for each other department and week, which does tell it how much of that department's time a store hasn't ticked off.
+None.
 
 ## Rules that always hold
 ### The gate
@@ -30,7 +30,7 @@
 17. A store's Behind figure is the same on everyone's board, and equals the unticked leftovers on that store's own list.
 18. What's shown on opening a figure adds up to that figure.
 
-### What isn't lost or hidden
+### Proposals and invitations that haven't been sent
 19. A begun proposal is as its author left it until it's sent, cancelled, discarded or erased. Nobody else sees it, and it never changes how a fresh form starts.
 20. People never shows "Invited" for an invitation whose mail has been given up.
 
@@ -78,4 +78,4 @@
 - A released job's page and the list of jobs count each store that isn't excused, once. Its minutes go by the week that it has the job in, or by its present aisles if it has it in none. So they differ from Outstanding's if a store missed the job and its aisles have changed since.
 - A week's board lists the jobs released for that week and those caught up in it. It counts only the stores that have the job in that week, including as a record or excused.
 - Only this week's board has Behind: the time of each store's leftovers that aren't ticked off, by the minutes on its own list. So it covers the last four weeks, and nothing that was caught up, excused, left out or taken back. It only informs, and uses none of a store's spare time.
-- Opening a store's figure lists those jobs, each with its department, the week that it's left over from and its minutes. The oldest week comes first, and then they go by title. On a department's board, each week ends with a line for each other department, which has no title, link or count of jobs.
+- Opening a store's figure lists those jobs, each with its department, the week that it's left over from and its minutes. The oldest week comes first, and then they go by title. On a department's board, each week ends with a line for each other department, which has no title, link or count of jobs. That's so even where a line happens to be one job's minutes.

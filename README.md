@@ -11,7 +11,7 @@ This week's board tells departments and the regional manager how far behind each
 NOTES.md has the rules, and the questions that the brief left open.
 
 ## Starting it
-The tests and `stet run --watch` need Node 22.15 or later, and the tests of what fits on a tablet or a phone need Chromium.
+The tests and `stet run --watch` need Node 22.15 or later, and the tests of what fits on a tablet or a phone, and of erasing unsent proposals, need Chromium.
 
     ADMIN_EMAIL=you@example.com ADMIN_PASSWORD=choose-a-password stet run --watch
 
@@ -38,7 +38,7 @@ These are all about the server. NOTES.md explains *outstanding* and *leftover*. 
 - A released job's wording, minutes, week and requested stores never change.
 - Only a store's own manager ticks or unticks its jobs, and only a job on its list is ever ticked. A job that is ticked off isn't taken back.
 
-**For particular actions** (src/gate_spec.stet, src/excuses.stet, src/stores.stet, src/plan.stet and src/checklist.stet).
+**For particular actions** (src/gate_spec.stet, src/excuses.stet, src/stores.stet, src/plan.stet, src/calendar.stet and src/checklist.stet).
 
 - A store *can take* a job in a week if the job was proposed for it, it has room by its own aisles, and that week has no record of the job. It mustn't have done the job, be excused from it, or have it still to do.
 - A release is accepted exactly when the regional manager asks, the job is as they saw it and isn't withdrawn, its week isn't over, and each chosen store is chosen once and can take it. Then each has the job, and no other store's week changes.
@@ -48,6 +48,7 @@ These are all about the server. NOTES.md explains *outstanding* and *leftover*. 
 - Taking a job back removes just that job, from just that week of that store.
 - Changing a store, or one week's hours, never adds or drops a job. A week keeps hours of its own through a release, a catch-up, a taking back and a change to its store.
 - The hours that a week is said to need are the fewest quarter hours that its work fits in. There's no figure only if that's over 1,000 hours. Putting it in a refusal is only tested.
+- Saving a time zone leaves the present week open, unless the request names that very week as one that may end. That the page only does so once the regional manager has confirmed it is only tested.
 - A store's manager can tick or untick exactly those jobs on their list that aren't records or excused, and that changes no other tick.
 
 **For what people are sent.** These say who may get an answer, and what's true of it. That everyone who should get one does is only tested.
@@ -67,6 +68,9 @@ These are all about the server. NOTES.md explains *outstanding* and *leftover*. 
 ## What's only tested
 Everything else, including:
 - All of the page, and accounts, including who can make someone a regional manager.
+- That an unsent proposal is kept, and is erased by a sign-out or another's sign-in. src/kept_form.tests tries each form through each end to a session, and several forms in several tabs.
+- That People says "Not sent" when an invitation's mail has been given up. src/deliveries.tests compares that with a model.
+- That the tables fit from 360 to 1,280 px, which src/narrow_screens.tests measures with the longest names.
 - That a leaver's invitations end. A change is also refused if it leaves an invitation whose recorded sender is disabled or isn't a regional manager. That's checked on every change by a regional manager, and isn't proved.
 - That a valid proposal, edit, withdrawal, deferral, move back, taking back, excuse, undoing or change of hours or zone is accepted, and that a proposal or a store is saved as it was typed.
 - What an overload's refusal suggests. src/ways_out.tests follows each suggestion, and expects it to clear the week.
@@ -81,9 +85,10 @@ Everything else, including:
 src/region_model.tests compares the server with a plain model of two stores over several weeks, with edits, deferrals, ticks, catch-ups, excuses, changes of zone and restarts. src/gate_model.tests does that for one store's week, including one that the clock has reopened, src/invitations.tests does it for invitations, and src/preview.tests compares a proposal's preview with the releases that follow. Other tests read back the screens' figures, lose replies, crash the server during a release, and race changes against each other, in about ten orders each.
 
 ## Finding your way
-- src/ is the server. Start with state.stet, job.stet, plan.stet and follow_up.stet for the data, rules.stet and access.stet for the rules, gate.stet for releasing and catching up, standing.stet for how a store stands on a job, and behind.stet for how far behind it is.
+- src/ is the server. Start with state.stet, job.stet, plan.stet and follow_up.stet for the data, rules.stet and access.stet for the rules, gate.stet for releasing and catching up, standing.stet for how a store stands on a job, behind.stet for how far behind it is, and deliveries.stet for what became of an invitation's mail.
 - site/ is the page, which starts in site/src/app.stet. share/ has the arithmetic of weeks and minutes, which both sides use.
 - The page uses Stet's look, data tables, dialogs, drafts, menus, toasts and tooltips. It leaves out MultiSelect, because a store is chosen beside its load, in a table, and the combobox, because a plain select is enough for a week or a place of work. Weeks have arrows and not tabs, since they have no end. A Behind figure opens in a dialog, with a plain list like a store's own, since there's nothing in it to sort or filter.
+- site/src/unsent.stet erases unsent proposals by the names that Stet stores them under, since Stet's own setting would also erase them when a session ends. Check those names after upgrading Stet.
 - Regional managers can move or disable each other. Nobody sets another's password: invitations and forgotten passwords go by mail.
 
 ## Putting it online
@@ -95,3 +100,5 @@ For a hosting service, run `stet release --verify --target x86_64-linux-gnu` and
 - DATA is the folder that it saves in, which has to be on a disk that lasts. After the first start, set DATA_THERE=1, so that it won't start empty if that disk is missing. Back it up with `out/backup --from FOLDER --to NEW_FOLDER`, and never with cp.
 - ADMIN_EMAIL and ADMIN_PASSWORD add a regional manager. Use an address that's yours, since its mail can reset the password. If no regional manager can sign in, a new address adds another.
 - SMTP is the mail relay's HOST:PORT, and SMTP_LOGIN is user:password@HOST if it needs a login. MAIL_FROM is the sender's address, and SITE_URL is where a mail's links lead. Nobody can join or be invited without them. To print mail instead, on your own machine, set SMTP=log.
+
+People shows an invitation as "Not sent" if the relay refuses its mail, or hasn't taken it within three days. Mail that the relay accepts counts as sent, even if it bounces later, so look for bounces at MAIL_FROM. An invitation that an older version gave up more than 30 days before the upgrade left no trace, and stays "Invited".
