@@ -21,7 +21,12 @@ view JobsScreen(edit older: Bool = false) at "/jobs" in Shell {
 
   live columns = [
     column("job.title", "Job", cell_class: "name-cell"),
-    column("job.department.name", "Department", filter: @me.place.seat is :regional_manager, cell_class: "name-cell"),
+    column(
+      "job.department.name",
+      "Department",
+      filter: @me.place.seat is :regional_manager,
+      cell_class: "name-cell",
+    ),
     column("monday", "Week of"),
     column("job.status", "Status", filter: true),
     column("outlook", "At the stores", has_data: false),
@@ -39,7 +44,12 @@ view JobsScreen(edit older: Bool = false) at "/jobs" in Shell {
       <h1>"Jobs"</h1>
     }
   </header>
-  <DataTable table={@table} label="Jobs" class="jobs-table" empty="No jobs have been proposed lately.">
+  <DataTable
+    table={@table}
+    label="Jobs"
+    class="jobs-table"
+    empty="No jobs have been proposed lately."
+  >
     view buttons() {
       <label>
         <input type="checkbox" checked={edit @older}/>"Go back more than {recent_weeks} weeks"

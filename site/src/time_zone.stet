@@ -39,11 +39,7 @@ view TimeZoneDialog(name: Text, on.close) {
   }
 
   <Dialog aria-label="The region's time zone" on.close={on.close()}>
-    <form
-      edits={edit @draft}
-      key={1}
-      on.submit={await save(form)}
-    >
+    <form edits={edit @draft} key={1} on.submit={await save(form)}>
       <h2>"The region's time zone"</h2>
       <Field label="Time zone" value={edit @draft} required/>
       if locale.zone_name() is some(own) {
@@ -64,7 +60,7 @@ fn week_ended_by(error: CallError) -> Week? {
 fn confirm_ending(warning: Str) -> Bool {
   await dialog.confirm(
     "End this week now?",
-    detail: "{warning} Every job that isn't ticked off becomes outstanding.",
+    detail: "{warning} Each of its jobs that isn't ticked off becomes outstanding.",
     accept: "End the week",
     decline: "Keep the week open",
     is_destructive: true,
