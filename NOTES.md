@@ -63,7 +63,7 @@ None.
 - A job can be ticked off early or late, and unticked. A tick frees no time, since that time has been spent.
 - A job that wasn't done stays on its store's list for four more weeks, unless it's caught up or excused. Until it's caught up, it only counts against the week that was missed. It isn't in a later week's "Still to do", so a store that's behind can be given a full week on top.
 - A past week for which a store was never given a job, and whose hours were never set, shows that store's present aisles and hours, even if the store was added later.
-- A proposal's form, whether it's new, a repeat of an earlier job or an edit, stays on that device as it was left until it's sent, cancelled or discarded. While one tab has it, another starts afresh and offers to continue it. A store that's added meanwhile isn't ticked, and an edit shows others' changes to the fields that it hasn't touched. Signing out erases it, and so does anyone else's signing in. It outlasts a session that runs out or is ended from elsewhere.
+- A proposal's form, whether it's new, a repeat of an earlier job or an edit, stays on that device as it was left until it's sent, cancelled or discarded. While one tab has it, another starts afresh and offers to continue it. A store that's added meanwhile isn't ticked, and an edit shows others' changes to the fields that it hasn't touched. Signing out erases it, and so does anyone else's signing in. It outlasts a session that runs out or is ended from elsewhere, but goes if nobody opens it for six months.
 - From 360 to 1,280 px wide, all of a row in People and in Jobs is in view without scrolling sideways. So are each store's name, present week and Edit button in Stores, where the later weeks may scroll.
 - The header gives a person's name and where they work, or just one if they're the same.
 
