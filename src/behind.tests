@@ -8,14 +8,12 @@ import ./gate
 import ./job { Terms }
 import ./main { play }
 import ./region {
-  Region, catching_up, excusing, outstanding_rows, propose_job, set_up_region, this_week,
+  Region, catching_up, excusing, march_8, march_15, outstanding_rows, propose_job, set_up_region,
+  this_week,
 }
 import ./stores { StoreDetails }
 
 with scenarios
-
-const march_8 = this_week + 1
-const march_15 = this_week + 2
 
 // A store's figure on someone's board, and the lines that make it up.
 fn behind_at(member: TestClient, store_id: Str) -> (Int, List<Text>) {
@@ -74,7 +72,7 @@ test "a leftover counts for four weeks, by the aisles of the week that was misse
     _ = region.leave_labels_undone()
     region.release_to_corner(region.pat, "Aisle signs", 30, week: march_8)
     wait(168h * 2)
-    _ = region.rita.send(region.changing_corner(6, 2))
+    region.change_corner(6, 2)
     (labels, signs) = ("Labels, Pricing, March 1, 60", "Aisle signs, Pricing, March 8, 30")
     expect behind_at(region.rita, region.corner) == (90, [labels, signs])
     expect outstanding_rows(region.rita)[0] == "Labels, Corner, not_done, 80, March 15"

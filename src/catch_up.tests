@@ -8,16 +8,15 @@ import ./job { Terms }
 import ./jobs
 import ./main { play }
 import ./people { invited }
-import ./region { Region, catching_up, outstanding_rows, propose_job, set_up_region, this_week }
+import ./region {
+  Region, catching_up, march_8, march_15, march_22, outstanding_rows, propose_job, set_up_region,
+  this_week,
+}
 
 with scenarios
 
-const march_8 = this_week + 1
-const march_15 = this_week + 2
-const march_22 = this_week + 3
-
 // Corner has a 90-minute job from Safety in each of the first two weeks, and is left out of Labels.
-fn leave_corner_out(region: Region) -> Text {
+fn crowd_labels_out_of_corner(region: Region) -> Text {
   for week in [this_week, march_8] {
     terms = Terms { ..region.terms("Exits", 90, 0), week, store_ids: [region.corner] }
     region.rita.send(region.releasing(propose_job(region.sam, terms), [region.corner]))
@@ -29,7 +28,7 @@ fn leave_corner_out(region: Region) -> Text {
 test "a store that was left out is given the job in a week with room, and only once" {
   play(() => {
     region = set_up_region()
-    (rita, corner, id) = (region.rita, region.corner, leave_corner_out(region))
+    (rita, corner, id) = (region.rita, region.corner, crowd_labels_out_of_corner(region))
     expect outstanding_rows(rita) == ["Labels, Corner, left_out, 60, March 15"]
     expect region.figures(id) == (0, 2, 1, 280)
     expect region.corner_list().items.map(it => it.title) == ["Exits"]
@@ -115,7 +114,7 @@ test "an undone job that's caught up leaves only a record in the week that's ove
     wait(158h)
     expect outstanding_rows(region.rita).is_empty()
     wait(1h)
-    _ = region.rita.send(region.changing_corner(6, 2))
+    region.change_corner(6, 2)
     expect outstanding_rows(region.rita) == ["Labels, Corner, not_done, 80, March 8"]
     region.rita.send(catching_up(id, [(region.corner, march_8)]))
     expect region.cora.send(region.ticking(id)) fails e
@@ -162,7 +161,7 @@ test "a catch-up can be missed or taken back, and the store is then outstanding 
     expect outstanding_rows(rita) == ["Labels, Corner, not_done, 60, March 15"]
     expect region.corner_list().leftovers.map(it => it.week) == [march_8]
     rita.send(catching_up(id, [(corner, march_22)]))
-    expect rita.send(region.changing_corner(4, 0.75)) fails e
+    expect region.change_corner(4, 0.75) fails e
       and e.message.contains("by 15 min in the week of March 22")
 
     expect rita.send(Server.gate.take_back(id, corner, "Busy", listed_in: march_15)) fails _
@@ -211,8 +210,7 @@ test "a record stays a record if the clock is set back" {
     }
 
     expect region.cora.send(region.ticking(id)) fails e and e.kind is :invalid
-    expect rita.send(region.changing_corner(4, 0.75)) fails e
-      and e.message.ends_with("Give it 1.00 hours.")
+    expect region.change_corner(4, 0.75) fails e and e.message.ends_with("Give it 1.00 hours.")
   })
 }
 
@@ -256,7 +254,7 @@ test "if a late tick races a catch-up, just one of them happens" {
 test "each week's board counts only the stores that have a job in that week" with test_tabs {
   play(() => {
     region = set_up_region()
-    region.rita.send(catching_up(leave_corner_out(region), [(region.corner, march_15)]))
+    region.rita.send(catching_up(crowd_labels_out_of_corner(region), [(region.corner, march_15)]))
     tab = region.pat.open_tab("/week")
     expect tab.texts(css(".released small")) == ["Pricing · 3 h 40 min across 1 store"]
     tab.visit("/week?of=2027-03-15")
@@ -307,7 +305,7 @@ test "a catch-up is taken back from the store's list for that week" with test_ta
 test "the first week with room is preselected, and a full one is refused" with test_tabs {
   play(() => {
     region = set_up_region()
-    _ = leave_corner_out(region)
+    _ = crowd_labels_out_of_corner(region)
     tab = region.rita.open_tab("/outstanding")
     tab.click("Catch Corner up on Labels")
     expect tab.value("Week for Corner") == "{march_15}"
@@ -348,7 +346,7 @@ test "a store with no room has no week preselected, and one that ticks late drop
     region = set_up_region()
     id = region.leave_labels_undone()
     wait(168h)
-    _ = region.rita.send(region.changing_corner(4, 0.75))
+    region.change_corner(4, 0.75)
     tab = region.rita.open_tab("/outstanding")
     tab.click("Catch Corner up on Labels")
     expect tab.value("Week for Corner") == "" and tab.is_disabled("Give it to 1 store")

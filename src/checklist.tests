@@ -2,14 +2,10 @@ import tasks
 import test_tabs { css }
 import server/scenarios { TestClient, becomes_true, kill, start, wait }
 import ./main { play }
-import ./region { Region, proposal, propose_job, set_up_region, this_week }
+import ./region { proposal, propose_job, set_up_region, this_week }
 import ./gate
 
 with scenarios
-
-fn corner_list(region: Region) -> Checklist {
-  region.cora.send(Server.checklist.of_store(region.corner, none))
-}
 
 test "a store sees only the jobs that were released to it" {
   play(() => {
@@ -19,7 +15,7 @@ test "a store sees only the jobs that were released to it" {
     for_mall = propose_job(region.sam, region.terms("Only for Mall", 5, 0))
     region.rita.send(region.releasing(for_mall, [region.mall]))
 
-    expect corner_list(region).items.map(item => "{item.title}: {item.minutes}") == ["Labels: 60"]
+    expect region.corner_list().items.map(item => "{item.title}: {item.minutes}") == ["Labels: 60"]
     expect region.cora.send(Server.checklist.of_store(region.mall, none)) fails e
       and e.kind is :not_found
     expect region.cora.send(Server.loads.tightest(this_week, 1)) fails e and e.kind is :forbidden
@@ -43,7 +39,7 @@ test "only a store's own manager ticks off its job, and the tick outlasts a rest
     region.cora.send(region.ticking(id))
     kill()
     start([])
-    expect corner_list(region).items[0].done?.by_name == "cora"
+    expect region.corner_list().items[0].done?.by_name == "cora"
     expect region.used() == [60, 220]
   })
 }
@@ -78,7 +74,7 @@ test "if a tick races a taking back, just one of them happens" {
     simulate(only: [], () => {
       replies = tasks.map_index(2, i => racers[i].0.post_call(racers[i].1))
       expect replies.count(reply => reply.status() == 200) == 1
-      expect corner_list(region).items.all(item => item.done is not none)
+      expect region.corner_list().items.all(item => item.done is not none)
     })
   })
 }
@@ -89,15 +85,15 @@ test "a job that wasn't done follows the store into later weeks, without using t
     (late, done) = (region.release_new("Late", 20, 0), region.release_new("Done", 5, 0))
     region.cora.send(region.ticking(done))
     wait(168h)
-    expect corner_list(region).leftovers.map(item => item.title) == ["Late"]
-      and corner_list(region).load.used == 0
+    expect region.corner_list().leftovers.map(item => item.title) == ["Late"]
+      and region.corner_list().load.used == 0
     expect region.rita.send(Server.gate.take_back(late, region.corner, "Old")) fails e
       and e.message.contains("week is over")
 
     region.cora.send(region.ticking(late))
-    expect corner_list(region).leftovers.size == 1
+    expect region.corner_list().leftovers.size == 1
     wait(168h)
-    expect corner_list(region).leftovers.is_empty()
+    expect region.corner_list().leftovers.is_empty()
   })
 }
 

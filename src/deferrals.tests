@@ -9,15 +9,12 @@ import ./job { Status, Terms }
 import ./jobs
 import ./main { play }
 import ./proposals
-import ./region { Region, proposal, propose_job, set_up_region, this_week }
+import ./region {
+  Region, april_5, march_8, march_15, march_22, march_29, proposal, propose_job, set_up_region,
+  this_week,
+}
 
 with scenarios
-
-const march_8 = this_week + 1
-const march_15 = this_week + 2
-const march_22 = this_week + 3
-const march_29 = this_week + 4
-const april_5 = this_week + 5
 
 fn propose_for(region: Region, week: Week) -> Text {
   propose_job(region.pat, Terms { ..region.terms("Labels", 20, 10), week })

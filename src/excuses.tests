@@ -6,12 +6,10 @@ import ./job { Terms }
 import ./jobs
 import ./main { play }
 import ./region {
-  Region, catching_up, excusing, outstanding_rows, propose_job, set_up_region, this_week,
+  Region, catching_up, excusing, march_8, outstanding_rows, propose_job, set_up_region, this_week,
 }
 
 with scenarios
-
-const march_8 = this_week + 1
 
 test "an excused job keeps its minutes but can't be ticked or given, until the excuse is undone" {
   play(() => {
@@ -45,8 +43,8 @@ test "an excused job keeps its minutes but can't be ticked or given, until the e
   })
 }
 
-// Safety's Drill takes 150 minutes. It and Labels are released to Mall alone.
-fn leave_corner_out(region: Region) -> (Text, Text) {
+// Safety's Drill takes 150 minutes, which Corner has no room for.
+fn release_drill_and_labels_to_mall(region: Region) -> (Text, Text) {
   drill = propose_job(region.sam, region.terms("Drill", 150, 0))
   region.rita.send(region.releasing(drill, [region.mall]))
   (drill, region.release_labels([region.mall]))
@@ -55,7 +53,8 @@ fn leave_corner_out(region: Region) -> (Text, Text) {
 test "only the regional manager excuses, across jobs, and all or nothing" {
   play(() => {
     region = set_up_region()
-    (rita, corner, (drill, labels)) = (region.rita, region.corner, leave_corner_out(region))
+    (rita, corner) = (region.rita, region.corner)
+    (drill, labels) = release_drill_and_labels_to_mall(region)
     labels_row = "Labels, Corner, left_out, 60, March 1"
     expect outstanding_rows(rita) == ["Drill, Corner, left_out, 150, no room", labels_row]
     region.give_hours(corner, this_week + 5, 2.5)
@@ -122,7 +121,7 @@ test "if an excuse races a catch-up and a late tick, just one of them happens" {
 test "rows from several jobs are excused with one reason, and one is undone" with test_tabs {
   play(() => {
     region = set_up_region()
-    (drill, labels) = leave_corner_out(region)
+    (drill, labels) = release_drill_and_labels_to_mall(region)
     wait(168h)
     tab = region.rita.open_tab("/outstanding")
     expect tab.is_disabled("Excuse selected…")

@@ -6,8 +6,8 @@ import ../share/workload { Hours }
 import ./gate
 import ./loads
 import ./main { play }
-import ./region { Region, propose_job, set_up_region, this_week }
-import ./stores { StoreDetails, WeekHours }
+import ./region { Region, propose_job, set_up_region, this_week, week_hours }
+import ./stores { StoreDetails }
 
 type JobNumber = Int where 0 <= it < 4
 type FewAisles = Int where 1 <= it <= 9
@@ -42,11 +42,6 @@ fn Model.after(take self, step: Step) -> Model? {
 
 fn corner(aisles: Int, hours: Int) -> StoreDetails {
   StoreDetails { name: "Corner", aisles, spare_hours: Hours.units(hours * 100) }
-}
-
-fn week_hours(hours: Int?) -> WeekHours {
-  whole = hours else return WeekHours { hours: none }
-  WeekHours { hours: Hours.units(whole * 100) }
 }
 
 fn send(region: Region, job_ids: [Text], model: Model, step: Step) -> scenarios.Reply {

@@ -18,7 +18,7 @@ test "a job that isn't done is outstanding once its week is over, by the store's
     wait(158h)  // It's now after 23:00 on Sunday.
     expect outstanding_rows(region.rita).is_empty()
     wait(1h)
-    _ = region.rita.send(region.changing_corner(6, 2))
+    region.change_corner(6, 2)
     expect outstanding_rows(region.rita)
       == ["Labels, Corner, not_done, 80, March 8", "Labels, Mall, not_done, 220, March 8"]
     region.cora.send(region.ticking(id))

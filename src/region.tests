@@ -3,7 +3,7 @@ import calls { Edit, ExportCall, Seen }
 import extra/data_table { Query }
 import server/scenarios { TestClient }
 import ../share/weeks { Week }
-import ../share/workload { Effort, SpareHours }
+import ../share/workload { Effort, Hours, SpareHours }
 import ./account { signed_in }
 import ./calendar
 import ./checklist
@@ -20,6 +20,11 @@ import ./stores { StoreDetails, WeekHours }
 
 // A scene starts on Monday, March 1, 2027.
 pub const this_week: Week = 2_982
+pub const march_8: Week = this_week + 1
+pub const march_15: Week = this_week + 2
+pub const march_22: Week = this_week + 3
+pub const march_29: Week = this_week + 4
+pub const april_5: Week = this_week + 5
 
 pub data Region {
   rita: TestClient,  // the regional manager
@@ -137,19 +142,22 @@ pub fn Region.figures(self, id: Str) -> (Int, Int, Int, Int) {
   (tally.done, tally.stores, tally.outstanding, tally.minutes)
 }
 
+// A week's own hours, in whole hours. With none, it has the store's usual ones.
+pub fn week_hours(hours: Int?) -> WeekHours {
+  whole = hours else return WeekHours { hours: none }
+  WeekHours { hours: Hours.units(whole * 100) }
+}
+
 // Gives hours of its own to a week that has the store's usual ones.
 pub fn Region.give_hours(self, store_id: Str, week: Week, hours: SpareHours) {
   change = Edit.of(WeekHours { hours: none }, WeekHours { hours })
   _ = @rita.send(Server.stores.adjust_week(store_id, week, change))
 }
 
-pub fn Region.changing_corner(
-  self,
-  aisles: Int,
-  spare_hours: SpareHours,
-) -> ExportCall<StoreDetails> {
+pub fn Region.change_corner(self, aisles: Int, spare_hours: SpareHours) {
   was = copy @rita.send(Server.stores.list())[0].details
-  Server.stores.update(@corner, Edit.of(was, StoreDetails { ..was, aisles, spare_hours }))
+  change = Edit.of(was, StoreDetails { ..was, aisles, spare_hours })
+  _ = @rita.send(Server.stores.update(@corner, change))
 }
 
 // The rows on the first page of someone's Outstanding.

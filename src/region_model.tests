@@ -10,6 +10,7 @@ import ./account { signed_in }
 import ./behind { Behind }
 import ./board
 import ./calendar
+import ./chance { pick }
 import ./checklist
 import ./excuses { Excuse }
 import ./follow_up { Mark }
@@ -19,9 +20,9 @@ import ./main { play }
 import ./outstanding
 import ./people { invited }
 import ./proposals
-import ./region { Region, catching_up, proposal, propose_job, set_up_region, this_week }
+import ./region { Region, catching_up, proposal, propose_job, set_up_region, this_week, week_hours }
 import ./standing { Standing }
-import ./stores { StoreDetails, WeekHours }
+import ./stores { StoreDetails }
 
 // Stores and jobs are numbered from 0, and weeks from the scene's first. Pricing has the even jobs,
 // and Safety the odd ones.
@@ -268,8 +269,6 @@ fn Model.take_step(edit self, step: Step) -> Bool {
 
 // ## Choosing steps
 
-fn pick<T: Copy>(edit rng: random.Rng, choices: [T]) -> T { choices[rng.below(choices.size)] }
-
 fn any_stores(edit rng: random.Rng) -> List<Int> {
   choices: List<List<Int>> = [[0], [1], [0, 1], [0, 1], [1, 0]]
   pick(edit rng, choices)
@@ -376,11 +375,6 @@ fn details(store: Int, size: Size) -> StoreDetails {
     aisles: size.aisles,
     spare_hours: Hours.units(size.hours * 100),
   }
-}
-
-fn week_hours(hours: Int?) -> WeekHours {
-  whole = hours else return WeekHours { hours: none }
-  WeekHours { hours: Hours.units(whole * 100) }
 }
 
 // A session lasts 30 days, and a run can go on for longer.

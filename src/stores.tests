@@ -38,12 +38,6 @@ test "two stores can't share a name, and nobody else can add one" with scenarios
   })
 }
 
-fn change_corner(region: Region, aisles: Aisles, spare_hours: SpareHours) {
-  was = copy region.rita.send(Server.stores.list())[0].details
-  change = Edit.of(was, StoreDetails { ..was, aisles, spare_hours })
-  _ = region.rita.send(Server.stores.update(region.corner, change))
-}
-
 fn adjusting_corner(
   region: Region,
   was: SpareHours?,
@@ -65,7 +59,7 @@ test "new aisles count from this week on, and leave earlier weeks alone" with sc
     }
 
     wait(168h)
-    change_corner(region, 6, 3)
+    region.change_corner(6, 3)
     expect [0, 1, 2].map(ahead => region.used(week: this_week + ahead)[0]) == [60, 80, 80]
     expect [0, 1, 9].map(ahead => corner_spare(region, this_week + ahead)) == [120, 180, 180]
     expect region.rita.send(adjusting_corner(region, none, 9)) fails e
@@ -77,10 +71,10 @@ test "a change to a store is refused if it would overload a later week" with sce
   play(() => {
     region = set_up_region()
     _ = region.release_new("Labels", 20, 10, week: this_week + 2)
-    expect change_corner(region, 11, 2) fails e
+    expect region.change_corner(11, 2) fails e
       and e.message.contains("by 10 min in the week of March 15")
-    expect change_corner(region, 4, 0.75) fails e and e.message.contains("by 15 min")
-    change_corner(region, 10, 2)
+    expect region.change_corner(4, 0.75) fails e and e.message.contains("by 15 min")
+    region.change_corner(10, 2)
   })
 }
 
@@ -93,7 +87,7 @@ test "one week's own hours limit its releases, and outlast a change to the usual
     }
 
     _ = region.rita.send(adjusting_corner(region, none, 1))
-    change_corner(region, 4, 5)
+    region.change_corner(4, 5)
     expect region.release_new("Labels", 61, 0) fails e and e.message.contains("Corner by 1 min")
     _ = region.release_new("Labels", 60, 0)
     expect region.rita.send(adjusting_corner(region, 1, 0.5)) fails e
@@ -109,15 +103,15 @@ test "a refusal gives the hours that the week needs, and doesn't offer a ticked 
   play(() => {
     region = set_up_region()
     region.cora.send(region.ticking(region.release_new("Labels", 20, 20)))
-    expect change_corner(region, 4, 1) fails e
+    expect region.change_corner(4, 1) fails e
       and e.message
         == "That would overload the store by 40 min in the week of March 1. That week needs at least 1 h 45 min. Give it 1.75 hours."
-    expect change_corner(region, 6, 2) fails e
+    expect region.change_corner(6, 2) fails e
       and e.message
         == "That would overload the store by 20 min in the week of March 1. That week needs at least 2 h 30 min. Give it 2.50 hours."
 
     _ = region.rita.send(adjusting_corner(region, none, 1.75))
-    change_corner(region, 4, 1)
+    region.change_corner(4, 1)
     expect corner_spare(region, this_week) == 105 and corner_spare(region, this_week + 1) == 60
   })
 }
@@ -128,10 +122,10 @@ test "a refusal only suggests taking jobs back if the unticked ones would free e
     region = set_up_region()
     region.cora.send(region.ticking(region.release_new("Labels", 60, 0)))
     _ = region.release_new("Signs", 40, 0)
-    expect change_corner(region, 4, 1) fails e
+    expect region.change_corner(4, 1) fails e
       and e.message
         == "That would overload the store by 40 min in the week of March 1. That week needs at least 1 h 45 min. Give it 1.75 hours, or take jobs back from it."
-    expect change_corner(region, 4, 0.75) fails e
+    expect region.change_corner(4, 0.75) fails e
       and e.message
         == "That would overload the store by 55 min in the week of March 1. That week needs at least 1 h 45 min. Give it 1.75 hours."
   })
@@ -141,20 +135,20 @@ test "a refusal gives no hours that a week can't have, or can't be given with it
     with scenarios {
   play(() => {
     region = set_up_region()
-    change_corner(region, 4, 10)
+    region.change_corner(4, 10)
     id = propose_job(region.pat, region.terms("Refit", 0, 125))
     region.rita.send(region.releasing(id, [region.corner]))
-    expect change_corner(region, 480, 10) fails e and e.message.contains("needs at least 1,000 h.")
-    expect change_corner(region, 481, 1_000) fails e
+    expect region.change_corner(480, 10) fails e and e.message.contains("needs at least 1,000 h.")
+    expect region.change_corner(481, 1_000) fails e
       and e.message
         == "That would overload the store by 2 h 5 min in the week of March 1. Take jobs back from it first."
     region.cora.send(region.ticking(id))
-    expect change_corner(region, 481, 1_000) fails e
+    expect region.change_corner(481, 1_000) fails e
       and e.message == "That would overload the store by 2 h 5 min in the week of March 1."
 
-    expect change_corner(region, 2, 4) fails e
+    expect region.change_corner(2, 4) fails e
       and e.message.ends_with("That week needs at least 4 h 15 min. Enter 4.25 spare hours a week.")
-    change_corner(region, 2, 4.25)
+    region.change_corner(2, 4.25)
   })
 }
 
@@ -165,21 +159,21 @@ test "a week that's already overloaded isn't offered a way out that would itself
     _ = (region.release_new("Labels", 20, 20), region.release_new("Signs", 5, 0))
     _ = region.rita.send(adjusting_corner(region, none, 2))
     move_clock(168h)
-    change_corner(region, 8, 2)
+    region.change_corner(8, 2)
     move_clock(-168h)
-    expect change_corner(region, 9, 2) fails e and e.message.ends_with("Give it 3.50 hours.")
-    expect change_corner(region, 5, 2) fails e and e.message.ends_with("needs at least 2 h 15 min.")
+    expect region.change_corner(9, 2) fails e and e.message.ends_with("Give it 3.50 hours.")
+    expect region.change_corner(5, 2) fails e and e.message.ends_with("needs at least 2 h 15 min.")
   })
 }
 
 test "a refused taking back doesn't ask for more hours than a week can have" with scenarios {
   play(() => {
     region = set_up_region()
-    change_corner(region, 4, 10)
+    region.change_corner(4, 10)
     ids = [125, 1].map(per_aisle => propose_job(region.pat, region.terms("Refit", 0, per_aisle)))
     for id in ids { region.rita.send(region.releasing(id, [region.corner])) }
     move_clock(168h)
-    change_corner(region, 480, 10)
+    region.change_corner(480, 10)
     move_clock(-168h)
     expect region.rita.send(Server.gate.take_back(ids[1], region.corner, "Too much")) fails e
       and e.message == "Corner has changed, and would still be over by 990 h."
@@ -203,7 +197,7 @@ test "a week that a fast clock kept from a store's change can still be lightened
     region = set_up_region()
     (_, signs) = (region.release_new("Labels", 20, 20), region.release_new("Signs", 5, 0))
     move_clock(168h)
-    change_corner(region, 8, 2)
+    region.change_corner(8, 2)
     move_clock(-168h)
 
     taking_back = Server.gate.take_back(signs, region.corner, "Too much")

@@ -3,12 +3,13 @@ import calls { Edit }
 import random
 import server/scenarios { move_clock }
 import ../share/workload { Hours, time_text }
+import ./chance { pick }
 import ./checklist
 import ./gate
 import ./job { Terms }
 import ./main { play }
 import ./region { Region, propose_job, set_up_region, this_week }
-import ./stores { StoreDetails, WeekHours }
+import ./stores { WeekHours }
 
 // Weeks are numbered from the scene's first, and hours are counted in quarters.
 type Change = record(aisles: Int, quarters: Int) | adjust(week: Int, quarters: Int?)
@@ -16,19 +17,9 @@ type WayOut = own_hours | usual_hours | taking_back
 
 fn hours(quarters: Int) -> Hours { Hours.units(quarters * 25) }
 
-fn pick<T: Copy>(edit rng: random.Rng, choices: [T]) -> T { choices[rng.below(choices.size)] }
-
-fn corner_list(region: Region, week: Int) -> checklist.Checklist {
-  region.rita.send(Server.checklist.of_store(region.corner, this_week + week))
-}
-
 fn make(region: Region, change: Change) {
   match change {
-    :record(aisles, quarters) => {
-      was = copy region.rita.send(Server.stores.list())[0].details
-      details = StoreDetails { ..was, aisles, spare_hours: hours(quarters) }
-      _ = region.rita.send(Server.stores.update(region.corner, Edit.of(was, details)))
-    }
+    :record(aisles, quarters) => region.change_corner(aisles, hours(quarters))
     :adjust(week, quarters) => {
       wanted = if quarters is some(own) {
         WeekHours { hours: hours(own) }
@@ -36,7 +27,7 @@ fn make(region: Region, change: Change) {
         WeekHours { hours: none }
       }
 
-      edit_of_hours = Edit.of(corner_list(region, week).hours, wanted)
+      edit_of_hours = Edit.of(region.corner_list(week: this_week + week).hours, wanted)
       _ = region.rita.send(
         Server.stores.adjust_week(region.corner, this_week + week, edit_of_hours)
       )
@@ -83,7 +74,7 @@ fn any_change(edit rng: random.Rng) -> Change {
 fn follow(region: Region, way: WayOut, week: Int, needed: Int, change: Change) -> Change {
   match (way, change) {
     (:taking_back, _) => {
-      for item in corner_list(region, week).items.filter(it => it.done is none) {
+      for item in region.corner_list(week: this_week + week).items.filter(it => it.done is none) {
         region.rita.send(Server.gate.take_back(item.job_id, region.corner, "Busy"))
       }
 
@@ -119,8 +110,10 @@ test "every way out that a refusal suggests clears the week that it names" (seed
       change = any_change(edit rng)
       refusal = refusal_of(region, change)
       week = week_named(refusal) else continue
-      (list, usual) =
-        (corner_list(region, week), copy region.rita.send(Server.stores.list())[0].details)
+      (list, usual) = (
+        region.corner_list(week: this_week + week),
+        copy region.rita.send(Server.stores.list())[0].details,
+      )
       (aisles, spare) = match change {
         :record(aisles, quarters) => (aisles, list.hours.hours else hours(quarters))
         :adjust(_, quarters) => (usual.aisles, quarters.map(hours) else usual.spare_hours)

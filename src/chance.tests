@@ -1,0 +1,4 @@
+// For the tests that draw their steps from a seed.
+import random
+
+pub fn pick<T: Copy>(edit rng: random.Rng, choices: [T]) -> T { choices[rng.below(choices.size)] }
