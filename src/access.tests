@@ -226,7 +226,7 @@ test "another department can't tell what a released job is about" {
     _ = worlds.secretly_either(
       owner: region.pat,
       outsiders: [region.sam],
-      () => region.cora.post_call(region.ticking(region.release_new("Labels", 20, 10))),
+      () => region.cora.post_call(region.ticking(region.release_new("Prices", 20, 10))),
       () => region.cora.post_call(
         region.ticking(region.release_new("Recall", 20, 10), is_done: false)
       ),
@@ -303,7 +303,7 @@ test "a store can't tell whether another has done a job that they share, or had 
   two_worlds.run(play, worlds => {
     region = set_up_region()
     (max_of_mall, _) = invited("max", :store(region.mall))
-    id = region.release_new("Labels", 20, 10)
+    id = region.release_labels()
     seen = proposal(region.rita, id)
     _ = worlds.secretly_either(
       owner: region.rita,
@@ -319,7 +319,7 @@ test "a store can't tell whether another has been caught up or excused" {
   set_time_limit(10m)
   two_worlds.run(play, worlds => {
     region = set_up_region()
-    id = region.release_labels([region.corner])
+    id = region.release_labels(to: [region.corner])
     seen = proposal(region.rita, id)
     _ = worlds.secretly_either(
       owner: region.rita,

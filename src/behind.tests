@@ -41,7 +41,7 @@ test "a store isn't behind on a job that's caught up or excused, until it misses
   play(() => {
     region = set_up_region()
     (rita, corner, mall) = (region.rita, region.corner, region.mall)
-    id = region.release_labels([corner, mall])
+    id = region.release_labels()
     wait(168h)
     rita.send(catching_up(id, [(corner, march_15)]))
     rita.send(excusing([id], mall))
@@ -59,7 +59,7 @@ test "a store isn't behind on a job that it was left out of or had taken back" {
   play(() => {
     region = set_up_region()
     (rita, corner, mall) = (region.rita, region.corner, region.mall)
-    rita.send(Server.gate.take_back(region.release_labels([mall]), mall, "Busy"))
+    rita.send(Server.gate.take_back(region.release_labels(to: [mall]), mall, "Busy"))
     wait(168h)
     expect outstanding_rows(rita).size == 2
     expect behind_at(rita, corner) == (0, []) and behind_at(rita, mall) == (0, [])
@@ -163,7 +163,7 @@ test "only this week's board has Behind, which opens and takes none of a store's
 test "a department sorts by Behind, follows its job's link, and sees a late tick" with test_tabs {
   play(() => {
     region = set_up_region()
-    id = region.release_labels([region.corner, region.mall])
+    id = region.release_labels()
     wait(168h)
     tab = region.pat.open_tab("/")
     expect figures(tab) == ["Corner", "1 h", "Mall", "3 h 40 min"]
@@ -190,7 +190,7 @@ test "a department sorts by Behind, follows its job's link, and sees a late tick
 test "a department opens a figure by keyboard, and isn't sent another's job" with test_tabs {
   play(() => {
     region = set_up_region()
-    labels = region.release_labels([region.corner, region.mall])
+    labels = region.release_labels()
     region.release_to_corner(region.sam, "Exits", 45)
     wait(168h)
     tab = region.sam.open_tab("/")
@@ -234,7 +234,7 @@ test "a figure is in view on a tablet and a phone, and a tap opens it and not it
     region = set_up_region()
     name = "Harbour Road Express and Garden Centre 2"
     _ = region.rita.send(Server.stores.add(StoreDetails { name, aisles: 6, spare_hours: 2.5 }))
-    _ = region.release_labels([region.corner, region.mall])
+    _ = region.release_labels()
     region.release_to_corner(region.sam, "W".repeat(80), 45)
     wait(168h)
     tab = region.rita.open_tab("/week")

@@ -10,7 +10,7 @@ with scenarios
 // Labels is released to both stores and done at Corner, and Signs is released to Mall alone. Drill
 // is proposed for this week and the next two.
 fn fill_week(region: Region) {
-  region.cora.send(region.ticking(region.release_new("Labels", 20, 10)))
+  region.cora.send(region.ticking(region.release_labels()))
   signs = propose_job(region.sam, region.terms("Signs", 5, 1))
   region.rita.send(region.releasing(signs, [region.mall]))
   _ = region.sam.send(Server.proposals.propose(proposals.NewJob {

@@ -71,7 +71,7 @@ test "a time zone that would end the week is saved only once that's confirmed"
   play(() => {
     region = set_up_region()
     rita = copy region.rita
-    _ = region.release_labels([region.corner, region.mall])
+    _ = region.release_labels()
     scenarios.move_clock(scenarios.day * 6 + 50m)
     tab = rita.open_tab("/stores")
     tab.click("Change the time zone")

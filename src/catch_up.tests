@@ -22,7 +22,7 @@ fn crowd_labels_out_of_corner(region: Region) -> Text {
     region.rita.send(region.releasing(propose_job(region.sam, terms), [region.corner]))
   }
 
-  region.release_labels([region.mall])
+  region.release_labels(to: [region.mall])
 }
 
 test "a store that was left out is given the job in a week with room, and only once" {
@@ -62,7 +62,7 @@ test "a catch-up is all or nothing, and names each store that it would overload"
   play(() => {
     region = set_up_region()
     (rita, corner, mall) = (region.rita, region.corner, region.mall)
-    id = region.release_labels([corner, mall])
+    id = region.release_labels()
     for store_id in [corner, mall] { rita.send(Server.gate.take_back(id, store_id, "Busy")) }
     rows: List<Text> = [
       "Labels, Corner, taken_back, 60, March 1",
@@ -183,7 +183,7 @@ test "a catch-up can be missed or taken back, and the store is then outstanding 
 test "a job can be released to a store after its catch-up is taken back" {
   play(() => {
     region = set_up_region()
-    id = region.release_labels([region.mall])
+    id = region.release_labels(to: [region.mall])
     region.rita.send(catching_up(id, [(region.corner, march_8)]))
     region.rita.send(Server.gate.take_back(id, region.corner, "Sooner", listed_in: march_8))
     region.rita.send(region.releasing(id, [region.corner]))
@@ -217,7 +217,7 @@ test "a record stays a record if the clock is set back" {
 test "if two regional managers catch a store up at once, just one of them does" {
   play(() => {
     region = set_up_region()
-    id = region.release_labels([region.mall])
+    id = region.release_labels(to: [region.mall])
     managers = [region.rita, invited("ann", :regional_manager).0]
     simulate(only: [], () => {
       replies = tasks.map_index(2, i => {
@@ -293,7 +293,9 @@ test "a record says where its job went, and is never done or still to do" with t
 test "a catch-up is taken back from the store's list for that week" with test_tabs {
   play(() => {
     region = set_up_region()
-    region.rita.send(catching_up(region.release_labels([region.mall]), [(region.corner, march_8)]))
+    region.rita.send(catching_up(region.release_labels(to: [region.mall]), [
+      (region.corner, march_8),
+    ]))
     tab = region.rita.open_tab("/stores/{region.corner}?of=2027-03-08")
     tab.click("Take back Labels")
     tab.type("Tell Pricing why", "Two people are off sick")
@@ -324,7 +326,7 @@ test "the first week with room is preselected, and a full one is refused" with t
 test "several stores are caught up in one step, once, whatever the network does" with test_tabs {
   play(() => {
     region = set_up_region()
-    _ = region.release_labels([region.corner, region.mall])
+    _ = region.release_labels()
     wait(168h)
     tab = region.rita.open_tab("/outstanding")
     tab.click("Catch Mall up on Labels")

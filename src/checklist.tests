@@ -10,7 +10,7 @@ with scenarios
 test "a store sees only the jobs that were released to it" {
   play(() => {
     region = set_up_region()
-    labels = region.release_new("Labels", 20, 10)
+    labels = region.release_labels()
     _ = propose_job(region.sam, region.terms("Only proposed", 5, 0))
     for_mall = propose_job(region.sam, region.terms("Only for Mall", 5, 0))
     region.rita.send(region.releasing(for_mall, [region.mall]))
@@ -29,7 +29,7 @@ test "a store sees only the jobs that were released to it" {
 test "only a store's own manager ticks off its job, and the tick outlasts a restart" {
   play(() => {
     region = set_up_region()
-    id = region.release_new("Labels", 20, 10)
+    id = region.release_labels()
     for other in [region.rita, region.pat] {
       expect other.send(region.ticking(id)) fails e and e.kind is :forbidden
     }
@@ -47,7 +47,7 @@ test "only a store's own manager ticks off its job, and the tick outlasts a rest
 test "taking a job back frees that store's time, unless it has been done" {
   play(() => {
     region = set_up_region()
-    (id, _) = (region.release_new("Labels", 20, 10), region.release_new("Signs", 5, 0))
+    (id, _) = (region.release_labels(), region.release_new("Signs", 5, 0))
     taking_back = Server.gate.take_back(id, region.corner, "Two people are off sick")
     for other in [region.pat, region.cora] {
       expect other.send(taking_back) fails e and e.kind is :forbidden
@@ -66,7 +66,7 @@ test "taking a job back frees that store's time, unless it has been done" {
 test "if a tick races a taking back, just one of them happens" {
   play(() => {
     region = set_up_region()
-    id = region.release_new("Labels", 20, 10)
+    id = region.release_labels()
     racers = [
       (region.cora, region.ticking(id)),
       (region.rita, Server.gate.take_back(id, region.corner, "Sick")),
@@ -102,7 +102,7 @@ test "a job that wasn't done follows the store into later weeks, without using t
 test "a store manager lands on their list, sees a release arrive, and ticks it off" with test_tabs {
   play(() => {
     region = set_up_region()
-    _ = region.release_new("Labels", 20, 10)
+    _ = region.release_labels()
     tab = region.cora.open_tab("/")
     _ = region.release_new("Signs", 3, 3)
     expect becomes_true(15s, () => tab.texts(css(".minutes")) == ["1 h", "15 min"])
@@ -119,7 +119,7 @@ test "a store manager lands on their list, sees a release arrive, and ticks it o
 test "a tick goes back if it can't be saved" with test_tabs {
   play(() => {
     region = set_up_region()
-    _ = region.release_new("Labels", 20, 10)
+    _ = region.release_labels()
     tab = region.cora.open_tab("/")
     tab.set_network(:offline)
     tab.click("Labels")
@@ -132,7 +132,7 @@ test "a tick goes back if it can't be saved" with test_tabs {
 test "a store manager ticks off last week's job from this week's list" with test_tabs {
   play(() => {
     region = set_up_region()
-    _ = region.release_new("Labels", 20, 10)
+    _ = region.release_labels()
     wait(168h)
     tab = region.cora.open_tab("/")
     tab.click("Labels")
@@ -144,7 +144,7 @@ test "a store manager ticks off last week's job from this week's list" with test
 test "the regional manager takes a job back, to cut a short-staffed week's hours" with test_tabs {
   play(() => {
     region = set_up_region()
-    _ = region.release_new("Labels", 20, 10)
+    _ = region.release_labels()
     tab = region.rita.open_tab("/stores/{region.corner}")
     expect tab.is_disabled("Labels")
     tab.click("Set hours for this week")

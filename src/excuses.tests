@@ -47,7 +47,7 @@ test "an excused job keeps its minutes but can't be ticked or given, until the e
 fn release_drill_and_labels_to_mall(region: Region) -> (Text, Text) {
   drill = propose_job(region.sam, region.terms("Drill", 150, 0))
   region.rita.send(region.releasing(drill, [region.mall]))
-  (drill, region.release_labels([region.mall]))
+  (drill, region.release_labels(to: [region.mall]))
 }
 
 test "only the regional manager excuses, across jobs, and all or nothing" {
@@ -156,7 +156,7 @@ test "rows from several jobs are excused with one reason, and one is undone" wit
 test "an excuse is refused if a row is settled while its question is open" with test_tabs {
   play(() => {
     region = set_up_region()
-    id = region.release_labels([region.corner, region.mall])
+    id = region.release_labels()
     wait(168h)
     tab = region.rita.open_tab("/outstanding")
     for store in ["Corner", "Mall"] { tab.click("Select Labels at {store}") }
@@ -173,7 +173,7 @@ test "an excuse is refused if a row is settled while its question is open" with 
 test "an excused store can't be chosen for a release" with test_tabs {
   play(() => {
     region = set_up_region()
-    id = region.release_labels([region.mall])
+    id = region.release_labels(to: [region.mall])
     region.rita.send(Server.gate.take_back(id, region.mall, "Busy"))
     region.rita.send(excusing([id], region.corner))
     tab = region.rita.open_tab("/jobs/{id}")

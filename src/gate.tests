@@ -9,7 +9,7 @@ with scenarios
 test "a job costs each store its own minutes, and may fill it exactly" {
   play(() => {
     region = set_up_region()
-    _ = region.release_new("Labels", 20, 10)
+    _ = region.release_labels()
     expect region.used() == [60, 220]
     _ = region.release_new("Signs", 40, 5)
     expect region.used() == [120, 360]
@@ -19,7 +19,7 @@ test "a job costs each store its own minutes, and may fill it exactly" {
 test "one minute too many at one store stops the release at every store" {
   play(() => {
     region = set_up_region()
-    _ = region.release_new("Labels", 20, 10)
+    _ = region.release_labels()
     id = propose_job(region.sam, region.terms("Drill", 41, 5))
     expect region.rita.send(region.releasing(id, [region.mall, region.corner])) fails e
       and e.message == "Nothing was released. This job would overload Corner by 1 min."
@@ -134,7 +134,7 @@ test "the regional manager leaves out an overloaded store, and releases to it on
     with test_tabs {
   play(() => {
     region = set_up_region()
-    labels = region.release_new("Labels", 20, 10)
+    labels = region.release_labels()
     tab = region.rita.open_tab("/jobs/{propose_job(region.sam, region.terms("Drill", 90, 0))}")
     expect tab.is_visible("This would overload Corner.") and tab.is_disabled("Release…")
     tab.click("Leave out overloaded stores")
@@ -169,7 +169,7 @@ test "a release that's overtaken by another is refused, and the page says why" w
     tab.click("Release…")
     tab.set_network(:late_request(2s))
     tab.click("Release")
-    _ = region.release_new("Labels", 20, 10)
+    _ = region.release_labels()
     refusal = "Nothing was released. This job would overload Corner by 1 h."
     expect becomes_true(15s, () => tab.screen().contains(refusal)) and region.used() == [60, 220]
   })
@@ -205,7 +205,7 @@ test "a job is released once, whatever the network does" with test_tabs {
 test "deferring suggests the first week with room, and the department is told why" with test_tabs {
   play(() => {
     region = set_up_region()
-    _ = region.release_new("Labels", 20, 10, week: this_week + 1)
+    _ = region.release_labels(week: this_week + 1)
     address = "/jobs/{propose_job(region.sam, region.terms("Drill", 90, 0))}"
     tab = region.rita.open_tab(address)
     tab.click("Defer…")

@@ -7,7 +7,7 @@ import ./region { Region, propose_job, set_up_region }
 // Pricing has 60 of Corner's 120 minutes and 220 of Mall's 600, and Safety has 30 of each. Returns
 // a proposal that takes 36 minutes at Corner and 68 at Mall.
 fn propose_into_busy_week(region: Region) -> Text {
-  _ = region.release_new("Labels", 5, 10)
+  _ = region.release_new("Prices", 5, 10)
   _ = region.release_new("Posters", 15, 0)
   drill = propose_job(region.sam, region.terms("Drill", 30, 0))
   region.rita.send(region.releasing(drill, [region.corner, region.mall]))
@@ -33,14 +33,14 @@ test "a job shows which store it would overload, and who uses that store's time"
     expect widths(tab, 1, ["color-1", "color-2", "extra", "spill"])
       == ["width: 50%;", "width: 25%;", "width: 25%;", "width: 25%;"]
     expect widths(tab, 2, ["color-1", "extra"]) == ["width: 36.6%;", "width: 11.3%;"]
-    expect tab.count(css(".bar .spill")) == 1 and not tab.screen().contains("Labels")
+    expect tab.count(css(".bar .spill")) == 1 and not tab.screen().contains("Prices")
   })
 }
 
 test "a department follows its released job as stores tick it off" with scenarios, test_tabs {
   play(() => {
     region = set_up_region()
-    id = region.release_new("Labels", 20, 10)
+    id = region.release_labels()
     tab = region.pat.open_tab("/jobs/{id}")
     region.cora.send(region.ticking(id))
     expect scenarios.becomes_true(15s, () => tab.texts(css(".outcome")) == ["Done", "To do"])
@@ -55,7 +55,7 @@ test "a department can find out by keyboard who ticked a job off, and when"
     with scenarios, test_tabs {
   play(() => {
     region = set_up_region()
-    id = region.release_new("Labels", 20, 10)
+    id = region.release_labels()
     region.cora.send(region.ticking(id))
     tab = region.pat.open_tab("/jobs/{id}")
     for _ in 0..30 {
@@ -72,8 +72,7 @@ test "a job counts every store that it was proposed for, and says why one is out
     with scenarios, test_tabs {
   play(() => {
     region = set_up_region()
-    id = propose_job(region.pat, region.terms("Labels", 20, 10))
-    region.rita.send(region.releasing(id, [region.mall]))
+    id = region.release_labels(to: [region.mall])
     tab = region.pat.open_tab("/jobs/{id}")
     expect tab.texts(css(".stats dd"))[2..] == ["4 h 40 min", "0 of 2", "1 outstanding"]
     expect tab.texts(css(".outcome")) == ["Left out", "To do"]

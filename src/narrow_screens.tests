@@ -83,7 +83,7 @@ fn crowd_rows(region: Region, names: Names) {
   huge = StoreDetails { name: "Huge", aisles: 500, spare_hours: 999.75 }
   store_ids: List<Text> = [region.corner, region.mall, rita.send(Server.stores.add(huge))]
   _ = propose_job(region.sam, Terms { ..region.terms(names.job, 5_999, 600), store_ids })
-  _ = region.release_labels([region.mall])
+  _ = region.release_labels(to: [region.mall])
   invitee = rita.send(Server.people.list()).first_where(it => it.email == names.email) else never
   _ = rita.send(Server.people.set_disabled(invitee.id, true))
   rita.send(Server.people.invite("Nia", "nia@example.com", :waiting))

@@ -14,7 +14,7 @@ with scenarios
 test "a job that isn't done is outstanding once its week is over, by the store's present aisles" {
   play(() => {
     region = set_up_region()
-    id = region.release_labels([region.corner, region.mall])
+    id = region.release_labels()
     wait(158h)  // It's now after 23:00 on Sunday.
     expect outstanding_rows(region.rita).is_empty()
     wait(1h)
@@ -47,7 +47,9 @@ test "a row's first room isn't before its job's week, and may be filled exactly,
 // Pricing's Labels has left out Corner and been taken back from Mall, and Safety's Drill has left
 // out Corner. Posters is only proposed.
 fn miss_jobs(region: Region) {
-  region.rita.send(Server.gate.take_back(region.release_labels([region.mall]), region.mall, "Busy"))
+  region.rita.send(
+    Server.gate.take_back(region.release_labels(to: [region.mall]), region.mall, "Busy")
+  )
   drill = propose_job(region.sam, region.terms("Drill", 150, 0))
   region.rita.send(region.releasing(drill, [region.mall]))
   _ = propose_job(region.pat, region.terms("Posters", 5, 0))

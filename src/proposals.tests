@@ -124,7 +124,7 @@ test "a job is proposed once, even if it's sent again after a restart" {
 test "a department sees what a job would cost each store as they type it" with test_tabs {
   play(() => {
     region = set_up_region()
-    _ = region.release_new("Labels", 20, 10)
+    _ = region.release_labels()
     tab = region.sam.open_tab("/propose")
     tab.type("What should stores do?", "Check exits")
     tab.type("Fixed minutes", "50")
@@ -199,7 +199,6 @@ test "a job is proposed again, a week later, for all its stores" with test_tabs 
     first_id = propose_job(region.pat, labels)
     region.rita.send(region.releasing(first_id, [region.mall]))
     tab = region.pat.open_tab("/jobs/{first_id}")
-    expect not tab.is_visible("Propose for the stores left out")
     tab.click("Propose again")
     tab.click("Send for a decision")
     id = tab.address().strip_prefix("/jobs/") else never

@@ -99,17 +99,24 @@ pub fn excusing(job_ids: [Text], store_id: Str) -> ExportCall<()> {
   Server.excuses.excuse(chosen, "Prices changed again")
 }
 
-// Has Pricing propose a job, and releases it to both stores.
+// Has Pricing propose a job for both stores, and releases it to both, or else just `to` these.
 pub fn Region.release_new(
   self,
   title: Str,
   fixed: Int,
   per_aisle: Int,
   week: Week = this_week,
+  to: List<Text>? = none,
 ) -> Text {
-  id = propose_job(@pat, Terms { ..@terms(title, fixed, per_aisle), week })
-  @rita.send(@releasing(id, [@corner, @mall]))
+  terms = Terms { ..@terms(title, fixed, per_aisle), week }
+  id = propose_job(@pat, terms)
+  @rita.send(@releasing(id, to else terms.store_ids))
   id
+}
+
+// Labels is the usual job. It takes 1 h at Corner, and 3 h 40 min at Mall.
+pub fn Region.release_labels(self, week: Week = this_week, to: List<Text>? = none) -> Text {
+  @release_new("Labels", 20, 10, week: week, to: to)
 }
 
 // The minutes that are in use at Corner and at Mall.
@@ -117,17 +124,9 @@ pub fn Region.used(self, week: Week = this_week) -> List<Int> {
   @rita.send(Server.loads.tightest(week, 1)).map(load => load.used)
 }
 
-// Has Pricing propose Labels, which takes 1 h at Corner and 3 h 40 min at Mall, and releases it to
-// these stores.
-pub fn Region.release_labels(self, store_ids: List<Text>) -> Text {
-  id = propose_job(@pat, @terms("Labels", 20, 10))
-  @rita.send(@releasing(id, store_ids))
-  id
-}
-
 // Labels is released to both stores, and only Mall ticks it off.
 pub fn Region.leave_labels_undone(self) -> Text {
-  id = @release_labels([@corner, @mall])
+  id = @release_labels()
   invited("max", :store(@mall)).0.send(Server.checklist.set_done(id, @mall, this_week, true))
   id
 }

@@ -54,9 +54,7 @@ fn corner_spare(region: Region, week: Week) -> Int {
 test "new aisles count from this week on, and leave earlier weeks alone" with scenarios {
   play(() => {
     region = set_up_region()
-    for ahead in 0..3 {
-      _ = region.release_new("Labels", 20, 10, week: this_week + ahead)
-    }
+    for ahead in 0..3 { _ = region.release_labels(week: this_week + ahead) }
 
     wait(168h)
     region.change_corner(6, 3)
@@ -70,7 +68,7 @@ test "new aisles count from this week on, and leave earlier weeks alone" with sc
 test "a change to a store is refused if it would overload a later week" with scenarios {
   play(() => {
     region = set_up_region()
-    _ = region.release_new("Labels", 20, 10, week: this_week + 2)
+    _ = region.release_labels(week: this_week + 2)
     expect region.change_corner(11, 2) fails e
       and e.message.contains("by 10 min in the week of March 15")
     expect region.change_corner(4, 0.75) fails e and e.message.contains("by 15 min")
@@ -88,8 +86,8 @@ test "one week's own hours limit its releases, and outlast a change to the usual
 
     _ = region.rita.send(adjusting_corner(region, none, 1))
     region.change_corner(4, 5)
-    expect region.release_new("Labels", 61, 0) fails e and e.message.contains("Corner by 1 min")
-    _ = region.release_new("Labels", 60, 0)
+    expect region.release_new("Prices", 61, 0) fails e and e.message.contains("Corner by 1 min")
+    _ = region.release_new("Prices", 60, 0)
     expect region.rita.send(adjusting_corner(region, 1, 0.5)) fails e
       and e.message.contains("by 30 min")
 
@@ -102,7 +100,7 @@ test "a refusal gives the hours that the week needs, and doesn't offer a ticked 
     with scenarios {
   play(() => {
     region = set_up_region()
-    region.cora.send(region.ticking(region.release_new("Labels", 20, 20)))
+    region.cora.send(region.ticking(region.release_new("Prices", 20, 20)))
     expect region.change_corner(4, 1) fails e
       and e.message
         == "That would overload the store by 40 min in the week of March 1. That week needs at least 1 h 45 min. Give it 1.75 hours."
@@ -120,7 +118,7 @@ test "a refusal only suggests taking jobs back if the unticked ones would free e
     with scenarios {
   play(() => {
     region = set_up_region()
-    region.cora.send(region.ticking(region.release_new("Labels", 60, 0)))
+    region.cora.send(region.ticking(region.release_new("Prices", 60, 0)))
     _ = region.release_new("Signs", 40, 0)
     expect region.change_corner(4, 1) fails e
       and e.message
@@ -156,7 +154,7 @@ test "a week that's already overloaded isn't offered a way out that would itself
     with scenarios {
   play(() => {
     region = set_up_region()
-    _ = (region.release_new("Labels", 20, 20), region.release_new("Signs", 5, 0))
+    _ = (region.release_new("Prices", 20, 20), region.release_new("Signs", 5, 0))
     _ = region.rita.send(adjusting_corner(region, none, 2))
     move_clock(168h)
     region.change_corner(8, 2)
@@ -183,7 +181,7 @@ test "a refused taking back doesn't ask for more hours than a week can have" wit
 test "the store's form shows why a change is refused, and the way out" with scenarios, test_tabs {
   play(() => {
     region = set_up_region()
-    _ = region.release_new("Labels", 20, 20)
+    _ = region.release_new("Prices", 20, 20)
     tab = region.rita.open_tab("/stores")
     tab.click("Edit Corner")
     tab.type("Spare hours a week", "1")
@@ -195,7 +193,7 @@ test "the store's form shows why a change is refused, and the way out" with scen
 test "a week that a fast clock kept from a store's change can still be lightened" with scenarios {
   play(() => {
     region = set_up_region()
-    (_, signs) = (region.release_new("Labels", 20, 20), region.release_new("Signs", 5, 0))
+    (_, signs) = (region.release_new("Prices", 20, 20), region.release_new("Signs", 5, 0))
     move_clock(168h)
     region.change_corner(8, 2)
     move_clock(-168h)
@@ -236,7 +234,7 @@ test "the list of stores shows the time that's left in each week ahead" with sce
   play(() => {
     region = set_up_region()
     _ = region.rita.send(adjusting_corner(region, none, 0))
-    _ = region.release_new("Labels", 5, 10, week: this_week + 1)
+    _ = region.release_new("Prices", 5, 10, week: this_week + 1)
     tab = region.pat.open_tab("/stores")
     expect tab.texts(css("tr:nth-child(1) .week-cell"))
       == ["0 min left", "1 h 15 min left", "2 h left", "2 h left", "2 h left", "2 h left"]
