@@ -5,13 +5,10 @@ import ./board
 import ./calendar
 import ./excuses
 import ./gate
-import ./job { Terms }
 import ./main { play }
 import ./region {
-  Region, catching_up, excusing, march_8, march_15, outstanding_rows, propose_job, set_up_region,
-  this_week,
+  catching_up, excusing, march_8, march_15, outstanding_rows, propose_job, set_up_region, this_week,
 }
-import ./stores { StoreDetails }
 
 with scenarios
 
@@ -24,17 +21,6 @@ fn behind_at(member: TestClient, store_id: Str) -> (Int, List<Text>) {
   })
 
   (found.minutes, lines)
-}
-
-fn Region.release_to_corner(
-  self,
-  author: TestClient,
-  title: Str,
-  minutes: Int,
-  week: Week = this_week,
-) {
-  id = propose_job(author, Terms { ..@terms(title, minutes, 0), week, store_ids: [@corner] })
-  @rita.send(@releasing(id, [@corner]))
 }
 
 test "a store isn't behind on a job that's caught up or excused, until it misses that again" {
@@ -224,27 +210,5 @@ test "a figure that was left open doesn't come back with this week's board" with
     expect figures(tab) == ["Corner", "Mall"] and opened(tab).is_empty()
     tab.click("Today")
     expect figures(tab) == ["Corner", "0 min", "Mall", "0 min"] and opened(tab).is_empty()
-  })
-}
-
-test "a figure is in view on a tablet and a phone, and a tap opens it and not its store"
-    with test_tabs {
-  set_time_limit(2m)
-  play(() => {
-    region = set_up_region()
-    name = "Harbour Road Express and Garden Centre 2"
-    _ = region.rita.send(Server.stores.add(StoreDetails { name, aisles: 6, spare_hours: 2.5 }))
-    _ = region.release_labels()
-    region.release_to_corner(region.sam, "W".repeat(80), 45)
-    wait(168h)
-    tab = region.rita.open_tab("/week")
-    for width in [800, 390] {
-      tab.resize(width, 800)
-      expect tab.bounding_boxes(css(".behind")).all(box => box.x + box.width <= F64(width))
-      tab.tap("Corner is 1 h 45 min behind")
-      expect tab.address() == "/week" and tab.is_visible("Labels")
-      expect not tab.overflows_horizontally(css("html, dialog, div:has(> table)"))
-      tab.tap("Close")
-    }
   })
 }

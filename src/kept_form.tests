@@ -301,14 +301,6 @@ test "an edit is saved as it was left, and isn't brought back after that" {
   })
 }
 
-test "the week's field lines up with the instructions" {
-  test_tabs.browser_only()
-  play(() => {
-    tab = set_up_region().pat.open_tab("/propose")
-    expect tab.bounding_box("Which week?").y == tab.bounding_box("Instructions for stores").y
-  })
-}
-
 // ## Any form, left at any point
 
 type Form = new | again | edited

@@ -1,13 +1,10 @@
-import calls { Edit }
-import test_tabs { css, in_row }
+import test_tabs { css }
 import server/scenarios { becomes_true, wait }
 import ./account { signed_in }
-import ./departments
 import ./gate
 import ./job { Terms }
 import ./main { play }
 import ./region { Region, outstanding_rows, propose_job, set_up_region, this_week }
-import ./stores { StoreDetails }
 
 with scenarios
 
@@ -46,7 +43,7 @@ test "a row's first room isn't before its job's week, and may be filled exactly,
 
 // Pricing's Labels has left out Corner and been taken back from Mall, and Safety's Drill has left
 // out Corner. Posters is only proposed.
-fn miss_jobs(region: Region) {
+pub fn miss_jobs(region: Region) {
   region.rita.send(
     Server.gate.take_back(region.release_labels(to: [region.mall]), region.mall, "Busy")
   )
@@ -111,34 +108,5 @@ test "a long list comes in pages, and only the rows on show can be excused" with
     tab.type("Tell head office why", "Too late")
     tab.click("Excuse")
     expect tab.count(css("tbody a")) == 25 and tab.is_visible("Select Job 1 at Corner")
-  })
-}
-
-test "First room and Catch up are in view on a tablet, however long the names are" with test_tabs {
-  set_time_limit(2m)
-  play(() => {
-    region = set_up_region()
-    (name, title, department) = each(
-      ("Harbour Road Express", "Evacuation drill", "Safety"),
-      ("W".repeat(40), "W".repeat(80), "M".repeat(40)),
-    )
-    _ = region.rita.send(Server.departments.rename(region.safety, Edit.of("Safety", department)))
-    store_id =
-      region.rita.send(Server.stores.add(StoreDetails { name, aisles: 6, spare_hours: 2.5 }))
-    terms = Terms { ..region.terms(title, 155, 0), store_ids: [region.mall, store_id] }
-    region.rita.send(region.releasing(propose_job(region.sam, terms), [region.mall]))
-    miss_jobs(region)
-    tab = region.rita.open_tab("/outstanding")
-    for width in [800, 769, 1_025] {
-      tab.resize(width, 1_000)
-      expect not tab.overflows_horizontally(css("html, .outstanding-table, td"))
-      for target in [
-        in_row(name, css(".danger", text: "No week has room")),
-        "Catch {name} up on {title}",
-      ] {
-        box = tab.bounding_box(target)
-        expect box.x + box.width <= F64(width)
-      }
-    }
   })
 }

@@ -119,6 +119,18 @@ pub fn Region.release_labels(self, week: Week = this_week, to: List<Text>? = non
   @release_new("Labels", 20, 10, week: week, to: to)
 }
 
+// Has someone propose a job for Corner alone, and releases it.
+pub fn Region.release_to_corner(
+  self,
+  author: TestClient,
+  title: Str,
+  minutes: Int,
+  week: Week = this_week,
+) {
+  id = propose_job(author, Terms { ..@terms(title, minutes, 0), week, store_ids: [@corner] })
+  @rita.send(@releasing(id, [@corner]))
+}
+
 // The minutes that are in use at Corner and at Mall.
 pub fn Region.used(self, week: Week = this_week) -> List<Int> {
   @rita.send(Server.loads.tightest(week, 1)).map(load => load.used)
