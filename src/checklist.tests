@@ -2,6 +2,7 @@ import tasks
 import test_tabs { css }
 import server/scenarios { TestClient, becomes_true, kill, start, wait }
 import ./main { play }
+import ./people { invited }
 import ./region { proposal, propose_job, set_up_region, this_week }
 import ./gate
 
@@ -41,6 +42,21 @@ test "only a store's own manager ticks off its job, and the tick outlasts a rest
     start([])
     expect region.corner_list().items[0].done?.by_name == "cora"
     expect region.used() == [60, 220]
+  })
+}
+
+test "if two managers tick a job off, the first tick stands until it's unticked" {
+  play(() => {
+    region = set_up_region()
+    (cal, _) = invited("cal", :store(region.corner))
+    id = region.release_labels()
+    region.cora.send(region.ticking(id))
+    cal.send(region.ticking(id))
+    expect region.corner_list().items[0].done?.by_name == "cora"
+    cal.send(region.ticking(id, is_done: false))
+    cal.send(region.ticking(id))
+    expect region.corner_list().items[0].done?.by_name == "cal"
+    expect region.figures(id) == (1, 2, 0, 280)
   })
 }
 

@@ -1,4 +1,4 @@
-// Correcting a deferral, by moving the job to an earlier week.
+// Which weeks a job can be deferred to, and correcting a deferral by moving it back.
 import calls { Edit, Seen }
 import tasks
 import test_tabs { css }
@@ -131,5 +131,59 @@ test "the regional manager sees which earlier weeks have room, and the departmen
     tab.type("Tell Pricing why", "Corner can be left out")
     tab.click("Move")
     expect tab.is_visible("Proposed") and not tab.is_visible("Move earlier…")
+  })
+}
+
+// Opens Defer, and returns the weeks that it offers.
+fn weeks_to_defer_to(region: Region, id: Str) -> List<Text> {
+  tab = region.rita.open_tab("/jobs/{id}")
+  tab.click("Defer…")
+  weeks = tab.texts(css(".week-choices span:not(.badge)"))
+  expect tab.is_visible("It's already in the last week that can be planned.") == weeks.is_empty()
+  weeks
+}
+
+test "Defer offers 13 weeks, and neither it nor Propose again goes past the last that can be planned"
+    with test_tabs {
+  play(() => {
+    region = set_up_region()
+    offered = weeks_to_defer_to(region, propose_for(region, this_week))
+    expect (offered.size, offered[0], offered[12]) == (13, "Mar 8 – Mar 14", "May 31 – Jun 6")
+    expect weeks_to_defer_to(region, propose_for(region, this_week + 51)) == ["Feb 28 – Mar 5"]
+    last = propose_for(region, this_week + 52)
+    expect weeks_to_defer_to(region, last).is_empty()
+
+    region.rita.send(region.releasing(last, [region.corner, region.mall]))
+    tab = region.pat.open_tab("/jobs/{last}")
+    tab.click("Propose again")
+    expect tab.value("Which week?") == "{this_week + 52}"
+  })
+}
+
+test "a proposal that nobody decided on waits until it's moved to a week that isn't over"
+    with test_tabs {
+  play(() => {
+    region = set_up_region()
+    id = propose_job(region.pat, region.terms("Posters", 5, 0))
+    move_clock(168h * 2)
+    tab = region.rita.open_tab("/week?of=2027-03-08")
+    expect tab.count(css(".waiting li")) == 0 and tab.texts(css(".elsewhere a")) == ["Mar 15 (1)"]
+    expect tab.has_text(css(".elsewhere"), "Waiting in other weeks")
+    for day in ["2027-03-01", "2027-03-15"] {
+      tab.visit("/week?of={day}")
+      expect tab.texts(css(".waiting li a")) == ["Posters"]
+    }
+
+    tab.click("Posters")
+    expect tab.is_visible("Its week ended before it was released. It has to move to a later one.")
+    expect weeks_to_defer_to(region, id)[0] == "Mar 15 – Mar 21"
+
+    theirs = region.pat.open_tab("/jobs/{id}/edit")
+    expect theirs.value("Which week?") == "{this_week}"
+    expect theirs.texts(css("option[value='{this_week}']")) == ["Mar 1 – Mar 7 (over)"]
+    theirs.type("Fixed minutes", "6")
+    theirs.click("Save")
+    expect theirs.is_visible("That week is over. Choose this week or a later one.")
+    expect proposal(region.pat, id).terms.effort.fixed == 5
   })
 }

@@ -181,3 +181,23 @@ test "an excused store can't be chosen for a release" with test_tabs {
     expect tab.texts(css(".outcome")) == ["Excused", "Taken back"]
   })
 }
+
+test "an excused store shows the week and minutes that it had the job in, if it had it"
+    with test_tabs {
+  play(() => {
+    region = set_up_region()
+    (labels, signs) =
+      (region.release_labels(), region.release_new("Signs", 20, 10, to: [region.mall]))
+    move_clock(168h)
+    region.change_corner(6, 2)
+    region.rita.send(excusing([labels, signs], region.corner))
+
+    corner_row = css("tbody tr:nth-child(1) :is(.cost, .outcome, .store-week)")
+    tab = region.rita.open_tab("/jobs/{labels}")
+    expect tab.texts(corner_row) == ["1 h", "Excused", "Week of Mar 1"]
+    expect tab.texts(css(".stats dd"))[2..] == ["3 h 40 min", "0 of 1", "1 outstanding"]
+    tab.visit("/jobs/{signs}")
+    expect tab.texts(corner_row) == ["1 h 20 min", "Excused"]
+    expect tab.texts(css(".stats dd"))[2..] == ["3 h 40 min", "0 of 1", "1 outstanding"]
+  })
+}

@@ -1,8 +1,11 @@
+import calls { Edit }
 import test_tabs { BrowserTab, css }
 import server/scenarios
 import ./gate
 import ./main { play }
+import ./proposals
 import ./region { Region, propose_job, set_up_region }
+import ./stores { StoreDetails }
 
 // Pricing has 60 of Corner's 120 minutes and 220 of Mall's 600, and Safety has 30 of each. Returns
 // a proposal that takes 36 minutes at Corner and 68 at Mall.
@@ -86,5 +89,32 @@ test "a job counts every store that it was proposed for, and says why one is out
     tab.visit("/jobs")
     expect tab.texts(css("td:nth-child(5) .badge")) == ["0 of 2 done", "2 outstanding"]
     expect tab.texts(css("td:nth-child(6)")) == ["4 h 40 min"]
+  })
+}
+
+test "a job's history and its table go by each store's present name" with scenarios, test_tabs {
+  play(() => {
+    region = set_up_region()
+    (rita, labels) = (region.rita, region.terms("Labels", 20, 10))
+    id = propose_job(region.pat, labels)
+    _ = region.pat.send(
+      Server.proposals.revise(id, Edit.of(labels, region.terms("Labels", 25, 10)))
+    )
+    rita.send(region.releasing(id, [region.corner]))
+    rita.send(Server.gate.take_back(id, region.corner, "Stocktaking"))
+    was = StoreDetails { name: "Corner", aisles: 4, spare_hours: 2 }
+    renaming = Edit.of(was, StoreDetails { ..was, name: "Corner Shop" })
+    _ = rita.send(Server.stores.update(region.corner, renaming))
+
+    tab = each(rita, region.pat).open_tab("/jobs/{id}")
+    expect tab.texts(css(".history p, .history q")) == [
+      "Regional manager took it back from Corner Shop",
+      "Stocktaking",
+      "Regional manager released it to Corner Shop",
+      "pat edited it",
+      "pat proposed it",
+    ]
+    expect tab.texts(css(".store-name strong, .cost, .outcome"))
+      == ["Corner Shop", "1 h 5 min", "Taken back", "Mall", "3 h 45 min", "Left out"]
   })
 }

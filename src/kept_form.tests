@@ -3,7 +3,7 @@ import json
 import random
 import test_tabs { BrowserTab, css }
 import server/scenarios { wait }
-import ./account { sign_in_by_form, signed_in }
+import ./account { join_by_form, sign_in_by_form, signed_in }
 import ./board
 import ./job { Terms }
 import ./main { play }
@@ -281,6 +281,25 @@ test "a proposal is erased by signing out, or by another's sign-in once its sess
     sign_in_by_form(tab, "pat", "a-password")
     tab.visit("/propose")
     expect shown(tab) == blank_on_april_1 and not tab.screen().contains("labels")
+  })
+}
+
+test "a proposal is erased when someone else joins on that device, even with no place yet" {
+  set_time_limit(2m)
+  play(() => {
+    first = set_up_region().pat.open_tab("/propose", browser: "office")
+    first.type("What should stores do?", "Labels")
+    first.close()
+    scenarios.move_clock(scenarios.day * 31)
+    nias = test_tabs.open_tab("/", browser: "office")
+    join_by_form(nias, "nia")
+    expect scenarios.becomes_true(15s, () => nias.is_visible("You're nearly in"))
+    nias.close()
+
+    scenarios.move_clock(scenarios.day * 31)
+    tab = test_tabs.open_tab("/propose", browser: "office")
+    sign_in_by_form(tab, "pat", "a-password")
+    expect shown(tab) == Shown { week: "{this_week + 9}" } and not tab.screen().contains("Labels")
   })
 }
 

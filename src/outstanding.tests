@@ -4,7 +4,9 @@ import ./account { signed_in }
 import ./gate
 import ./job { Terms }
 import ./main { play }
-import ./region { Region, outstanding_rows, propose_job, set_up_region, this_week }
+import ./region {
+  Region, catching_up, excusing, march_8, outstanding_rows, propose_job, set_up_region, this_week,
+}
 
 with scenarios
 
@@ -75,6 +77,33 @@ test "the board links to Outstanding, which is narrowed by store or department" 
     tab.click(css("button", text: "Department"))
     tab.click("Safety")
     expect tab.texts(css("tbody a")) == ["Drill"]
+  })
+}
+
+test "narrowing Outstanding to every store leaves the same rows, in the same order" with test_tabs {
+  play(() => {
+    region = set_up_region()
+    _ = region.release_labels(to: [region.mall])
+    (signs, posters) = (region.release_new("Signs", 5, 0), region.release_new("Posters", 10, 0))
+    region.cora.send(region.ticking(posters))
+    wait(168h)
+    region.rita.send(catching_up(signs, [(region.mall, march_8)]))
+    region.rita.send(excusing([posters], region.mall))
+
+    tab = region.rita.open_tab("/week")
+    tab.click("3 outstanding")
+    cells = css("td[data-label=Job], td[data-label=Store], td[data-label=Why]")
+    rows: List<Text> = [
+      "Labels", "Corner", "Left out",
+      "Labels", "Mall", "Not done",
+      "Signs", "Corner", "Not done",
+    ]
+    expect tab.texts(cells) == rows
+    tab.click(css("button", text: "Store"))
+    tab.click("Mall")
+    expect tab.texts(cells) == rows[3..6]
+    tab.click("Corner")
+    expect tab.texts(cells) == rows
   })
 }
 
