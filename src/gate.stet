@@ -1,4 +1,6 @@
-// What the regional manager does with a proposal. This is the only way that work reaches a store.
+// How the regional manager lets work through to stores, or holds it back: by releasing a job,
+// catching a store up on one, deferring one, or taking one back. Work reaches a store in no other
+// way.
 part gate_spec
 
 import calls { Seen }
@@ -16,8 +18,10 @@ import ./roles { Role }
 import ./standing
 import ./state { State }
 
-// Releases a job to all of these stores, or to none. It can be released again, to stores that it
-// are outstanding on it.
+// ## Giving stores a job
+
+// Gives a job to all of these stores in its own week, or to none. Until that week is over, it can
+// be released again, to any store that's outstanding on it.
 export mutation release(
   user: User,
   edit db: State,
@@ -34,7 +38,8 @@ export mutation release(
   viewer = access.permit(db, user, :decide)
   found = viewer.job(db, seen.value.id)
   FoundJob { id, department_id, job: saved } = found
-  check_can_release(db, tx.now, saved)
+  this_week = calendar.week_at(db.time_zone, tx.now)
+  check_can_release(saved, this_week)
   seen.check_unchanged(Proposal(id, saved))
   proposals.save(
     edit db,
@@ -46,8 +51,18 @@ export mutation release(
   )
 
   placements = store_ids.map(store_id => Placement { store_id, week: saved.terms.week })
-  this_week = calendar.week_at(db.time_zone, tx.now)
-  give_to_stores(edit db, viewer, found, placements, this_week, is_catch_up: false)
+  overloads = give_to_stores(edit db, viewer, found, placements, this_week)
+  if not overloads.is_empty() {
+    stores = overloads.map(it => it.text())
+    fail calls.invalid("Nothing was released. This job would overload {stores.join(", ")}.")
+  }
+}
+
+fn check_can_release(saved: Job, this_week: Week) {
+  proposals.check_is_not_withdrawn(saved)
+  if saved.terms.week < this_week {
+    fail calls.invalid("This job's week is over, so it can't be released into it.")
+  }
 }
 
 // Gives a released job to all of these outstanding stores, each in its own week, or to none.
@@ -69,29 +84,54 @@ export mutation catch_up(
   check_can_catch_up(db, tx.now, found.job, placements)
   proposals.save(edit db, tx, id, found.department_id, found.job, :caught_up(placements))
   this_week = calendar.week_at(db.time_zone, tx.now)
-  give_to_stores(edit db, viewer, found, placements, this_week, is_catch_up: true)
+  overloads = give_to_stores(edit db, viewer, found, placements, this_week)
+  if not overloads.is_empty() {
+    stores = overloads.map(it => "{it.text()} in the week of {calendar.name_of(it.week)}")
+    fail calls.invalid("Nothing was caught up. This job would overload {stores.join(", ")}.")
+  }
 }
 
-// Adds a job to each chosen store's week. `is_catch_up` only changes a refusal's words.
+fn check_can_catch_up(db: State, now: Moment, saved: Job, placements: [Placement]) {
+  spec this_week = state.first_open_week(db.time_zone, now)
+  claim succeeds
+    == (saved.status is :released and are_allowed(placements, saved.terms.week, this_week))
+
+  if saved.status is not :released { fail calls.invalid("This job hasn't been released.") }
+  first = saved.terms.week
+  for placement in placements {
+    calendar.check_is_open(db, now, placement.week)
+    if placement.week < first {
+      fail calls.invalid("It can't be given before its own week, of {calendar.name_of(first)}.")
+    }
+  }
+}
+
+// A store's week that a job doesn't fit in, and the minutes that it would be over.
+data Overload { store_name: Text, week: Week, excess: Int }
+
+fn Overload.text(self) -> Text { "{@store_name} by {time_text(@excess)}" }
+
+// Adds a job to each chosen week that has room, and returns the others. If there are any, the
+// caller has to fail, which undoes the whole change.
 fn give_to_stores(
   edit db: State,
   viewer: Viewer,
   found: FoundJob,
   chosen: [Placement],
   this_week: Week,
-  is_catch_up: Bool = false,
-) {
+) -> List<Overload> {
   proved require viewer.seat is :regional_manager and is_out(db, found)
   proved require every it in chosen { it.week >= this_week and it.week >= found.job.terms.week }
-  claim succeeds == all_can_take(old db, found.id, found.job.terms, chosen, this_week)
-  claim if succeeds {
+  spec are_all_given = succeeds and result.is_empty()
+  claim are_all_given == all_can_take(old db, found.id, found.job.terms, chosen, this_week)
+  claim if are_all_given {
     gives(old db, db, task_for(found), chosen) and makes_due(old db, db, found.id, chosen)
   }
 
   claim db.has_the_same_own_hours_as(old db)
-  claim if succeeds { keeps_rules(old db, db, this_week) }  // The rules' proofs need this.
+  claim if are_all_given { keeps_rules(old db, db, this_week) }  // The rules' proofs need this.
 
-  var overloads = List<Text>()
+  var overloads = List<Overload>()
   for done, Placement { store_id, week } in chosen {
     invariant db.has_the_same_own_hours_as(old db)
     invariant overloads.is_empty()
@@ -113,16 +153,11 @@ fn give_to_stores(
     }
 
     if give_to_store(edit db, viewer, found, store_id, week, this_week) is some(excess) {
-      when: Text = if is_catch_up { " in the week of {calendar.name_of(week)}" } else { "" }
-      overloads.push("{viewer.store(db, store_id).name} by {time_text(excess)}{when}")
+      overloads.push(Overload { store_name: viewer.store(db, store_id).name, week, excess })
     }
   }
 
-  // Failing undoes the whole change, including the stores that had room.
-  if not overloads.is_empty() {
-    verb = if is_catch_up { "caught up" } else { "released" }
-    fail calls.invalid("Nothing was {verb}. This job would overload {overloads.join(", ")}.")
-  }
+  overloads
 }
 
 // If the job doesn't fit, this saves nothing, and returns the minutes that the week would be over.
@@ -182,27 +217,7 @@ fn give_to_store(
   none
 }
 
-fn check_can_release(db: State, now: Moment, saved: Job) {
-  if saved.status is not :released { proposals.check_is_waiting(saved) }
-  if saved.terms.week < calendar.week_at(db.time_zone, now) {
-    fail calls.invalid("This job's week is over, so it can't be released into it.")
-  }
-}
-
-fn check_can_catch_up(db: State, now: Moment, saved: Job, placements: [Placement]) {
-  spec this_week = state.first_open_week(db.time_zone, now)
-  claim succeeds
-    == (saved.status is :released and are_allowed(placements, saved.terms.week, this_week))
-
-  if saved.status is not :released { fail calls.invalid("This job hasn't been released.") }
-  first = saved.terms.week
-  for placement in placements {
-    calendar.check_is_open(db, now, placement.week)
-    if placement.week < first {
-      fail calls.invalid("It can't be given before its own week, of {calendar.name_of(first)}.")
-    }
-  }
-}
+// ## Holding a job back
 
 // Moves a proposal to a later week, or a deferred one back to an earlier week. It waits there for
 // another decision.

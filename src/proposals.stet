@@ -98,10 +98,15 @@ pub fn save(
 }
 
 pub fn check_is_waiting(saved: Job) {
-  match saved.status {
-    :released => fail calls.invalid("This job has been released, so it can no longer be changed.")
-    :withdrawn => fail calls.invalid("This job has been withdrawn by its department.")
-    :proposed | :deferred => {}
+  check_is_not_withdrawn(saved)
+  if saved.status is :released {
+    fail calls.invalid("This job has been released, so it can no longer be changed.")
+  }
+}
+
+pub fn check_is_not_withdrawn(saved: Job) {
+  if saved.status is :withdrawn {
+    fail calls.invalid("This job has been withdrawn by its department.")
   }
 }
 
