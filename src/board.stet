@@ -12,17 +12,14 @@ import ./loads { Load }
 import ./outstanding
 import ./state { State }
 
-// On a board, a released job's figures count only the stores that have it in that week.
+// On a board, a released job's tally counts only the stores that have it in that week.
 pub data JobSummary {
   key id: Text,
   title: Text,
   department: DepartmentTag,
   week: Week,
   status: Status,
-  store_count: Int,
-  done_count: Int,
-  outstanding_count: Int,
-  minutes: Int,
+  tally: Tally,
   overloaded: List<Text>,
 }
 
@@ -141,10 +138,7 @@ fn summary(db: State, viewer: Viewer, found: FoundJob, tally: Tally) -> JobSumma
     department: departments.tag(db, viewer, found.department_id),
     week: found.job.terms.week,
     status: found.job.status,
-    store_count: tally.stores,
-    done_count: tally.done,
-    outstanding_count: tally.outstanding,
-    minutes: tally.minutes,
+    tally,
     overloaded: [],
   }
 }

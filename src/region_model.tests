@@ -508,10 +508,10 @@ fn Model.expect_summary(self, job: Int, summary: board.JobSummary) {
   full = stores.filter(store => status is not :released and not @has_room(store, job, request.week))
   expect (summary.title, summary.week, summary.status)
     == ("Job {job}", this_week + request.week, status)
-  expect summary.store_count == stores.size
-    and summary.minutes == stores.sum(store => @counted_minutes(store, job))
-  expect summary.outstanding_count == stores.count(store => @is_outstanding(store, job))
-  expect summary.done_count == stores.count(store => @ticks.has((store, job)))
+  expect summary.tally.stores == stores.size
+    and summary.tally.minutes == stores.sum(store => @counted_minutes(store, job))
+  expect summary.tally.outstanding == stores.count(store => @is_outstanding(store, job))
+  expect summary.tally.done == stores.count(store => @ticks.has((store, job)))
   expect summary.overloaded == full.sorted().map(store => details(store, @sizes[store]).name)
 }
 
@@ -555,7 +555,9 @@ fn World.expect_board(self, model: Model, week: Int) {
     )
   }
 
-  expect board.released.map(it => (it.title, it.store_count, it.done_count, it.minutes)).sorted()
+  expect board.released
+      .map(it => (it.title, it.tally.stores, it.tally.done, it.tally.minutes))
+      .sorted()
     == expected.sorted()
 }
 

@@ -101,7 +101,7 @@ view JobList(jobs: List<JobSummary>, week: Week, this_week: Week, empty: Str) {
           <a href="/jobs/{job.id}">{job.title}</a>
           <small>
             <DepartmentLabel department={job.department}/>
-            " · {time_text(job.minutes)} across {job.store_count.with_noun("store", "stores")}"
+            " · {time_text(job.tally.minutes)} across {job.tally.stores.with_noun("store", "stores")}"
             if job.status is :deferred { " · deferred" }
             if job.status is :released and job.week != week {
               " · caught up from {monday_text(job.week)}"

@@ -30,7 +30,7 @@ view JobsScreen(edit older: Bool = false) at "/jobs" in Shell {
     column("monday", "Week of"),
     column("job.status", "Status", filter: true),
     column("outlook", "At the stores", has_data: false),
-    column("job.minutes", "Total time"),
+    column("job.tally.minutes", "Total time"),
   ]
   live rows = @listed.map(job => JobRow { job, monday: monday_of(job.week) })
   live table = data_table.table(@rows, row => row.job.id, @columns, default_sort: "-monday")
@@ -62,7 +62,7 @@ view JobsScreen(edit older: Bool = false) at "/jobs" in Shell {
         "job.status" => <StatusBadge status={row.job.status}/>
         "outlook" => <JobOutlook job={row.job} this_week={@me.this_week} no_stores="All excused"/>
         "monday" => "{locale.date(row.monday)}"
-        else => "{time_text(row.job.minutes)}"
+        else => "{time_text(row.job.tally.minutes)}"
       }
     }
   </DataTable>

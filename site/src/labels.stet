@@ -48,14 +48,14 @@ pub view JobOutlook(job: JobSummary, this_week: Week, no_stores: Str) {
       "Missed its week"
     </span>
     :proposed | :deferred => <FitBadge overloaded={job.overloaded}/>
-    :released if job.store_count == 0 => <span class="badge">{no_stores}</span>
+    :released if job.tally.stores == 0 => <span class="badge">{no_stores}</span>
     :released => {
-      <span class="badge" class.success={job.done_count == job.store_count}>
-        "{job.done_count} of {job.store_count} done"
+      <span class="badge" class.success={job.tally.done == job.tally.stores}>
+        "{job.tally.done} of {job.tally.stores} done"
       </span>
-      if job.outstanding_count > 0 {
+      if job.tally.outstanding > 0 {
         " "
-        <span class="badge warning">"{job.outstanding_count} outstanding"</span>
+        <span class="badge warning">"{job.tally.outstanding} outstanding"</span>
       }
     }
     :withdrawn => {}
