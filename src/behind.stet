@@ -1,10 +1,11 @@
 // How far behind each store is: the leftovers on its own list that it hasn't ticked off.
 import extra/text_order
+import ../share/department_tag { DepartmentTag }
 import ../share/weeks { Week }
 import ../share/workload { minutes_for }
 import ./access { Viewer }
 import ./checklist { reminder_weeks }
-import ./departments { DepartmentTag }
+import ./departments
 import ./job { Title }
 import ./plan { Task }
 import ./state { State }

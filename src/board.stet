@@ -1,14 +1,16 @@
 // The region's week at a glance. A department gets the same board, with only its own jobs on it.
 import server/backend { Now, User }
+import ../share/department_tag { DepartmentTag }
+import ../share/store_load { Load }
 import ../share/weeks { Week, recent_weeks }
 import ../share/workload { minutes_for }
 import ./access { FoundJob, Viewer }
 import ./behind { Behind }
 import ./calendar
-import ./departments { DepartmentTag }
+import ./departments
 import ./job { Status }
 import ./jobs { Tally }
-import ./loads { Load }
+import ./loads
 import ./outstanding
 import ./state { State }
 

@@ -1,15 +1,17 @@
 // A store's released jobs, which its manager ticks off.
 import calls
 import server/backend { Now, Tx, User }
+import ../share/department_tag { DepartmentTag }
+import ../share/store_load { Load }
 import ../share/weeks { Week }
 import ../share/workload { Effort, minutes_for }
 import ./access { Viewer }
 import ./account
 import ./behind
 import ./calendar
-import ./departments { DepartmentTag }
+import ./departments
 import ./follow_up { Mark }
-import ./loads { Load }
+import ./loads
 import ./roles { Role }
 import ./state { State, Tick }
 import ./stores { WeekHours }

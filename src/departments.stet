@@ -2,11 +2,9 @@
 import calls { Edit }
 import unicode
 import server/backend { Tx, User }
+import ../share/department_tag { DepartmentTag }
 import ./access { Viewer }
 import ./state { Department, PlaceName, State }
-
-// How the page shows a department.
-pub data DepartmentTag { key id: Text, name: PlaceName, color: Int }
 
 // The page has this many colors for departments.
 const color_count = 8

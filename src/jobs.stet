@@ -1,13 +1,15 @@
 // Jobs as head office and the regional manager see them, with what each means for its stores.
 import server/backend { Now, User }
+import ../share/department_tag { DepartmentTag }
+import ../share/store_load { Load }
 import ../share/weeks { Week, horizon }
 import ../share/workload { minutes_for }
 import ./access { FoundJob, Viewer }
 import ./calendar
 import ./checklist { Done }
-import ./departments { DepartmentTag }
+import ./departments
 import ./history { HistoryLine }
-import ./loads { Load }
+import ./loads
 import ./proposals { Proposal }
 import ./standing { Standing }
 import ./state { State }

@@ -1,27 +1,14 @@
 // How much of each store's spare time is in use, and by which departments.
 import calls
 import server/backend { Now, User }
+import ../share/store_load { Load, Share }
 import ../share/weeks { Week, WeekCount, outlook_weeks }
-import ../share/workload { Aisles, minutes_for, minutes_in }
+import ../share/workload { minutes_for, minutes_in }
 import ./access { Viewer }
 import ./calendar
-import ./departments { DepartmentTag }
+import ./departments
 import ./plan { Plan }
 import ./state { State }
-
-pub data Share { department: DepartmentTag, minutes: Int }
-
-// One store's week. Its times are in minutes.
-pub data Load {
-  store_id: Text,
-  name: Text,
-  week: Week,
-  aisles: Aisles,
-  spare: Int,
-  is_adjusted: Bool,
-  used: Int,
-  shares: List<Share>,
-}
 
 // Gives each store's load in whichever of these weeks leaves it the least time. A job that fits
 // there fits in all of them.

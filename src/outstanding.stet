@@ -1,11 +1,12 @@
 // The jobs that stores have missed, and the weeks in which they'd have room for them.
 import extra/data_table { Query, ServerPage }
 import server/backend { Now, User }
+import ../share/department_tag { DepartmentTag }
 import ../share/weeks { Week, horizon }
 import ../share/workload { minutes_for }
 import ./access { FoundJob, Viewer }
 import ./calendar
-import ./departments { DepartmentTag }
+import ./departments
 import ./standing { Cause }
 import ./state { State }
 

@@ -3,12 +3,12 @@ import fields
 import icons { Icon }
 import time { Date }
 import extra/data_table { Column, column }
+import ../../share/store_load { Load }
 import ../../share/weeks { Week, monday_of }
 import ../../share/workload { time_text }
 import ../../src/account
 import ../../src/behind { Behind }
 import ../../src/board { Board, JobSummary }
-import ../../src/loads { Load }
 import ./behind_dialog { BehindDialog }
 import ./first_steps { FirstSteps }
 import ./labels { DepartmentLabel, JobOutlook, StoreName }

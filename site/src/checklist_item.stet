@@ -1,12 +1,12 @@
 // One job on a store's list.
 import locale
 import widgets/dialog { Dialog }
+import ../../share/store_load { Load }
 import ../../share/workload { time_text }
 import ../../src/account { Me }
 import ../../src/checklist { Item }
 import ../../src/gate
 import ../../src/job { Reason }
-import ../../src/loads { Load }
 import ./labels { DepartmentLabel, effort_text }
 import ./layout { Field }
 import ./week_names { monday_text }

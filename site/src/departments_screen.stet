@@ -1,6 +1,8 @@
 // The regional manager's list of head office departments.
 import editing { Draft }
-import ../../src/departments { DepartmentTag }
+import ../../share/department_tag { DepartmentTag }
+import ../../src/departments
+import ../../src/state { PlaceName }
 import ./labels { DepartmentLabel }
 import ./layout { Shell }
 
@@ -52,7 +54,7 @@ view DepartmentRow(department: DepartmentTag) {
 }
 
 view RenameForm(department: DepartmentTag, on.close) {
-  var draft = Draft.of(department.name)
+  var draft = Draft<PlaceName>.of(department.name)
 
   <form
     class="row"

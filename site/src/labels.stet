@@ -1,11 +1,11 @@
 // The small labels that several screens use.
 import locale
+import ../../share/department_tag { DepartmentTag }
+import ../../share/store_load { Load }
 import ../../share/weeks { Week }
 import ../../share/workload { Effort, time_text }
 import ../../src/board { JobSummary }
-import ../../src/departments { DepartmentTag }
 import ../../src/job { Status }
-import ../../src/loads { Load }
 import ../../src/standing { Cause }
 
 pub view DepartmentLabel(department: DepartmentTag) {

@@ -1,6 +1,6 @@
 // Draws a store's spare time as a bar, which each department's work fills a part of.
+import ../../share/store_load { Load }
 import ../../share/workload { time_text }
-import ../../src/loads { Load }
 
 pub view LoadBar(load: Load, extra: Int? = none) {
   <div class="load">

@@ -1,7 +1,7 @@
 // The regional manager's forms for a store.
 import editing { Draft }
 import widgets/dialog { Dialog }
-import ../../src/loads { Load }
+import ../../share/store_load { Load }
 import ../../src/stores { ListedStore, StoreDetails, WeekHours }
 import ./layout { Field }
 import ./week_names { dates_text }

@@ -2,11 +2,12 @@
 import fields
 import icons { Icon }
 import extra/data_table { Column, DataTable, column }
+import ../../share/store_load { Load }
 import ../../share/weeks { Week, monday_of, outlook_weeks }
 import ../../share/workload { minutes_in, time_text }
 import ../../src/account
 import ../../src/calendar
-import ../../src/loads { Load }
+import ../../src/loads
 import ../../src/stores { ListedStore }
 import ./labels { DepartmentLabel }
 import ./layout { Shell }

@@ -1,11 +1,12 @@
 // A proposal's fields, with a preview of its effect on each store that follows what's typed.
 import calls
 import editing { Draft }
+import ../../share/store_load { Load }
 import ../../share/weeks { Week, WeekCount, horizon }
 import ../../share/workload { Effort, minutes_for, time_text }
 import ../../src/job { Terms }
 import ../../src/jobs { Impact }
-import ../../src/loads { Load }
+import ../../src/loads
 import ./impact_table { ImpactTable, Verdict }
 import ./layout { Field }
 import ./week_names { dates_text, relative_text }
