@@ -1,6 +1,7 @@
 // The region's week at a glance. A department gets the same board, with only its own jobs on it.
 import server/backend { Now, User }
 import ../share/department_tag { DepartmentTag }
+import ../share/impact { overloaded_names }
 import ../share/store_load { Load }
 import ../share/weeks { Week, recent_weeks }
 import ../share/workload { minutes_for }
@@ -106,7 +107,7 @@ fn overall(db: State, viewer: Viewer, found: FoundJob, this_week: Week) -> JobSu
 
   impacts = jobs.impacts_of(db, viewer, found, this_week)
   var shown = summary(db, viewer, found, jobs.tally_of(impacts))
-  if found.job.status is not :released { shown.overloaded = jobs.overloaded_names(impacts) }
+  if found.job.status is not :released { shown.overloaded = overloaded_names(impacts) }
   shown
 }
 

@@ -2,6 +2,7 @@
 import calls
 import server/backend { Now, Tx, User }
 import ../share/department_tag { DepartmentTag }
+import ../share/impact { Done }
 import ../share/store_load { Load }
 import ../share/weeks { Week }
 import ../share/workload { Effort, minutes_for }
@@ -15,8 +16,6 @@ import ./loads
 import ./roles { Role }
 import ./state { State, Tick }
 import ./stores { WeekHours }
-
-pub data Done { by_name: Text, at: Moment }
 
 pub data Item {
   key job_id: Text,

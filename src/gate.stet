@@ -194,8 +194,8 @@ fn give_to_store(
 
   match standing.of_store(db, viewer, found, store_id, this_week) {
     :to_do => fail calls.invalid("{store.name} already has this job.")
-    :done => fail calls.invalid("{store.name} has already done this job.")
-    :excused => fail calls.invalid("{store.name} is excused from this job. Undo that first.")
+    :done(_) => fail calls.invalid("{store.name} has already done this job.")
+    :excused(_) => fail calls.invalid("{store.name} is excused from this job. Undo that first.")
     :outstanding(_) => {}
   }
 

@@ -1,40 +1,26 @@
 // Jobs as head office and the regional manager see them, with what each means for its stores.
 import server/backend { Now, User }
 import ../share/department_tag { DepartmentTag }
-import ../share/store_load { Load }
+import ../share/impact { Impact, is_listed, overloaded_names }
 import ../share/weeks { Week, horizon }
 import ../share/workload { minutes_for }
 import ./access { FoundJob, Viewer }
 import ./calendar
-import ./checklist { Done }
 import ./departments
 import ./history { HistoryLine }
 import ./loads
 import ./proposals { Proposal }
-import ./standing { Standing }
+import ./standing
 import ./state { State }
-
-// What a job means for one store. `left` is the spare time that remains with the job counted once,
-// whether or not the store has it yet. It's negative if the job would overload the store.
-// `load` is of the week that the store has it in, or else the job's own. `standing` is none until
-// the job is released.
-pub data Impact {
-  load: Load,
-  minutes: Int,
-  left: Int,
-  is_released: Bool = false,
-  done: Done? = none,
-  standing: Standing? = none,
-}
 
 // A job's figures, which count each store once, unless it's excused.
 pub data Tally { stores: Int = 0, done: Int = 0, outstanding: Int = 0, minutes: Int = 0 }
 
 pub fn tally_of(impacts: [Impact]) -> Tally {
-  counted = impacts.filter(it => it.standing is not some(:excused))
+  counted = impacts.filter(it => it.standing is not some(:excused(_)))
   Tally {
     stores: counted.size,
-    done: counted.count(it => it.standing is some(:done)),
+    done: counted.count(it => it.standing is some(:done(_))),
     outstanding: counted.count(it => it.standing is some(:outstanding(_))),
     minutes: counted.sum(it => it.minutes),
   }
@@ -63,9 +49,8 @@ export query sheet(user: User, now: Now, db: State, id: Text) -> JobSheet {
   this_week = calendar.week_at(db.time_zone, now)
   impacts = impacts_of(db, viewer, found, this_week)
   is_over = found.job.terms.week < this_week
-  is_releasable = not is_over
-    and found.job.status is not :withdrawn
-    and impacts.any(it => it.standing is none | some(:outstanding(_)))
+  is_releasable =
+    not is_over and found.job.status is not :withdrawn and impacts.any(it => it.needs_job())
   JobSheet {
     proposal: Proposal(id, found.job),
     department: departments.tag(db, viewer, found.department_id),
@@ -115,44 +100,25 @@ export query other_weeks(
   fits
 }
 
-pub fn overloaded_names(impacts: [Impact]) -> List<Text> {
-  impacts.filter(it => it.left < 0).map(it => it.load.name).sorted()
+pub fn impacts_of(db: State, viewer: Viewer, found: FoundJob, this_week: Week) -> List<Impact> {
+  found.job.terms.store_ids.map(store_id => impact_at(db, viewer, found, store_id, this_week))
 }
 
-pub fn impacts_of(db: State, viewer: Viewer, found: FoundJob, this_week: Week) -> List<Impact> {
-  (terms, is_out) = (found.job.terms, found.job.status is :released)
-  terms.store_ids.map(store_id => {
-    stands: Standing? = if is_out {
-      standing.of_store(db, viewer, found, store_id, this_week)
-    } else {
-      none
-    }
+fn impact_at(db: State, viewer: Viewer, found: FoundJob, store_id: Str, this_week: Week) -> Impact {
+  (own_week, effort) = (found.job.terms.week, found.job.terms.effort)
+  if found.job.status is not :released {
+    load = loads.of_store(db, viewer, store_id, own_week)
+    return Impact(load, minutes_for(effort, load.aisles))
+  }
 
-    due = standing.follow_up_of(db, viewer, found, store_id).week
-    is_released = match stands {
-      some(:to_do | :done | :outstanding(:not_done)) => true
-      some(:excused) => viewer.plan(db, store_id, due).has(found.id)
-      else => false
-    }
+  stands = standing.of_store(db, viewer, found, store_id, this_week)
+  if is_listed(stands) {
+    listed_in = standing.follow_up_of(db, viewer, found, store_id).week
+    load = loads.of_store(db, viewer, store_id, listed_in)
+    return Impact(load, minutes_for(effort, load.aisles), standing: stands)
+  }
 
-    load = loads.of_store(db, viewer, store_id, if is_released { due } else { terms.week })
-
-    // A store that has yet to be given a released job would do it with the aisles that it has now.
-    aisles = if is_out and not is_released {
-      viewer.store(db, store_id).aisles
-    } else {
-      load.aisles
-    }
-
-    minutes = minutes_for(terms.effort, aisles)
-    left = load.spare - load.used - (if is_released { 0 } else { minutes })
-    Impact {
-      load,
-      minutes,
-      left,
-      is_released,
-      done: checklist.done_at(db, viewer, store_id, found.id),
-      standing: stands,
-    }
-  })
+  // If this store were given the job, it would do it with the aisles that it has now.
+  minutes = minutes_for(effort, viewer.store(db, store_id).aisles)
+  Impact(loads.of_store(db, viewer, store_id, own_week), minutes, standing: stands)
 }

@@ -2,12 +2,13 @@
 import extra/data_table { Query, ServerPage }
 import server/backend { Now, User }
 import ../share/department_tag { DepartmentTag }
+import ../share/impact { Cause }
 import ../share/weeks { Week, horizon }
 import ../share/workload { minutes_for }
 import ./access { FoundJob, Viewer }
 import ./calendar
 import ./departments
-import ./standing { Cause }
+import ./standing
 import ./state { State }
 
 // One job at one store. `week` is the job's own, and `minutes` is by the store's present aisles.

@@ -5,6 +5,7 @@ import calls { Edit, Seen }
 import random
 import extra/data_table { Query }
 import server/scenarios { TestClient, kill, move_clock, start }
+import ../share/impact { Cause }
 import ../share/workload { Effort, Hours }
 import ./account { signed_in }
 import ./behind { Behind }
@@ -21,7 +22,6 @@ import ./outstanding
 import ./people { invited }
 import ./proposals
 import ./region { Region, catching_up, proposal, propose_job, set_up_region, this_week, week_hours }
-import ./standing { Standing }
 import ./stores { StoreDetails }
 
 // Stores and jobs are numbered from 0, and weeks from the scene's first. Pricing has the even jobs,
@@ -107,6 +107,8 @@ fn Model.can_tick(self, store: Int, job: Int, week: Int) -> Bool {
 fn Model.is_done_in(self, store: Int, job: Int, week: Int) -> Bool {
   @week_with(store, job) == week and @ticks.has((store, job))
 }
+
+type Standing = to_do | done | outstanding(Cause) | excused
 
 // This is none unless the job is released, and was proposed for this store.
 fn Model.standing(self, store: Int, job: Int) -> Standing? {

@@ -1,12 +1,11 @@
 // How each store stands on a released job. This is worked out whenever it's asked for, so it
 // follows the clock, and covers jobs of any age.
+import ../share/impact { Cause, Standing }
 import ../share/weeks { Week }
 import ./access { FoundJob, Viewer }
+import ./checklist
 import ./follow_up { FollowUp }
 import ./state { State }
-
-pub type Cause = left_out | taken_back | not_done
-pub type Standing = to_do | done | outstanding(Cause) | excused
 
 pub fn of_store(
   db: State,
@@ -23,8 +22,9 @@ pub fn of_store(
     return :outstanding(cause(db, viewer, found, store_id))
   }
 
-  if viewer.tick(db, store_id, found.id) is not none { return :done }
-  if follow_up_of(db, viewer, found, store_id).is_excused { :excused } else { :to_do }
+  if checklist.done_at(db, viewer, store_id, found.id) is some(done) { return :done(done) }
+  FollowUp { week, is_excused, .. } = follow_up_of(db, viewer, found, store_id)
+  if is_excused { :excused(viewer.plan(db, store_id, week).has(found.id)) } else { :to_do }
 }
 
 pub fn is_outstanding(
@@ -126,9 +126,10 @@ spec fn stands_as(
   week = db.follow_ups.row((store_id, id))?.week else own_week
   match how {
     :to_do => not is_ticked and week >= this_week and state.can_tick(db, store_id, id, week)
-    :done => is_ticked
+    :done(_) => is_ticked
     :outstanding(_) => still_needs(db, store_id, id, own_week, this_week)
-    :excused => state.is_excused(db, store_id, id)
+    :excused(is_listed) =>
+      state.is_excused(db, store_id, id) and is_listed == state.is_in_week(db, store_id, id, week)
   }
 }
 
@@ -145,7 +146,7 @@ pub proof fn stands_one_way(
   claim if db.is_valid()
       and stands_as(db, store_id, id, own_week, this_week, a)
       and stands_as(db, store_id, id, own_week, this_week, b) {
-    a == b or (a is :outstanding(_) and b is :outstanding(_))
+    a == b or (a, b) is (:done(_), :done(_)) | (:outstanding(_), :outstanding(_))
   }
 
   state.done_is_not_excused(db, store_id, id)

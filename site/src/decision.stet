@@ -2,11 +2,12 @@
 import calls
 import widgets/dialog
 import widgets/toasts
+import ../../share/impact { overloaded_names }
 import ../../src/gate
 import ../../src/job { StoreIds }
 import ../../src/jobs { Direction, JobSheet }
 import ./defer_dialog { DeferDialog }
-import ./impact_table { ImpactTable, Verdict, is_open, overloaded_names }
+import ./impact_table { ImpactTable, Verdict }
 import ./week_names { dates_text }
 
 pub view Decision(sheet: JobSheet) {
@@ -15,12 +16,12 @@ pub view Decision(sheet: JobSheet) {
   var moving: Direction? = none
 
   // A proposal starts with all its stores chosen, and a job that's already out with none.
-  live open = sheet.impacts.filter(it => is_open(it) and sheet.may_release)
+  live open = sheet.impacts.filter(it => it.needs_job() and sheet.may_release)
   live chosen =
     @open.map(it => it.load.store_id).filter(id => @picked?.has(id) else sheet.may_defer)
   live with_room =
     @open.filter(it => it.left >= 0).map(it => it.load.store_id).filter(id => @chosen.has(id))
-  live is_blocked = not overloaded_names(sheet.impacts, @chosen).is_empty()
+  live is_blocked = not overloaded_names(sheet.impacts, chosen: @chosen).is_empty()
 
   fn release() {
     store_ids = StoreIds.of(@chosen) else return

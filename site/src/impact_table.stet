@@ -4,8 +4,8 @@ import fields
 import icons { Icon }
 import locale
 import extra/data_table { column }
+import ../../share/impact { Impact, Standing, is_listed, overloaded_names }
 import ../../share/workload { time_text }
-import ../../src/jobs { Impact }
 import ./labels { StoreName, cause_text }
 import ./layout { PageButtons }
 import ./load_bar { BarKey, LoadBar }
@@ -15,8 +15,9 @@ data ImpactRow { impact: Impact }
 
 ImpactRow is fields.Fields
 
-// With `may_choose`, each store has a box to tick. Without `is_known`, the job's own figures are
-// left out. With `is_repeated`, each load is from that store's tightest week, which is named.
+// The `chosen` stores all need the job, and each shows how it would fit. With `may_choose`, each
+// store has a box to tick. Without `is_known`, the job's own figures are left out. With
+// `is_repeated`, each load is from that store's tightest week, which is named.
 pub view ImpactTable(
   impacts: List<Impact>,
   chosen: List<Text>,
@@ -71,30 +72,34 @@ pub view ImpactTable(
 
 view Outcome(impact: Impact, is_chosen: Bool) {
   <span class="outcome">
-    if impact.done is some(done) {
-      <span
-        class="badge success"
-        tabindex="0"
-        data-tip="{done.by_name}, {locale.date_time(done.at)}"
-      >
-        "Done"
-      </span>
-    } else if impact.standing is some(:to_do) {
-      <span class="badge">"To do"</span>
-    } else if impact.standing is some(:excused) {
-      <span class="badge muted">"Excused"</span>
-    } else if not is_chosen and impact.standing is some(:outstanding(cause)) {
-      <span class="badge warning">{cause_text(cause)}</span>
-    } else if not is_chosen {
-      <span class="muted">"Left out"</span>
-    } else if impact.left < 0 {
-      <span class="badge danger overloaded">"{time_text(-impact.left)} over"</span>
-    } else {
-      <span class="success">"{time_text(impact.left)} left"</span>
-    }
+    if is_chosen { <Fit left={impact.left}/> } else { <StandingBadge standing={impact.standing}/> }
   </span>
-  if impact.is_released {
+  if is_listed(impact.standing) {
     <small class="muted store-week">"Week of {monday_text(impact.load.week)}"</small>
+  }
+}
+
+view Fit(left: Int) {
+  if left < 0 {
+    <span class="badge danger overloaded">"{time_text(-left)} over"</span>
+  } else {
+    <span class="success">"{time_text(left)} left"</span>
+  }
+}
+
+view StandingBadge(standing: Standing?) {
+  match standing {
+    none => <span class="muted">"Left out"</span>
+    some(:to_do) => <span class="badge">"To do"</span>
+    some(:done(done)) => <span
+      class="badge success"
+      tabindex="0"
+      data-tip="{done.by_name}, {locale.date_time(done.at)}"
+    >
+      "Done"
+    </span>
+    some(:outstanding(cause)) => <span class="badge warning">{cause_text(cause)}</span>
+    some(:excused(_)) => <span class="badge muted">"Excused"</span>
   }
 }
 
@@ -105,14 +110,14 @@ view StoreBox(impact: Impact, chosen: List<Text>, on.choose: List<Text>) {
   <input
     type="checkbox"
     aria-label={impact.load.name}
-    checked={impact.is_released or chosen.has(@id)}
-    disabled={not is_open(impact)}
+    checked={is_listed(impact.standing) or chosen.has(@id)}
+    disabled={not impact.needs_job()}
     on.change={on.choose(if checked { @others + [@id] } else { @others })}
   />
 }
 
 pub view Verdict(impacts: List<Impact>, chosen: List<Text>) {
-  live overloaded = overloaded_names(impacts, chosen)
+  live overloaded = overloaded_names(impacts, chosen: chosen)
 
   <p class="verdict" role="status">
     if chosen.is_empty() {
@@ -130,13 +135,4 @@ pub view Verdict(impacts: List<Impact>, chosen: List<Text>) {
       <span class="success"><Icon name={icons.circle_check}/>"{stores} time for this."</span>
     }
   </p>
-}
-
-// Whether a release could still give this store the job.
-pub fn is_open(impact: Impact) -> Bool { impact.standing is none | some(:outstanding(_)) }
-
-// The names of the chosen stores that the job would overload.
-pub fn overloaded_names(impacts: [Impact], chosen: [Text]) -> List<Text> {
-  overloaded = impacts.filter(it => it.left < 0 and chosen.has(it.load.store_id))
-  overloaded.map(it => it.load.name).sorted()
 }

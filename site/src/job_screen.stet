@@ -91,7 +91,7 @@ view Standing(sheet: JobSheet) {
 }
 
 view ExcusedStores(sheet: JobSheet) {
-  live excused = sheet.impacts.filter(it => it.standing is some(:excused)).map(it => it.load)
+  live excused = sheet.impacts.filter(it => it.standing is some(:excused(_))).map(it => it.load)
 
   if @excused.is_empty() { return }
   <section>

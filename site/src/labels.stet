@@ -1,12 +1,12 @@
 // The small labels that several screens use.
 import locale
 import ../../share/department_tag { DepartmentTag }
+import ../../share/impact { Cause }
 import ../../share/store_load { Load }
 import ../../share/weeks { Week }
 import ../../share/workload { Effort, time_text }
 import ../../src/board { JobSummary }
 import ../../src/job { Status }
-import ../../src/standing { Cause }
 
 pub view DepartmentLabel(department: DepartmentTag) {
   <span class="department color-{department.color}">{department.name}</span>

@@ -1,11 +1,10 @@
 // A proposal's fields, with a preview of its effect on each store that follows what's typed.
 import calls
 import editing { Draft }
-import ../../share/store_load { Load }
+import ../../share/impact { Impact }
 import ../../share/weeks { Week, WeekCount, horizon }
 import ../../share/workload { Effort, minutes_for, time_text }
 import ../../src/job { Terms }
-import ../../src/jobs { Impact }
 import ../../src/loads
 import ./impact_table { ImpactTable, Verdict }
 import ./layout { Field }
@@ -73,7 +72,7 @@ view StorePicker(edit terms: Draft<Terms>, week: Week, week_count: WeekCount) {
 
   // Until the minutes and these weeks' loads are both there, the table is only for choosing stores.
   live is_known = @effort != no_effort and @latest is not none
-  live impacts = (@kept.value else []).map(load => impact_on(load, @effort))
+  live impacts = (@kept.value else []).map(load => Impact(load, minutes_for(@effort, load.aisles)))
   live chosen = @terms.store_ids.map(id => Text(id.text()))
   live total = @impacts.filter(it => @chosen.has(it.load.store_id)).sum(it => it.minutes)
 
@@ -121,9 +120,4 @@ view StorePicker(edit terms: Draft<Terms>, week: Week, week_count: WeekCount) {
       />
     }
   </section>
-}
-
-fn impact_on(load: Load, effort: Effort) -> Impact {
-  minutes = minutes_for(effort, load.aisles)
-  Impact { load, minutes, left: load.spare - load.used - minutes }
 }
