@@ -37,7 +37,7 @@ fn accept(code: Str) -> Bool {
 }
 
 fn still_invited(rita: TestClient) -> List<Text> {
-  rita.send(Server.people.list()).filter(it => it.is_invited).map(it => it.name)
+  rita.send(Server.people.list()).filter(it => it.membership is not :joined).map(it => it.name)
 }
 
 test "disabling a regional manager ends the invitations that they sent last, for good" {
@@ -170,8 +170,9 @@ test "an invitation whose mail an older version had queued is followed like any 
     wait(5s)
     scenarios.move_clock(scenarios.day * 35)
     wait(5s)
-    invitees = signed_in("admin").send(Server.people.list()).filter(it => it.is_invited)
-    expect invitees.map(it => it.is_not_sent) == [is_refused]
+    invitees =
+      signed_in("admin").send(Server.people.list()).filter(it => it.membership is not :joined)
+    expect invitees.map(it => it.membership is :not_sent) == [is_refused]
   })
 }
 
@@ -293,7 +294,7 @@ test "a link works just while whoever sent it last has stayed a regional manager
       expect listed.size == model.size
       for person in listed {
         account = model.get(person.email.cut('@').0) else never
-        expect (person.place.seat, person.is_invited, person.is_disabled)
+        expect (person.place.seat, person.membership is not :joined, person.is_disabled)
           == (account.seat, account.sender is not none, account.is_disabled)
       }
     }

@@ -70,10 +70,10 @@ view Whereabouts(person: Person, on.move) {
       :department(_) => <span>{person.place.name}<span class="muted">" · head office"</span></span>
       :store(_) => <span>{person.place.name}<span class="muted">" · store manager"</span></span>
     }
-    if person.is_not_sent {
-      <span class="badge warning">"Not sent"</span>
-    } else if person.is_invited {
-      <span class="badge">"Invited"</span>
+    match person.membership {
+      :joined => {}
+      :invited => <span class="badge">"Invited"</span>
+      :not_sent => <span class="badge warning">"Not sent"</span>
     }
     if person.is_disabled { <span class="badge danger">"Disabled"</span> }
   </span>
@@ -91,7 +91,7 @@ view PersonMenu(person: Person, on.move) {
     <MenuItem on.click={await set_disabled(not person.is_disabled)}>
       if person.is_disabled { "Enable their account" } else { "Disable their account" }
     </MenuItem>
-    if person.is_invited {
+    if person.membership is not :joined {
       <MenuItem on.click={Server.people.withdraw(person.id)}>"Withdraw the invitation"</MenuItem>
     }
   </Menu>
