@@ -120,7 +120,7 @@ fn give_to_stores(
   chosen: [Placement],
   this_week: Week,
 ) -> List<Overload> {
-  proved require viewer.seat is :regional_manager and is_out(db, found)
+  proved require viewer.seat is :regional_manager and is_saved_as_released(db, found)
   proved require every it in chosen { it.week >= this_week and it.week >= found.job.terms.week }
   spec are_all_given = succeeds and result.is_empty()
   claim are_all_given == all_can_take(old db, found.id, found.job.terms, chosen, this_week)
@@ -169,7 +169,7 @@ fn give_to_store(
   week: Week,
   this_week: Week,
 ) -> Int? {
-  proved require viewer.seat is :regional_manager and is_out(db, found)
+  proved require viewer.seat is :regional_manager and is_saved_as_released(db, found)
   proved require week >= this_week and week >= found.job.terms.week
   spec is_given = succeeds and result is none
   claim is_given == can_take(old db, found.id, found.job.terms, store_id, week, this_week)

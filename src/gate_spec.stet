@@ -40,7 +40,7 @@ spec fn gives(before: State, after: State, task: Task, chosen: [Placement]) -> B
 
 spec fn gains(was: Private<Plan>?, now: Private<Plan>?, store_id: Str, task: Task) -> Bool {
   state.tasks_in(now) == state.tasks_in(was) + [task]
-    and not has_job(was, task.job_id)
+    and not lists_job(was, task.job_id)
     and now?.owner == store_id
 }
 
@@ -53,7 +53,7 @@ spec fn makes_due(before: State, after: State, id: Str, chosen: [Placement]) -> 
     }
 }
 
-spec fn has_job(row: Private<Plan>?, id: Str) -> Bool {
+spec fn lists_job(row: Private<Plan>?, id: Str) -> Bool {
   any task in state.tasks_in(row) { task.job_id == id }
 }
 
@@ -105,7 +105,7 @@ spec fn can_take(
 ) -> Bool {
   terms.store_ids.has(store_id)
     and standing.still_needs(db, store_id, id, terms.week, this_week)
-    and not has_job(db.plans.row((store_id, week)), id)
+    and not lists_job(db.plans.row((store_id, week)), id)
     and has_room(db, store_id, week, terms.effort)
 }
 
@@ -140,7 +140,7 @@ spec fn is_deferral(before: State, after: State, id: Str, week: Week) -> Bool {
 spec fn is_taking_back(before: State, after: State, id: Str, store_id: Str, week: Week?) -> Bool {
   saved = state.inside(before.jobs.row(id)) else return false
   key: (Text, Week) = (store_id, week else saved.terms.week)
-  has_job(before.plans.row(key), id)
+  lists_job(before.plans.row(key), id)
     and state.tasks_in(after.plans.row(key))
       == state.tasks_in(before.plans.row(key)).filter(task => task.job_id != id)
     and after.plans.differs_only_at(before.plans, key)
@@ -153,7 +153,7 @@ spec fn task_for(found: FoundJob) -> Task {
 }
 
 // The job is saved as released, with the terms that it was found with.
-spec fn is_out(db: State, found: FoundJob) -> Bool {
+spec fn is_saved_as_released(db: State, found: FoundJob) -> Bool {
   row = db.jobs.row(found.id) else return false
   saved = state.inside(row) else return false
   row.owner == found.department_id

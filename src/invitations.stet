@@ -2,7 +2,7 @@
 //
 // Stet's accounts hold the invitee and their link. Beside that, each invitation has a row in
 // `senders` and one in `deliveries`, which `record` adds and `forget` removes. deliveries.stet
-// follows its mail in between.
+// follows its mail in between. One that an older version saved may have no sender.
 import server/backend { Staff, Tx }
 import server/members { Member }
 import server/password_reset

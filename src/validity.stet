@@ -35,7 +35,7 @@ spec fn has_no_repeat(row: Private<Plan>?) -> Bool {
 }
 
 spec fn State.has_only_listed_ticks(self) -> Bool {
-  every key: (Text, Text) { @ticks.row(key) is none or has_job(self, key.0, key.1) }
+  every key: (Text, Text) { @ticks.row(key) is none or is_tickable(self, key.0, key.1) }
 }
 
 // ## What follows from that
@@ -89,7 +89,7 @@ fn State.check_every_week(self) -> Bool {
 fn State.check_every_tick(self) -> Bool {
   claim if result { @has_only_listed_ticks() }
 
-  @ticks.all().keys().all(key => has_job(self, key.0, key.1))
+  @ticks.all().keys().all(key => is_tickable(self, key.0, key.1))
 }
 
 // ## After a change
@@ -130,7 +130,7 @@ spec fn State.adds_only_listed_ticks_to(self, before: State) -> Bool {
   every key: (Text, Text) {
     identical(@ticks.row(key), before.ticks.row(key))
       or @ticks.row(key) is none
-      or has_job(self, key.0, key.1)
+      or is_tickable(self, key.0, key.1)
   }
 }
 
@@ -157,5 +157,7 @@ proof fn stays_valid(before: State, after: State) {
   prove every key: (Text, Week) { after.plans.row(key) is none or after.has_sound_week(key) }
 
   // A job that was ticked off is still in the same week, and wasn't taken out of it.
-  prove every key: (Text, Text) { after.ticks.row(key) is none or has_job(after, key.0, key.1) }
+  prove every key: (Text, Text) {
+    after.ticks.row(key) is none or is_tickable(after, key.0, key.1)
+  }
 }
