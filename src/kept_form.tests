@@ -163,6 +163,44 @@ test "a blank form starts afresh while a form that was begun weeks ago is open i
   })
 }
 
+test "a form starts afresh once another tab has taken its draft" {
+  play(() => {
+    region = set_up_region()
+    first = region.pat.open_tab("/propose")
+    first.type("What should stores do?", "Labels")
+    add_store(region, "Quay")
+    scenarios.move_clock(168h)
+    wait(15s)
+    region.pat.open_tab("/propose").click("Continue here")
+    expect shown(first) == Shown { week: "{this_week + 2}" } and first.is_checked("Quay")
+    scenarios.move_clock(168h)
+    add_store(region, "Kiosk")
+    wait(15s)
+    expect shown(first) == Shown { week: "{this_week + 3}" } and first.is_checked("Kiosk")
+  })
+}
+
+test "a reloaded tab goes back to its own draft, and a new tab to the one that was shown last" {
+  play(() => {
+    region = set_up_region()
+    first = region.pat.open_tab("/propose")
+    first.type("What should stores do?", "Labels")
+    scenarios.move_clock(168h)
+    wait(15s)
+    second = region.pat.open_tab("/propose")
+    second.type("What should stores do?", "Posters")
+    if each(true, false) {
+      first.reload()
+      expect shown(first) == Shown { title: "Labels" }
+    } else {
+      for tab in [first, second] { tab.close() }
+      scenarios.move_clock(168h)
+      later = region.pat.open_tab("/propose")
+      expect shown(later) == Shown { title: "Posters", week: "{this_week + 2}" }
+    }
+  })
+}
+
 test "a begun form stays through a new week, even if the device is too full to store it" {
   play(() => {
     tab = set_up_region().pat.open_tab("/propose")

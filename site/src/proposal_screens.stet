@@ -9,7 +9,7 @@ import ../../src/job { Terms }
 import ../../src/jobs
 import ../../src/proposals { NewJob }
 import ../../src/stores
-import ./form_start { Start, form_start }
+import ./form_start { KeepFresh, Start, form_start }
 import ./layout { Shell }
 import ./terms_fields { TermsFields }
 
@@ -54,9 +54,9 @@ view ProposeAgainScreen(id: Text) at "/jobs/{id}/again" in Shell {
   />
 }
 
-// `name` is what the form's draft is kept under.
+// Stet keeps the form's drafts by its screen's path and `name`, so changing either would lose them.
 view ProposalForm(name: Str, this_week: Week, suggested: Start, like: Terms? = none) {
-  live opening = form_start(name, suggested)
+  live starting = form_start(name, suggested)
   var draft = Draft<NewJob>.blank().preset((edit new) => {
     if like is some(earlier) {
       new.terms.set(earlier)
@@ -64,69 +64,48 @@ view ProposalForm(name: Str, this_week: Week, suggested: Start, like: Terms? = n
       new.terms.effort.set(Effort { fixed: 0, per_aisle: 0 })
     }
 
-    new.terms.week.set(@opening.start.week)
+    new.terms.week.set(@starting.start.week)
     new.terms.store_ids.clear()
-    for id in @opening.start.store_ids { new.terms.store_ids.push(Draft.of(id)) }
+    for id in @starting.start.store_ids { new.terms.store_ids.push(Draft.of(id)) }
   })
 
-  // Once another tab has taken its draft, a form stops following its preset until it's drawn anew.
-  var is_drawn = true
-
-  task keep_fresh {
-    run while not @opening.has_draft
-    restart on @opening.start
-
-    await next_draw()
-    store_ids = @draft.terms.store_ids.map(id => Text(id.text()))
-    if @draft.terms.week.value() != @opening.start.week or store_ids != @opening.start.store_ids {
-      redraw()
-    }
-  }
-
-  action redraw() {
-    skip if running
-
-    @is_drawn = false
-    await next_draw()
-    @is_drawn = true
-  }
-
-  if not @is_drawn { return }
-  <form
-    edits={edit @draft}
-    key={1}
-    on.submit={
-      id = await Server.proposals.propose(form)
-      router.push("/jobs/{id}")
-    }
-  >
-    <drafts.Autosave name={name}/>
-    <TermsFields
-      terms={edit @draft.terms}
-      this_week={this_week}
-      week_count={@draft.week_count.value() else 1}
+  <KeepFresh starting={@starting} terms={@draft.terms}>
+    <form
+      edits={edit @draft}
+      key={1}
+      on.submit={
+        id = await Server.proposals.propose(form)
+        router.push("/jobs/{id}")
+      }
     >
-      <label>
-        "Repeat"
-        <select value={edit @draft.week_count}>
-          <option value="1">"Just that week"</option>
-          for count in 2..=13 { <option value="{count}">"{count} weeks running"</option> }
-        </select>
-      </label>
-    </TermsFields>
-    <footer>
-      <button class="primary">"Send for a decision"</button>
-      <button
-        type="button"
-        on.click={
-          form.reset()
-          router.push("/")
-        }
+      <drafts.Autosave name={name}/>
+      <TermsFields
+        terms={edit @draft.terms}
+        this_week={this_week}
+        week_count={@draft.week_count.value() else 1}
       >
-        "Cancel"
-      </button>
-    </footer>
-  </form>
+        <label>
+          "Repeat"
+          <select value={edit @draft.week_count}>
+            <option value="1">"Just that week"</option>
+            for count in 2..=13 { <option value="{count}">"{count} weeks running"</option> }
+          </select>
+        </label>
+      </TermsFields>
+      <footer>
+        <button class="primary">"Send for a decision"</button>
+        <button
+          type="button"
+          on.click={
+            form.reset()
+            router.push("/")
+          }
+        >
+          "Cancel"
+        </button>
+      </footer>
+    </form>
+  </KeepFresh>
 }
 
 view EditScreen(id: Text) at "/jobs/{id}/edit" in Shell {
